@@ -1,0 +1,80 @@
+// A polygon is a list of corners, whose last is joined to its first.
+import ./point { Point }
+
+pub data Edge { from: Point, to: Point }
+
+pub fn Edge.length(self) -> F64 { @from.distance_to(@to) }
+pub fn Edge.heading(self) -> Point { (@to - @from).unit() }
+pub fn Edge.middle(self) -> Point { @from.toward(@to, 0.5) }
+
+fn Edge.separates(self, other: Edge) -> Bool {
+  along = @to - @from
+  along.cross(other.from - @from) * along.cross(other.to - @from) < 0.0
+}
+
+pub fn edges(corners: [Point]) -> List<Edge> {
+  List.filled_by(corners.size, i => Edge { from: corners[i], to: corners[(i + 1) % corners.size] })
+}
+
+// This is positive if the corners go clockwise, which puts the inside on each edge's right.
+fn signed_area(corners: [Point]) -> F64 {
+  edges(corners).sum(edge => edge.from.cross(edge.to)) / 2.0
+}
+
+pub fn area(corners: [Point]) -> F64 { signed_area(corners).abs() }
+
+pub fn clockwise(corners: [Point]) -> List<Point> {
+  if signed_area(corners) < 0.0 { corners.reversed() } else { corners }
+}
+
+// The distance to the nearest edge, which is negative for a point outside.
+pub fn depth(corners: [Point], point: Point) -> F64 {
+  var nearest = F64.infinity(), is_inside = false
+  for i, to in corners {
+    from = corners[if i == 0 { corners.size - 1 } else { i - 1 }]
+    nearest = min(nearest, point.distance_to_segment(from, to))
+    if (from.y > point.y) != (to.y > point.y) and point.x < x_at(from, to, point.y) {
+      is_inside = not is_inside
+    }
+  }
+
+  if is_inside { nearest } else { -nearest }
+}
+
+// Where the line through two points is at the level `y`.
+pub fn x_at(from: Point, to: Point, y: F64) -> F64 {
+  from.x + (y - from.y) / (to.y - from.y) * (to.x - from.x)
+}
+
+// Whether no edges cross, and each corner is at least `gap` from every edge but its own two.
+pub fn is_simple(corners: [Point], gap: F64) -> Bool {
+  sides = edges(corners)
+  for i, side in sides {
+    for j, other in sides {
+      if side.separates(other) and other.separates(side) { return false }
+      is_own_corner = j == i or j == (i + 1) % sides.size
+      if not is_own_corner and other.from.distance_to_segment(side.from, side.to) < gap {
+        return false
+      }
+    }
+  }
+
+  true
+}
+
+pub data Bounds { low: Point, high: Point }
+
+pub fn Bounds.size(self) -> Point { @high - @low }
+pub fn Bounds.middle(self) -> Point { @low.toward(@high, 0.5) }
+
+pub fn bounds(points: [Point]) -> Bounds {
+  require not points.is_empty()
+
+  var low = points[0], high = points[0]
+  for point in points {
+    low = Point(min(low.x, point.x), min(low.y, point.y))
+    high = Point(max(high.x, point.x), max(high.y, point.y))
+  }
+
+  Bounds { low, high }
+}

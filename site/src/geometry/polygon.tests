@@ -1,0 +1,20 @@
+// A square of 20 m, less its south-east quarter.
+const ell = [Point(0, 0), Point(20, 0), Point(20, 10), Point(10, 10), Point(10, 20), Point(0, 20)]
+
+expect area(ell) == 300.0 and area(ell.reversed()) == 300.0
+expect clockwise(ell.reversed()) == ell
+expect bounds(ell) == Bounds { low: Point(0, 0), high: Point(20, 20) }
+
+test "depth is the distance to the edge, and is negative outside" {
+  expect depth(ell, Point(3, 10)) == 3.0
+  expect depth(ell, Point(7, 6)) == 5.0
+  expect depth(ell, Point(14, 18)) == -4.0
+  expect depth(ell, Point(-2, 10)) == -2.0
+}
+
+test "a polygon that crosses or touches itself isn't simple" {
+  expect is_simple(ell, 1.0)
+  expect not is_simple([Point(0, 0), Point(9, 9), Point(9, 0), Point(0, 9)], 1.0)
+  expect not is_simple([Point(0, 0), Point(5, 0), Point(9, 0)], 1.0)
+  expect not is_simple([Point(0, 0), Point(9, 0), Point(9, 0), Point(0, 9)], 1.0)
+}

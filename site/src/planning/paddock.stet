@@ -1,0 +1,55 @@
+// The ground to be sown: a fence, and the trees that stand in the way.
+import json { Json }
+import ../geometry/point { Point }
+import ../geometry/polygon
+
+// These limits keep a layout quick enough to work out while its line is being dragged.
+pub const max_corners = 80
+pub const max_trees = 40
+const max_side = 4000.0
+
+// Nothing can be put farther than this from the origin, either way.
+const map_reach = 10_000.0
+
+pub const min_tree_radius = 2.0
+pub const max_tree_radius = 200.0
+
+pub fn is_on_map(point: Point) -> Bool { point.x.abs() <= map_reach and point.y.abs() <= map_reach }
+
+pub table FenceFault | message: Str {
+  too_few            | "A fence needs at least three corners."
+  too_many           | "A fence can have up to 80 corners."
+  too_large          | "A paddock can be up to 4 km across."
+  off_map            | "That's off the edge of the map."
+  crossed            | "A fence can't cross or touch itself."
+}
+
+pub fn fence_fault(corners: [Point]) -> FenceFault? {
+  if corners.size < 3 { return :too_few }
+  if corners.size > max_corners { return :too_many }
+  size = polygon.bounds(corners).size()
+  if max(size.x, size.y) > max_side { return :too_large }
+  if not corners.all(is_on_map) { return :off_map }
+  if not polygon.is_simple(corners, 1.0) { return :crossed }
+  none
+}
+
+pub type Fence = List<Point> where fence_fault(it) is none
+pub type TreeRadius = F64 where min_tree_radius <= it <= max_tree_radius
+
+// One tree or a clump of them. No part of the machine may enter its circle.
+pub data Tree { at: Point, radius: TreeRadius } where is_on_map(at)
+pub Tree is Json
+
+pub data Paddock { fence: Fence, trees: List<Tree> = [] } where trees.size <= max_trees
+pub Paddock is Json
+
+// The distance to the fence or the nearest tree. It's negative outside the fence or under a tree.
+pub fn Paddock.clearance(self, point: Point) -> F64 {
+  var nearest = polygon.depth(@fence, point)
+  for tree in @trees {
+    nearest = min(nearest, point.distance_to(tree.at) - tree.radius)
+  }
+
+  nearest
+}
