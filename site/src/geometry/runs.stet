@@ -1,0 +1,44 @@
+// Finds the parts of a path that lie inside a region, without knowing the shape of either.
+
+// A part that's shorter than this, inside or out, may go unnoticed.
+const smallest_step = 0.25
+
+pub data Run { from: F64, to: F64 }
+
+pub fn Run.length(self) -> F64 { @to - @from }
+
+// The runs of `0..length` where `margin` isn't negative. The margin mustn't change faster than the
+// distance does. Then it's safe to stride ahead by its size, and most of a path takes a few steps.
+pub fn inside(length: F64, margin: fn(F64) -> F64) -> List<Run> {
+  var runs = List<Run>(), at = 0.0, entered = 0.0, here = margin(0.0)
+  while at < length {
+    next = min(at + max(here.abs(), smallest_step), length)
+    there = margin(next)
+    if here < 0.0 <= there { entered = last_inside(next, at, margin) }
+    if there < 0.0 <= here {
+      runs.push(Run { from: entered, to: last_inside(at, next, margin) })
+    }
+
+    (at, here) = (next, there)
+  }
+
+  if here >= 0.0 { runs.push(Run { from: entered, to: length }) }
+  runs
+}
+
+fn last_inside(known_inside: F64, known_outside: F64, margin: fn(F64) -> F64) -> F64 {
+  var within = known_inside, without = known_outside
+  while (within - without).abs() > 1e-4 {
+    middle = (within + without) / 2.0
+    if margin(middle) >= 0.0 { within = middle } else { without = middle }
+  }
+
+  within
+}
+
+test "every run is found, including those at the ends" {
+  found = inside(100.0, at => min((at - 30.0).abs() - 10.0, (at - 80.0).abs() - 0.5))
+  rounded = found.map(run => (run.from.round_to(2), run.to.round_to(2)))
+  expect rounded == [(0.0, 20.0), (40.0, 79.5), (80.5, 100.0)]
+  expect inside(100.0, _ => -1.0).is_empty()
+}
