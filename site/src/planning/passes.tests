@@ -1,0 +1,65 @@
+import ../geometry/point { Point }
+import ./fixtures { rectangle }
+import ./guide { Guide }
+import ./machine { Lift }
+import ./paddock { Tree }
+
+const seeder = Machine { width: 10.0, turning_radius: 8.0 }
+
+fn passes_for(handles: Guide, paddock: Paddock, machine: Machine = seeder) -> List<Pass> {
+  across(guide.master(handles, paddock), paddock, machine)
+}
+
+test "a short straight line fills a rectangle, up to its turning strip" {
+  found = passes_for([Point(100, 45), Point(120, 45)], rectangle(300, 100))
+  expect found.map(it => it.course) == [-2, -1, 0, 1, 2, 3].map(n => Course.line(n))
+  for i, pass in found {
+    expect pass.track.start().at.distance_to(Point(20, 25.0 + 10.0 * F64(i))) < 0.001
+    expect pass.track.length().is_near(260.0, 0.001) and pass.track.tightest() > 1e6
+  }
+}
+
+test "a tree cuts in two the passes that meet its strip" {
+  paddock = rectangle(300, 200, [Tree { at: Point(150, 105), radius: 5.0 }])
+  found = passes_for([Point(0, 105), Point(300, 105)], paddock)
+  expect found.size == 16 + 5
+
+  // This line is 20 m from the tree's middle, so it loses 15 m each way to a circle of 25 m.
+  halves = found.filter(it => it.course == :line(2))
+  expect halves.map(it => it.track.length().round()) == [115.0, 115.0]
+}
+
+test "each pass inside a bend is one width tighter, until it folds into a corner" {
+  // The top of this arch has a radius of 177.8 m, as spline.stet's test works out.
+  found = passes_for([Point(100, 400), Point(500, 100), Point(900, 400)], rectangle(1000, 600))
+  for number in -7..=30 {
+    [pass] = found.filter(it => it.course == :line(number)) else panic("line {number} is whole")
+    expect pass.track.tightest().is_near(max(177.78 - 10.0 * F64(number), 0.0), 0.01)
+  }
+}
+
+test "lifting early or late moves each end of a slanting pass" {
+  (lift, expected) = each((Lift.early, 74.85), (Lift.halfway, 84.85), (Lift.late, 94.85))
+  found =
+    passes_for([Point(100, 0), Point(200, 100)], rectangle(300, 100), Machine { ..seeder, lift })
+  own = found.first_where(it => it.course == :line(0)) else panic("the master line is a pass")
+  expect own.track.length().is_near(expected, 0.01)
+}
+
+test "every pass stays its own number of widths from the line" (first: u8, second: u8, third: u8) {
+  handles = [
+    Point(0, 200),
+    Point(200, 100.0 + F64(first)),
+    Point(400, 100.0 + F64(second)),
+    Point(600, 100.0 + F64(third)),
+  ]
+  master = guide.master(handles, rectangle(600, 400))
+  line = Track.through(master.stations.map(it => it.pose))
+  for pass in across(master, rectangle(600, 400), seeder) {
+    :line(number) = pass.course else panic("there are no laps here")
+    for share in [0.0, 0.2, 0.5, 0.7, 1.0] {
+      point = pass.track.pose_at(share * pass.track.length()).at
+      expect line.nearest(point).away.is_near(10.0 * F64(number.abs()), 0.25)
+    }
+  }
+}
