@@ -4,6 +4,9 @@ import ./point { Point, Pose }
 // The radius that stands for no bend at all.
 pub const straight = 1e9
 
+// How many straight steps it takes to follow an arc through this angle, at about 5 degrees each.
+pub fn steps_for(angle: F64) -> Int { (angle.abs() / 0.09).ceil().to_int_clamped(1, 100) }
+
 // `radius` is that of the bend here. It's 0 at a corner, where the heading jumps.
 pub data Waypoint { pose: Pose, radius: F64 = straight }
 

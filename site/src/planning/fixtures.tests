@@ -1,7 +1,63 @@
-// Paddocks that several files' tests share.
+// Paddocks and measurements that several files' tests share.
+import math { tau }
+import random
 import ../geometry/point { Point }
+import ../geometry/track { Track }
+import ./machine { Lift, Machine }
 import ./paddock { Paddock, Tree }
 
 pub fn rectangle(width: F64, height: F64, trees: List<Tree> = []) -> Paddock {
   Paddock { fence: [Point(0, 0), Point(width, 0), Point(width, height), Point(0, height)], trees }
+}
+
+// A ragged paddock round the origin, with bays, and trees that may touch each other or the fence.
+pub fn ragged_paddock(seed: u32) -> Paddock {
+  var dice = random.new(seed)
+  count = 4 + dice.below(9)
+  fence = List.filled_by(count, i => {
+    angle = (F64(i) + 0.6 * dice.float()) * tau / F64(count)
+    Point.at_angle(angle) * (110.0 + 170.0 * dice.float())
+  })
+
+  trees = List.filled_by(dice.below(4), _ => Tree {
+    at: Point(dice.float() - 0.5, dice.float() - 0.5) * 400.0,
+    radius: 2.0 + 25.0 * dice.float(),
+  })
+
+  Paddock { fence: if seed % 2 == 0 { fence } else { fence.reversed() }, trees }
+}
+
+pub fn some_machine(seed: u32) -> Machine {
+  var dice = random.new(seed)
+  Machine {
+    width: 3.0 + 37.0 * dice.float().powi(2),
+    turning_radius: 2.0 + 58.0 * dice.float().powi(3),
+    laps: 1 + dice.below(4),
+    lift: Lift.all[dice.below(3)],
+  }
+}
+
+// The smallest circle through any three nearby points of a track. This goes by positions alone, so
+// it doesn't rely on the headings and radii that the track states.
+pub fn surveyed_radius(track: Track, stride: F64) -> F64 {
+  var least = F64.infinity(), at = 0.0
+  while at + 2.0 * stride <= track.length() {
+    [a, b, c] = [0.0, stride, 2.0 * stride].map(ahead => track.pose_at(at + ahead).at) else break
+    sides = a.distance_to(b) * b.distance_to(c) * c.distance_to(a)
+    least = min(least, sides / (2.0 * (b - a).cross(c - a).abs()))
+    at += stride / 2.0
+  }
+
+  least
+}
+
+// How near a track comes to the fence or a tree, looking every 2 m.
+pub fn least_clearance(track: Track, paddock: Paddock) -> F64 {
+  var least = F64.infinity(), at = 0.0
+  while at <= track.length() {
+    least = min(least, paddock.clearance(track.pose_at(at).at))
+    at += 2.0
+  }
+
+  least
 }

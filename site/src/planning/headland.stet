@@ -1,0 +1,138 @@
+// The laps that sow the turning strip.
+//
+// A lap can't simply copy the fence, since the machine can't turn a corner on the spot. So it's
+// the path of a ball, as big as the machine's turning circle, that rolls round the inside of the
+// paddock and the outside of the trees. The ball's center is found first. It keeps a fixed distance
+// from one obstacle at a time, and pivots where it meets the next.
+import math { pi, tau }
+import ../geometry/point { Point, Pose }
+import ../geometry/polygon { Edge }
+import ../geometry/runs
+import ../geometry/track { Track, steps_for }
+import ./machine { Machine }
+import ./paddock { Paddock }
+import ./passes { Pass }
+
+// What the ball's center keeps away from: a length of fence, or a point.
+type Obstacle = wall(edge: Edge, berth: F64) | post(at: Point, berth: F64)
+
+// Every lap is a closed track. Those nearest the fence and the trees have the number 1.
+pub fn laps(paddock: Paddock, machine: Machine) -> List<Pass> {
+  // The spare hundredth keeps rounding from making a lap's corner seem too tight.
+  ball = machine.bend_limit() * 1.01
+  var found = List<Pass>()
+  for number in 1..=machine.laps {
+    around = obstacles(paddock, (F64(number) - 0.5) * machine.width, ball)
+    var pieces = free_pieces(around, paddock.fence)
+    while not pieces.is_empty() {
+      centers = take_circuit(edit pieces)
+      track = Track.through(centers.map(center => center.shifted(-ball)))
+      found.push(Pass { course: :lap(number), track })
+    }
+  }
+
+  found
+}
+
+fn obstacles(paddock: Paddock, inset: F64, ball: F64) -> List<Obstacle> {
+  edges = polygon.edges(polygon.clockwise(paddock.fence))
+  var found = List<Obstacle>()
+  for i, edge in edges {
+    found.push(:wall(edge, inset + ball))
+    next = edges[(i + 1) % edges.size]
+    if edge.heading().cross(next.heading()) > -1e-9 { continue }
+
+    // The machine may have to swing wide of a corner that juts into the paddock. The circle stands
+    // a little proud of the walls, so that it crosses them cleanly.
+    swing = max(inset, ball)
+    inward = (edge.heading() + next.heading()).unit().right()
+    found.push(:post(edge.to - inward * (swing - inset), swing + ball + 0.05))
+  }
+
+  for tree in paddock.trees {
+    post = Obstacle.post(tree.at, max(tree.radius + inset, ball) + ball)
+    if not found.has(post) { found.push(post) }
+  }
+
+  found
+}
+
+fn Obstacle.margin(self, point: Point) -> F64 {
+  match self {
+    :wall(edge, berth) => point.distance_to_segment(edge.from, edge.to) - berth
+    :post(at, berth) => point.distance_to(at) - berth
+  }
+}
+
+fn Obstacle.outline_length(self) -> F64 {
+  match self {
+    :wall(edge, _) => edge.length()
+    :post(_, berth) => tau * berth
+  }
+}
+
+// The outline is followed with the obstacle on the left.
+fn Obstacle.outline_at(self, distance: F64) -> Pose {
+  match self {
+    :wall(edge, berth) => {
+      Pose { at: edge.from + edge.heading() * distance, heading: edge.heading() }.shifted(berth)
+    }
+    :post(at, berth) => Pose { at, heading: Point.at_angle(-distance / berth) }.shifted(berth)
+  }
+}
+
+// The parts of each outline that no other obstacle covers.
+fn free_pieces(around: [Obstacle], fence: [Point]) -> List<List<Pose>> {
+  var pieces = List<List<Pose>>()
+  for i, obstacle in around {
+    length = obstacle.outline_length()
+    for run in runs.inside(length, at => margin_without(around, i, obstacle.outline_at(at).at)) {
+      if polygon.depth(fence, obstacle.outline_at(run.from).at) < 0.0 { continue }
+      steps = if obstacle is :post(_, berth) { steps_for(run.length() / berth) } else { 1 }
+      step = run.length() / F64(steps)
+      pieces.push(List.filled_by(steps + 1, n => obstacle.outline_at(run.from + F64(n) * step)))
+    }
+  }
+
+  pieces
+}
+
+fn margin_without(around: [Obstacle], left_out: Int, point: Point) -> F64 {
+  var least = F64.infinity()
+  for i, obstacle in around {
+    if i != left_out { least = min(least, obstacle.margin(point)) }
+  }
+
+  least
+}
+
+// Joins pieces end to start, until they come back to where they began.
+fn take_circuit(edit pieces: List<List<Pose>>) -> List<Pose> {
+  var circuit = pieces.remove(0)
+  start = circuit[0]
+  loop {
+    end = circuit[circuit.size - 1].at
+    gaps = pieces.map(piece => piece[0].at.distance_to(end))
+    gap = gaps.min() else break
+    if start.at.distance_to(end) <= gap { break }
+    next = pieces.remove(gaps.find(gap) else panic("the least gap is one of them"))
+    pivot(edit circuit, next[0])
+    circuit.extend(next[1..])
+  }
+
+  pivot(edit circuit, start)
+  circuit
+}
+
+fn pivot(edit circuit: List<Pose>, to: Pose) {
+  from = circuit[circuit.size - 1]
+
+  // The ball only pivots to the right, by up to a half turn, give or take some rounding.
+  angle = (from.heading.angle_to(to.heading) + pi / 2.0).floor_mod(tau) - pi / 2.0
+  steps = steps_for(angle)
+  for step in 1..=steps {
+    share = F64(step) / F64(steps)
+    heading = Point.at_angle(from.heading.angle() + angle * share)
+    circuit.push(Pose { at: from.at.toward(to.at, share), heading })
+  }
+}

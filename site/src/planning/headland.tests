@@ -1,0 +1,43 @@
+import ./fixtures { least_clearance, ragged_paddock, rectangle, some_machine, surveyed_radius }
+import ./paddock { Tree }
+
+const seeder = Machine { width: 10.0, turning_radius: 8.0 }
+
+test "a rectangle's laps are rectangles with rounded corners" {
+  [outer, inner] = laps(rectangle(300, 100), seeder) else panic("there are two laps")
+  corners_save = (8.0 - tau) * 8.08
+  expect outer.course == :lap(1) and outer.track.length().is_near(760.0 - corners_save, 0.05)
+  expect inner.course == :lap(2) and inner.track.length().is_near(680.0 - corners_save, 0.05)
+}
+
+test "a post in a straight fence changes nothing" {
+  fence = [Point(0, 0), Point(120, 0), Point(300, 0), Point(300, 100), Point(0, 100)]
+  lengths = laps(Paddock { fence }, seeder).map(it => it.track.length().round())
+  expect lengths == [746.0, 666.0]
+}
+
+test "a small tree is circled no tighter than the machine can turn, even if it's drawn twice" {
+  tree = Tree { at: Point(150, 100), radius: 2.0 }
+  found = laps(rectangle(300, 200, [tree, tree]), seeder)
+  expect found.map(it => it.track.tightest().round_to(2)) == [8.08, 8.08, 8.08, 17.0]
+}
+
+test "a tree by the fence is taken into the fence's laps" {
+  expect laps(rectangle(300, 200, [Tree { at: Point(150, 12), radius: 5.0 }]), seeder).size == 2
+}
+
+test "a paddock that's too small to turn in has no laps" {
+  expect laps(rectangle(25, 300), seeder).is_empty()
+}
+
+test "every lap is closed, can be driven, and keeps its distance" (ground: u32, rig: u32) {
+  (paddock, machine) = (ragged_paddock(ground), some_machine(rig))
+  for lap in laps(paddock, machine) {
+    :lap(number) = lap.course else panic("these are all laps")
+    expect lap.track.start().at.distance_to(lap.track.end().at) < 1e-6
+    expect lap.track.length() >= 6.28 * machine.bend_limit()
+    expect lap.track.tightest() >= machine.bend_limit()
+    expect surveyed_radius(lap.track, machine.bend_limit() / 2.0) >= 0.99 * machine.bend_limit()
+    expect least_clearance(lap.track, paddock) >= 0.98 * (F64(number) - 0.5) * machine.width - 0.05
+  }
+}
