@@ -1,0 +1,122 @@
+// Gets the machine from the end of one pass to the start of another, with the seeder up.
+import ../geometry/dubins { Curve }
+import ../geometry/point { Pose }
+import ../geometry/track { Track }
+import ./machine { Machine }
+import ./paddock { Paddock }
+
+// The first lap puts a wing tip right on the fence, so a turn onto it needs this much leeway.
+pub const leeway = 0.25
+
+// A turn that's `is_blocked` would hit the fence or a tree, and no other way was found.
+pub data Turn { track: Track, is_blocked: Bool }
+
+// A way onto a road, which it joins `along` from the road's start.
+type Ramp { road: Int, along: F64, curve: Curve }
+
+// A turn that has been planned. It's only traced if it's used.
+pub type Way = direct(Curve) | by_road(on: Ramp, distance: F64, off: Ramp) | blocked(Curve)
+
+pub fn Way.length(self) -> F64 {
+  match self {
+    :direct(curve) | :blocked(curve) => curve.length()
+    :by_road(on, distance, off) => on.curve.length() + distance + off.curve.length()
+  }
+}
+
+pub type Navigator {
+  paddock: Paddock,
+  machine: Machine,
+  // Each lap is a road round the obstacles. Lap n is road 2n, and road 2n + 1 the other way.
+  roads: List<Track>,
+  longest_lap: Int,
+  known_ramps: Map<(u64, u64, u64), List<Ramp>> = Map(),
+}
+
+pub fn Navigator.new(paddock: Paddock, machine: Machine, laps: [Track]) -> Navigator {
+  var roads = List<Track>(), longest_lap = 0
+  for i, lap in laps {
+    roads.extend([lap, lap.reversed()])
+    if lap.length() > laps[longest_lap].length() { longest_lap = i }
+  }
+
+  Navigator { paddock, machine, roads, longest_lap }
+}
+
+pub fn Navigator.way(edit self, from: Pose, to: Pose) -> Way {
+  curves = dubins.curves(from, to, @machine.turning_radius)
+  if curves.first_where(curve => @is_clear(curve)) is some(curve) { return :direct(curve) }
+  @by_road(from, to) else :blocked(curves[0])
+}
+
+pub fn Navigator.trace(self, way: Way) -> Turn {
+  track = match way {
+    :direct(curve) | :blocked(curve) => curve.track()
+    :by_road(on, distance, off) => {
+      along_road = @roads[on.road].around(on.along, distance)
+      on.curve.track().then(along_road).then(off.curve.track().reversed())
+    }
+  }
+
+  Turn { track, is_blocked: way is :blocked(_) }
+}
+
+// Whether both wings stay off the fence and the trees.
+fn Navigator.is_clear(self, curve: Curve) -> Bool {
+  var at = 0.0
+  while at < curve.length() {
+    room = @paddock.clearance(curve.pose_at(at).at) - @machine.half_width() + leeway
+    if room < 0.0 { return false }
+    at += max(room, 0.5)
+  }
+
+  true
+}
+
+// The way off a road is the way onto its opposite, driven backward.
+fn Navigator.by_road(edit self, from: Pose, to: Pose) -> Way? {
+  (ways_on, ways_off) = (@ramps(from), @ramps(to.reversed()))
+  var best: Way? = none
+  for on in ways_on {
+    for off in ways_off {
+      if off.road != (on.road ^ 1) { continue }
+      distance = (-off.along - on.along).floor_mod(@roads[on.road].length())
+      way = Way.by_road(on, distance, off)
+      if way.length() < (best?.length() else F64.infinity()) { best = way }
+    }
+  }
+
+  best
+}
+
+// The ways onto the nearest lap, and onto the longest, which is the likeliest to go everywhere.
+fn Navigator.ramps(edit self, from: Pose) -> List<Ramp> {
+  key = (from.at.x.bits(), from.at.y.bits(), from.heading.angle().bits())
+  if @known_ramps.get(key) is some(known) { return known }
+  gaps = List.filled_by(@roads.size / 2, lap => @roads[2 * lap].nearest(from.at).away)
+  nearest_lap = gaps.find(gaps.min() else return [])
+  var found = List<Ramp>()
+  for road in 0..@roads.size {
+    if road / 2 != nearest_lap and road / 2 != @longest_lap { continue }
+    if @ramp(from, road) is some(ramp) { found.push(ramp) }
+  }
+
+  @known_ramps[key] = found
+  found
+}
+
+// Tries merging at a few places ahead, and takes the one that wastes least.
+fn Navigator.ramp(self, from: Pose, road: Int) -> Ramp? {
+  abreast = @roads[road].nearest(from.at).along
+  var best: Ramp? = none, least_waste = F64.infinity()
+  for radii in [1.0, 2.0, 4.0, -1.0] {
+    lead = radii * @machine.turning_radius
+    curves = dubins.curves(from, @roads[road].pose_at(abreast + lead), @machine.turning_radius)
+    curve =
+      curves.first_where(it => it.length() - lead < least_waste and @is_clear(it)) else continue
+    best = Ramp { road, along: abreast + lead, curve }
+    least_waste = curve.length() - lead
+  }
+
+  best
+}

@@ -1,0 +1,32 @@
+import math { pi }
+import ../geometry/point { Point }
+import ./fixtures { least_clearance, rectangle, surveyed_radius }
+import ./headland
+
+const seeder = Machine { width: 10.0, turning_radius: 8.0 }
+
+fn turn_in(paddock: Paddock, from: Pose, to: Pose) -> Turn {
+  var navigator = Navigator(paddock, seeder, headland.laps(paddock, seeder).map(it => it.track))
+  way = navigator.way(from, to)
+  navigator.trace(way)
+}
+
+fn northward(x: F64, y: F64) -> Pose { Pose { at: Point(x, y), heading: Point(0, -1) } }
+
+test "a turn needs room for its radius and for the outer wing" {
+  (room, is_blocked) = each((13.0, false), (12.5, true))
+  turn = turn_in(rectangle(300, 200), northward(100, room), northward(120, room).reversed())
+  expect turn.is_blocked == is_blocked
+  expect turn.track.length().is_near(8.0 * pi + 4.0, 0.02)
+}
+
+test "the way between two arms of a paddock follows a lap" {
+  outline = [(0, 0), (100, 0), (100, 300), (200, 300), (200, 0), (300, 0), (300, 400), (0, 400)]
+  paddock = Paddock { fence: outline.map(((x, y)) => Point(F64(x), F64(y))) }
+  (from, to) = (northward(60, 20), northward(240, 20).reversed())
+  turn = turn_in(paddock, from, to)
+  expect not turn.is_blocked and 700.0 < turn.track.length() < 850.0
+  expect turn.track.end().at.distance_to(to.at) < 0.01
+  expect least_clearance(turn.track, paddock) >= 4.75
+  expect surveyed_radius(turn.track, 4.0) >= 7.9
+}
