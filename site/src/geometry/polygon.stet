@@ -23,8 +23,10 @@ fn signed_area(corners: [Point]) -> F64 {
 
 pub fn area(corners: [Point]) -> F64 { signed_area(corners).abs() }
 
+pub fn is_clockwise(corners: [Point]) -> Bool { signed_area(corners) > 0.0 }
+
 pub fn clockwise(corners: [Point]) -> List<Point> {
-  if signed_area(corners) < 0.0 { corners.reversed() } else { corners }
+  if is_clockwise(corners) { corners } else { corners.reversed() }
 }
 
 // The distance to the nearest edge, which is negative for a point outside.

@@ -3,6 +3,7 @@ import math { tau }
 import random
 import ../geometry/point { Point }
 import ../geometry/track { Track }
+import ./guide { Guide }
 import ./machine { Lift, Machine }
 import ./paddock { Paddock, Tree }
 
@@ -35,6 +36,15 @@ pub fn some_machine(seed: u32) -> Machine {
     laps: 1 + dice.below(4),
     lift: Lift.all[dice.below(3)],
   }
+}
+
+// A line across a ragged paddock at any angle, from nearly straight to wildly bent.
+pub fn some_guide(seed: u32) -> Guide {
+  var dice = random.new(seed)
+  (heading, wobble) = (Point.at_angle(tau * dice.float()), 200.0 * dice.float().powi(3))
+  List.filled_by(2 + dice.below(4), i => {
+    heading * (110.0 * F64(i - 2)) + heading.right() * (wobble * (dice.float() - 0.5))
+  })
 }
 
 // The smallest circle through any three nearby points of a track. This goes by positions alone, so

@@ -111,10 +111,11 @@ fn Navigator.ramp(self, from: Pose, road: Int) -> Ramp? {
   var best: Ramp? = none, least_waste = F64.infinity()
   for radii in [1.0, 2.0, 4.0, -1.0] {
     lead = radii * @machine.turning_radius
-    curves = dubins.curves(from, @roads[road].pose_at(abreast + lead), @machine.turning_radius)
+    along = (abreast + lead).floor_mod(@roads[road].length())
+    curves = dubins.curves(from, @roads[road].pose_at(along), @machine.turning_radius)
     curve =
       curves.first_where(it => it.length() - lead < least_waste and @is_clear(it)) else continue
-    best = Ramp { road, along: abreast + lead, curve }
+    best = Ramp { road, along, curve }
     least_waste = curve.length() - lead
   }
 

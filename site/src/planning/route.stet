@@ -1,0 +1,101 @@
+// The whole drive: every pass in its turn, and the way from each to the next.
+import ../geometry/point { Point, Pose }
+import ../geometry/polygon
+import ../geometry/track { Track }
+import ./machine { Machine }
+import ./order { Order }
+import ./paddock { Paddock }
+import ./passes { Pass }
+import ./sequencing
+import ./turns { Navigator, Turn }
+
+// `pass` is an index of the route's passes, and `track` is that pass as it's driven. The first
+// step has no turn before it.
+pub data Step { pass: Int, turn: Turn?, track: Track }
+
+pub type Route { pub readonly passes: List<Pass>, pub readonly steps: List<Step> }
+  // Every pass appears exactly once in the driving order, and nothing else does.
+  claim every pass in 0..@passes.size { @steps.map(step => step.pass).count_of(pass) == 1 }
+  claim @steps.size == @passes.size
+
+// The laps come last, so that they sow over the marks of the turns.
+pub fn Route.new(across: [Pass], laps: [Pass], paddock: Paddock, machine: Machine) -> Route {
+  claim identical(result.passes, across + laps)
+
+  passes = across + laps
+  var navigator = Navigator(paddock, machine, laps.map(lap => lap.track))
+  var order = Order(passes.size)
+  sequencing.arrange(edit order, across, edit navigator)
+  arrange_laps(edit order, passes, across.size)
+
+  var steps = List<Step>()
+  for place, pass in order.passes {
+    invariant steps.map(step => step.pass) == order.passes[..place]
+
+    here = steps.last()?.track.end()
+    track = as_driven(passes[pass], order.is_backward[pass], here, machine, edit navigator)
+    steps.push(Step { pass, turn: turn_onto(track, here, edit navigator), track })
+  }
+
+  Route { passes, steps }
+}
+
+// Takes the nearest lap each time, but finishes those round trees before those along the fence.
+fn arrange_laps(edit order: Order, passes: [Pass], first_lap: Int) {
+  claim order.is_backward.size == old order.is_backward.size
+
+  for place in max(first_lap, 1)..passes.size {
+    previous = order.passes[place - 1]
+    track = passes[previous].track
+    here = if order.is_backward[previous] { track.start() } else { track.end() }
+    ranks = order.passes[place..].map(lap => lap_rank(passes[lap].track, here.at))
+    order.reverse(place, place + (ranks.find(ranks.min() else break) else break))
+  }
+}
+
+fn lap_rank(lap: Track, here: Point) -> (Bool, Int) {
+  follows_fence = polygon.is_clockwise(lap.waypoints.map(it => it.pose.at))
+  (follows_fence, lap.nearest(here).away.to_int_clamped())
+}
+
+fn as_driven(
+  pass: Pass,
+  is_backward: Bool,
+  here: Pose?,
+  machine: Machine,
+  edit navigator: Navigator,
+) -> Track {
+  if pass.course is :lap(_) and here is some(from) {
+    return joined_lap(pass.track, from, machine, edit navigator)
+  }
+
+  if is_backward { pass.track.reversed() } else { pass.track }
+}
+
+// A lap can be begun anywhere and driven either way, so this picks a start that's easy to reach.
+fn joined_lap(lap: Track, from: Pose, machine: Machine, edit navigator: Navigator) -> Track {
+  var best = copy lap, least = F64.infinity()
+  for track in [lap, lap.reversed()] {
+    abreast = track.nearest(from.at).along
+    for radii in [1.0, 2.5, 5.0] {
+      start = abreast + radii * machine.turning_radius
+      way = navigator.way(from, track.pose_at(start.floor_mod(track.length())))
+      if way is :blocked(_) or way.length() >= least { continue }
+      (best, least) = (track.around(start, track.length()), way.length())
+    }
+  }
+
+  best
+}
+
+fn turn_onto(track: Track, here: Pose?, edit navigator: Navigator) -> Turn? {
+  way = navigator.way(try here, track.start())
+  navigator.trace(way)
+}
+
+pub fn Step.is_blocked(self) -> Bool { @turn?.is_blocked else false }
+pub fn Step.turn_length(self) -> F64 { @turn?.track.length() else 0.0 }
+
+pub fn Route.turn_count(self) -> Int { @steps.count(step => step.turn is not none) }
+pub fn Route.lifted_length(self) -> F64 { @steps.sum(step => step.turn_length()) }
+pub fn Route.length(self) -> F64 { @steps.sum(step => step.turn_length() + step.track.length()) }

@@ -1,0 +1,71 @@
+import math { pi }
+import ./fixtures {
+  least_clearance, ragged_paddock, rectangle, some_guide, some_machine, surveyed_radius,
+}
+import ./guide { Guide }
+import ./headland
+import ./paddock { Tree }
+
+fn route_for(handles: Guide, paddock: Paddock, machine: Machine) -> Route {
+  across = passes.across(guide.master(handles, paddock), paddock, machine)
+  Route(across, headland.laps(paddock, machine), paddock, machine)
+}
+
+const along: Guide = [Point(0, 25), Point(300, 25)]
+
+test "a nimble machine works to and fro, and then does the laps from the inside out" {
+  route = route_for(along, rectangle(300, 100), Machine { width: 10.0, turning_radius: 5.0 })
+  expect route.steps.map(it => it.pass) == [0, 1, 2, 3, 4, 5, 7, 6]
+  expect route.steps[..6].map(it => it.track.start().heading.x) == [1.0, -1.0, 1.0, -1.0, 1.0, -1.0]
+  expect route.steps[1..6].all(it => it.turn_length().is_near(5.0 * pi, 0.02))
+  expect route.turn_count() == 7
+}
+
+test "a machine that can't turn into the next pass skips over it" {
+  route = route_for(along, rectangle(300, 120), Machine { width: 10.0, turning_radius: 9.0 })
+  expect not route.steps.any(it => it.is_blocked())
+  for place in 1..8 {
+    expect (route.steps[place].pass - route.steps[place - 1].pass).abs() >= 2
+  }
+}
+
+test "with too narrow a strip, every turn is blocked" {
+  machine = Machine { width: 10.0, turning_radius: 9.0, laps: 1 }
+  route = route_for(along, rectangle(300, 100), machine)
+  expect route.steps[1..8].all(it => it.is_blocked())
+}
+
+test "a tree is lapped before the fence is" {
+  paddock = rectangle(300, 200, [Tree { at: Point(150, 100), radius: 5.0 }])
+  route = route_for(along, paddock, Machine { width: 10.0, turning_radius: 5.0 })
+  last_four = route.steps[route.steps.size - 4..]
+  expect last_four.map(it => it.track.length().round()) == [126.0, 63.0, 871.0, 951.0]
+}
+
+test "a route is one unbroken drive along the whole of each pass" (
+  ground: u32,
+  rig: u32,
+  line: u32,
+) {
+  (paddock, machine) = (ragged_paddock(ground), some_machine(rig))
+  route = route_for(some_guide(line), paddock, machine)
+  expect route.steps.map(it => it.pass).sorted() == List.filled_by(route.passes.size, i => i)
+  for place, step in route.steps {
+    planned = route.passes[step.pass].track
+    expect step.track.length().is_near(planned.length(), 0.001)
+    expect step.track.tightest() == planned.tightest()
+    expect step.track.nearest(planned.pose_at(planned.length() / 3.0).at).away < 0.001
+    if place == 0 { continue }
+
+    turn = step.turn else panic("every later step has a turn")
+    expect is_same(turn.track.start(), route.steps[place - 1].track.end())
+    expect is_same(turn.track.end(), step.track.start())
+    radius = machine.turning_radius
+    expect surveyed_radius(turn.track, max(radius / 2.0, 2.0)) >= 0.98 * radius
+    expect turn.is_blocked or least_clearance(turn.track, paddock) >= machine.half_width() - 0.35
+  }
+}
+
+fn is_same(a: Pose, b: Pose) -> Bool {
+  a.at.distance_to(b.at) < 0.01 and a.heading.distance_to(b.heading) < 0.01
+}
