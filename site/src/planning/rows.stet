@@ -1,0 +1,125 @@
+// Measures one row of ground, which is a thin east-west slice of the paddock. Positions here are
+// whole centimeters, so that the sums are exact and can be proved.
+
+// The centimeters from `from` up to, but not including, `to`.
+pub data Span { from: Int, to: Int }
+
+pub data Row {
+  // Centimeters that are sown at all, and those of them that are sown more than once.
+  covered: Int = 0,
+  doubled: Int = 0,
+  // Centimeters of sowing, counting each time over.
+  sowing: Int = 0,
+  gaps: List<Span> = [],
+  overlaps: List<Span> = [],
+}
+
+spec fn times_sown(swaths: [Span], x: Int) -> Int {
+  swaths.count(swath => swath.from <= x < swath.to)
+}
+
+// Goes through the centimeters one by one, and counts those that are sown at least `times` times.
+spec fn length_sown(swaths: [Span], times: Int, from: Int, to: Int) -> Int {
+  decreases to - from
+
+  if to <= from { return 0 }
+  length_sown(swaths, times, from, to - 1) + Int(times_sown(swaths, to - 1) >= times)
+}
+
+pub fn measure(ground: Span, swaths: [Span]) -> Row {
+  require ground.from <= ground.to
+
+  // Overlap is counted only once in what's covered, however many swaths lie on it.
+  claim result.covered == length_sown(swaths, 1, ground.from, ground.to)
+  claim result.doubled == length_sown(swaths, 2, ground.from, ground.to)
+
+  // So no amount of driving covers more ground than there is.
+  claim 0 <= result.covered <= ground.to - ground.from
+
+  sorted = swaths.sorted_by(swath => swath.from)
+  proof order_is_irrelevant(sorted, swaths, 1, ground.from, ground.to)
+  proof order_is_irrelevant(sorted, swaths, 2, ground.from, ground.to)
+  sweep(ground, sorted)
+}
+
+fn sweep(ground: Span, swaths: [Span]) -> Row {
+  require ground.from <= ground.to
+  proved require every i in 1..swaths.size { swaths[i - 1].from <= swaths[i].from }
+  claim result.covered == length_sown(swaths, 1, ground.from, ground.to)
+  claim result.doubled == length_sown(swaths, 2, ground.from, ground.to)
+  claim 0 <= result.covered <= ground.to - ground.from
+
+  // From the latest swath's start, the ground is sown up to `once`, and sown again up to `twice`.
+  var row = Row {}, once = ground.from, twice = ground.from
+  proof nothing_is_sown(swaths[..0], ground.from, ground.to)
+  for at, swath in swaths {
+    invariant ground.from <= twice <= once <= ground.to
+    invariant 0 <= row.covered <= once - ground.from
+    invariant row.covered == length_sown(swaths[..at], 1, ground.from, ground.to)
+    invariant row.doubled == length_sown(swaths[..at], 2, ground.from, ground.to)
+    invariant every x in ground.from..ground.to {
+      if at == 0 or x >= swaths[at - 1].from {
+        min(times_sown(swaths[..at], x), 2) == Int(x < once) + Int(x < twice)
+      }
+    }
+
+    (from, to) = (max(swath.from, ground.from), min(swath.to, ground.to))
+    fresh = Span { from: max(from, once), to }
+    again = Span { from: max(from, twice), to: min(to, once) }
+    prove every x in ground.from..ground.to {
+      times_sown(swaths[..at + 1], x) == times_sown(swaths[..at], x) + Int(from <= x < to)
+    }
+
+    proof grows_by(swaths[..at], swaths[..at + 1], 1, fresh, ground.from, ground.to)
+    proof grows_by(swaths[..at], swaths[..at + 1], 2, again, ground.from, ground.to)
+    if from >= to { continue }
+
+    if from > once { row.gaps.push(Span { from: once, to: from }) }
+    if again.from < again.to {
+      add_joined(edit row.overlaps, again)
+      row.doubled += again.to - again.from
+      twice = again.to
+    }
+
+    row.covered += max(fresh.to - fresh.from, 0)
+    row.sowing += to - from
+    once = max(once, to)
+  }
+
+  if once < ground.to { row.gaps.push(Span { from: once, to: ground.to }) }
+  row
+}
+
+fn add_joined(edit spans: List<Span>, span: Span) {
+  if spans.last()?.to == span.from { spans[spans.size - 1].to = span.to } else { spans.push(span) }
+}
+
+proof fn nothing_is_sown(swaths: [Span], from: Int, to: Int) {
+  require swaths.is_empty()
+  claim length_sown(swaths, 1, from, to) == 0 and length_sown(swaths, 2, from, to) == 0
+  decreases to - from
+
+  if from < to { nothing_is_sown(swaths, from, to - 1) }
+}
+
+// If the centimeters that newly reach a count are just those of `gain`, the length grows by those.
+proof fn grows_by(before: [Span], after: [Span], times: Int, gain: Span, from: Int, to: Int) {
+  require every x in from..to {
+    Int(times_sown(after, x) >= times)
+      == Int(times_sown(before, x) >= times) + Int(gain.from <= x < gain.to)
+  }
+
+  claim length_sown(after, times, from, to)
+    == length_sown(before, times, from, to) + max(min(gain.to, to) - max(gain.from, from), 0)
+  decreases to - from
+
+  if from < to { grows_by(before, after, times, gain, from, to - 1) }
+}
+
+proof fn order_is_irrelevant(sorted: [Span], swaths: [Span], times: Int, from: Int, to: Int) {
+  require is_permutation(sorted, swaths)
+  claim length_sown(sorted, times, from, to) == length_sown(swaths, times, from, to)
+  decreases to - from
+
+  if from < to { order_is_irrelevant(sorted, swaths, times, from, to - 1) }
+}
