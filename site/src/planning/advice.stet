@@ -1,0 +1,71 @@
+// Puts a price on each layout, and recommends one.
+import json { Json }
+import ./layout { Layout }
+
+pub const square_meters_per_hectare = 10_000.0
+
+pub type Rate = F64 where 0.0 <= it <= 100_000.0, "Enter a number from 0 to 100,000."
+
+// `seed_rate` is in kilograms a hectare, and the rest are in dollars.
+pub data Prices {
+  seed_rate: Rate = 80.0,
+  per_seed_kilogram: Rate = 0.75,
+  per_kilometer: Rate = 18.0,
+  per_turn: Rate = 1.5,
+  per_missed_hectare: Rate = 300.0,
+}
+
+pub Prices is Json
+
+pub fn wasted_seed(layout: Layout, prices: Prices) -> F64 {
+  layout.areas.extra / square_meters_per_hectare * prices.seed_rate
+}
+
+// In whole dollars. Missed ground has a price, or the cheapest layout would be one that sows least.
+pub fn cost(layout: Layout, prices: Prices) -> Int {
+  driving = layout.route.length() / 1000.0 * prices.per_kilometer
+  turning = F64(layout.route.turn_count()) * prices.per_turn
+  seed = wasted_seed(layout, prices) * prices.per_seed_kilogram
+  lost_crop = layout.areas.missed / square_meters_per_hectare * prices.per_missed_hectare
+  (driving + turning + seed + lost_crop).round().to_int() else panic("every price is bounded")
+}
+
+// The position of the cheapest layout that can be driven, or of the first such if they tie.
+pub fn recommend(layouts: [Frozen<Layout>], prices: Prices) -> Size? {
+  claim (result is none) == every layout in layouts { layout.verdict() != :drivable }
+  claim if result is some(best) {
+    best < layouts.size and layouts[best].verdict() == :drivable and every other in layouts {
+      other.verdict() != :drivable or cost(layouts[best], prices) <= cost(other, prices)
+    }
+  }
+
+  // Whatever it would save, nobody is sent round a bend that their machine can't follow.
+  claim if result is some(best) {
+    every pass in layouts[best].route.passes {
+      every waypoint in pass.track.waypoints {
+        waypoint.radius >= layouts[best].machine.turning_radius
+      }
+    }
+  }
+
+  // Nor into a turn that's known to hit something.
+  claim if result is some(best) {
+    every step in layouts[best].route.steps {
+      if step.turn is some(turn) { not turn.is_blocked }
+    }
+  }
+
+  cheapest(layouts.map(it => if it.verdict() == :drivable { cost(it, prices) } else { none }))
+}
+
+fn cheapest(costs: [Int?]) -> Size? {
+  claim (result is none) == every cost in costs { cost is none }
+  claim if result is some(best) {
+    best < costs.size
+      and costs[best] is some(least)
+      and every cost in costs { least <= (cost else least) }
+  }
+
+  least = try costs.filter_map(it => it).min()
+  costs.find(least)
+}

@@ -1,0 +1,69 @@
+import math { pi }
+import ../geometry/point { Point }
+import ./fixtures { ragged_paddock, rectangle, some_guide, some_machine, surveyed_radius }
+import ./guide { Guide }
+import ./layout { Job }
+import ./machine { Machine }
+
+const seeder = Machine { width: 10.0, turning_radius: 5.0 }
+const along: Guide = [Point(0, 25), Point(300, 25)]
+const across: Guide = [Point(25, 0), Point(25, 100)]
+const kinked: Guide = [Point(0, 45), Point(140, 27), Point(150, 25), Point(160, 27), Point(300, 45)]
+
+fn layouts_for(guides: [Guide], machine: Machine = seeder) -> List<Frozen<Layout>> {
+  job = Job(rectangle(300, 100), machine)
+  guides.map(guide => Frozen.of(Layout(job, guide)))
+}
+
+test "passes that fit a rectangle exactly miss only what the laps leave in the corners" {
+  areas = layouts_for([along])[0].areas
+  expect areas.arable == 30_000.0 and areas.doubled < 0.5
+
+  // The outer wing rounds each of eight corners at a radius of 10.05 m.
+  expect areas.missed.is_near(2.0 * (4.0 - pi) * 10.05 * 10.05, 2.0)
+}
+
+test "a cost adds up driving, turns and missed ground" {
+  // There are 1,560 m of passes, 1,423 m of laps and about 110 m of turns, and 174 m² is missed.
+  layout = layouts_for([along])[0]
+  free = Prices { per_kilometer: 0.0, per_turn: 0.0, per_missed_hectare: 0.0 }
+  expect cost(layout, Prices { ..free, per_kilometer: 10.0 }) == 31
+  expect cost(layout, Prices { ..free, per_turn: 3.0, per_missed_hectare: 1000.0 }) == 21 + 17
+}
+
+test "long passes beat short ones, and the first of equals wins" {
+  expect recommend(layouts_for([across, along, along]), Prices {}) == 1
+}
+
+test "a layout that's too tight isn't recommended, though it's cheaper" {
+  layouts = layouts_for([kinked, across])
+  prices = Prices { per_turn: 10.0 }
+  expect layouts[0].verdict() == :too_tight and cost(layouts[0], prices) < cost(layouts[1], prices)
+  expect recommend(layouts, prices) == 1
+}
+
+test "if nothing can be driven, nothing is recommended" {
+  expect recommend([], Prices {}) is none
+  expect recommend(layouts_for([kinked]), Prices {}) is none
+
+  cramped = layouts_for([along], Machine { ..seeder, turning_radius: 9.0, laps: 1 })
+  expect cramped[0].verdict() == :no_room and recommend(cramped, Prices {}) is none
+
+  all_strip = layouts_for([along], Machine { ..seeder, laps: 6 })
+  expect all_strip[0].verdict() == :no_passes and recommend(all_strip, Prices {}) is none
+}
+
+test "a survey of a recommended layout finds no bend that's too tight" (
+  ground: u32,
+  rig: u32,
+  line: u32,
+) {
+  machine = some_machine(rig)
+  layout = Frozen.of(Layout(Job(ragged_paddock(ground), machine), some_guide(line)))
+  expect 0.0 <= layout.areas.doubled <= layout.areas.covered <= layout.areas.arable
+  if recommend([layout], Prices {}) is none { return }
+  for step in layout.route.steps {
+    expect surveyed_radius(step.track, max(machine.turning_radius / 2.0, 2.0))
+      >= 0.98 * machine.turning_radius
+  }
+}

@@ -1,0 +1,62 @@
+// All that follows from one guidance line.
+import ./coverage { Areas, Coverage }
+import ./guide { Guide }
+import ./headland
+import ./machine { Machine }
+import ./paddock { Paddock }
+import ./passes { Pass }
+import ./route { Route }
+
+// A paddock and a machine, with the laps that all their layouts share.
+pub type Job { pub readonly paddock: Paddock, pub readonly machine: Machine, laps: List<Pass> }
+
+pub fn Job.new(paddock: Paddock, machine: Machine) -> Job {
+  Job { paddock, machine, laps: headland.laps(paddock, machine) }
+}
+
+pub fn Job.passes_along(self, handles: Guide) -> List<Pass> {
+  passes.across(guide.master(handles, @paddock), @paddock, @machine)
+}
+
+// A layout holds the machine that it was made for, so it can't be judged against another.
+pub type Layout {
+  pub readonly guide: Guide,
+  pub readonly machine: Machine,
+  pub readonly route: Route,
+  pub readonly coverage: Coverage,
+  pub readonly areas: Areas,
+}
+
+pub fn Layout.new(job: Job, handles: Guide) -> Layout {
+  route = Route(job.passes_along(handles), job.laps, job.paddock, job.machine)
+  sown = coverage.measure(route.steps.map(step => step.track), job.machine.width, job.paddock)
+  Layout { guide: handles, machine: job.machine, route, coverage: sown, areas: sown.areas() }
+}
+
+pub fn can_follow(pass: Pass, machine: Machine) -> Bool {
+  limit = machine.bend_limit()
+  pass.track.waypoints.all(waypoint => waypoint.radius >= limit)
+}
+
+pub fn Layout.tight_pass_count(self) -> Int {
+  @route.passes.count(pass => not can_follow(pass, @machine))
+}
+
+pub fn Layout.blocked_turn_count(self) -> Int { @route.steps.count(step => step.is_blocked()) }
+pub fn Layout.lap_count(self) -> Int { @route.passes.count(pass => pass.course is :lap(_)) }
+
+// The radius of the tightest bend that the line leads to. The laps don't depend on the line.
+pub fn Layout.tightest_bend(self) -> F64? {
+  @route.passes
+    .filter_map(pass => if pass.course is :line(_) { pass.track.tightest() } else { none })
+    .min()
+}
+
+pub type Verdict = drivable | too_tight | no_room | no_passes
+
+pub fn Layout.verdict(self) -> Verdict {
+  if not @route.passes.all(pass => can_follow(pass, @machine)) { return :too_tight }
+  if @route.passes.all(pass => pass.course is :lap(_)) { return :no_passes }
+  if @route.steps.any(step => step.is_blocked()) { return :no_room }
+  :drivable
+}
