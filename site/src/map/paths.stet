@@ -1,0 +1,52 @@
+// Writes shapes as SVG path data, in meters.
+import ../geometry/point { Point }
+import ../geometry/track { Track }
+
+// Waypoints are dropped until the heading has swung by about a degree.
+const least_swing = 0.02
+const longest_chord = 40.0
+
+pub fn line(points: [Point]) -> Text {
+  var data = ""
+  for i, point in points {
+    data.add("{if i == 0 { "M" } else { "L" }}{tenths(point.x)} {tenths(point.y)}")
+  }
+
+  data
+}
+
+fn tenths(meters: F64) -> F64 { (meters * 10.0).round() / 10.0 }
+
+pub fn polygons(outlines: [List<Point>]) -> Text { outlines.map(it => line(it) + "Z").join("") }
+
+pub fn track(track: Track) -> Text {
+  var last = track.start(), points: List<Point> = [track.start().at]
+  for waypoint in track.waypoints {
+    pose = waypoint.pose
+    swing = pose.heading.distance_to(last.heading)
+    is_far = swing > 1e-9 and pose.at.distance_to(last.at) > longest_chord
+    if swing > least_swing or is_far or waypoint.radius == 0.0 {
+      points.push(pose.at)
+      last = pose
+    }
+  }
+
+  points.push(track.end().at)
+  line(points)
+}
+
+// The parts of a track whose radius is under `limit`.
+pub fn tight_parts(track: Track, limit: F64) -> Text {
+  var data = "", part = List<Point>()
+  for i, waypoint in track.waypoints {
+    if waypoint.radius >= limit { continue }
+    part.push(waypoint.pose.at)
+    if (track.waypoints.get(i + 1)?.radius else limit) < limit { continue }
+
+    // The last point is repeated, so that a part with only one still shows as a dot.
+    data.add(line(part + [waypoint.pose.at]))
+    part.clear()
+  }
+
+  data
+}

@@ -1,0 +1,47 @@
+import test_tabs { css, open_tab }
+import ../geometry/polygon
+import ../pages { drawn, open_with, plain_project }
+import ../planning/fixtures { rectangle }
+import ../planning/machine { Machine }
+import ../project { Project }
+
+with test_tabs
+
+test "the first screen has a paddock, with trees and trouble to look at" {
+  tab = open_tab("/")
+  expect tab.count(css(".tree")) == 2 and not drawn(tab, "tight").is_empty()
+}
+
+test "the map draws each pass once, with a turn from its end to the next one's start" {
+  tab = open_with(plain_project())
+  (passes, turns) = (drawn(tab, "passes"), drawn(tab, "turns"))
+  expect passes.size == 8 and turns.size == 7
+  expect passes[..2] == [[Point(20, 25), Point(280, 25)], [Point(280, 35), Point(20, 35)]]
+  for i, turn in turns {
+    expect turn.first() == passes[i].last() and turn.last() == passes[i + 1].first()
+  }
+
+  expect drawn(tab, "tight").is_empty() and drawn(tab, "blocked").is_empty()
+}
+
+test "a line that's 3 m too far south misses a strip in the north, and doubles one in the south" {
+  tab = open_with(Project { ..plain_project(), guide: [Point(50, 48), Point(250, 48)] })
+  (class, expected) = each(("missed", [20.5, 21.5, 22.5]), ("doubled", [80.5, 81.5, 82.5]))
+  shapes = drawn(tab, class)
+  levels = List.filled_by(100, y => F64(y) + 0.5)
+  expect levels.filter(y => shapes.any(it => polygon.depth(it, Point(150, y)) > 0.0)) == expected
+}
+
+test "the bends that are too tight are marked where they are" {
+  // This arch's radius is 177.8 m at y = 100, so it's under 20 m from the 16th pass inside it.
+  // The strip leaves room for three such passes, the last of which has folded into a corner.
+  tab = open_with(Project {
+    paddock: rectangle(1000, 305),
+    guide: [Point(100, 400), Point(500, 100), Point(900, 400)],
+    machine: Machine { width: 10.0, turning_radius: 20.0 },
+  })
+
+  marks = drawn(tab, "tight").map(it => polygon.bounds(it))
+  expect marks.size == 3
+  expect marks.all(it => it.middle().x.is_near(500.0, 0.2)) and marks[0].low.y == 260.0
+}

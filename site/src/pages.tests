@@ -1,0 +1,35 @@
+// What the page tests share: a paddock whose figures can be worked out by hand, and ways to read
+// the map.
+import json
+import test_tabs { BrowserTab, css, open_blank_tab }
+import ./geometry/point { Point }
+import ./planning/fixtures { rectangle }
+import ./planning/machine { Machine }
+import ./project { Project }
+
+// This has six passes of 260 m, at y = 25, 35 and so on, inside laps of 751.3 m and 671.3 m.
+pub fn plain_project() -> Project {
+  Project {
+    paddock: rectangle(300, 100),
+    guide: [Point(50, 45), Point(250, 45)],
+    machine: Machine { width: 10.0, turning_radius: 5.0 },
+  }
+}
+
+pub fn open_with(project: Project) -> BrowserTab {
+  tab = open_blank_tab()
+  tab.store(:local, "project", json.encode(project))
+  tab.visit("/")
+  tab
+}
+
+// The points of each piece of the path that has this class.
+pub fn drawn(tab: BrowserTab, class: Str) -> List<List<Point>> {
+  data = tab.attribute(css("path.{class}"), "d") else ""
+  data.replace("Z", "").split('M').list()[1..].map(piece => piece.split('L').list().map(read_point))
+}
+
+fn read_point(text: Str) -> Point {
+  [some(x), some(y)] = text.split(' ').list().map(it => it.to_float()) else panic("not a point")
+  Point(x, y)
+}
