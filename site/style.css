@@ -32,6 +32,16 @@
 main { flex: 1; min-height: 0; display: grid; grid-template-columns: minmax(0, 1fr) 32rem; }
 .field { display: flex; flex-direction: column; min-height: 0; }
 
+.panel {
+  display: flex;
+  flex-direction: column;
+  gap: 0.85rem;
+  padding: 0.85rem 1rem;
+  overflow-y: auto;
+  border-inline-start: 1px solid var(--border);
+}
+.panel > * { flex: none; }
+
 @media (width < 60rem) {
   .app { height: auto; }
   main { display: block; }

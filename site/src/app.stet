@@ -1,4 +1,7 @@
+import widgets/tooltips
 import ./map/map { PaddockMap }
+import ./panel/figures { Figures, VerdictCard }
+import ./panel/settings { MachineFields }
 
 view Page() {
   <div class="app">
@@ -8,6 +11,12 @@ view Page() {
     </header>
     <main>
       <section class="field" aria-label="Paddock"><PaddockMap/></section>
+      <div class="panel">
+        <MachineFields/>
+        <VerdictCard/>
+        <Figures/>
+      </div>
     </main>
+    <tooltips.Tooltips/>
   </div>
 }

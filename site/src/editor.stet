@@ -1,6 +1,7 @@
 // The project that's open, and the layout that follows from it.
 import storage
 import ./planning/layout { Job, Layout }
+import ./project { Project }
 import ./samples { Sample }
 
 live saved = storage.slot("project", Sample.creek.project())
@@ -15,3 +16,9 @@ pub live prices = @project.prices
 
 pub live job = Frozen.of(Job(@paddock, @machine))
 pub live layout = Frozen.of(Layout(@job, @guide))
+
+pub fn change(make_change: fn(edit Project)) {
+  var changed = copy @project
+  make_change(edit changed)
+  @saved.set(changed)
+}

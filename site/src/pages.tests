@@ -33,3 +33,21 @@ fn read_point(text: Str) -> Point {
   [some(x), some(y)] = text.split(' ').list().map(it => it.to_float()) else panic("not a point")
   Point(x, y)
 }
+
+pub fn enter(tab: BrowserTab, field: Str, text: Str) {
+  tab.type(field, text)
+  tab.press("enter")
+}
+
+pub fn figures(tab: BrowserTab) -> List<Text> { tab.texts(css(".figures > div")) }
+pub fn verdict(tab: BrowserTab) -> Text { tab.texts(css(".verdict h2"))[0] }
+
+// This arch's radius is 177.8 m at y = 100, so it's under 20 m from the 16th pass inside it. The
+// strip leaves room for three such passes, the last of which has folded into a corner.
+pub fn arched_project() -> Project {
+  Project {
+    paddock: rectangle(1000, 305),
+    guide: [Point(100, 400), Point(500, 100), Point(900, 400)],
+    machine: Machine { width: 10.0, turning_radius: 20.0 },
+  }
+}

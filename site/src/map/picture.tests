@@ -1,8 +1,6 @@
 import test_tabs { css, open_tab }
 import ../geometry/polygon
-import ../pages { drawn, open_with, plain_project }
-import ../planning/fixtures { rectangle }
-import ../planning/machine { Machine }
+import ../pages { arched_project, drawn, open_with, plain_project }
 import ../project { Project }
 
 with test_tabs
@@ -33,13 +31,7 @@ test "a line that's 3 m too far south misses a strip in the north, and doubles o
 }
 
 test "the bends that are too tight are marked where they are" {
-  // This arch's radius is 177.8 m at y = 100, so it's under 20 m from the 16th pass inside it.
-  // The strip leaves room for three such passes, the last of which has folded into a corner.
-  tab = open_with(Project {
-    paddock: rectangle(1000, 305),
-    guide: [Point(100, 400), Point(500, 100), Point(900, 400)],
-    machine: Machine { width: 10.0, turning_radius: 20.0 },
-  })
+  tab = open_with(arched_project())
 
   marks = drawn(tab, "tight").map(it => polygon.bounds(it))
   expect marks.size == 3

@@ -1,0 +1,55 @@
+import test_tabs { css }
+import ../geometry/point { Point }
+import ../pages { arched_project, drawn, enter, figures, open_with, plain_project, verdict }
+import ../project { Project }
+
+with test_tabs
+
+test "the figures for a line that's 3 m out are those worked out by hand" {
+  // 3 m by 260 m is sown twice, and as much is missed, as well as 173 m² in the laps' corners.
+  tab = open_with(Project { ..plain_project(), guide: [Point(50, 48), Point(250, 48)] })
+  expect verdict(tab) == "The machine can drive this"
+  expect figures(tab) == [
+    "Distance 3.1 km 0.1 km not sowing",
+    "Turns 7 6 passes, 2 laps",
+    "Seed sown twice 6 kg on 0.08 ha",
+    "Covered 2.90 ha of 3.00 ha",
+    "Missed 0.10 ha 3.2% of the ground",
+    "Cost $99 driving and waste",  // Driving is $55.60, turns $10.50, seed $4.70 and crop $28.60.
+  ]
+}
+
+test "the verdict follows the turning radius" {
+  tab = open_with(arched_project())
+  expect verdict(tab) == "3 passes bend too tightly"
+  expect tab.is_visible("The tightest bend is a corner. The machine needs a radius of 20 m.")
+  enter(tab, "Turning radius (m)", "7.7")
+  expect verdict(tab) == "1 pass bends too tightly"
+}
+
+test "turns that don't fit are marked, until the strip is widened as the page suggests" {
+  tab = open_with(plain_project())
+  enter(tab, "Turning radius (m)", "9")
+  enter(tab, "Strip (laps)", "1")
+  expect verdict(tab) == "8 turns have no room" and drawn(tab, "blocked").size == 8
+  enter(tab, "Strip (laps)", "2")
+  expect verdict(tab) == "The machine can drive this"
+  enter(tab, "Strip (laps)", "5")
+  expect verdict(tab) == "There's no room for a pass"
+}
+
+test "lifting late adds the pass that sows a narrow gap" {
+  tab = open_with(Project { ..plain_project(), guide: [Point(50, 48), Point(250, 48)] })
+  tab.type("Lift the seeder", "Late: fewer gaps")
+  expect figures(tab)[1..3] == ["Turns 8 7 passes, 2 laps", "Seed sown twice 21 kg on 0.26 ha"]
+}
+
+test "a width is kept after a reload, and one that makes no sense is turned down" {
+  tab = open_with(plain_project())
+  enter(tab, "Width (m)", "12")
+  tab.type("Width (m)", each("0", "wide", "", "41"))
+  tab.click(css("h1"))
+  expect tab.value("Width (m)") == "12"
+  tab.reload()
+  expect tab.value("Width (m)") == "12" and figures(tab)[1] == "Turns 5 4 passes, 2 laps"
+}
