@@ -29,6 +29,13 @@ pub fn clockwise(corners: [Point]) -> List<Point> {
   if is_clockwise(corners) { corners } else { corners.reversed() }
 }
 
+// The edges from the longest down, each with the inside on its right.
+pub fn longest_edges(corners: [Point]) -> List<Edge> {
+  var sides = edges(clockwise(corners))
+  sides.sort_with((a, b) => a.length() > b.length())
+  sides
+}
+
 // The distance to the nearest edge, which is negative for a point outside.
 pub fn depth(corners: [Point], point: Point) -> F64 {
   var nearest = F64.infinity(), is_inside = false

@@ -16,15 +16,21 @@ type Cubic { from: Point, to: Point, from_pull: Point, to_pull: Point }
 pub fn stations(pegs: [Point], spacing: F64) -> List<Station> {
   require pegs.size >= 2
 
-  pulls = pulls_at(pegs)
-  var found = List<Station>()
-  for i in 1..pegs.size {
-    cubic = Cubic { from: pegs[i - 1], to: pegs[i], from_pull: pulls[i - 1], to_pull: pulls[i] }
-    if i == 1 { found.push(cubic.station(0.0)) }
-    cubic.sample(edit found, 0.0, 1.0, spacing, 0)
-  }
+  spans = cubics(pegs)
+  var found: List<Station> = [spans[0].station(0.0)]
+  for cubic in spans { cubic.sample(edit found, 0.0, 1.0, spacing, 0) }
 
   found
+}
+
+// The points of the spline that are halfway from each peg to the next.
+pub fn middles(pegs: [Point]) -> List<Point> { cubics(pegs).map(it => it.station(0.5).pose.at) }
+
+fn cubics(pegs: [Point]) -> List<Cubic> {
+  pulls = pulls_at(pegs)
+  List.filled_by(pegs.size - 1, i => {
+    Cubic { from: pegs[i], to: pegs[i + 1], from_pull: pulls[i], to_pull: pulls[i + 1] }
+  })
 }
 
 // Solves the spline's tridiagonal equations, by a sweep forward and one back.
