@@ -28,6 +28,7 @@
 }
 .top h1 { margin: 0; font-size: 1.35rem; white-space: nowrap; }
 .top p { margin: 0; }
+.top .actions { display: flex; gap: 0.15rem; margin-inline-start: auto; }
 
 main { flex: 1; min-height: 0; display: grid; grid-template-columns: minmax(0, 1fr) 32rem; }
 .field { display: flex; flex-direction: column; min-height: 0; }

@@ -1,14 +1,15 @@
+import icons { Icon }
+import widgets/toasts
 import widgets/tooltips
+import ./commands
+import ./editor
 import ./map/map { PaddockMap }
 import ./panel/figures { Figures, VerdictCard }
 import ./panel/settings { MachineFields }
 
 view Page() {
-  <div class="app">
-    <header class="top">
-      <h1>"Curved Passes"</h1>
-      <p class="muted wide-only">"Bend one line, and see the whole paddock sown."</p>
-    </header>
+  <div class="app" on.keydown={commands.press(event)}>
+    <TopBar/>
     <main>
       <section class="field" aria-label="Paddock"><PaddockMap/></section>
       <div class="panel">
@@ -17,6 +18,34 @@ view Page() {
         <Figures/>
       </div>
     </main>
+    <toasts.ToastList/>
     <tooltips.Tooltips/>
   </div>
+}
+
+view TopBar() {
+  <header class="top">
+    <h1>"Curved Passes"</h1>
+    <p class="muted wide-only">"Bend one line, and see the whole paddock sown."</p>
+    <div class="actions">
+      <button
+        class="ghost icon"
+        aria-label="Undo"
+        data-tip="Undo"
+        disabled={not editor.history.can_undo()}
+        on.click={editor.go_back()}
+      >
+        <Icon name={icons.undo_2}/>
+      </button>
+      <button
+        class="ghost icon"
+        aria-label="Redo"
+        data-tip="Redo"
+        disabled={not editor.history.can_redo()}
+        on.click={editor.go_forward()}
+      >
+        <Icon name={icons.redo_2}/>
+      </button>
+    </div>
+  </header>
 }

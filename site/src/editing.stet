@@ -15,6 +15,15 @@ pub type Part = line | handle(Int) | corner(Int) | tree(Int) | rim(Int)
 
 pub data Refusal { reason: Text }
 
+pub fn exists(project: Project, part: Part) -> Bool {
+  match part {
+    :line => true
+    :handle(i) => i < project.guide.size
+    :corner(i) => i < project.paddock.fence.size
+    :tree(i) | :rim(i) => i < project.paddock.trees.size
+  }
+}
+
 pub fn position(project: Project, part: Part) -> Point {
   trees = project.paddock.trees
   match part {

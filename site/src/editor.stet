@@ -1,12 +1,17 @@
-// The project that's open, and the layout that follows from it.
+// The project that's open, its history, and the layout that follows from it.
 import storage
+import extra/undo
 import ./planning/layout { Job, Layout }
 import ./project { Project }
 import ./samples { Sample }
 
-live saved = storage.slot("project", Sample.creek.project())
+live saved = storage.slot("project", Sample.creek.project(), on.outside_change: start_afresh())
+pub var history = undo.History<Project>.new(max_steps: 200)
 
-pub live project = @saved.value
+// What a drag would make of the project. It's shown, but isn't saved until the drag ends.
+pub var draft: Project? = none
+
+pub live project = @draft else @saved.value
 
 // Each part has a name of its own, so that a change to one doesn't redo the work for the others.
 pub live paddock = @project.paddock
@@ -17,8 +22,37 @@ pub live prices = @project.prices
 pub live job = Frozen.of(Job(@paddock, @machine))
 pub live layout = Frozen.of(Layout(@job, @guide))
 
+// Saves a project, as one step for Undo.
+pub fn commit(changed: Project) {
+  @draft = none
+  if changed == @saved.value { return }
+  @history.record(@saved.value)
+  @saved.set(changed)
+}
+
 pub fn change(make_change: fn(edit Project)) {
   var changed = copy @project
   make_change(edit changed)
-  @saved.set(changed)
+  commit(changed)
+}
+
+pub fn preview(changed: Project?) { @draft = changed }
+
+// In the middle of a drag, this takes back just the drag.
+pub fn go_back() {
+  if @draft.take() is not none { return }
+  var earlier = copy @saved.value
+  if @history.undo(edit earlier) { @saved.set(earlier) }
+}
+
+pub fn go_forward() {
+  @draft = none
+  var later = copy @saved.value
+  if @history.redo(edit later) { @saved.set(later) }
+}
+
+// Once another tab has saved, an Undo or a drag here would erase its work.
+fn start_afresh() {
+  @history.clear()
+  @draft = none
 }

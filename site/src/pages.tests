@@ -51,3 +51,27 @@ pub fn arched_project() -> Project {
     machine: Machine { width: 10.0, turning_radius: 20.0 },
   }
 }
+
+pub fn saved(tab: BrowserTab) -> Project {
+  json.try_decode<Project>(tab.stored(:local, "project") else "") else panic("nothing is saved")
+}
+
+// Presses at one point of the ground and moves to another, without letting go.
+pub fn pull(tab: BrowserTab, from: Point, to: Point) {
+  tab.point_at(css("#map"), from.x, from.y)
+  tab.pointer_down()
+  tab.point_at(css("#map"), to.x, to.y)
+}
+
+pub fn drag(tab: BrowserTab, from: Point, to: Point) {
+  pull(tab, from, to)
+  tab.pointer_up()
+}
+
+pub fn click_at(tab: BrowserTab, at: Point) { drag(tab, at, at) }
+
+// The pointer moves by pixels, so what it puts down is only near where it was aimed.
+pub fn are_near(found: [Point], expected: [Point]) -> Bool {
+  found.size == expected.size
+    and List.filled_by(found.size, i => found[i].distance_to(expected[i])).all(it => it < 1.0)
+}

@@ -1,8 +1,14 @@
 // The map, and the controls that float over it.
+import icons { Icon }
 import page
+import extra/gestures
+import extra/zoomable/buttons
 import ../editor
+import ../units
 import ./camera
+import ./handles { Handles }
 import ./picture { Picture }
+import ./tools { Tool }
 
 pub view PaddockMap() {
   task follow_size {
@@ -12,8 +18,68 @@ pub view PaddockMap() {
   }
 
   <div class="map">
-    <svg id="map" viewBox={camera.view_box} role="group" aria-label="Map of the paddock">
+    <Toolbar/>
+    <svg
+      id="map"
+      class.aiming={tools.tool == :trees}
+      viewBox={camera.view_box}
+      role="group"
+      tabindex="-1"
+      aria-label="Map of the paddock"
+      on.pointerdown={tools.press(event)}
+      on.pointermove={tools.move(event)}
+      on.pointerup={tools.lift(event)}
+      on.pointercancel={tools.interrupt(event)}
+      on.wheel.prevent={camera.follow(gestures.wheel(event, always_zooms: true))}
+      on.keydown={tools.nudge(event)}
+    >
       <Picture paddock={editor.paddock} layout={editor.layout} pixel={camera.pixel}/>
+      <Handles/>
     </svg>
+    <Legend/>
+    <buttons.Buttons
+      can_zoom_in={camera.zoom.scale < camera.most_zoom}
+      can_zoom_out={true}
+      on.zoom={if value == 0.0 { camera.fit() } else { camera.zoom_by(value) }}
+    />
+  </div>
+}
+
+view Toolbar() {
+  <div class="toolbar">
+    <div class="segmented" role="group" aria-label="What to edit">
+      <ToolButton tool={:line}><Icon name={icons.spline}/></ToolButton>
+      <ToolButton tool={:fence}><Icon name={icons.fence}/></ToolButton>
+      <ToolButton tool={:trees}><Icon name={icons.tree_deciduous}/></ToolButton>
+    </div>
+    if tools.selected is some(part) and part != :line {
+      <button on.click={tools.remove_selected()}><Icon name={icons.trash}/>"Remove"</button>
+    }
+    <p class="hint" class.objection={tools.objection is not none}>
+      {tools.objection else tools.tool.hint}
+    </p>
+  </div>
+}
+
+view ToolButton(tool: Tool, children: view()) {
+  <button aria-pressed={tools.tool == tool} on.click={tools.use_tool(tool)}>
+    children() {tool.label}
+  </button>
+}
+
+view Legend() {
+  live meters = [1000.0, 500.0, 200.0, 100.0, 50.0, 20.0, 10.0, 5.0, 2.0].first_where(
+    it => it <= 130.0 * camera.pixel
+  ) else 1.0
+
+  <div class="legend">
+    <div class="scale" style.width="{@meters / camera.pixel}px">{units.entered(@meters)}</div>
+    <ul>
+      <li class="key-strip">"Turning strip"</li>
+      <li class="key-doubled">"Sown twice"</li>
+      <li class="key-missed">"Missed"</li>
+      <li class="key-tight">"Too tight"</li>
+      <li class="key-blocked">"No room"</li>
+    </ul>
   </div>
 }

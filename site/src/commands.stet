@@ -1,0 +1,35 @@
+// The keyboard shortcuts.
+import widgets/shortcuts { Command }
+import ./editor
+import ./map/camera
+import ./map/tools { Tool }
+
+pub type Action = undo | redo | use_tool(Tool) | remove | cancel | fit
+
+pub const all: List<Command<Action>> = [
+  Command { id: :use_tool(:line), label: "Edit the line", keys: "l" },
+  Command { id: :use_tool(:fence), label: "Edit the fence", keys: "f" },
+  Command { id: :use_tool(:trees), label: "Edit the trees", keys: "t" },
+  Command { id: :remove, label: "Remove what's selected", keys: "delete" },
+  Command { id: :cancel, label: "Cancel", keys: "escape" },
+  Command { id: :fit, label: "Show the whole paddock", keys: "0" },
+  Command { id: :undo, label: "Undo", keys: "mod+z" },
+  Command { id: :redo, label: "Redo", keys: "mod+shift+z" },
+]
+
+// A Mac's Delete key is a Backspace.
+const backspace = Command { id: Action.remove, label: "Remove what's selected", keys: "backspace" }
+
+var listener = shortcuts.Listener()
+
+pub fn press(event: KeyEvent) {
+  chosen = @listener.press(event, all + [backspace]) else return
+  match chosen {
+    :undo => editor.go_back()
+    :redo => editor.go_forward()
+    :use_tool(tool) => tools.use_tool(tool)
+    :remove => tools.remove_selected()
+    :cancel => tools.cancel()
+    :fit => camera.fit()
+  }
+}

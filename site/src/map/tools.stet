@@ -1,0 +1,141 @@
+// What the pointer and the keys do on the map.
+import extra/gestures
+import widgets/toasts
+import ../editing { Part, Refusal }
+import ../editor
+import ../geometry/point { Point }
+import ../project { Project }
+import ./camera
+
+pub table Tool | label: Str | hint: Str {
+  line         | "Line"     | "Drag a handle to bend the line, or drag the line to shift it."
+  fence        | "Fence"    | "Drag a corner to move it, or a + to add one."
+  trees        | "Trees"    | "Click to plant a tree. Drag it to move it, or its dot to size it."
+}
+
+// A part that's being dragged. `origin` is the project as it was picked up, and `offset` is from
+// the pointer to the part.
+type Grip { part: Part, origin: Project, offset: Point }
+
+pub var tool = Tool.line
+var chosen: Part? = none
+var grip: Grip? = none
+var pointers = gestures.Pointers.new()
+
+// What a press landed on, and where to add it if it's new. The map hears the same press next.
+var touched: (Part, Point?)? = none
+
+// Why the part that's held has stopped following the pointer.
+pub var objection: Text? = none
+
+// An Undo may have taken away the part that was chosen.
+pub live selected: Part? = if @chosen is some(part) and editing.exists(editor.project, part) {
+  part
+} else {
+  none
+}
+
+pub fn use_tool(next: Tool) {
+  cancel()
+  @tool = next
+}
+
+pub fn select(part: Part) { @chosen = part }
+pub fn touch(part: Part, new_at: Point? = none) { @touched = (part, new_at) }
+
+pub fn press(event: PointerEvent) {
+  target = @touched.take()
+  if event.button != 0 { return }
+  @pointers.press(event)
+
+  // A second finger turns a drag into a pinch.
+  if @pointers.count() > 1 { return drop_grip() }
+  (part, new_at) = target else return
+  var origin = copy editor.project
+  if new_at is some(at) {
+    origin = editing.added(origin, part, at) catch refusal { return complain(refusal) }
+  }
+
+  offset = editing.position(origin, part) - camera.ground_at(event.x, event.y)
+  @grip = Grip { part, origin, offset }
+  @chosen = part
+  editor.preview(origin)
+}
+
+pub fn move(event: PointerEvent) {
+  motion = @pointers.move(event) else return
+  held = @grip else return camera.follow(motion)
+
+  // Something else has changed the project since the press, so this drag is over.
+  if editor.draft is none { return }
+  to = camera.ground_at(event.x, event.y) + held.offset
+  changed = editing.moved(held.origin, held.part, to) catch refusal {
+    @objection = refusal.reason
+    return
+  }
+
+  @objection = none
+  editor.preview(changed)
+}
+
+pub fn lift(event: PointerEvent) {
+  is_tap = @pointers.lift(event)
+  if @grip is not none {
+    if editor.draft is some(changed) { editor.commit(changed) }
+    drop_grip()
+  } else if is_tap {
+    tap_ground(camera.ground_at(event.x, event.y))
+  }
+}
+
+pub fn interrupt(event: PointerEvent) {
+  @pointers.cancel(event)
+  drop_grip()
+}
+
+// The grip stays until the pointer lifts, so that the rest of a canceled drag does nothing.
+pub fn cancel() {
+  editor.preview(none)
+  @chosen = none
+  @objection = none
+}
+
+fn drop_grip() {
+  editor.preview(none)
+  @grip = none
+  @objection = none
+}
+
+fn tap_ground(at: Point) {
+  @chosen = none
+  if @tool == :trees { add(:tree(editor.paddock.trees.size), at) }
+}
+
+pub fn add(part: Part, at: Point) {
+  editor.commit(editing.added(editor.project, part, at) catch refusal { return complain(refusal) })
+  @chosen = part
+}
+
+pub fn remove_selected() {
+  part = @selected else return
+  editor.commit(editing.removed(editor.project, part) catch refusal { return complain(refusal) })
+  @chosen = none
+}
+
+// An arrow key moves the selected part by a meter, or by ten with Shift.
+pub fn nudge(event: KeyEvent) {
+  part = @selected else return
+  direction = match event.key {
+    "ArrowLeft" => Point(-1, 0)
+    "ArrowRight" => Point(1, 0)
+    "ArrowUp" => Point(0, -1)
+    "ArrowDown" => Point(0, 1)
+    else => return
+  }
+
+  event.prevent_default()
+  to = editing.position(editor.project, part) + direction * if event.shift { 10.0 } else { 1.0 }
+  editor.commit(editing.moved(editor.project, part, to) catch refusal { return complain(refusal) })
+}
+
+fn complain(refusal: Refusal) { toasts.show(refusal.reason, kind: :warning) }
