@@ -3,6 +3,7 @@ import widgets/toasts
 import widgets/tooltips
 import ./commands
 import ./editor
+import ./files { FileControls }
 import ./map/map { PaddockMap }
 import ./panel/figures { Figures, VerdictCard }
 import ./panel/settings { MachineFields }
@@ -28,12 +29,13 @@ view TopBar() {
     <h1>"Curved Passes"</h1>
     <p class="muted wide-only">"Bend one line, and see the whole paddock sown."</p>
     <div class="actions">
+      <FileControls/>
       <button
         class="ghost icon"
         aria-label="Undo"
         data-tip="Undo"
         disabled={not editor.history.can_undo()}
-        on.click={editor.go_back()}
+        on.click={commands.undo()}
       >
         <Icon name={icons.undo_2}/>
       </button>
@@ -42,7 +44,7 @@ view TopBar() {
         aria-label="Redo"
         data-tip="Redo"
         disabled={not editor.history.can_redo()}
-        on.click={editor.go_forward()}
+        on.click={commands.redo()}
       >
         <Icon name={icons.redo_2}/>
       </button>

@@ -2,6 +2,7 @@
 import widgets/shortcuts { Command }
 import ./editor
 import ./map/camera
+import ./map/sketch
 import ./map/tools { Tool }
 
 pub type Action = undo | redo | use_tool(Tool) | remove | cancel | fit
@@ -25,11 +26,25 @@ var listener = shortcuts.Listener()
 pub fn press(event: KeyEvent) {
   chosen = @listener.press(event, all + [backspace]) else return
   match chosen {
-    :undo => editor.go_back()
-    :redo => editor.go_forward()
+    :undo => undo()
+    :redo => redo()
     :use_tool(tool) => tools.use_tool(tool)
     :remove => tools.remove_selected()
     :cancel => tools.cancel()
     :fit => camera.fit()
   }
+}
+
+pub fn undo() {
+  if sketch.is_drawing { return sketch.take_back() }
+  previous = copy editor.paddock.fence
+  editor.go_back()
+  camera.keep_in_view(previous)
+}
+
+pub fn redo() {
+  if sketch.is_drawing { return }
+  previous = copy editor.paddock.fence
+  editor.go_forward()
+  camera.keep_in_view(previous)
 }

@@ -45,6 +45,12 @@ pub fn zoom_by(scale: F64) {
   follow(Motion { x: @frame.x / 2.0, y: @frame.y / 2.0, scale })
 }
 
+// After an Undo that brings back another paddock, the view has to go and find it.
+pub fn keep_in_view(previous: [Point]) {
+  shared = editor.paddock.fence.count(corner => previous.has(corner))
+  if shared < previous.size - 1 { fit() }
+}
+
 pub fn fit() {
   @framed = polygon.bounds(editor.paddock.fence)
   @zoom = Placement {}

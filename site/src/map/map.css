@@ -21,8 +21,8 @@
   gap: 0.4rem 0.5rem;
   pointer-events: none;
 }
-.toolbar button { pointer-events: auto; }
-.toolbar > button:not(.primary) { background-color: var(--card); }
+.toolbar :global(button) { pointer-events: auto; }
+.toolbar > :global(button:not(.primary)) { background-color: var(--card); }
 .segmented { background: var(--muted); box-shadow: 0 1px 3px #0003; }
 
 .hint, .legend ul {

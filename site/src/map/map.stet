@@ -8,6 +8,7 @@ import ../units
 import ./camera
 import ./handles { Handles }
 import ./picture { Picture }
+import ./sketch { Sketch, SketchButtons }
 import ./tools { Tool }
 
 pub view PaddockMap() {
@@ -18,10 +19,17 @@ pub view PaddockMap() {
   }
 
   <div class="map">
-    <Toolbar/>
+    if sketch.is_drawing {
+      <div class="toolbar">
+        <SketchButtons/>
+        <p class="hint">"Click each corner in turn. Zoom out for more ground."</p>
+      </div>
+    } else {
+      <Toolbar/>
+    }
     <svg
       id="map"
-      class.aiming={tools.tool == :trees}
+      class.aiming={tools.tool == :trees or sketch.is_drawing}
       viewBox={camera.view_box}
       role="group"
       tabindex="-1"
@@ -33,8 +41,12 @@ pub view PaddockMap() {
       on.wheel.prevent={camera.follow(gestures.wheel(event, always_zooms: true))}
       on.keydown={tools.nudge(event)}
     >
-      <Picture paddock={editor.paddock} layout={editor.layout} pixel={camera.pixel}/>
-      <Handles/>
+      if sketch.is_drawing {
+        <Sketch/>
+      } else {
+        <Picture paddock={editor.paddock} layout={editor.layout} pixel={camera.pixel}/>
+        <Handles/>
+      }
     </svg>
     <Legend/>
     <buttons.Buttons
@@ -52,6 +64,9 @@ view Toolbar() {
       <ToolButton tool={:fence}><Icon name={icons.fence}/></ToolButton>
       <ToolButton tool={:trees}><Icon name={icons.tree_deciduous}/></ToolButton>
     </div>
+    if tools.tool == :fence {
+      <button on.click={tools.begin_sketch()}>"Draw a new fence"</button>
+    }
     if tools.selected is some(part) and part != :line {
       <button on.click={tools.remove_selected()}><Icon name={icons.trash}/>"Remove"</button>
     }

@@ -6,6 +6,7 @@ import ../editor
 import ../geometry/point { Point }
 import ../project { Project }
 import ./camera
+import ./sketch
 
 pub table Tool | label: Str | hint: Str {
   line         | "Line"     | "Drag a handle to bend the line, or drag the line to shift it."
@@ -40,6 +41,11 @@ pub fn use_tool(next: Tool) {
   @tool = next
 }
 
+pub fn begin_sketch() {
+  use_tool(:line)
+  sketch.begin()
+}
+
 pub fn select(part: Part) { @chosen = part }
 pub fn touch(part: Part, new_at: Point? = none) { @touched = (part, new_at) }
 
@@ -63,6 +69,7 @@ pub fn press(event: PointerEvent) {
 }
 
 pub fn move(event: PointerEvent) {
+  sketch.aim(camera.ground_at(event.x, event.y))
   motion = @pointers.move(event) else return
   held = @grip else return camera.follow(motion)
 
@@ -95,6 +102,7 @@ pub fn interrupt(event: PointerEvent) {
 
 // The grip stays until the pointer lifts, so that the rest of a canceled drag does nothing.
 pub fn cancel() {
+  sketch.cancel()
   editor.preview(none)
   @chosen = none
   @objection = none
@@ -108,6 +116,7 @@ fn drop_grip() {
 
 fn tap_ground(at: Point) {
   @chosen = none
+  if sketch.is_drawing { return sketch.tap(at) }
   if @tool == :trees { add(:tree(editor.paddock.trees.size), at) }
 }
 

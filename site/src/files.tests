@@ -1,0 +1,32 @@
+import test_tabs { css }
+import ./pages { open_with, plain_project, saved }
+
+with test_tabs
+
+test "Undo brings back the paddock that an example replaced, and shows it" {
+  tab = open_with(plain_project())
+  view_box = tab.attribute(css("#map"), "viewBox")
+  tab.click("Paddock")
+  tab.click("Example: Dogleg")
+  expect saved(tab) == Sample.dogleg.project() and tab.attribute(css("#map"), "viewBox") != view_box
+  tab.click("Undo")
+  expect saved(tab) == plain_project() and tab.attribute(css("#map"), "viewBox") == view_box
+}
+
+test "a saved file opens again, and a damaged one changes nothing" {
+  tab = open_with(plain_project())
+  tab.click("Paddock")
+  tab.click("Save to a file")
+  text = tab.downloads()[0].text()
+  tab.click("Paddock")
+  tab.click("Example: Old timber")
+
+  tab.add_file("bad.json", "application/json", text.replace(`"laps":2`, `"laps":0`).bytes)
+  tab.type(css("input[type=file]"), "bad.json")
+  expect tab.is_visible("That file isn't a paddock that this page saved.")
+  expect saved(tab) == Sample.timber.project()
+
+  tab.add_file("good.json", "application/json", text.bytes)
+  tab.type(css("input[type=file]"), "good.json")
+  expect saved(tab) == plain_project()
+}

@@ -1,0 +1,41 @@
+import test_tabs { BrowserTab, css }
+import ../pages { are_near, click_at, figures, open_with, plain_project, saved }
+
+with test_tabs
+
+fn sketched(points: [Point]) -> BrowserTab {
+  tab = open_with(plain_project())
+  tab.click("Fence")
+  tab.click("Draw a new fence")
+  for point in points { click_at(tab, point) }
+
+  tab
+}
+
+const triangle = [Point(0, 0), Point(200, 0), Point(0, 150)]
+
+test "a fence is drawn corner by corner, and closed at its first or its last" {
+  tab = sketched(triangle)
+  expect tab.texts(css("#map text")) == ["200 m", "250 m"]
+  click_at(tab, triangle[each(0, 2)])
+  expect are_near(saved(tab).paddock.fence, triangle)
+  expect figures(tab)[3].ends_with("of 1.50 ha") and tab.is_visible("Handle 2")
+}
+
+test "a fence that crosses itself is refused, and can be mended" {
+  tab = sketched(triangle + [Point(200, 150)])
+  tab.click("Close the fence")
+  expect tab.is_visible("A fence can't cross or touch itself.") and saved(tab) == plain_project()
+  tab.press("ctrl+z")
+  tab.click("Close the fence")
+  expect are_near(saved(tab).paddock.fence, triangle)
+}
+
+test "a fence that's given up leaves the old paddock, and isn't there the next time" {
+  tab = sketched(triangle)
+  tab.press("escape")
+  expect saved(tab) == plain_project() and tab.is_visible("Handle 1")
+  tab.click("Paddock")
+  tab.click("Draw a new paddock")
+  expect tab.is_disabled("Back a corner") and tab.is_disabled("Close the fence")
+}
