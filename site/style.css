@@ -42,6 +42,11 @@ main { flex: 1; min-height: 0; display: grid; grid-template-columns: minmax(0, 1
   border-inline-start: 1px solid var(--border);
 }
 .panel > * { flex: none; }
+.panel [role="tabpanel"] { margin: 0; padding: 0; }
+
+/* The tables are narrow, and mark the row that the map is showing. */
+.compact :is(th, td) { padding: 0.2rem 0.35rem; font-size: 0.82rem; }
+.compact tr:has([aria-current="true"]) { --row-background: light-dark(#efe9fb, #2f2645); }
 
 @media (width < 60rem) {
   .app { height: auto; }

@@ -5,19 +5,14 @@ import ./commands
 import ./editor
 import ./files { FileControls }
 import ./map/map { PaddockMap }
-import ./panel/figures { Figures, VerdictCard }
-import ./panel/settings { MachineFields }
+import ./panel/panel { Panel }
 
 view Page() {
   <div class="app" on.keydown={commands.press(event)}>
     <TopBar/>
     <main>
       <section class="field" aria-label="Paddock"><PaddockMap/></section>
-      <div class="panel">
-        <MachineFields/>
-        <VerdictCard/>
-        <Figures/>
-      </div>
+      <Panel/>
     </main>
     <toasts.ToastList/>
     <tooltips.Tooltips/>

@@ -11,7 +11,8 @@ pub var history = undo.History<Project>.new(max_steps: 200)
 // What a drag would make of the project. It's shown, but isn't saved until the drag ends.
 pub var draft: Project? = none
 
-pub live project = @draft else @saved.value
+pub live settled = @saved.value
+pub live project = @draft else @settled
 
 // Each part has a name of its own, so that a change to one doesn't redo the work for the others.
 pub live paddock = @project.paddock

@@ -20,3 +20,21 @@ pub data Project {
 } where kept.size <= max_kept
 
 pub Project is Json
+
+pub fn Project.is_line_kept(self) -> Bool { @kept.any(it => it.guide == @guide) }
+pub fn Project.can_keep_line(self) -> Bool { @kept.size < max_kept and not @is_line_kept() }
+
+pub fn Project.keep_line(edit self) {
+  if not @can_keep_line() { return }
+  var number = 1
+  while @kept.any(it => it.name == "Layout {number}") { number += 1 }
+
+  @kept.push(Kept { name: "Layout {number}", guide: @guide })
+}
+
+// The line that's on the map is kept first, so that looking at another doesn't lose it.
+pub fn Project.switch_line(edit self, guide: Guide) {
+  if guide == @guide { return }
+  @keep_line()
+  @guide = guide
+}

@@ -1,5 +1,6 @@
 .fields { display: grid; grid-template-columns: 1fr 1fr; gap: 0.6rem; align-items: end; }
-label { font-size: 0.8rem; }
+p { margin-top: 0.8rem; }
+label, p { font-size: 0.8rem; }
 input, select { width: 100%; min-width: 0; }
 input:invalid { border-color: var(--trouble); }
 

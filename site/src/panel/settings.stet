@@ -1,5 +1,6 @@
 // The numbers that the farmer types. Each takes effect when its field is left, or at Enter.
 import ../editor
+import ../planning/advice { Rate }
 import ../planning/machine { Lift }
 
 table lift_label(lift: Lift) -> Str {
@@ -41,4 +42,42 @@ pub view MachineFields() {
       </select>
     </label>
   </div>
+}
+
+pub view PriceFields() {
+  <div class="fields">
+    <RateField
+      label="Seed rate (kg/ha)"
+      rate={editor.prices.seed_rate}
+      on.enter={editor.change(it => it.prices.seed_rate = value)}
+    />
+    <RateField
+      label="Seed ($/kg)"
+      rate={editor.prices.per_seed_kilogram}
+      on.enter={editor.change(it => it.prices.per_seed_kilogram = value)}
+    />
+    <RateField
+      label="Driving ($/km)"
+      rate={editor.prices.per_kilometer}
+      on.enter={editor.change(it => it.prices.per_kilometer = value)}
+    />
+    <RateField
+      label="Each turn ($)"
+      rate={editor.prices.per_turn}
+      on.enter={editor.change(it => it.prices.per_turn = value)}
+    />
+    <RateField
+      label="Missed crop ($/ha)"
+      rate={editor.prices.per_missed_hectare}
+      on.enter={editor.change(it => it.prices.per_missed_hectare = value)}
+    />
+  </div>
+  <p class="muted">
+    "A layout's cost is its driving, its turns, the seed that it sows twice and the profit on the "
+    "ground that it misses. The starting prices are only guesses, so put in your own."
+  </p>
+}
+
+view RateField(label: Str, rate: Rate, on.enter: Rate) {
+  <label>{label} <input inputmode="decimal" value={rate} on.change={on.enter(value)}/></label>
 }

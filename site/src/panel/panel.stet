@@ -1,0 +1,35 @@
+// Everything beside the map.
+import widgets/tabs
+import ./comparison { Comparison }
+import ./figures { Figures, VerdictCard }
+import ./settings { MachineFields, PriceFields }
+
+table Topic | title: Str {
+  compare   | "Compare"
+  prices    | "Prices"
+}
+
+pub view Panel() {
+  var topic = Topic.compare
+
+  <div class="panel">
+    <MachineFields/>
+    <VerdictCard/>
+    <Figures/>
+    <tabs.Tabs
+      id="topics"
+      aria-label="Details"
+      items={Topic.all}
+      selected={@topic}
+      on.select={@topic = value}
+    >
+      view label(it) { {it.title} }
+    </tabs.Tabs>
+    <tabs.Panel id="topics">
+      match @topic {
+        :compare => <Comparison/>
+        :prices => <PriceFields/>
+      }
+    </tabs.Panel>
+  </div>
+}
