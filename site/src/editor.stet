@@ -37,6 +37,14 @@ pub fn change(make_change: fn(edit Project)) {
   commit(changed)
 }
 
+// For a change that arrives by itself. A drag that's under way goes on, with the change in it.
+pub fn change_in_background(make_change: fn(edit Project)) {
+  var dragged = @draft.take()
+  change(make_change)
+  if edit dragged is some(it) { make_change(edit it) }
+  @draft = dragged
+}
+
 pub fn preview(changed: Project?) { @draft = changed }
 
 // In the middle of a drag, this takes back just the drag.

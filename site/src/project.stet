@@ -24,12 +24,15 @@ pub Project is Json
 pub fn Project.is_line_kept(self) -> Bool { @kept.any(it => it.guide == @guide) }
 pub fn Project.can_keep_line(self) -> Bool { @kept.size < max_kept and not @is_line_kept() }
 
-pub fn Project.keep_line(edit self) {
-  if not @can_keep_line() { return }
-  var number = 1
-  while @kept.any(it => it.name == "Layout {number}") { number += 1 }
+pub fn Project.keep_line(edit self) { @keep("Layout", copy @guide) }
 
-  @kept.push(Kept { name: "Layout {number}", guide: @guide })
+// Keeps a line under a name such as "Layout 2", unless it's already kept or there's no room.
+pub fn Project.keep(edit self, kind: Str, guide: Guide) {
+  if @kept.size >= max_kept or @kept.any(it => it.guide == guide) { return }
+  var number = 1
+  while @kept.any(it => it.name == "{kind} {number}") { number += 1 }
+
+  @kept.push(Kept { name: "{kind} {number}", guide })
 }
 
 // The line that's on the map is kept first, so that looking at another doesn't lose it.

@@ -4,7 +4,6 @@ import widgets/toasts
 import ../editing { Part, Refusal }
 import ../editor
 import ../geometry/point { Point }
-import ../project { Project }
 import ./camera
 import ./sketch
 
@@ -14,9 +13,8 @@ pub table Tool | label: Str | hint: Str {
   trees        | "Trees"    | "Click to plant a tree. Drag it to move it, or its dot to size it."
 }
 
-// A part that's being dragged. `origin` is the project as it was picked up, and `offset` is from
-// the pointer to the part.
-type Grip { part: Part, origin: Project, offset: Point }
+// A part that's being dragged. `offset` is from the pointer to the part.
+type Grip { part: Part, offset: Point }
 
 pub var tool = Tool.line
 var chosen: Part? = none
@@ -63,7 +61,7 @@ pub fn press(event: PointerEvent) {
   }
 
   offset = editing.position(origin, part) - camera.ground_at(event.x, event.y)
-  @grip = Grip { part, origin, offset }
+  @grip = Grip { part, offset }
   @chosen = part
   editor.preview(origin)
 }
@@ -74,9 +72,9 @@ pub fn move(event: PointerEvent) {
   held = @grip else return camera.follow(motion)
 
   // Something else has changed the project since the press, so this drag is over.
-  if editor.draft is none { return }
+  draft = editor.draft else return
   to = camera.ground_at(event.x, event.y) + held.offset
-  changed = editing.moved(held.origin, held.part, to) catch refusal {
+  changed = editing.moved(draft, held.part, to) catch refusal {
     @objection = refusal.reason
     return
   }

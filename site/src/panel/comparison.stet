@@ -7,6 +7,7 @@ import ../planning/advice
 import ../planning/layout { Job, Layout, Verdict }
 import ../project { max_kept }
 import ../units
+import ./search { SuggestButton }
 
 // Kept layouts are only worked out again once a drag has ended.
 live settled_paddock = editor.settled.paddock
@@ -67,6 +68,7 @@ pub view Comparison() {
       >
         <Icon name={icons.pin}/>"Keep this line"
       </button>
+      <SuggestButton/>
     </div>
     <data_table.Table table={@table} label="Layouts" cards={false} class="compact">
       view cell(entry, field) { <Cell entry={entry} field={field}/> }
@@ -82,6 +84,7 @@ fn closing_advice() -> Text {
   }
 
   if @kept.size == max_kept { return "The list is full. Remove a layout to keep another." }
+  if @kept.size == max_kept - 1 { return "Remove a layout to make room for suggestions." }
   "The cheapest of these that the machine can drive is recommended."
 }
 

@@ -4,6 +4,7 @@ import ../editor
 import ../planning/advice
 import ../planning/layout { Layout }
 import ../units { hectares, kilometers, percent }
+import ./search { EaseButton }
 
 pub view VerdictCard() {
   live is_drivable = editor.layout.verdict() == :drivable
@@ -14,6 +15,7 @@ pub view VerdictCard() {
       <h2>{headline(editor.layout)}</h2>
       <p>{explanation(editor.layout)}</p>
     </div>
+    if editor.layout.verdict() == :too_tight { <EaseButton/> }
   </div>
 }
 
