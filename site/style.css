@@ -46,6 +46,9 @@ main { flex: 1; min-height: 0; display: grid; grid-template-columns: minmax(0, 1
 
 /* The tables are narrow, and mark the row that the map is showing. */
 .compact :is(th, td) { padding: 0.2rem 0.35rem; font-size: 0.82rem; }
+.compact .link { font-size: inherit; }
+.compact .badge { font-size: 0.68rem; padding-block: 0; }
+.compact td { white-space: normal; }
 .compact tr:has([aria-current="true"]) { --row-background: light-dark(#efe9fb, #2f2645); }
 
 @media (width < 60rem) {

@@ -6,6 +6,7 @@ import extra/zoomable/buttons
 import ../editor
 import ../units
 import ./camera
+import ./drive { Drive, DriveBar }
 import ./handles { Handles }
 import ./picture { Picture }
 import ./sketch { Sketch, SketchButtons }
@@ -43,18 +44,21 @@ pub view PaddockMap() {
     >
       if sketch.is_drawing {
         <Sketch/>
+      } else if drive.progress is some(so_far) {
+        <Drive so_far={so_far}/>
       } else {
         <Picture paddock={editor.paddock} layout={editor.layout} pixel={camera.pixel}/>
         <Handles/>
       }
     </svg>
-    <Legend/>
+    <Legend has_keys={not sketch.is_drawing and drive.current_place is none}/>
     <buttons.Buttons
       can_zoom_in={camera.zoom.scale < camera.most_zoom}
       can_zoom_out={true}
       on.zoom={if value == 0.0 { camera.fit() } else { camera.zoom_by(value) }}
     />
   </div>
+  <DriveBar/>
 }
 
 view Toolbar() {
@@ -70,10 +74,13 @@ view Toolbar() {
     if tools.selected is some(part) and part != :line {
       <button on.click={tools.remove_selected()}><Icon name={icons.trash}/>"Remove"</button>
     }
-    <p class="hint" class.objection={tools.objection is not none}>
-      {tools.objection else tools.tool.hint}
-    </p>
+    <p class="hint" class.objection={tools.objection is not none}>{hint()}</p>
   </div>
+}
+
+fn hint() -> Text {
+  if drive.current_place is not none { return "Pick a tool to go back to editing." }
+  tools.objection else tools.tool.hint
 }
 
 view ToolButton(tool: Tool, children: view()) {
@@ -82,19 +89,21 @@ view ToolButton(tool: Tool, children: view()) {
   </button>
 }
 
-view Legend() {
+view Legend(has_keys: Bool) {
   live meters = [1000.0, 500.0, 200.0, 100.0, 50.0, 20.0, 10.0, 5.0, 2.0].first_where(
     it => it <= 130.0 * camera.pixel
   ) else 1.0
 
   <div class="legend">
     <div class="scale" style.width="{@meters / camera.pixel}px">{units.entered(@meters)}</div>
-    <ul>
-      <li class="key-strip">"Turning strip"</li>
-      <li class="key-doubled">"Sown twice"</li>
-      <li class="key-missed">"Missed"</li>
-      <li class="key-tight">"Too tight"</li>
-      <li class="key-blocked">"No room"</li>
-    </ul>
+    if has_keys {
+      <ul>
+        <li class="key-strip">"Turning strip"</li>
+        <li class="key-doubled">"Sown twice"</li>
+        <li class="key-missed">"Missed"</li>
+        <li class="key-tight">"Too tight"</li>
+        <li class="key-blocked">"No room"</li>
+      </ul>
+    }
   </div>
 }

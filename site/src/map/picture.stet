@@ -9,17 +9,25 @@ import ./paths
 
 // `pixel` is how many meters one pixel of the screen covers.
 pub view Picture(paddock: Paddock, layout: Frozen<Layout>, pixel: F64) {
+  <path class="ground" d={paths.polygons([paddock.fence])}/>
+  <Swaths layout={layout}/>
+  <Waste layout={layout}/>
+  <Wheelings layout={layout} pixel={pixel}/>
+  <Landmarks paddock={paddock}/>
+  <Trouble layout={layout}/>
+}
+
+pub view Landmarks(paddock: Paddock) {
   live fence = paths.polygons([paddock.fence])
 
-  <path class="ground" d={@fence}/>
-  <Swaths layout={layout}/>
-  <path class="doubled" d={paths.polygons(patches.outlines(layout.coverage, row => row.overlaps))}/>
-  <path class="missed" d={paths.polygons(patches.outlines(layout.coverage, row => row.gaps))}/>
-  <Wheelings layout={layout} pixel={pixel}/>
   <path class="fence" d={@fence}/>
   <path class="fence-posts" d={@fence}/>
   for i, tree in paddock.trees key i { <Canopy tree={tree}/> }
-  <Trouble layout={layout}/>
+}
+
+view Waste(layout: Frozen<Layout>) {
+  <path class="doubled" d={paths.polygons(patches.outlines(layout.coverage, row => row.overlaps))}/>
+  <path class="missed" d={paths.polygons(patches.outlines(layout.coverage, row => row.gaps))}/>
 }
 
 // Neighboring swaths get different shades, as they have in a real crop.

@@ -5,6 +5,7 @@ import ../editing { Part, Refusal }
 import ../editor
 import ../geometry/point { Point }
 import ./camera
+import ./drive
 import ./sketch
 
 pub table Tool | label: Str | hint: Str {
@@ -27,8 +28,10 @@ var touched: (Part, Point?)? = none
 // Why the part that's held has stopped following the pointer.
 pub var objection: Text? = none
 
-// An Undo may have taken away the part that was chosen.
-pub live selected: Part? = if @chosen is some(part) and editing.exists(editor.project, part) {
+// An Undo may have taken away the part that was chosen, and a drive hides it.
+pub live selected: Part? = if drive.current_place is none
+    and @chosen is some(part)
+    and editing.exists(editor.project, part) {
   part
 } else {
   none
@@ -101,6 +104,7 @@ pub fn interrupt(event: PointerEvent) {
 // The grip stays until the pointer lifts, so that the rest of a canceled drag does nothing.
 pub fn cancel() {
   sketch.cancel()
+  drive.stop()
   editor.preview(none)
   @chosen = none
   @objection = none
@@ -115,7 +119,7 @@ fn drop_grip() {
 fn tap_ground(at: Point) {
   @chosen = none
   if sketch.is_drawing { return sketch.tap(at) }
-  if @tool == :trees { add(:tree(editor.paddock.trees.size), at) }
+  if @tool == :trees and drive.progress is none { add(:tree(editor.paddock.trees.size), at) }
 }
 
 pub fn add(part: Part, at: Point) {

@@ -5,4 +5,3 @@
 .name { display: grid; justify-items: start; align-content: center; min-height: 2.4rem; }
 .name button { font-size: 0.85rem; text-align: start; white-space: normal; }
 .name button[aria-current="true"] { font-weight: 600; color: var(--foreground); text-decoration: none; }
-.badge { font-size: 0.68rem; padding-block: 0; }

@@ -47,7 +47,7 @@ const columns = [
   data_table.column("seed", "Twice kg", numeric: true),
   data_table.column("missed", "Missed ha", numeric: true),
   data_table.column("cost", "Cost", numeric: true),
-  data_table.actions_column("Actions", width: 48),
+  data_table.actions_column("", width: 48),
 ]
 
 table fault_label(verdict: Verdict) -> Str? {
@@ -58,7 +58,7 @@ table fault_label(verdict: Verdict) -> Str? {
 }
 
 pub view Comparison() {
-  live table = data_table.table(@entries, entry => "{entry.index}", columns, is_paged: false)
+  live table = data_table.table(@entries, entry => "{entry.index}", columns)
 
   <div class="comparison" class.stale={@is_stale}>
     <div class="row">

@@ -2,10 +2,12 @@
 import widgets/tabs
 import ./comparison { Comparison }
 import ./figures { Figures, VerdictCard }
+import ./run_sheet { RunSheet }
 import ./settings { MachineFields, PriceFields }
 
 table Topic | title: Str {
   compare   | "Compare"
+  order     | "Driving order"
   prices    | "Prices"
 }
 
@@ -28,6 +30,7 @@ pub view Panel() {
     <tabs.Panel id="topics">
       match @topic {
         :compare => <Comparison/>
+        :order => <RunSheet/>
         :prices => <PriceFields/>
       }
     </tabs.Panel>

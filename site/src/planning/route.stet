@@ -95,7 +95,30 @@ fn turn_onto(track: Track, here: Pose?, edit navigator: Navigator) -> Turn? {
 
 pub fn Step.is_blocked(self) -> Bool { @turn?.is_blocked else false }
 pub fn Step.turn_length(self) -> F64 { @turn?.track.length() else 0.0 }
+pub fn Step.length(self) -> F64 { @turn_length() + @track.length() }
 
 pub fn Route.turn_count(self) -> Int { @steps.count(step => step.turn is not none) }
 pub fn Route.lifted_length(self) -> F64 { @steps.sum(step => step.turn_length()) }
-pub fn Route.length(self) -> F64 { @steps.sum(step => step.turn_length() + step.track.length()) }
+pub fn Route.length(self) -> F64 { @steps.sum(step => step.length()) }
+
+// The machine is at step `place`. `sown` is how much of that pass is done, or none in its turn.
+pub data Progress { place: Int, pose: Pose, sown: F64? }
+
+// How things stand after driving this far. It's none past the end.
+pub fn Route.progress(self, distance: F64) -> Progress? {
+  var left = distance
+  for place, step in @steps {
+    if step.turn is some(turn) and left < turn.track.length() {
+      return Progress { place, pose: turn.track.pose_at(left), sown: none }
+    }
+
+    left -= step.turn_length()
+    if left <= step.track.length() {
+      return Progress { place, pose: step.track.pose_at(left), sown: left }
+    }
+
+    left -= step.track.length()
+  }
+
+  none
+}
