@@ -54,5 +54,16 @@ main { flex: 1; min-height: 0; display: grid; grid-template-columns: minmax(0, 1
 @media (width < 60rem) {
   .app { height: auto; }
   main { display: block; }
+  .panel { border: none; }
   .field { height: min(78dvh, 135vw); }
+}
+
+@media (width < 32rem) {
+  .top { gap: 0; padding-inline: 0.75rem 0.25rem; }
+  .top h1 { font-size: 1.1rem; }
+  .top .actions { gap: 0; }
+  .panel { padding-inline: 0.6rem; }
+  .compact :is(th, td) { padding-inline: 0.15rem; font-size: 0.78rem; }
+  .compact th, .compact th * { white-space: normal; }
+  .compact th svg { display: none; }
 }

@@ -4,6 +4,7 @@ import widgets/tooltips
 import ./commands
 import ./editor
 import ./files { FileControls }
+import ./help { HelpButton }
 import ./map/map { PaddockMap }
 import ./panel/panel { Panel }
 
@@ -43,6 +44,7 @@ view TopBar() {
       >
         <Icon name={icons.redo_2}/>
       </button>
+      <HelpButton/>
     </div>
   </header>
 }

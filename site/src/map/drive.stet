@@ -103,7 +103,8 @@ pub view Drive(so_far: Progress) {
   step = editor.layout.route.steps[@place]
 
   <path class="soil" d={paths.polygons([editor.paddock.fence])}/>
-  <g stroke-width={editor.machine.width}>
+  // The swaths are drawn a little wide, or rounding would leave hairlines of soil between them.
+  <g stroke-width={editor.machine.width + 0.4}>
     <path class="sown" d={@finished}/>
     if so_far.sown is some(meters) {
       <path class="sowing" d={paths.track(step.track.slice(0.0, meters))}/>

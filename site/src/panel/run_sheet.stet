@@ -61,7 +61,7 @@ fn compass_point(heading: Point) -> Str {
 
 const columns = [
   data_table.column("number", "#", width: 48, numeric: true),
-  data_table.column("name", "Pass", width: 124),
+  data_table.column("name", "Pass"),
   data_table.column("heading", "Way", sortable: false, width: 48),
   data_table.column("length", "Length", width: 70, numeric: true),
   data_table.column("bend", "Bend", width: 70, numeric: true),

@@ -1,0 +1,1 @@
+p { margin-block: 0.6rem; color: var(--foreground); }

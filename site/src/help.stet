@@ -1,0 +1,31 @@
+// Explains the map, for someone who has never driven a seeder.
+import icons { Icon }
+import widgets/dialog
+import widgets/shortcuts
+import ./commands
+
+pub view HelpButton() {
+  var is_open = false
+
+  <button class="ghost icon" aria-label="How it works" data-tip="How it works" on.click={@is_open = true}>
+    <Icon name={icons.info}/>
+  </button>
+  if @is_open {
+    <dialog.Dialog aria-label="About this page" on.close={@is_open = false}>
+      <h2 tabindex="-1" autofocus>"One line, many passes"</h2>
+      <p>
+        "A guided seeder repeats one master line, a width at a time. Inside a bend, each pass is "
+        "one width tighter than the last. So a gentle curve here can be an impossible corner at "
+        "the far side of the paddock. Those are marked in red."
+      </p>
+      <p>
+        "Passes stop at the turning strip, which is sown last. One that meets it at a slant sows "
+        "a blue wedge twice, and misses a brown one. Turns are driven forward, and have to keep "
+        "both wings off the fence and the trees."
+      </p>
+      <p>"The arrow keys move what's selected by 1 m, or by 10 m with Shift."</p>
+      <shortcuts.Sheet commands={commands.all}/>
+      <footer><button on.click={@is_open = false}>"Close"</button></footer>
+    </dialog.Dialog>
+  }
+}
