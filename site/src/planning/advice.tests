@@ -1,6 +1,6 @@
 import math { pi }
 import ../geometry/point { Point }
-import ./fixtures { ragged_paddock, rectangle, some_guide, some_machine, surveyed_radius }
+import ./fixtures { ragged_paddock, rectangle, scribble, some_guide, some_machine, surveyed_radius }
 import ./guide { Guide }
 import ./layout { Job }
 import ./machine { Machine }
@@ -65,5 +65,23 @@ test "a survey of a recommended layout finds no bend that's too tight" (
   for step in layout.route.steps {
     expect surveyed_radius(step.track, max(machine.turning_radius / 2.0, 2.0))
       >= 0.98 * machine.turning_radius
+  }
+}
+
+test "a scribbled line is either turned down, or leaves no ground without a pass" (
+  ground: u32,
+  rig: u32,
+  line: u32,
+) {
+  (paddock, machine) = (ragged_paddock(ground), Machine { ..some_machine(rig), lift: :late })
+  layout = Layout(Job(paddock, machine), scribble(line))
+  if layout.verdict() == :too_tight { return }
+  tracks = layout.route.steps.map(step => step.track)
+  radius = machine.turning_radius
+  expect tracks.all(track => surveyed_radius(track, max(radius / 2.0, 2.0)) >= 0.98 * radius)
+  for i in 0..100 {
+    point = Point(F64(i % 10), F64(i / 10)) * 47.0 - 210.0
+    if paddock.clearance(point) < machine.strip_width() + 3.0 { continue }
+    expect tracks.any(track => track.nearest(point).away <= machine.half_width() + 0.1)
   }
 }

@@ -47,6 +47,16 @@ pub fn some_guide(seed: u32) -> Guide {
   })
 }
 
+// A line whose handles may be anywhere, so it can hook, loop, or miss the paddock altogether.
+pub fn scribble(seed: u32) -> Guide {
+  var dice = random.new(seed)
+  (count, spread) = (3 + dice.below(4), 30.0 + 3000.0 * dice.float().powi(2))
+  loop {
+    handles = List.filled_by(count, _ => Point(dice.float() - 0.5, dice.float() - 0.5) * spread)
+    if Guide.of(handles) is some(line) { return line }
+  }
+}
+
 // The smallest circle through any three nearby points of a track. This goes by positions alone, so
 // it doesn't rely on the headings and radii that the track states.
 pub fn surveyed_radius(track: Track, stride: F64) -> F64 {
