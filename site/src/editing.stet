@@ -96,14 +96,14 @@ fn with_handles(project: Project, change: fn(edit List<Point>)) -> Project {
 
   if not handles.all(is_on_map) { fail Refusal { reason: FenceFault.off_map.message } }
   guide = Guide.of(handles) else fail Refusal { reason: "Handles can't touch, or double back." }
-  Project { ..project, guide }
+  Project { ..copy project, guide }
 }
 
 fn with_corners(project: Project, change: fn(edit List<Point>)) -> Project {
   var fence: List<Point> = copy project.paddock.fence
   change(edit fence)
   if fence_fault(fence) is some(fault) { fail Refusal { reason: fault.message } }
-  Project { ..project, paddock: Paddock { ..project.paddock, fence } }
+  Project { ..copy project, paddock: Paddock { ..copy project.paddock, fence } }
 }
 
 fn with_trees(project: Project, change: fn(edit List<Tree>)) -> Project {
@@ -113,7 +113,7 @@ fn with_trees(project: Project, change: fn(edit List<Tree>)) -> Project {
     fail Refusal { reason: "A paddock can have up to {max_trees} trees." }
   }
 
-  Project { ..project, paddock: Paddock { ..project.paddock, trees } }
+  Project { ..copy project, paddock: Paddock { ..copy project.paddock, trees } }
 }
 
 fn tree_at(at: Point, radius: F64) -> Tree {

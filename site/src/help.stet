@@ -7,7 +7,12 @@ import ./commands
 pub view HelpButton() {
   var is_open = false
 
-  <button class="ghost icon" aria-label="How it works" data-tip="How it works" on.click={@is_open = true}>
+  <button
+    class="ghost icon"
+    aria-label="How it works"
+    data-tip="How it works"
+    on.click={@is_open = true}
+  >
     <Icon name={icons.info}/>
   </button>
   if @is_open {

@@ -103,6 +103,7 @@ pub view Drive(so_far: Progress) {
   step = editor.layout.route.steps[@place]
 
   <path class="soil" d={paths.polygons([editor.paddock.fence])}/>
+
   // The swaths are drawn a little wide, or rounding would leave hairlines of soil between them.
   <g stroke-width={editor.machine.width + 0.4}>
     <path class="sown" d={@finished}/>

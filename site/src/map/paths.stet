@@ -44,7 +44,8 @@ pub fn tight_parts(track: Track, limit: F64) -> Text {
     if (track.waypoints.get(i + 1)?.radius else limit) < limit { continue }
 
     // The last point is repeated, so that a part with only one still shows as a dot.
-    data.add(line(part + [waypoint.pose.at]))
+    part.push(waypoint.pose.at)
+    data.add(line(part))
     part.clear()
   }
 

@@ -84,7 +84,7 @@ pub fn refined(handles: Guide, job: Job, prices: Prices) -> Guide? {
     push = chord(start).unit().right() * (widths * job.machine.width)
     for shape in shapes(start.size) {
       for side in [1.0, -1.0] {
-        line = copy best.line else start
+        line = copy (best.line else start)
         pushed = List.filled_by(line.size, i => line[i] + push * (side * shape[i]))
         if best.consider(pushed, job, prices) { break }
       }
