@@ -16,9 +16,7 @@ pub view FileControls() {
     view label() { "Paddock" <Icon name={icons.chevron_down}/> }
     <menus.MenuItem on.click={tools.begin_sketch()}>"Draw a new paddock"</menus.MenuItem>
     for sample in Sample.all {
-      <menus.MenuItem on.click={switch_to(sample.project())}>
-        "Example: {sample.title}"
-      </menus.MenuItem>
+      <menus.MenuItem on.click={open_sample(sample)}>"Example: {sample.title}"</menus.MenuItem>
     }
     <menus.MenuItem on.click={Files.download(File([json.encode(editor.project)], "paddock.json"))}>
       "Save to a file"
@@ -34,6 +32,11 @@ pub view FileControls() {
   >
     <Icon name={icons.folder_open}/>
   </uploads.FileButton>
+}
+
+// An example is another paddock for the same farmer, whose machine and prices stay as they are.
+fn open_sample(sample: Sample) {
+  switch_to(Project { ..sample.project(), machine: editor.machine, prices: editor.prices })
 }
 
 fn switch_to(project: Project) {

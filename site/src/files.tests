@@ -8,7 +8,8 @@ test "Undo brings back the paddock that an example replaced, and shows it" {
   view_box = tab.attribute(css("#map"), "viewBox")
   tab.click("Paddock")
   tab.click("Example: Dogleg")
-  expect saved(tab) == Sample.dogleg.project() and tab.attribute(css("#map"), "viewBox") != view_box
+  expect saved(tab) == Project { ..Sample.dogleg.project(), machine: plain_project().machine }
+  expect tab.attribute(css("#map"), "viewBox") != view_box
   tab.click("Undo")
   expect saved(tab) == plain_project() and tab.attribute(css("#map"), "viewBox") == view_box
 }
@@ -24,7 +25,7 @@ test "a saved file opens again, and a damaged one changes nothing" {
   tab.add_file("bad.json", "application/json", text.replace(`"laps":2`, `"laps":0`).bytes)
   tab.type(css("input[type=file]"), "bad.json")
   expect tab.is_visible("That file isn't a paddock that this page saved.")
-  expect saved(tab) == Sample.timber.project()
+  expect saved(tab) == Project { ..Sample.timber.project(), machine: plain_project().machine }
 
   tab.add_file("good.json", "application/json", text.bytes)
   tab.type(css("input[type=file]"), "good.json")
