@@ -1,9 +1,11 @@
 import math { pi }
 import ../geometry/point { Point }
+import ../geometry/track { Track }
 import ./fixtures { ragged_paddock, rectangle, scribble, some_guide, some_machine, surveyed_radius }
 import ./guide { Guide }
 import ./layout { Job }
 import ./machine { Machine }
+import ./paddock { Paddock }
 
 const seeder = Machine { width: 10.0, turning_radius: 5.0 }
 const along: Guide = [Point(0, 25), Point(300, 25)]
@@ -82,6 +84,25 @@ test "a scribbled line is either turned down, or leaves no ground without a pass
   for i in 0..100 {
     point = Point(F64(i % 10), F64(i / 10)) * 47.0 - 210.0
     if paddock.clearance(point) < machine.strip_width() + 3.0 { continue }
-    expect tracks.any(track => track.nearest(point).away <= machine.half_width() + 0.1)
+    reach = if is_on_seam(point, layout, paddock) { machine.width } else { machine.half_width() }
+    expect tracks.any(track => track.nearest(point).away <= reach + 0.1)
   }
+}
+
+// Where passes close in from two sides, the one that would sow a point may lie in a fold.
+fn is_on_seam(point: Point, layout: Layout, paddock: Paddock) -> Bool {
+  line = Track.through(guide.master(layout.guide, paddock).stations.map(it => it.pose))
+  nearest = line.nearest(point)
+  foot = line.pose_at(nearest.along).at
+  distance = (nearest.away / layout.machine.width).round() * layout.machine.width
+  line.nearest(foot + (point - foot).unit() * distance).away < distance - 0.1
+}
+
+test "the seam inside a line that loops round the paddock counts as missed" {
+  paddock = ragged_paddock(0)
+  layout = Layout(Job(paddock, Machine { ..some_machine(0), lift: :late }), scribble(8))
+  expect is_on_seam(Point(25, -116), layout, paddock)
+  slicing = layout.coverage.slicing
+  nearby = layout.coverage.stretches.filter(it => slicing.level(it.row).is_near(-116.0, 0.5))
+  expect nearby.any(it => it.sown.gaps.any(gap => gap.from <= 2500 < gap.to))
 }
