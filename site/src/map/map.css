@@ -51,3 +51,5 @@
   white-space: nowrap;
   color: var(--fence);
 }
+
+[inert] { opacity: 0.4; }

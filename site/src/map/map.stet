@@ -58,7 +58,7 @@ pub view PaddockMap() {
       on.zoom={if value == 0.0 { camera.fit() } else { camera.zoom_by(value) }}
     />
   </div>
-  <DriveBar/>
+  <div inert={sketch.is_drawing}><DriveBar/></div>
 }
 
 view Toolbar() {
@@ -70,6 +70,9 @@ view Toolbar() {
     </div>
     if tools.tool == :fence {
       <button on.click={tools.begin_sketch()}>"Draw a new fence"</button>
+    }
+    if tools.tool == :trees {
+      <button on.click={tools.plant_in_view()}>"Add a tree"</button>
     }
     if tools.selected is some(part) and part != :line {
       <button on.click={tools.remove_selected()}><Icon name={icons.trash}/>"Remove"</button>

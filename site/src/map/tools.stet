@@ -11,7 +11,7 @@ import ./sketch
 pub table Tool | label: Str | hint: Str {
   line         | "Line"     | "Drag a handle to bend the line, or drag the line to shift it."
   fence        | "Fence"    | "Drag a corner to move it, or a + to add one."
-  trees        | "Trees"    | "Click to plant a tree. Drag it to move it, or its dot to size it."
+  trees        | "Trees"    | "Click to plant. Drag a tree, or its dot to size it."
 }
 
 // A part that's being dragged. `offset` is from the pointer to the part.
@@ -120,6 +120,15 @@ fn tap_ground(at: Point) {
   @chosen = none
   if sketch.is_drawing { return sketch.tap(at) }
   if @tool == :trees and drive.progress is none { add(:tree(editor.paddock.trees.size), at) }
+}
+
+// This is for someone who has no pointer to plant with.
+pub fn plant_in_view() {
+  add(
+    :tree(editor.paddock.trees.size),
+    camera.ground_at(camera.frame.x / 2.0, camera.frame.y / 2.0),
+  )
+  Window.focus("map")
 }
 
 pub fn add(part: Part, at: Point) {

@@ -110,3 +110,11 @@ test "a change in another tab ends a drag here, and can't be undone from here" {
   expect saved(tab).machine.lift == :late and saved(tab).guide == [Point(49, 45), Point(250, 45)]
   expect tab.is_disabled("Undo")
 }
+
+test "a tree can be planted and moved by the keys alone" {
+  tab = open_with(plain_project())
+  tab.press("t")
+  tab.press_in("Add a tree", "enter")
+  tab.press("shift+up")
+  expect saved(tab).paddock.trees.map(it => it.at) == [Point(150, 40)]
+}
