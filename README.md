@@ -37,10 +37,12 @@ Nothing is proved about what the page draws. Page tests read back its figures, l
 - Bends are measured at waypoints that are at most 2° apart on a pass. Where a repeated bend would fold over itself, the pass has a corner, which is always too tight.
 - The turning strip goes round trees as well as inside the fence, and its laps are sown last. Laps round off their corners and stay out of gaps that are too narrow to turn in, and that ground counts as missed.
 - Every lift between passes is a turn, including a swerve round a tree. A turn may cross sown ground, and must keep both wings off the fence and the trees, to within about 0.3 m. "No room" means that neither a direct turn nor a way along a lap was found. A driver might still find one.
-- Passes of under 3 m are left out.
+- Passes of under 3 m are left out. Where a line curls so far that passes close in from two sides, the seam between them is missed or sown twice.
 - Areas come from 800 east-west rows, so a sliver that runs due east can be out by one row.
 - A layout's cost is its driving, its turns, its wasted seed and the profit on its missed ground. The starting prices are guesses. The driving order and the suggestions come from short searches, and may not be the best possible.
-- A paddock can be 4 km across, with 80 corners and 40 trees. A line has up to 12 handles, and 12 layouts can be kept. Viewing a kept layout keeps the line that it replaces, if there's room.
+- A paddock can be 4 km across, with 80 corners and 40 trees. At that size, each change took 0.4 s with a 15 m machine and 5 s with a 3 m one, where the first example takes about 50 ms.
+- Drawing a new fence clears the trees and the kept layouts.
+- A line has up to 12 handles, and 12 layouts can be kept. Viewing a kept layout keeps the line that it replaces, if there's room.
 
 ## The code
 

@@ -3,7 +3,7 @@ import json { Json }
 import ../geometry/point { Point }
 import ../geometry/polygon
 
-// These limits keep a layout quick enough to work out while its line is being dragged.
+// These limits keep the largest layout to a few seconds of work.
 pub const max_corners = 80
 pub const max_trees = 40
 const max_side = 4000.0
