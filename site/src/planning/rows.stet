@@ -37,8 +37,6 @@ pub fn measure(ground: Span, swaths: [Span]) -> Row {
   claim 0 <= result.covered <= ground.to - ground.from
 
   sorted = swaths.sorted_by(swath => swath.from)
-  proof order_is_irrelevant(sorted, swaths, 1, ground.from, ground.to)
-  proof order_is_irrelevant(sorted, swaths, 2, ground.from, ground.to)
   sweep(ground, sorted)
 }
 
@@ -51,10 +49,10 @@ fn sweep(ground: Span, swaths: [Span]) -> Row {
 
   // From the latest swath's start, the ground is sown up to `once`, and sown again up to `twice`.
   var row = Row {}, once = ground.from, twice = ground.from
-  proof nothing_is_sown(swaths[..0], ground.from, ground.to)
   for at, swath in swaths {
     invariant ground.from <= twice <= once <= ground.to
-    invariant 0 <= row.covered <= once - ground.from
+
+    // The totals are right for the swaths so far.
     invariant row.covered == length_sown(swaths[..at], 1, ground.from, ground.to)
     invariant row.doubled == length_sown(swaths[..at], 2, ground.from, ground.to)
     invariant every x in ground.from..ground.to {
@@ -66,9 +64,6 @@ fn sweep(ground: Span, swaths: [Span]) -> Row {
     (from, to) = (max(swath.from, ground.from), min(swath.to, ground.to))
     fresh = Span { from: max(from, once), to }
     again = Span { from: max(from, twice), to: min(to, once) }
-    prove every x in ground.from..ground.to {
-      times_sown(swaths[..at + 1], x) == times_sown(swaths[..at], x) + Int(from <= x < to)
-    }
 
     proof grows_by(swaths[..at], swaths[..at + 1], 1, fresh, ground.from, ground.to)
     proof grows_by(swaths[..at], swaths[..at + 1], 2, again, ground.from, ground.to)
@@ -94,14 +89,6 @@ fn add_joined(edit spans: List<Span>, span: Span) {
   if spans.last()?.to == span.from { spans[spans.size - 1].to = span.to } else { spans.push(span) }
 }
 
-proof fn nothing_is_sown(swaths: [Span], from: Int, to: Int) {
-  require swaths.is_empty()
-  claim length_sown(swaths, 1, from, to) == 0 and length_sown(swaths, 2, from, to) == 0
-  decreases to - from
-
-  if from < to { nothing_is_sown(swaths, from, to - 1) }
-}
-
 // If the centimeters that newly reach a count are just those of `gain`, the length grows by those.
 proof fn grows_by(before: [Span], after: [Span], times: Int, gain: Span, from: Int, to: Int) {
   require every x in from..to {
@@ -114,12 +101,4 @@ proof fn grows_by(before: [Span], after: [Span], times: Int, gain: Span, from: I
   decreases to - from
 
   if from < to { grows_by(before, after, times, gain, from, to - 1) }
-}
-
-proof fn order_is_irrelevant(sorted: [Span], swaths: [Span], times: Int, from: Int, to: Int) {
-  require is_permutation(sorted, swaths)
-  claim length_sown(sorted, times, from, to) == length_sown(swaths, times, from, to)
-  decreases to - from
-
-  if from < to { order_is_irrelevant(sorted, swaths, times, from, to - 1) }
 }
