@@ -37,3 +37,10 @@ test "the bends that are too tight are marked where they are" {
   expect marks.size == 3
   expect marks.all(it => it.middle().x.is_near(500.0, 0.2)) and marks[0].low.y == 260.0
 }
+
+test "the scale bar is a sixth as long as a paddock of 300 m" {
+  tab = open_with(plain_project())
+  expect tab.texts(css(".scale")) == ["50 m"]
+  paddock_pixels = tab.bounding_box(css("path.ground")).width
+  expect tab.bounding_box(css(".scale")).width.is_near(paddock_pixels / 6.0, 0.5)
+}

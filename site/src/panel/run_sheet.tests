@@ -2,6 +2,7 @@ import test_tabs { BrowserTab, css }
 import ../pages { arched_project, drawn, open_with, plain_project }
 import ../planning/fixtures { rectangle }
 import ../planning/layout { Job }
+import ../planning/machine { Machine }
 import ../project { Project }
 import ../samples { Sample }
 
@@ -40,3 +41,11 @@ test "no two passes share a name" {
 }
 
 expect [Point(0, -1), Point(1, 1), Point(-1, 0)].map(compass_point) == ["N", "SE", "W"]
+
+test "a pass is badged for its own trouble" with test_tabs {
+  machine = Machine { width: 10.0, turning_radius: 9.0, laps: 1 }
+  tab = open_with(Project { ..plain_project(), machine })
+  tab.click("Driving order")
+  expect rows(tab)[..3].map(it => it.contains("No way in")) == [false, true, true]
+  expect not rows(tab).any(it => it.contains("Too tight"))
+}
