@@ -28,6 +28,22 @@ pub fn ragged_paddock(seed: u32) -> Paddock {
   Paddock { fence: if seed % 2 == 0 { fence } else { fence.reversed() }, trees }
 }
 
+// A ragged paddock three times the size, with up to 25 trees and clumps. The machine could drive a
+// full circle between any of them and the fence or another.
+pub fn open_woodland(seed: u32, machine: Machine) -> Paddock {
+  var dice = random.new(seed)
+  var paddock = Paddock { fence: ragged_paddock(seed).fence.map(corner => corner * 3.0) }
+  for _ in 0..5 + dice.below(21) {
+    at = Point(dice.float() - 0.5, dice.float() - 0.5) * 800.0
+    radius = 2.0 + 60.0 * dice.float().powi(5)
+    if paddock.clearance(at) >= radius + machine.width + 2.0 * machine.turning_radius {
+      paddock.trees.push(Tree { at, radius })
+    }
+  }
+
+  paddock
+}
+
 pub fn some_machine(seed: u32) -> Machine {
   var dice = random.new(seed)
   Machine {
@@ -36,6 +52,14 @@ pub fn some_machine(seed: u32) -> Machine {
     laps: 1 + dice.below(4),
     lift: Lift.all[dice.below(3)],
   }
+}
+
+// A machine whose strip is so wide that it could drive a full circle wherever a pass ends.
+pub fn machine_with_room(seed: u32) -> Machine {
+  var dice = random.new(seed)
+  (width, laps) = (8.0 + 22.0 * dice.float(), 2 + dice.below(2))
+  turning_radius = 2.0 + (F64(laps - 1) * width / 2.0 - 2.0) * dice.float()
+  Machine { width, turning_radius, laps, lift: Lift.all[dice.below(3)] }
 }
 
 // A line across a ragged paddock at any angle, from nearly straight to wildly bent.
@@ -69,6 +93,17 @@ pub fn surveyed_radius(track: Track, stride: F64) -> F64 {
   }
 
   least
+}
+
+// Whether each step of a track goes the way that the machine faces.
+pub fn goes_forward(track: Track) -> Bool {
+  for i in 1..track.waypoints.size {
+    (from, to) = (track.waypoints[i - 1].pose, track.waypoints[i].pose)
+    step = to.at - from.at
+    if step.dot(from.heading) < 0.99 * step.length() - 0.01 { return false }
+  }
+
+  true
 }
 
 // How near a track comes to the fence or a tree, looking every 2 m.

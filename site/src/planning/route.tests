@@ -1,6 +1,7 @@
 import math { pi }
 import ./fixtures {
-  least_clearance, ragged_paddock, rectangle, some_guide, some_machine, surveyed_radius,
+  goes_forward, least_clearance, machine_with_room, open_woodland, ragged_paddock, rectangle,
+  some_guide, some_machine, surveyed_radius,
 }
 import ./guide { Guide }
 import ./headland
@@ -48,7 +49,20 @@ test "a route is one unbroken drive along the whole of each pass" (
   line: u32,
 ) {
   (paddock, machine) = (ragged_paddock(ground), some_machine(rig))
+  survey(route_for(some_guide(line), paddock, machine), paddock, machine)
+}
+
+test "trees in open ground never leave a turn without room" (ground: u32, rig: u32, line: u32) {
+  set_time_limit(120s)
+  machine = machine_with_room(rig)
+  paddock = open_woodland(ground, machine)
   route = route_for(some_guide(line), paddock, machine)
+  expect route.steps.count(step => step.is_blocked()) == 0
+  survey(route, paddock, machine)
+}
+
+// Each pass is driven once and in full, and each turn can be driven unless it's marked.
+fn survey(route: Route, paddock: Paddock, machine: Machine) {
   expect route.steps.map(it => it.pass).sorted() == List.filled_by(route.passes.size, i => i)
   for place, step in route.steps {
     planned = route.passes[step.pass].track
@@ -60,6 +74,7 @@ test "a route is one unbroken drive along the whole of each pass" (
     turn = step.turn else panic("every later step has a turn")
     expect is_same(turn.track.start(), route.steps[place - 1].track.end())
     expect is_same(turn.track.end(), step.track.start())
+    expect goes_forward(turn.track)
     radius = machine.turning_radius
     expect surveyed_radius(turn.track, max(radius / 2.0, 2.0)) >= 0.98 * radius
     expect turn.is_blocked or least_clearance(turn.track, paddock) >= machine.half_width() - 0.35
