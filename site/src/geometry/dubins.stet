@@ -23,6 +23,13 @@ pub fn curves(from: Pose, to: Pose, radius: F64) -> List<Curve> {
   found
 }
 
+// A curve that's a single Move.
+pub fn steered(from: Pose, steer: F64, length: F64, radius: F64) -> Curve {
+  move = Move { start: from, steer, length }
+  rest = Move { start: move.pose_at(length, radius), steer: 0.0, length: 0.0 }
+  Curve { radius, moves: [move, rest, rest] }
+}
+
 fn by_straight(from: Pose, to: Pose, radius: F64, first: F64, last: F64) -> Curve? {
   (leaving, joining) = (from.beside(first * radius), to.beside(last * radius))
   between = joining - leaving
