@@ -7,7 +7,7 @@ import ./order { Order }
 import ./paddock { Paddock }
 import ./passes { Pass }
 import ./sequencing
-import ./turns { Navigator, Turn }
+import ./turns { Navigator, Turn, Way }
 
 // `pass` is an index of the route's passes, and `track` is that pass as it's driven. The first
 // step has no turn before it.
@@ -74,12 +74,22 @@ fn as_driven(
 
 // A lap can be begun anywhere and driven either way, so this picks a start that's easy to reach.
 fn joined_lap(lap: Track, from: Pose, machine: Machine, edit navigator: Navigator) -> Track {
-  var best = copy lap, least = F64.infinity()
+  if easiest_start(lap, from, machine, to => navigator.quick_way(from, to)) is some(track) {
+    return track
+  }
+
+  // One search settles whether the others are needed, and whether they have any hope.
+  if navigator.searched_way(from, lap.start()) is not :detour(_) { return lap }
+  easiest_start(lap, from, machine, to => navigator.searched_way(from, to)) else lap
+}
+
+fn easiest_start(lap: Track, from: Pose, machine: Machine, way_to: fn(Pose) -> Way) -> Track? {
+  var best: Track? = none, least = F64.infinity()
   for track in [lap, lap.reversed()] {
     abreast = track.nearest(from.at).along
     for radii in [1.0, 2.5, 5.0] {
       start = abreast + radii * machine.turning_radius
-      way = navigator.way(from, track.pose_at(start.floor_mod(track.length())))
+      way = way_to(track.pose_at(start.floor_mod(track.length())))
       if way is :blocked(_) or way.length() >= least { continue }
       (best, least) = (track.around(start, track.length()), way.length())
     }
@@ -89,7 +99,7 @@ fn joined_lap(lap: Track, from: Pose, machine: Machine, edit navigator: Navigato
 }
 
 fn turn_onto(track: Track, here: Pose?, edit navigator: Navigator) -> Turn? {
-  way = navigator.way(try here, track.start())
+  way = navigator.searched_way(try here, track.start())
   navigator.trace(way)
 }
 

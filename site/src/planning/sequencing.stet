@@ -102,7 +102,7 @@ fn Ends.cost(edit self, neighbor: Int?, to: Int, edit navigator: Navigator) -> F
   // A turn is as long one way as the other.
   key = min(from, to) * @poses.size + max(from, to)
   if @known_costs.get(key) is some(known) { return known }
-  way = navigator.way(@poses[from], @poses[to].reversed())
+  way = navigator.quick_way(@poses[from], @poses[to].reversed())
   cost = if way is :blocked(_) { way.length() + blocked_penalty } else { way.length() }
   @known_costs[key] = cost
   cost

@@ -1,7 +1,9 @@
 // Gets the machine from the end of one pass to the start of another, with the seeder up.
+import ../geometry/chains
 import ../geometry/dubins { Curve }
 import ../geometry/point { Pose }
 import ../geometry/track { Track }
+import ./gates
 import ./machine { Machine }
 import ./paddock { Paddock }
 
@@ -15,12 +17,17 @@ pub data Turn { track: Track, is_blocked: Bool }
 type Ramp { road: Int, along: F64, curve: Curve }
 
 // A turn that has been planned. It's only traced if it's used.
-pub type Way = direct(Curve) | by_road(on: Ramp, distance: F64, off: Ramp) | blocked(Curve)
+pub type Way =
+  | direct(Curve)
+  | by_road(on: Ramp, distance: F64, off: Ramp)
+  | detour(List<Curve>)
+  | blocked(Curve)
 
 pub fn Way.length(self) -> F64 {
   match self {
     :direct(curve) | :blocked(curve) => curve.length()
     :by_road(on, distance, off) => on.curve.length() + distance + off.curve.length()
+    :detour(chain) => chain.sum(curve => curve.length())
   }
 }
 
@@ -30,7 +37,15 @@ pub type Navigator {
   // Each lap is a road round the obstacles. Lap n is road 2n, and road 2n + 1 the other way.
   roads: List<Track>,
   longest_lap: Int,
-  known_ramps: Map<(u64, u64, u64), List<Ramp>> = Map(),
+  gates: List<Pose>,
+  known_ramps: Map<PoseKey, List<Ramp>> = Map(),
+  known_ways: Map<(PoseKey, PoseKey), Way> = Map(),
+}
+
+type PoseKey = (u64, u64, u64)
+
+fn key_of(pose: Pose) -> PoseKey {
+  (pose.at.x.bits(), pose.at.y.bits(), pose.heading.angle().bits())
 }
 
 pub fn Navigator.new(paddock: Paddock, machine: Machine, laps: [Track]) -> Navigator {
@@ -40,13 +55,29 @@ pub fn Navigator.new(paddock: Paddock, machine: Machine, laps: [Track]) -> Navig
     if lap.length() > laps[longest_lap].length() { longest_lap = i }
   }
 
-  Navigator { paddock, machine, roads, longest_lap }
+  Navigator { paddock, machine, roads, longest_lap, gates: gates.round_obstacles(paddock, machine) }
 }
 
-pub fn Navigator.way(edit self, from: Pose, to: Pose) -> Way {
+// A single curve, or else a way along one lap.
+pub fn Navigator.quick_way(edit self, from: Pose, to: Pose) -> Way {
   curves = dubins.curves(from, to, @machine.turning_radius)
   if curves.first_where(curve => @is_clear(curve)) is some(curve) { return :direct(curve) }
   @by_road(from, to) else :blocked(curves[0])
+}
+
+// Looks for a detour where there's no quick way. That's slower, so it's for turns that will be
+// driven.
+pub fn Navigator.searched_way(edit self, from: Pose, to: Pose) -> Way {
+  key = (key_of(from), key_of(to))
+  if @known_ways.get(key) is some(known) { return known }
+  var way = @quick_way(from, to)
+  if way is :blocked(_) {
+    found = chains.find(from, to, @gates, @machine.turning_radius, curve => @is_clear(curve))
+    if found is some(chain) { way = :detour(chain) }
+  }
+
+  @known_ways[key] = way
+  way
 }
 
 pub fn Navigator.trace(self, way: Way) -> Turn {
@@ -55,6 +86,11 @@ pub fn Navigator.trace(self, way: Way) -> Turn {
     :by_road(on, distance, off) => {
       along_road = @roads[on.road].around(on.along, distance)
       on.curve.track().then(along_road).then(off.curve.track().reversed())
+    }
+    :detour(chain) => {
+      var joined = chain[0].track()
+      for curve in chain[1..] { joined = joined.then(curve.track()) }
+      joined
     }
   }
 
@@ -91,7 +127,7 @@ fn Navigator.by_road(edit self, from: Pose, to: Pose) -> Way? {
 
 // The ways onto the nearest lap, and onto the longest, which is the likeliest to go everywhere.
 fn Navigator.ramps(edit self, from: Pose) -> List<Ramp> {
-  key = (from.at.x.bits(), from.at.y.bits(), from.heading.angle().bits())
+  key = key_of(from)
   if @known_ramps.get(key) is some(known) { return known }
   gaps = List.filled_by(@roads.size / 2, lap => @roads[2 * lap].nearest(from.at).away)
   nearest_lap = gaps.find(gaps.min() else return [])

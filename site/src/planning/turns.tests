@@ -2,12 +2,13 @@ import math { pi }
 import ../geometry/point { Point }
 import ./fixtures { least_clearance, rectangle, surveyed_radius }
 import ./headland
+import ./paddock { Tree }
 
 const seeder = Machine { width: 10.0, turning_radius: 8.0 }
 
 fn turn_in(paddock: Paddock, from: Pose, to: Pose) -> Turn {
   var navigator = Navigator(paddock, seeder, headland.laps(paddock, seeder).map(it => it.track))
-  way = navigator.way(from, to)
+  way = navigator.searched_way(from, to)
   navigator.trace(way)
 }
 
@@ -29,4 +30,29 @@ test "the way between two arms of a paddock follows a lap" {
   expect turn.track.end().at.distance_to(to.at) < 0.01
   expect least_clearance(turn.track, paddock) >= 4.75
   expect surveyed_radius(turn.track, 4.0) >= 7.9
+}
+
+test "a detour keeps close to the tree that it goes round" {
+  paddock = rectangle(600, 600, [Tree { at: Point(300, 300), radius: 20.0 }])
+
+  // With no laps to follow, there's no quick way.
+  var navigator = Navigator(paddock, seeder, [])
+  way = navigator.searched_way(northward(300, 400), northward(300, 200))
+  track = navigator.trace(way).track
+
+  // Two tangents and an arc, at 25 m from the tree's center, come to 206.3 m.
+  expect way is :detour(_) and 206.0 < track.length() < 208.0
+  expect least_clearance(track, paddock) >= 4.75
+}
+
+test "a lane can be driven if it's wider than the machine, even one that's too narrow for a lap" {
+  (lane, is_blocked) = each((11, false), (9, true))
+  outline = [
+    (0, 0), (200, 0), (200, 50), (260, 50), (260, 0), (460, 0), (460, 300), (260, 300),
+    (260, 50 + lane), (200, 50 + lane), (200, 300), (0, 300),
+  ]
+  paddock = Paddock { fence: outline.map(((x, y)) => Point(F64(x), F64(y))) }
+  turn = turn_in(paddock, northward(150, 250), northward(310, 250).reversed())
+  expect turn.is_blocked == is_blocked
+  expect is_blocked or least_clearance(turn.track, paddock) >= 4.7
 }
