@@ -43,6 +43,13 @@ test "a tree is lapped before the fence is" {
   expect last_four.map(it => it.track.length().round()) == [126.0, 63.0, 871.0, 951.0]
 }
 
+test "a tree in open ground doesn't move a pass that ends in a corner from the head of the order" {
+  trees = each<List<Tree>>([], [Tree { at: Point(190, 160), radius: 5.0 }])
+  slanting: Guide = [Point(100, 214), Point(400, 370)]
+  route = route_for(slanting, rectangle(600, 405, trees), Machine { turning_radius: 16.0 })
+  expect route.steps.count(step => step.is_blocked()) == 0
+}
+
 test "a route is one unbroken drive along the whole of each pass" (
   ground: u32,
   rig: u32,
