@@ -1,4 +1,5 @@
 import math { pi }
+import random
 import ./fixtures {
   goes_forward, least_clearance, machine_with_room, open_woodland, ragged_paddock, rectangle,
   some_guide, some_machine, surveyed_radius,
@@ -65,6 +66,35 @@ test "trees in open ground never leave a turn without room" (ground: u32, rig: u
   paddock = open_woodland(ground, machine)
   route = route_for(some_guide(line), paddock, machine)
   expect route.steps.count(step => step.is_blocked()) == 0
+  survey(route, paddock, machine)
+}
+
+test "a route begins at its only dead end, wherever that is" (
+  ground: u32,
+  pick: u8,
+  is_east: Bool,
+) {
+  var dice = random.new(ground)
+  trees = List.filled_by(dice.below(4), i => {
+    Tree { at: Point(100.0 + 100.0 * F64(i), 60.0 + 80.0 * dice.float()), radius: 5.0 }
+  })
+
+  (paddock, machine) = (rectangle(400, 200, trees), Machine { width: 10.0, turning_radius: 5.0 })
+  var across = passes.across(guide.master(along, paddock), paddock, machine)
+
+  // One pass is run on until it's 6 m from the fence, where a turn needs 10 m.
+  facing = across.map(pass => if is_east { pass.track } else { pass.track.reversed() })
+  at_fence =
+    List.filled_by(across.size, i => i).filter(i => (facing[i].end().at.x - 200.0).abs() > 179.0)
+  chosen = at_fence[Int(pick) % at_fence.size]
+  end = facing[chosen].end()
+  dead_end = Pose { ..end, at: end.at + end.heading * 14.0 }
+  longer = Track.through([facing[chosen].start(), dead_end])
+  across[chosen].track = if is_east { longer } else { longer.reversed() }
+
+  route = Route(across, headland.laps(paddock, machine), paddock, machine)
+  expect route.steps.count(step => step.is_blocked()) == 0
+  expect is_same(route.steps[0].track.start(), dead_end.reversed())
   survey(route, paddock, machine)
 }
 
