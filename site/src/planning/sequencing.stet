@@ -24,7 +24,7 @@ pub fn arrange(edit order: Order, passes: [Pass], edit navigator: Navigator) {
   var ends = Ends { poses: passes.flat_map(it => [it.track.start().reversed(), it.track.end()]) }
   for place in 1..passes.size {
     end = cheapest_next(order, place, passes.size, edit ends, edit navigator)
-    order.reverse(place, order.passes.find(end / 2) else panic("an order has every pass"))
+    order.reverse(place, place_of(order, end))
     if entry(order, place) != end { order.reverse(place, place) }
   }
 
@@ -41,6 +41,37 @@ pub fn arrange(edit order: Order, passes: [Pass], edit navigator: Navigator) {
 
     if not has_improved { break }
   }
+
+  // Only the first pass has no turn before it, so that's the one place for a dead end.
+  if lone_dead_end(order, passes.size, edit ends, edit navigator) is some(end) {
+    begin_at(edit order, end, passes.size)
+  }
+}
+
+// An end that already has a clear turn can't be one. With two or more, no order would help.
+fn lone_dead_end(order: Order, count: Int, edit ends: Ends, edit navigator: Navigator) -> Int? {
+  if count == 0 { return none }
+  var suspects: List<Int> = [entry(order, 0), exit(order, count - 1)]
+  for place in 1..count {
+    (from, to) = (exit(order, place - 1), entry(order, place))
+    if ends.cost(from, to, edit navigator) >= blocked_penalty { suspects.extend([from, to]) }
+  }
+
+  [end] = suspects.filter(it => navigator.is_dead_end(ends.poses[it])) else return none
+  end
+}
+
+fn begin_at(edit order: Order, end: Int, count: Int) {
+  claim order.is_backward.size == old order.is_backward.size
+
+  place = place_of(order, end)
+  if exit(order, place) == end { return order.reverse(0, place) }
+  order.reverse(place, count - 1)
+  order.reverse(0, count - 1)
+}
+
+fn place_of(order: Order, end: Int) -> Int {
+  order.passes.find(end / 2) else panic("an order has every pass")
 }
 
 fn entry(order: Order, place: Int) -> Int {

@@ -80,6 +80,10 @@ pub fn Navigator.searched_way(edit self, from: Pose, to: Pose) -> Way {
   way
 }
 
+pub fn Navigator.is_dead_end(self, pose: Pose) -> Bool {
+  chains.is_dead_end(pose, @machine.turning_radius, curve => @is_clear(curve))
+}
+
 pub fn Navigator.trace(self, way: Way) -> Turn {
   track = match way {
     :direct(curve) | :blocked(curve) => curve.track()
