@@ -1,4 +1,4 @@
-import test_tabs { BrowserTab, role }
+import test_tabs { BrowserTab, css, role }
 import ../pages { enter, figures, open_with, plain_project, saved }
 
 with test_tabs
@@ -19,4 +19,38 @@ test "a number that's refused gets its field's range, and changes nothing" {
   enter(tab, field, typed)
   expect complaint(tab).starts_with(field) and complaint(tab).contains(range)
   expect figures(tab) == before and saved(tab) == plain_project()
+}
+
+// The two numbers in "from 3 to 40", without their commas.
+fn range_in(message: Str) -> (F64, F64)? {
+  words = (try message.cut_text(" from ").1).words().list()
+  [low, "to", high, ..] = words else return none
+  (try read_limit(low), try read_limit(high))
+}
+
+fn read_limit(word: Str) -> F64? {
+  (word.strip_suffix(".") else word).replace(",", "").to_float()
+}
+
+test "every field's message gives just the range that it takes, whatever it refused" {
+  set_time_limit(120s)
+  tab = open_with(plain_project())
+  tab.click("Prices")
+  fields = tab.texts(css(".fields label:has(input)"))
+  expect fields.size == 8
+  field = fields[each(0..fields.size)]
+  enter(tab, field, "-5")
+  (low, high) = range_in(complaint(tab)) else panic("the message gives no range")
+  for limit in [low, high] {
+    enter(tab, field, "{limit}")
+    expect complaint(tab) == ""
+  }
+
+  before = saved(tab)
+  expect before != plain_project()
+  for typed in ["{low - 0.01}", "{high + 0.01}", "{high + 1.0}", "200,000", "1,000,000", "wide"] {
+    enter(tab, field, typed)
+    expect complaint(tab).starts_with(field) and range_in(complaint(tab)) == (low, high)
+    expect saved(tab) == before
+  }
 }
