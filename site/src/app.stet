@@ -7,6 +7,7 @@ import ./files { FileControls }
 import ./help { HelpButton }
 import ./map/map { PaddockMap }
 import ./panel/panel { Panel }
+import ./panel/settings { Refusals }
 
 view Page() {
   <div class="app" on.keydown={commands.press(event)}>
@@ -15,6 +16,7 @@ view Page() {
       <section class="field" aria-label="Paddock"><PaddockMap/></section>
       <Panel/>
     </main>
+    <Refusals/>
     <toasts.ToastList/>
     <tooltips.Tooltips/>
   </div>

@@ -1,7 +1,21 @@
 // The numbers that the farmer types. Each takes effect when its field is left, or at Enter.
+import notices { Notices }
 import ../editor
 import ../planning/advice { Rate }
 import ../planning/machine { Lift }
+
+const any_rate = "Enter a number from 0 to 100,000."
+
+table Field      | label: Str           | range: Str {
+  width          | "Width (m)"          | "Enter a width from 3 to 40 m."
+  turning_radius | "Turning radius (m)" | "Enter a radius from 2 to 60 m."
+  laps           | "Strip (laps)"       | "Enter a whole number from 1 to 6."
+  seed_rate      | "Seed rate (kg/ha)"  | any_rate
+  seed_price     | "Seed ($/kg)"        | any_rate
+  driving_price  | "Driving ($/km)"     | any_rate
+  turn_price     | "Each turn ($)"      | any_rate
+  crop_price     | "Missed crop ($/ha)" | any_rate
+}
 
 table lift_label(lift: Lift) -> Str {
   :early   => "Early: less overlap"
@@ -12,7 +26,7 @@ table lift_label(lift: Lift) -> Str {
 pub view MachineFields() {
   <div class="fields machine" role="group" aria-label="Machine">
     <label>
-      "Width (m)"
+      {Field.width.label}
       <input
         inputmode="decimal"
         value={editor.machine.width}
@@ -20,7 +34,7 @@ pub view MachineFields() {
       />
     </label>
     <label>
-      "Turning radius (m)"
+      {Field.turning_radius.label}
       <input
         inputmode="decimal"
         value={editor.machine.turning_radius}
@@ -28,7 +42,7 @@ pub view MachineFields() {
       />
     </label>
     <label data-tip="The turning strip is this many widths, round the fence and each tree.">
-      "Strip (laps)"
+      {Field.laps.label}
       <input
         inputmode="numeric"
         value={editor.machine.laps}
@@ -47,27 +61,27 @@ pub view MachineFields() {
 pub view PriceFields() {
   <div class="fields">
     <RateField
-      label="Seed rate (kg/ha)"
+      field={:seed_rate}
       rate={editor.prices.seed_rate}
       on.enter={editor.change(it => it.prices.seed_rate = value)}
     />
     <RateField
-      label="Seed ($/kg)"
+      field={:seed_price}
       rate={editor.prices.per_seed_kilogram}
       on.enter={editor.change(it => it.prices.per_seed_kilogram = value)}
     />
     <RateField
-      label="Driving ($/km)"
+      field={:driving_price}
       rate={editor.prices.per_kilometer}
       on.enter={editor.change(it => it.prices.per_kilometer = value)}
     />
     <RateField
-      label="Each turn ($)"
+      field={:turn_price}
       rate={editor.prices.per_turn}
       on.enter={editor.change(it => it.prices.per_turn = value)}
     />
     <RateField
-      label="Missed crop ($/ha)"
+      field={:crop_price}
       rate={editor.prices.per_missed_hectare}
       on.enter={editor.change(it => it.prices.per_missed_hectare = value)}
     />
@@ -78,6 +92,20 @@ pub view PriceFields() {
   </p>
 }
 
-view RateField(label: Str, rate: Rate, on.enter: Rate) {
-  <label>{label} <input inputmode="decimal" value={rate} on.change={on.enter(value)}/></label>
+view RateField(field: Field, rate: Rate, on.enter: Rate) {
+  <label>{field.label} <input inputmode="decimal" value={rate} on.change={on.enter(value)}/></label>
+}
+
+// Stet says that an entry was refused, but not what would do. Its notice begins with the field's
+// label. Any other notice draws nothing here, and so is shown in the usual way.
+pub view Refusals() {
+  <Notices class="refusals">
+    view show(notice) {
+      field = Field.all.first_where(it => notice.text.starts_with("{it.label}:")) else return
+      <div class="refusal">
+        <span>"{notice.text} {field.range}"</span>
+        <notices.Buttons notice={notice}/>
+      </div>
+    }
+  </Notices>
 }

@@ -6,6 +6,7 @@ with test_tabs
 fn complaint(tab: BrowserTab) -> Text { tab.texts(role(:alert)).join(" ") }
 
 test "a number that's refused gets its field's range, and changes nothing" {
+  set_time_limit(120s)
   (field, typed, range) = each(
     ("Width (m)", "41", "3 to 40 m"),
     ("Turning radius (m)", "70", "2 to 60 m"),
@@ -16,9 +17,12 @@ test "a number that's refused gets its field's range, and changes nothing" {
   tab = open_with(plain_project())
   before = figures(tab)
   tab.click("Prices")
-  enter(tab, field, typed)
+  tab.type(field, typed)
+  if each(true, false) { tab.press("enter") } else { tab.click(css("h1")) }
   expect complaint(tab).starts_with(field) and complaint(tab).contains(range)
   expect figures(tab) == before and saved(tab) == plain_project()
+  tab.click("Dismiss")
+  expect complaint(tab) == ""
 }
 
 // The two numbers in "from 3 to 40", without their commas.
