@@ -51,6 +51,16 @@ test "a tree in open ground doesn't move a pass that ends in a corner from the h
   expect route.steps.count(step => step.is_blocked()) == 0
 }
 
+test "a pass that points into a narrowing corner is a dead end, though there's room at first" {
+  // The wedge is 63 m wide where the pass ends, and a turn needs 10 m and twice 30 m.
+  paddock = Paddock { fence: [Point(0, 0), Point(900, -150), Point(900, 150)] }
+  machine = Machine { width: 10.0, turning_radius: 30.0 }
+  ends = [Point(700, 0), Point(190, 0)].map(at => Pose { at, heading: Point(-1, 0) })
+  into_corner = Pass { course: :line(0), track: Track.through(ends) }
+  route = Route([into_corner], headland.laps(paddock, machine), paddock, machine)
+  expect route.steps.count(step => step.is_blocked()) == 0
+}
+
 test "a route is one unbroken drive along the whole of each pass" (
   ground: u32,
   rig: u32,
