@@ -77,11 +77,6 @@ fn may_link(from: Pose, to: Pose, radius: F64) -> Bool {
     or min(from.heading.dot(between), to.heading.dot(between)) > least_facing * distance
 }
 
-// Whether the machine soon hits something, however it steers.
-pub fn is_dead_end(from: Pose, radius: F64, is_clear: fn(Curve) -> Bool) -> Bool {
-  way_out(from, straight_first, moves_out, radius, is_clear) is none
-}
-
 // The poses along the ways out that keep most to the right, to the left and straight on.
 fn ways_out(from: Pose, radius: F64, is_clear: fn(Curve) -> Bool) -> List<Pose>? {
   var found = List<Pose>()

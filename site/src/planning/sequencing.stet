@@ -57,8 +57,9 @@ fn lone_dead_end(order: Order, count: Int, edit ends: Ends, edit navigator: Navi
     if ends.cost(from, to, edit navigator) >= blocked_penalty { suspects.extend([from, to]) }
   }
 
-  [end] = suspects.filter(it => navigator.is_dead_end(ends.poses[it])) else return none
-  end
+  first = try suspects.find_where(it => navigator.is_dead_end(ends.poses[it]))
+  if suspects[first + 1..].any(it => navigator.is_dead_end(ends.poses[it])) { return none }
+  suspects[first]
 }
 
 fn begin_at(edit order: Order, end: Int, count: Int) {

@@ -80,8 +80,12 @@ pub fn Navigator.searched_way(edit self, from: Pose, to: Pose) -> Way {
   way
 }
 
-pub fn Navigator.is_dead_end(self, pose: Pose) -> Bool {
-  chains.is_dead_end(pose, @machine.turning_radius, curve => @is_clear(curve))
+// Whether no way can be found from here onto a lap.
+pub fn Navigator.is_dead_end(edit self, from: Pose) -> Bool {
+  if @roads.is_empty() or not @ramps(from).is_empty() { return false }
+  lap = @roads[2 * @longest_lap]
+  abreast = lap.pose_at(lap.nearest(from.at).along)
+  [abreast, abreast.reversed()].all(to => @searched_way(from, to) is :blocked(_))
 }
 
 pub fn Navigator.trace(self, way: Way) -> Turn {
