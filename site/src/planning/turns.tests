@@ -56,3 +56,19 @@ test "a lane can be driven if it's wider than the machine, even one that's too n
   expect turn.is_blocked == is_blocked
   expect is_blocked or least_clearance(turn.track, paddock) >= 4.7
 }
+
+test "a detour can begin or end with a swing that only just gets onto a lap" {
+  outline: List<(F64, F64)> = [
+    (1492, 367), (1044, 97), (759, 194), (351, -94), (326, 413), (308, 656), (215.8, 1039.3),
+    (654, 846.8), (911, 972), (1069, 900), (1429, 617),
+  ]
+  tree = Tree { at: Point(706.5, 676), radius: 17.0 }
+  paddock = Paddock { fence: outline.map(((x, y)) => Point(x, y)), trees: [tree] }
+  machine = Machine { width: 35.0, turning_radius: 48.0, laps: 3 }
+  var navigator = Navigator(paddock, machine, headland.laps(paddock, machine).map(it => it.track))
+  in_corner = Pose { at: Point(369.9, 855.7), heading: Point(-0.675, 0.738).unit() }
+  by_tree = Pose { at: Point(706.5, 724.4), heading: Point(1, 0) }
+  (from, to) = each((in_corner, by_tree), (by_tree.reversed(), in_corner.reversed()))
+  way = navigator.searched_way(from, to)
+  expect way is :detour(_) and least_clearance(navigator.trace(way).track, paddock) >= 17.2
+}
