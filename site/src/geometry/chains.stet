@@ -35,13 +35,16 @@ pub fn find(
   leaving = try ways_out(from, radius, is_clear)
   arriving = (try ways_out(to.reversed(), radius, is_clear)).map(pose => pose.reversed())
   poses = [from] + leaving + gates + arriving + [to]
+  last = poses.size - 1
   remaining = poses.map(pose => pose.at.distance_to(to.at))
   var arrivals: List<Arrival?> = poses.map(_ => none)
   var open = Heap<Link>(), here = 0
-  while here != poses.size - 1 {
+  while here != last {
     so_far = arrivals[here]?.driven else 0.0
-    for next in 1..poses.size {
-      if arrivals[next] is not none or not may_link(poses[here], poses[next], radius) { continue }
+    for next in 1..=last {
+      if arrivals[next] is not none { continue }
+      is_at_end = here == 0 or next == last
+      if not (is_at_end or may_link(poses[here], poses[next], radius)) { continue }
       estimate = so_far + poses[here].at.distance_to(poses[next].at) + remaining[next]
       open.push(Link { from: here, to: next, curve: none, estimate }, is_more_promising)
     }

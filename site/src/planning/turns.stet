@@ -72,7 +72,10 @@ pub fn Navigator.searched_way(edit self, from: Pose, to: Pose) -> Way {
   if @known_ways.get(key) is some(known) { return known }
   var way = @quick_way(from, to)
   if way is :blocked(_) {
-    found = chains.find(from, to, @gates, @machine.turning_radius, curve => @is_clear(curve))
+    // In a tight corner, the only way out may be one that's already known to reach a lap.
+    on_laps = @landings(from) + @landings(to.reversed()).map(pose => pose.reversed())
+    found =
+      chains.find(from, to, @gates + on_laps, @machine.turning_radius, curve => @is_clear(curve))
     if found is some(chain) { way = :detour(chain) }
   }
 
@@ -147,6 +150,10 @@ fn Navigator.ramps(edit self, from: Pose) -> List<Ramp> {
 
   @known_ramps[key] = found
   found
+}
+
+fn Navigator.landings(edit self, from: Pose) -> List<Pose> {
+  @ramps(from).map(ramp => @roads[ramp.road].pose_at(ramp.along))
 }
 
 // Tries merging at a few places ahead, and takes the one that wastes least.
