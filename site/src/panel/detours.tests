@@ -29,6 +29,23 @@ test "one tree in open ground doesn't stop the cheaper layout from being recomme
   expect tab.count(css(".run-sheet .badge")) == 0
 }
 
+test "a detour is counted as it's drawn, and is played" {
+  tab = open_with(with_trees([tree(140, 150)]))
+  turns = drawn(tab, "turns")
+  lifted = turns.sum(
+    points => List.filled_by(points.size - 1, i => points[i].distance_to(points[i + 1])).sum()
+  )
+  expect figures(tab)[0].ends_with(" {(lifted / 1000.0).to_fixed(1)} km not sowing")
+
+  // The 29th turn goes from the tree's lap to the fence's, and keeps a wing off the tree.
+  detour = turns[28]
+  expect detour[0].distance_to(Point(140, 150)) < 30.0 and detour[detour.size - 1].x < 30.0
+  expect detour.all(point => point.distance_to(Point(140, 150)) > 12.1)
+  tab.click("Driving order")
+  tab.click("Lap 2, part 1")
+  expect drawn(tab, "wheelings + .ahead") == [detour]
+}
+
 test "the machine finds its way round one, two or three trees" {
   clump = Tree { at: Point(380, 210), radius: 10.0 }
   (trees, turns) = each<(List<Tree>, Text)>(
