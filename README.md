@@ -10,7 +10,7 @@ It's written in Stet, whose pages are experimental. It has no server, and has on
 ## Using it
 
 1. Choose **Paddock** to draw a fence or open an example. Adjust it with the **Fence** and **Trees** tools.
-2. Enter the machine's width and turning radius, and how many laps wide the turning strip is.
+2. Enter the machine's width and turning radius, and how many laps wide the turning strip is. A field that refuses an entry says what range it takes.
 3. Drag the purple line or its handles, or pull a new handle out of a +. Red marks what can't be driven. **Ease the curve** relaxes the line until no pass is too tight.
 4. **Keep this line** to compare it with others by distance, turns and seed sown twice. **Suggest layouts** adds a straight line and a refinement of yours.
 5. **Driving order** lists the passes, and **Drive it** plays them.
@@ -23,6 +23,7 @@ Changes are saved in the browser and can be undone. A paddock can also be saved 
 |-|-|-|
 | Every pass appears exactly once in the driving order. | A route has one step for each pass and lap that it was given, and no others ([route.stet](site/src/planning/route.stet), [order.stet](site/src/planning/order.stet)). | Generating and trimming the passes, that a step drives the whole of its pass, and that the turns join up. |
 | Overlap is counted only once in the area covered. | In each row of ground, the length covered is the number of centimeters under at least one swath, and is never more than the row. The length sown twice is the number under at least two ([rows.stet](site/src/planning/rows.stet)). | Slicing the paddock and the swaths into rows, adding the rows up, and the weight of seed. |
+| Trees in open ground never make a layout "No room to turn". | Nothing. | On generated woodland with room to drive a full circle between any two obstacles and at every pass's end, no turn is marked. Each turn joins its passes, goes forward, keeps to the turning radius and keeps its wings clear. |
 | A layout with a bend tighter than the machine can follow is never recommended. | Every radius recorded along a recommended layout's passes and laps is at least the turning radius, and none of its turns is marked as blocked. It's the cheapest of those judged drivable, and there's a recommendation whenever one is ([advice.stet](site/src/planning/advice.stet)). | That the recorded radii are right, that turns keep to the turning radius, finding which turns are blocked, and the costs. Tests survey the tracks independently on generated paddocks. |
 
 Nothing is proved about what the page draws. Page tests read back its figures, lists and map, and compare them with answers worked out by hand.
@@ -36,13 +37,26 @@ Nothing is proved about what the page draws. Page tests read back its figures, l
 - While sowing, it also can't follow a bend of under half its width, where the inner wing would run backward.
 - Bends are measured at waypoints that are at most 2° apart on a pass. Where a repeated bend would fold over itself, the pass has a corner, which is always too tight.
 - The turning strip goes round trees as well as inside the fence, and its laps are sown last. Laps round off their corners and stay out of gaps that are too narrow to turn in, and that ground counts as missed.
-- Every lift between passes is a turn, including a swerve round a tree. A turn may cross sown ground, and must keep both wings off the fence and the trees, to within about 0.3 m. "No room" means that neither a direct turn nor a way along a lap was found. A driver might still find one.
+- Every lift between passes is a turn, including a swerve round a tree. A turn may cross sown ground, and must keep both wings off the fence and the trees, to within about 0.3 m.
+- A turn is one curve if it can be, and otherwise follows a lap, even where that's the long way round. Failing both, the page searches for a detour round the trees and the fence's corners. A detour is drawn, played and priced as one turn.
+- If just one pass has an end with no way out, the driving order starts there.
 - Passes of under 3 m are left out. Where a line curls so far that passes close in from two sides, the seam between them is missed or sown twice.
 - Areas come from 800 east-west rows, so a sliver that runs due east can be out by one row.
 - A layout's cost is its driving, its turns, its wasted seed and the profit on its missed ground. The starting prices are guesses. The driving order and the suggestions come from short searches, and may not be the best possible.
-- A paddock can be 4 km across, with 80 corners and 40 trees. At that size, each change took 0.4 s with a 15 m machine and 5 s with a 3 m one, where the first example takes about 50 ms.
+- A paddock can be 4 km across, with 80 corners and 40 trees. At that size, each change took 0.4 s with a 15 m machine and 5 s with a 3 m one, where the first example takes about 50 ms. A change takes up to four times as long in a well-treed paddock with a part that can't be reached, since the search has to try everything.
 - Drawing a new fence clears the trees and the kept layouts.
 - A line has up to 12 handles, and 12 layouts can be kept. Viewing a kept layout keeps the line that it replaces, if there's room.
+
+## What "No room" can still miss
+
+"No room" means that no way was found. The search tries 12 places round each tree, turning circles at each corner that juts in, and a few ways out of each end of the turn. So a driver might still find a way:
+
+- through a gap or a lane that's barely wider than the machine, above all one that bends, or that leaves no room to line up;
+- by weaving among trees that stand closer together than the machine's turning circle;
+- out of a corner or a pocket where only a very exact swing fits, or where the wings would fit but a circle as wide as the machine wouldn't;
+- by driving the passes in another order.
+
+A tree in open ground does still get a turn marked if the strip is so narrow that a pass ends too close to steer round it. That turn really has no room, and needs a wider strip.
 
 ## The code
 
