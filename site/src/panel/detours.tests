@@ -1,10 +1,11 @@
 // What the page says of turns that have to go round something, and of those that can't be made.
-import test_tabs { css }
-import ../geometry/point { Point }
+import test_tabs { BrowserTab, css }
+import ../geometry/point { Point, Pose }
+import ../geometry/track { Track }
 import ../pages { drawn, figures, open_with, plain_project, verdict }
-import ../planning/fixtures { rectangle }
+import ../planning/fixtures { least_clearance, rectangle }
 import ../planning/machine { Machine }
-import ../planning/paddock { Paddock, Tree }
+import ../planning/paddock { Paddock, Tree, TreeRadius }
 import ../project { Kept, Project }
 
 with test_tabs
@@ -15,7 +16,24 @@ fn with_trees(trees: List<Tree>) -> Project {
   Project { paddock: rectangle(600, 405, trees), guide: [Point(100, 202.5), Point(500, 202.5)] }
 }
 
-fn tree(x: F64, y: F64) -> Tree { Tree { at: Point(x, y), radius: 5.0 } }
+fn tree(x: F64, y: F64, radius: TreeRadius = 5.0) -> Tree { Tree { at: Point(x, y), radius } }
+
+fn length_of(points: [Point]) -> F64 {
+  List.filled_by(points.size - 1, i => points[i].distance_to(points[i + 1])).sum()
+}
+
+// The most by which a turn on the map is longer than the straight line between its ends.
+fn greatest_excess(tab: BrowserTab) -> F64 {
+  excesses = drawn(tab, "turns").map(it => length_of(it) - it[0].distance_to(it[it.size - 1]))
+  excesses.max() else panic("a turn is drawn")
+}
+
+// The number in one of the figures, such as the 3.1 of "Distance 3.1 km".
+fn amount(tab: BrowserTab, name: Str) -> F64 {
+  rest =
+    figures(tab).filter_map(it => it.strip_prefix("{name} ")).first() else panic("no such figure")
+  rest.cut(' ').0.replace("$", "").to_float() else panic("not a number")
+}
 
 test "one tree in open ground doesn't stop the cheaper layout from being recommended" {
   across = Kept { name: "Across", guide: [Point(307.5, 100), Point(307.5, 300)] }
@@ -32,9 +50,7 @@ test "one tree in open ground doesn't stop the cheaper layout from being recomme
 test "a detour is counted as it's drawn, and is played" {
   tab = open_with(with_trees([tree(140, 150)]))
   turns = drawn(tab, "turns")
-  lifted = turns.sum(
-    points => List.filled_by(points.size - 1, i => points[i].distance_to(points[i + 1])).sum()
-  )
+  lifted = turns.sum(length_of)
   expect figures(tab)[0].ends_with(" {(lifted / 1000.0).to_fixed(1)} km not sowing")
 
   // The 29th turn goes from the tree's lap to the fence's, and keeps a wing off the tree.
@@ -47,7 +63,7 @@ test "a detour is counted as it's drawn, and is played" {
 }
 
 test "the machine finds its way round one, two or three trees" {
-  clump = Tree { at: Point(380, 210), radius: 10.0 }
+  clump = tree(380, 210, radius: 10.0)
   (trees, turns) = each<(List<Tree>, Text)>(
     ([tree(100, 110)], "Turns 31 28 passes, 4 laps"),
     ([tree(250, 300), tree(230, 180)], "Turns 36 31 passes, 6 laps"),
@@ -56,6 +72,76 @@ test "the machine finds its way round one, two or three trees" {
 
   tab = open_with(with_trees(trees))
   expect verdict(tab) == "The machine can drive this" and figures(tab)[1] == turns
+}
+
+test "the way from one tree's laps to the next is short, as it's drawn, counted and played" {
+  tab = open_with(with_trees([tree(290, 210, radius: 10.0), tree(220, 290)]))
+  expect verdict(tab) == "The machine can drive this"
+  expect figures(tab)[1] == "Turns 39 34 passes, 6 laps" and amount(tab, "Covered") == 24.13
+  expect greatest_excess(tab) <= 200.0 and amount(tab, "Distance") <= 18.6
+
+  turns = drawn(tab, "turns")
+  expect figures(tab)[0].ends_with(" {(turns.sum(length_of) / 1000.0).to_fixed(1)} km not sowing")
+
+  // The 36th turn joins the two trees. A way of 153 m has been plotted by hand.
+  expect 133.0 < length_of(turns[35]) < 160.0
+  tab.click("Driving order")
+  tab.click(tab.texts(css(".run-sheet button.link"))[36])
+  expect drawn(tab, "wheelings + .ahead") == [turns[35]]
+}
+
+test "no turn goes the long way round three trees, eight trees or none" {
+  eight = Project {
+    paddock: Paddock {
+      fence: [Point(0, 0), Point(1000, 15), Point(1020, 700), Point(-10, 680)],
+      trees: [(252, 487), (439, 295), (670, 257), (636, 347)].map(
+        ((x, y)) => tree(F64(x), F64(y), radius: 4.0)
+      )
+        + [tree(512, 321, radius: 6.0), tree(323, 339, radius: 6.0)]
+        + [tree(702, 175, radius: 10.0), tree(828, 255, radius: 10.0)],
+    },
+    guide: [Point(100, 423), Point(900, 257)],
+  }
+
+  three = with_trees([tree(160, 210), tree(290, 250), tree(380, 210, radius: 10.0)])
+  (project, turns, kilometers) = each<(Project, Text, F64)>(
+    (three, "Turns 45 38 passes, 8 laps", 19.0),
+    (eight, "Turns 110 93 passes, 18 laps", 54.5),
+    (with_trees([]), "Turns 24 23 passes, 2 laps", 17.1),
+  )
+
+  tab = open_with(project)
+  expect verdict(tab) == "The machine can drive this" and figures(tab)[1] == turns
+  expect greatest_excess(tab) <= 200.0 and amount(tab, "Distance") <= kilometers
+  if project.paddock.trees.is_empty() { expect amount(tab, "Cost") <= 360.0 }
+}
+
+test "a long way round doesn't get the dearer line recommended" {
+  tab = open_with(Project {
+    ..with_trees([tree(160, 240), tree(440, 230), tree(230, 150)]),
+    guide: [Point(100, 195), Point(500, 195)],
+    kept: [Kept { name: "Lower", guide: [Point(100, 207), Point(500, 207)] }],
+  })
+
+  expect tab.texts(css(".comparison .name")) == ["Lower", "Your line Recommended"]
+  (kilometers, cost) = (amount(tab, "Distance"), amount(tab, "Cost"))
+  expect greatest_excess(tab) <= 200.0 and kilometers <= 19.8 and cost <= 520.0
+  row = tab.texts(css(".comparison tbody tr"))[1]
+  expect row.contains(" {kilometers.to_fixed(1)} ") and row.ends_with(" ${cost.to_fixed(0)}")
+}
+
+test "a turn from one arm of a U to the other goes round inside the fence" {
+  corners = [(0, 0), (600, 0), (600, 500), (400, 500), (400, 180), (200, 180), (200, 500), (0, 500)]
+  fence = corners.map(((x, y)) => Point(F64(x), F64(y)))
+  paddock = Paddock { fence, trees: [tree(100, 400), tree(500, 400)] }
+  tab = open_with(Project { paddock, guide: [Point(100, 97.5), Point(500, 97.5)] })
+  expect verdict(tab) == "The machine can drive this"
+  expect figures(tab)[1] == "Turns 65 60 passes, 6 laps" and amount(tab, "Distance") <= 19.9
+  expect drawn(tab, "turns").any(it => it[0].x > 400.0 and it[it.size - 1].x < 200.0)
+  for turn in drawn(tab, "turns") {
+    track = Track.through(turn.map(at => Pose { at, heading: Point(1, 0) }))
+    expect least_clearance(track, paddock) >= 7.1
+  }
 }
 
 test "a lane that's narrower than the machine is no way through" {
