@@ -44,6 +44,18 @@ pub fn open_woodland(seed: u32, machine: Machine) -> Paddock {
   paddock
 }
 
+// A rectangle round the origin, with up to 20 trees of up to 10 m radius. They're well off the
+// fence, but may stand close enough to each other to share their laps.
+pub fn scattered_trees(seed: u32) -> Paddock {
+  var dice = random.new(seed)
+  trees = List.filled_by(2 + dice.below(19), _ => Tree {
+    at: Point(500.0 * (dice.float() - 0.5), 300.0 * (dice.float() - 0.5)),
+    radius: 2.0 + 8.0 * dice.float(),
+  })
+
+  Paddock { fence: rectangle(600, 400).fence.map(corner => corner - Point(300, 200)), trees }
+}
+
 pub fn some_machine(seed: u32) -> Machine {
   var dice = random.new(seed)
   Machine {

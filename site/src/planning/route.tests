@@ -2,7 +2,7 @@ import math { pi }
 import random
 import ./fixtures {
   goes_forward, least_clearance, machine_with_room, open_woodland, ragged_paddock, rectangle,
-  some_guide, some_machine, surveyed_radius,
+  scattered_trees, some_guide, some_machine, surveyed_radius,
 }
 import ./guide { Guide }
 import ./headland
@@ -79,6 +79,24 @@ test "trees in open ground never leave a turn without room" (ground: u32, rig: u
   survey(route, paddock, machine)
 }
 
+test "among trees, the starting machine never goes 200 m out of its way" (ground: u32, line: u32) {
+  set_time_limit(120s)
+  paddock = scattered_trees(ground)
+  route = route_for(some_guide(line), paddock, Machine {})
+  expect farthest_out_of_way(route, paddock, Machine {}) <= 200.0
+  survey(route, paddock, Machine {})
+}
+
+test "other machines and larger trees do as well in proportion" (ground: u32, rig: u32, line: u32) {
+  set_time_limit(120s)
+  machine = machine_with_room(rig)
+  paddock = open_woodland(ground, machine)
+  route = route_for(some_guide(line), paddock, machine)
+  for_machine = 200.0 * max(machine.width / 15.0, machine.turning_radius / 10.0)
+  for_clump = paddock.trees.map(tree => pi * max(tree.radius - 10.0, 0.0)).max() else 0.0
+  expect farthest_out_of_way(route, paddock, machine) <= for_machine + for_clump
+}
+
 test "a route begins at its only dead end, wherever that is" (
   ground: u32,
   pick: u8,
@@ -126,6 +144,21 @@ fn survey(route: Route, paddock: Paddock, machine: Machine) {
     expect surveyed_radius(turn.track, max(radius / 2.0, 2.0)) >= 0.98 * radius
     expect turn.is_blocked or least_clearance(turn.track, paddock) >= machine.half_width() - 0.35
   }
+}
+
+// The most by which a turn is longer than a straight line, leaving out those with the fence in
+// their way.
+fn farthest_out_of_way(route: Route, paddock: Paddock, machine: Machine) -> F64 {
+  var farthest = 0.0
+  for step in route.steps {
+    turn = step.turn else continue
+    by_crow = Track.through([turn.track.start(), step.track.start()])
+    fence_room = least_clearance(by_crow, Paddock { fence: paddock.fence })
+    if fence_room < machine.half_width() - 0.35 { continue }
+    farthest = max(farthest, turn.track.length() - by_crow.length())
+  }
+
+  farthest
 }
 
 fn is_same(a: Pose, b: Pose) -> Bool {
