@@ -23,18 +23,21 @@ type Link { from: Int, to: Int, curve: Curve?, estimate: F64 }
 // How a gate was reached, and how far that is from the start.
 type Arrival { from: Int, curve: Curve, driven: F64 }
 
-// An A* search. The ways out of both ends give it more gates, so there's somewhere to swing round.
-// An end that has none is given up at once, which keeps a layout with many such turns quick.
+// An A* search for a chain that's shorter than `to_beat`. The ways out of both ends give it more
+// gates, so there's somewhere to swing round. An end that has none is given up at once, which keeps
+// a layout with many such turns quick.
 pub fn find(
   from: Pose,
   to: Pose,
   gates: [Pose],
   radius: F64,
+  to_beat: F64,
   is_clear: fn(Curve) -> Bool,
 ) -> List<Curve>? {
   leaving = try ways_out(from, radius, is_clear)
   arriving = (try ways_out(to.reversed(), radius, is_clear)).map(pose => pose.reversed())
-  poses = [from] + leaving + gates + arriving + [to]
+  in_reach = gates.filter(it => from.at.distance_to(it.at) + it.at.distance_to(to.at) < to_beat)
+  poses = [from] + leaving + in_reach + arriving + [to]
   last = poses.size - 1
   remaining = poses.map(pose => pose.at.distance_to(to.at))
   var arrivals: List<Arrival?> = poses.map(_ => none)
@@ -51,6 +54,7 @@ pub fn find(
 
     loop {
       link = try open.pop(is_more_promising)
+      if link.estimate >= to_beat { return none }
       if arrivals[link.to] is not none { continue }
       curve = link.curve else dubins.curves(poses[link.from], poses[link.to], radius)[0]
       driven = (arrivals[link.from]?.driven else 0.0) + curve.length()

@@ -8,9 +8,9 @@ fn stays_where(curve: Curve, is_free: fn(Point) -> Bool) -> Bool {
 }
 
 // A wall runs north and south at x = 100, with doors at y = 30 and y = -55.
-fn through_wall(doors: [F64]) -> List<Curve>? {
+fn through_wall(doors: [F64], to_beat: F64 = F64.infinity()) -> List<Curve>? {
   gates = [-55.0, 30.0].map(y => Pose { ..start, at: Point(100, y) })
-  find(start, finish, gates, 10.0, curve => {
+  find(start, finish, gates, 10.0, to_beat, curve => {
     stays_where(curve, at => (at.x - 100.0).abs() > 2.0 or doors.any(y => (at.y - y).abs() < 2.0))
   })
 }
@@ -31,6 +31,12 @@ test "a chain goes unbroken through the nearest door that's open" {
 }
 
 test "there's no chain if the doors are shut" { expect through_wall([]) is none }
+
+test "a chain is only found if it's shorter than the way that it has to beat" {
+  length = (through_wall([30.0]) else panic("a door is open")).sum(curve => curve.length())
+  expect through_wall([30.0], to_beat: length + 0.01) is not none
+  expect through_wall([30.0], to_beat: length - 0.01) is none
+}
 
 test "a way out of a pose that faces a wall needs a turning radius of room" {
   (room, has_way) = each((10.1, true), (9.9, false))

@@ -10,6 +10,10 @@ import ./paddock { Paddock }
 // The first lap puts a wing tip right on the fence, so a turn onto it needs this much leeway.
 pub const leeway = 0.25
 
+// A way is roundabout if it's this many turning radii longer than the straight line between its
+// ends. Turning into a neighboring pass takes under 8, so ordinary turns need no search.
+const roundabout_radii = 10.0
+
 // A turn that's `is_blocked` would hit the fence or a tree, and no other way was found.
 pub data Turn { track: Track, is_blocked: Bool }
 
@@ -65,17 +69,18 @@ pub fn Navigator.quick_way(edit self, from: Pose, to: Pose) -> Way {
   @by_road(from, to) else :blocked(curves[0])
 }
 
-// Looks for a detour where there's no quick way. That's slower, so it's for turns that will be
-// driven.
+// Looks for a detour where the quick way is blocked or roundabout, and only gives up a clear way
+// for a shorter one. That's slower, so it's for turns that will be driven.
 pub fn Navigator.searched_way(edit self, from: Pose, to: Pose) -> Way {
   key = (key_of(from), key_of(to))
   if @known_ways.get(key) is some(known) { return known }
   var way = @quick_way(from, to)
-  if way is :blocked(_) {
+  radius = @machine.turning_radius
+  to_beat = if way is :blocked(_) { F64.infinity() } else { way.length() }
+  if to_beat > from.at.distance_to(to.at) + roundabout_radii * radius {
     // In a tight corner, the only way out may be one that's already known to reach a lap.
     on_laps = @landings(from) + @landings(to.reversed()).map(pose => pose.reversed())
-    found =
-      chains.find(from, to, @gates + on_laps, @machine.turning_radius, curve => @is_clear(curve))
+    found = chains.find(from, to, @gates + on_laps, radius, to_beat, curve => @is_clear(curve))
     if found is some(chain) { way = :detour(chain) }
   }
 

@@ -1,6 +1,7 @@
-import math { pi }
+import math { pi, tau }
+import random
 import ../geometry/point { Point }
-import ./fixtures { least_clearance, rectangle, surveyed_radius }
+import ./fixtures { least_clearance, ragged_paddock, rectangle, some_machine, surveyed_radius }
 import ./headland
 import ./paddock { Tree }
 
@@ -21,11 +22,14 @@ test "a turn needs room for its radius and for the outer wing" {
   expect turn.track.length().is_near(8.0 * pi + 4.0, 0.02)
 }
 
-test "the way between two arms of a paddock follows a lap" {
+test "the way between two arms of a paddock goes round, along a lap or by a detour" {
   outline = [(0, 0), (100, 0), (100, 300), (200, 300), (200, 0), (300, 0), (300, 400), (0, 400)]
   paddock = Paddock { fence: outline.map(((x, y)) => Point(F64(x), F64(y))) }
   (from, to) = (northward(60, 20), northward(240, 20).reversed())
-  turn = turn_in(paddock, from, to)
+  var navigator = Navigator(paddock, seeder, headland.laps(paddock, seeder).map(it => it.track))
+  (along_lap, detour) = (navigator.quick_way(from, to), navigator.searched_way(from, to))
+  expect along_lap is :by_road(_, _, _) and detour.length() < along_lap.length()
+  turn = navigator.trace(each(along_lap, detour))
   expect not turn.is_blocked and 700.0 < turn.track.length() < 850.0
   expect turn.track.end().at.distance_to(to.at) < 0.01
   expect least_clearance(turn.track, paddock) >= 4.75
@@ -43,6 +47,23 @@ test "a detour keeps close to the tree that it goes round" {
   // Two tangents and an arc, at 25 m from the tree's center, come to 206.3 m.
   expect way is :detour(_) and 206.0 < track.length() < 208.0
   expect least_clearance(track, paddock) >= 4.75
+}
+
+test "a search never loses a clear way, or makes it longer" (ground: u32, rig: u32, place: u32) {
+  (paddock, machine) = (ragged_paddock(ground), some_machine(rig))
+  var navigator = Navigator(paddock, machine, headland.laps(paddock, machine).map(it => it.track))
+  var dice = random.new(place)
+  poses = List.filled_by(6, _ => Pose {
+    at: Point(dice.float() - 0.5, dice.float() - 0.5) * 300.0,
+    heading: Point.at_angle(tau * dice.float()),
+  })
+
+  for to in poses[1..] {
+    quick = navigator.quick_way(poses[0], to)
+    if quick is :blocked(_) { continue }
+    searched = navigator.searched_way(poses[0], to)
+    expect searched is not :blocked(_) and searched.length() <= quick.length()
+  }
 }
 
 test "a lane can be driven if it's wider than the machine, even one that's too narrow for a lap" {
