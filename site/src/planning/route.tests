@@ -44,6 +44,14 @@ test "a tree is lapped before the fence is" {
   expect last_four.map(it => it.track.length().round()) == [126.0, 63.0, 871.0, 951.0]
 }
 
+test "the fence's lap is joined nearby, even with a tree in the way" {
+  // The last of the trees' laps ends 85 m from the first of the fence's.
+  trees = [Point(350, 230), Point(350, 310)].map(at => Tree { at, radius: 10.0 })
+  route = route_for([Point(100, 202.5), Point(500, 202.5)], rectangle(600, 405, trees), Machine {})
+  onto_fence = route.steps[route.steps.size - 2]
+  expect not onto_fence.is_blocked() and 85.0 < onto_fence.turn_length() < 120.0
+}
+
 test "a tree in open ground doesn't move a pass that ends in a corner from the head of the order" {
   trees = each<List<Tree>>([], [Tree { at: Point(190, 160), radius: 5.0 }])
   slanting: Guide = [Point(100, 214), Point(400, 370)]
