@@ -154,16 +154,23 @@ fn survey(route: Route, paddock: Paddock, machine: Machine) {
   }
 }
 
-// The most by which a turn is longer than a straight line, leaving out those with the fence in
-// their way.
+// The most by which a turn is longer than a straight line to its end, or to the nearest part of a
+// lap, which could be begun anywhere. Lines that have the fence in their way are left out.
 fn farthest_out_of_way(route: Route, paddock: Paddock, machine: Machine) -> F64 {
   var farthest = 0.0
   for step in route.steps {
     turn = step.turn else continue
-    by_crow = Track.through([turn.track.start(), step.track.start()])
-    fence_room = least_clearance(by_crow, Paddock { fence: paddock.fence })
-    if fence_room < machine.half_width() - 0.35 { continue }
-    farthest = max(farthest, turn.track.length() - by_crow.length())
+    var goals: List<Pose> = [step.track.start()]
+    if route.passes[step.pass].course is :lap(_) {
+      goals.push(step.track.pose_at(step.track.nearest(turn.track.start().at).along))
+    }
+
+    for goal in goals {
+      by_crow = Track.through([turn.track.start(), goal])
+      fence_room = least_clearance(by_crow, Paddock { fence: paddock.fence })
+      if fence_room < machine.half_width() - 0.35 { continue }
+      farthest = max(farthest, turn.track.length() - by_crow.length())
+    }
   }
 
   farthest
