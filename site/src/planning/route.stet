@@ -78,8 +78,9 @@ fn joined_lap(lap: Track, from: Pose, machine: Machine, edit navigator: Navigato
     return track
   }
 
-  // One search settles whether the others are needed, and whether they have any hope.
-  if navigator.searched_way(from, lap.start()) is not :detour(_) { return lap }
+  // One search settles whether the others have any hope. The lap's own start may be anywhere, so
+  // it's only a last resort.
+  if navigator.searched_way(from, lap.start()) is :blocked(_) { return lap }
   easiest_start(lap, from, machine, to => navigator.searched_way(from, to)) else lap
 }
 
