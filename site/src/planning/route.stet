@@ -74,18 +74,24 @@ fn as_driven(
 
 // A lap can be begun anywhere and driven either way, so this picks a start that's easy to reach.
 fn joined_lap(lap: Track, from: Pose, machine: Machine, edit navigator: Navigator) -> Track {
-  if easiest_start(lap, from, machine, to => navigator.quick_way(from, to)) is some(track) {
-    return track
-  }
+  quickest = easiest_start(lap, from, machine, F64.infinity(), to => navigator.quick_way(from, to))
+  if quickest is some(track) { return track }
 
   // One search settles whether the others have any hope. The lap's own start may be anywhere, so
-  // it's only a last resort.
-  if navigator.searched_way(from, lap.start()) is :blocked(_) { return lap }
-  easiest_start(lap, from, machine, to => navigator.searched_way(from, to)) else lap
+  // it's only used if they can't beat it.
+  way = navigator.searched_way(from, lap.start())
+  if way is :blocked(_) { return lap }
+  easiest_start(lap, from, machine, way.length(), to => navigator.searched_way(from, to)) else lap
 }
 
-fn easiest_start(lap: Track, from: Pose, machine: Machine, way_to: fn(Pose) -> Way) -> Track? {
-  var best: Track? = none, least = F64.infinity()
+fn easiest_start(
+  lap: Track,
+  from: Pose,
+  machine: Machine,
+  to_beat: F64,
+  way_to: fn(Pose) -> Way,
+) -> Track? {
+  var best: Track? = none, least = to_beat
   for track in [lap, lap.reversed()] {
     abreast = track.nearest(from.at).along
     for radii in [1.0, 2.5, 5.0] {

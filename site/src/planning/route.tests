@@ -52,6 +52,18 @@ test "the fence's lap is joined nearby, even with a tree in the way" {
   expect not onto_fence.is_blocked() and 85.0 < onto_fence.turn_length() < 120.0
 }
 
+test "a lap beyond a lane is joined by the lane, though another part of it is nearer" {
+  outline = [
+    (0, 0), (180, 0), (180, 55), (240, 60), (240, 0), (340, 0), (340, 245), (240, 245), (240, 80),
+    (180, 75), (180, 245), (0, 245),
+  ]
+  paddock = Paddock { fence: outline.map(((x, y)) => Point(F64(x), F64(y))) }
+  route = route_for([Point(50, 97.5), Point(150, 97.5)], paddock, Machine {})
+  through_lane = route.steps[route.steps.size - 2]
+  expect not through_lane.is_blocked()
+  expect through_lane.track.start().at.distance_to(Point(240, 70)) < 15.0
+}
+
 test "a tree in open ground doesn't move a pass that ends in a corner from the head of the order" {
   trees = each<List<Tree>>([], [Tree { at: Point(190, 160), radius: 5.0 }])
   slanting: Guide = [Point(100, 214), Point(400, 370)]
