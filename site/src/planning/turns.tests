@@ -22,6 +22,14 @@ test "a turn needs room for its radius and for the outer wing" {
   expect turn.track.length().is_near(8.0 * pi + 4.0, 0.02)
 }
 
+test "a pass that ends too close to a tree to steer round it has no way on" {
+  // At full lock, a wing clears this tree from 21.3 m short of its center.
+  (short_by, is_blocked) = each((22.0, false), (20.5, true))
+  paddock = rectangle(600, 600, [Tree { at: Point(300, 300), radius: 10.0 }])
+  turn = turn_in(paddock, northward(300, 300.0 + short_by), northward(300, 200))
+  expect turn.is_blocked == is_blocked
+}
+
 test "the way between two arms of a paddock goes round, along a lap or by a detour" {
   outline = [(0, 0), (100, 0), (100, 300), (200, 300), (200, 0), (300, 0), (300, 400), (0, 400)]
   paddock = Paddock { fence: outline.map(((x, y)) => Point(F64(x), F64(y))) }
