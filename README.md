@@ -24,6 +24,7 @@ Changes are saved in the browser and can be undone. A paddock can also be saved 
 | Every pass appears exactly once in the driving order. | A route has one step for each pass and lap that it was given, and no others ([route.stet](site/src/planning/route.stet), [order.stet](site/src/planning/order.stet)). | Generating and trimming the passes, that a step drives the whole of its pass, and that the turns join up. |
 | Overlap is counted only once in the area covered. | In each row of ground, the length covered is the number of centimeters under at least one swath, and is never more than the row. The length sown twice is the number under at least two ([rows.stet](site/src/planning/rows.stet)). | Slicing the paddock and the swaths into rows, adding the rows up, and the weight of seed. |
 | Trees in open ground never make a layout "No room to turn". | Nothing. | On generated woodland with room to drive a full circle between any two obstacles and at every pass's end, no turn is marked. Each turn joins its passes, goes forward, keeps to the turning radius and keeps its wings clear. |
+| Among trees in open ground, the machine never drives far out of its way. | Nothing. | With the starting machine and generated trees of up to 10 m radius, no turn is more than 200 m longer than the straight line to its end, or to the nearest part of the lap that it joins, unless the fence is in the way. Other machines and larger trees do as well in proportion. The search for a shorter way never loses a clear one, or makes it longer. |
 | A layout with a bend tighter than the machine can follow is never recommended. | Every radius recorded along a recommended layout's passes and laps is at least the turning radius, and none of its turns is marked as blocked. It's the cheapest of those judged drivable, and there's a recommendation whenever one is ([advice.stet](site/src/planning/advice.stet)). | That the recorded radii are right, that turns keep to the turning radius, finding which turns are blocked, and the costs. Tests survey the tracks independently on generated paddocks. |
 
 Nothing is proved about what the page draws. Page tests read back its figures, lists and map, and compare them with answers worked out by hand.
@@ -38,12 +39,13 @@ Nothing is proved about what the page draws. Page tests read back its figures, l
 - Bends are measured at waypoints that are at most 2° apart on a pass. Where a repeated bend would fold over itself, the pass has a corner, which is always too tight.
 - The turning strip goes round trees as well as inside the fence, and its laps are sown last. Laps round off their corners and stay out of gaps that are too narrow to turn in, and that ground counts as missed.
 - Every lift between passes is a turn, including a swerve round a tree. A turn may cross sown ground, and must keep both wings off the fence and the trees, to within about 0.3 m.
-- A turn is one curve if it can be, and otherwise follows a lap, even where that's the long way round. Failing both, the page searches for a detour round the trees and the fence's corners. A detour is drawn, played and priced as one turn.
+- A turn is one curve if it can be, and otherwise follows a lap. If neither is clear, or the way is more than 10 turning radii longer than the straight line, the page searches for a shorter detour round the trees and the fence's corners. A detour is drawn, played and priced as one turn.
+- A lap is begun at a place that's easy to reach, and may be driven in either direction.
 - If just one pass has an end with no way out, the driving order starts there.
 - Passes of under 3 m are left out. Where a line curls so far that passes close in from two sides, the seam between them is missed or sown twice.
 - Areas come from 800 east-west rows, so a sliver that runs due east can be out by one row.
 - A layout's cost is its driving, its turns, its wasted seed and the profit on its missed ground. The starting prices are guesses. The driving order and the suggestions come from short searches, and may not be the best possible.
-- A paddock can be 4 km across, with 80 corners and 40 trees. At that size, each change took 0.4 s with a 15 m machine and 5 s with a 3 m one, where the first example takes about 50 ms. A change takes up to four times as long in a well-treed paddock with a part that can't be reached, since the search has to try everything.
+- A paddock can be 4 km across, with 80 corners and 40 trees. At that size, each change took 0.4 s with a 15 m machine and 5 s with a 3 m one, where the first example takes about 50 ms. A change takes up to four times as long in a well-treed paddock with a part that can't be reached, since the search has to try everything, and about a third longer with a deeply jagged fence.
 - Drawing a new fence clears the trees and the kept layouts.
 - A line has up to 12 handles, and 12 layouts can be kept. Viewing a kept layout keeps the line that it replaces, if there's room.
 
@@ -57,6 +59,13 @@ Nothing is proved about what the page draws. Page tests read back its figures, l
 - by driving the passes in another order.
 
 A tree in open ground does still get a turn marked if the strip is so narrow that a pass ends too close to steer round it. That turn really has no room, and needs a wider strip.
+
+## Where a turn can still be long
+
+- Where the fence is in the way, as between the arms of a U, a turn goes round inside it.
+- A way that's within 10 turning radii of the straight line, which is 100 m for the starting machine, is kept even if there's a shorter one. Nor is a detour always the very shortest.
+- Where the search misses a way, in the tight places listed above, the turn still follows a lap, however far round that is.
+- The driving order is chosen before detours are searched for, so the next pass or lap isn't always the nearest. A turn between two that are far apart is long, even if it's straight.
 
 ## The code
 
