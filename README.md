@@ -45,7 +45,7 @@ Nothing is proved about what the page draws. Page tests read back its figures, l
 - Passes of under 3 m are left out. Where a line curls so far that passes close in from two sides, the seam between them is missed or sown twice.
 - Areas come from 800 east-west rows, so a sliver that runs due east can be out by one row.
 - A layout's cost is its driving, its turns, its wasted seed and the profit on its missed ground. The starting prices are guesses. The driving order and the suggestions come from short searches, and may not be the best possible.
-- A paddock can be 4 km across, with 80 corners and 40 trees. At that size, each change took 0.4 s with a 15 m machine and 5 s with a 3 m one, where the first example takes about 50 ms. A change takes up to four times as long in a well-treed paddock with a part that can't be reached, since the search has to try everything, and about a third longer with a deeply jagged fence.
+- A paddock can be 4 km across, with 80 corners and 40 trees. At that size, each change took 0.4 s with a 15 m machine and 5 s with a 3 m one, where the first example takes about 50 ms. A change takes up to four times as long in a well-treed paddock with a part that can't be reached, since the search has to try everything. The largest paddock with a deeply jagged fence took about 2 s with a 15 m machine, and over 30 s with a 3 m one.
 - Drawing a new fence clears the trees and the kept layouts.
 - A line has up to 12 handles, and 12 layouts can be kept. Viewing a kept layout keeps the line that it replaces, if there's room.
 
