@@ -1,6 +1,7 @@
 import test_tabs { css }
 import ../geometry/point { Point }
 import ../pages { arched_project, drawn, enter, figures, open_with, plain_project, verdict }
+import ../planning/machine { Machine }
 import ../project { Project }
 
 with test_tabs
@@ -25,6 +26,21 @@ test "the verdict follows the turning radius" {
   expect tab.is_visible("The tightest bend is a corner. The machine needs a radius of 20 m.")
   enter(tab, "Turning radius (m)", "7.7")
   expect verdict(tab) == "1 pass bends too tightly"
+}
+
+test "a bend that would drag the inner wing backward is marked everywhere, until it's eased" {
+  // The fourth pass inside the arch has a radius of 17.8 m.
+  machine = Machine { width: 40.0, turning_radius: 5.0, laps: 1 }
+  tab = open_with(Project { ..arched_project(), machine })
+  expect verdict(tab) == "1 pass bends too tightly" and drawn(tab, "tight").size == 1
+  expect tab.is_visible(
+    "The tightest bend is 17.7 m. The machine needs a radius of 20 m to keep its inner wing moving."
+  )
+  expect tab.texts(css(".comparison .name")) == ["Your line Too tight"]
+  tab.click("Driving order")
+  expect tab.texts(css(".run-sheet td:has(.badge)")) == ["Right 4 Too tight"]
+  tab.click("Ease the curve")
+  expect verdict(tab) == "The machine can drive this" and drawn(tab, "tight").is_empty()
 }
 
 test "turns that don't fit are marked, until the strip is widened as the page suggests" {

@@ -39,11 +39,13 @@ pub fn recommend(layouts: [Frozen<Layout>], prices: Prices) -> Size? {
     }
   }
 
-  // Whatever it would save, nobody is sent round a bend that their machine can't follow.
+  // Whatever it would save, nobody is sent round a bend that their machine can't steer, or that
+  // would drag its inner wing backward.
   claim if result is some(best) {
     every pass in layouts[best].route.passes {
       every waypoint in pass.track.waypoints {
         waypoint.radius >= layouts[best].machine.turning_radius
+          and waypoint.radius >= layouts[best].machine.width / 2.0
       }
     }
   }

@@ -34,6 +34,10 @@ pub fn Layout.new(job: Job, handles: Guide) -> Layout {
 }
 
 pub fn can_follow(pass: Pass, machine: Machine) -> Bool {
+  claim result == every waypoint in pass.track.waypoints {
+    waypoint.radius >= machine.turning_radius and waypoint.radius >= machine.width / 2.0
+  }
+
   limit = machine.bend_limit()
   pass.track.waypoints.all(waypoint => waypoint.radius >= limit)
 }
@@ -55,6 +59,20 @@ pub fn Layout.tightest_bend(self) -> F64? {
 pub type Verdict = drivable | too_tight | no_room | no_passes
 
 pub fn Layout.verdict(self) -> Verdict {
+  // A layout is only turned down for a fault that it has.
+  spec is_gentle = every pass in @route.passes { can_follow(pass, @machine) }
+  spec has_pass = any pass in @route.passes { pass.course is :line(_) }
+  spec has_room = every step in @route.steps {
+    if step.turn is some(turn) { not turn.is_blocked }
+  }
+
+  claim match result {
+    :drivable => is_gentle and has_pass and has_room
+    :too_tight => not is_gentle
+    :no_passes => is_gentle and not has_pass
+    :no_room => is_gentle and has_pass and not has_room
+  }
+
   if not @route.passes.all(pass => can_follow(pass, @machine)) { return :too_tight }
   if @route.passes.all(pass => pass.course is :lap(_)) { return :no_passes }
   if @route.steps.any(step => step.is_blocked()) { return :no_room }

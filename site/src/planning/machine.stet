@@ -25,7 +25,8 @@ pub fn Machine.strip_width(self) -> F64 { F64(@laps) * @width }
 // The radius of the tightest bend that it can sow. On one of under half its width, the inner wing
 // would be dragged backward through the soil.
 pub fn Machine.bend_limit(self) -> F64 {
-  claim result >= @turning_radius
+  claim result >= @turning_radius and result >= @width / 2.0
+  claim result == @turning_radius or result == @width / 2.0
 
   max(@turning_radius, @half_width())
 }
