@@ -3,7 +3,8 @@ import ../geometry/point { Point, Pose }
 import ../geometry/polygon
 import ../geometry/track { Track }
 import ./paddock { Paddock }
-import ./rows { Row, Span }
+import ./rows { Span }
+import ./tally { Figure, Section, Stretch, surveyed }
 
 const row_count = 800
 pub const centimeters_per_meter = 100.0
@@ -16,7 +17,7 @@ const sampled_at = 0.50137
 const corner_swing = 0.1
 
 // Row n is the ground from `top + n * pitch` southward.
-pub data Slicing { top: F64, pitch: F64 }
+pub data Slicing { top: F64, pitch: F64 } where 0.0 <= pitch and pitch.is_finite()
 
 pub fn Slicing.level(self, row: Int) -> F64 { @top + (F64(row) + sampled_at) * @pitch }
 
@@ -25,45 +26,84 @@ fn Slicing.row_from(self, y: F64) -> Int {
   ((y - @top) / @pitch - sampled_at).ceil().to_int_clamped(0, row_count)
 }
 
-// A row has several stretches where a tree or a bay of the fence breaks it.
-pub data Stretch { row: Int, ground: Span, sown: Row }
-pub data Coverage { slicing: Slicing, stretches: List<Stretch> }
+// `sections` is what each row crosses. It's only there for the claims to speak of.
+pub type Coverage {
+  pub readonly slicing: Slicing,
+  pub readonly stretches: List<Stretch>,
+  sections: ProofOnly<List<Section>>,
+}
+  claim every figure: Figure {
+    @stretches.sum(it => it.share(figure)) == surveyed(figure, @sections)
+  }
 
 // These are in square meters. `extra` is all the sowing beyond the first, so it counts ground
 // that's sown three times twice, where `doubled` counts it once.
 pub data Areas { arable: F64, covered: F64, missed: F64, doubled: F64, extra: F64 }
 
 pub fn measure(tracks: [Track], width: F64, paddock: Paddock) -> Coverage {
+  claim identical(result.sections, sections_of(tracks, width, paddock, result.slicing))
+
   bounds = polygon.bounds(paddock.fence)
   slicing = Slicing { top: bounds.low.y, pitch: bounds.size().y / F64(row_count) }
+  sections = sections_of(tracks, width, paddock, slicing)
+  Coverage { slicing, stretches: tally.stretches(sections), sections: proof_only(sections) }
+}
+
+pub fn Coverage.areas(self) -> Areas {
+  // Each figure is what a survey of every centimeter of every row comes to.
+  claim identical(result.arable, @surveyed_area(:arable))
+  claim identical(result.covered, @surveyed_area(:covered))
+  claim identical(result.missed, @surveyed_area(:missed))
+  claim identical(result.doubled, @surveyed_area(:doubled))
+  claim identical(result.extra, @surveyed_area(:extra))
+
+  // So no amount of driving covers more ground than there is, or wastes less than it sows twice.
+  claim 0.0 <= result.doubled <= result.covered <= result.arable
+  claim 0.0 <= result.missed <= result.arable and result.doubled <= result.extra
+
+  arable = @stretches.sum(it => it.ground.to - it.ground.from)
+  covered = @stretches.sum(it => it.sown.covered)
+  doubled = @stretches.sum(it => it.sown.doubled)
+  sowing = @stretches.sum(it => it.sown.sowing)
+  prove arable == @stretches.sum(it => it.share(:arable))
+  prove covered == @stretches.sum(it => it.share(:covered))
+  prove doubled == @stretches.sum(it => it.share(:doubled))
+  prove arable - covered == @stretches.sum(it => it.share(:missed))
+  prove sowing - covered == @stretches.sum(it => it.share(:extra))
+  proof tally.figures_agree(@sections)
+  scale = @slicing.pitch / centimeters_per_meter
+  proof scaling_keeps_order(doubled, covered, scale)
+  proof scaling_keeps_order(covered, arable, scale)
+  proof scaling_keeps_order(arable - covered, arable, scale)
+  proof scaling_keeps_order(doubled, sowing - covered, scale)
+  Areas {
+    arable: F64(arable) * scale,
+    covered: F64(covered) * scale,
+    missed: F64(arable - covered) * scale,
+    doubled: F64(doubled) * scale,
+    extra: F64(sowing - covered) * scale,
+  }
+}
+
+spec fn Coverage.surveyed_area(self, figure: Figure) -> F64 {
+  F64(surveyed(figure, @sections)) * (@slicing.pitch / 100.0)
+}
+
+fn sections_of(tracks: [Track], width: F64, paddock: Paddock, slicing: Slicing) -> List<Section> {
   var fenced = List.filled(row_count, List<Span>()), swaths = List.filled(row_count, List<Span>())
   slice(paddock.fence, slicing, edit fenced)
   for track in tracks {
     for outline in swath_outlines(track, width) { slice(outline, slicing, edit swaths) }
   }
 
-  var stretches = List<Stretch>()
-  for row in 0..row_count {
-    under_trees = tree_spans(paddock, slicing.level(row))
-    for ground in fenced[row].flat_map(span => rows.measure(span, under_trees).gaps) {
-      stretches.push(Stretch { row, ground, sown: rows.measure(ground, swaths[row]) })
-    }
-  }
-
-  Coverage { slicing, stretches }
-}
-
-pub fn Coverage.areas(self) -> Areas {
-  arable = @stretches.sum(it => it.ground.to - it.ground.from)
-  covered = @stretches.sum(it => it.sown.covered)
-  scale = @slicing.pitch / centimeters_per_meter
-  Areas {
-    arable: F64(arable) * scale,
-    covered: F64(covered) * scale,
-    missed: F64(arable - covered) * scale,
-    doubled: F64(@stretches.sum(it => it.sown.doubled)) * scale,
-    extra: F64(@stretches.sum(it => it.sown.sowing) - covered) * scale,
-  }
+  bounds = polygon.bounds(paddock.fence)
+  across = Span { from: centimeters(bounds.low.x), to: centimeters(bounds.high.x) }
+  List.filled_by(row_count, row => Section {
+    across,
+    fenced: replace(edit fenced[row], []),
+    trees: tree_spans(paddock, slicing.level(row)),
+    swaths: replace(edit swaths[row], []),
+  })
 }
 
 // The ground that the seeder sweeps. A corner splits it, which leaves a wedge open on the outside
@@ -114,4 +154,9 @@ fn tree_spans(paddock: Paddock, y: F64) -> List<Span> {
 
 fn centimeters(meters: F64) -> Int {
   (meters * centimeters_per_meter).round().to_int() else panic("every point is on the map")
+}
+
+proof fn scaling_keeps_order(less: Int, more: Int, scale: F64) {
+  require 0 <= less <= more <= Int.max_value() and 0.0 <= scale and scale.is_finite()
+  claim 0.0 <= F64(less) * scale <= F64(more) * scale
 }

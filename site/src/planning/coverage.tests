@@ -48,3 +48,33 @@ test "the areas agree with a survey of points" {
   expect areas.arable.is_near(arable, 0.01 * arable)
   expect areas.covered.is_near(covered, 0.01 * arable)
 }
+
+test "a bay in the fence isn't arable, and a swath across it sows only the two arms" {
+  outline = [(0, 0), (30, 0), (30, 60), (70, 60), (70, 0), (100, 0), (100, 80), (0, 80)]
+  corners = outline.map(((x, y)) => Point(F64(x), F64(y)))
+  paddock = Paddock { fence: each(corners, corners.reversed()) }
+  track = line(Point(-20, 30), Point(120, 30))
+  expect measure([track, track], 10.0, paddock).areas()
+    == Areas { arable: 5600.0, covered: 600.0, missed: 5000.0, doubled: 600.0, extra: 600.0 }
+}
+
+test "a sliver that's an 800th of the paddock's height is found, wherever it lies" {
+  // Two swaths miss a strip of 1 m by 100 m between them, or both sow it.
+  (apart, covered, doubled) = each((11.0, 2000.0, 0.0), (9.0, 1900.0, 100.0))
+  north = each(0..8) + 400
+  tracks = [F64(north), F64(north) + apart].map(y => line(Point(0, y), Point(100, y)))
+  areas = measure(tracks, 10.0, rectangle(100, 800)).areas()
+  expect areas.covered == covered and areas.doubled == doubled
+}
+
+test "east-west swaths that just touch leave no gap and no overlap, even along a row's middle" {
+  // The rows are 0.1 m apart, and rounding puts each shared edge a hair to one side or the other.
+  width = each(3.1, 7.3, 12.7)
+  tracks = List.filled_by(5, i => {
+    y = 10.05 + width * (F64(i) + 0.5)
+    line(Point(0, y), Point(100, y))
+  })
+
+  areas = measure(tracks, width, rectangle(100, 80)).areas()
+  expect areas.doubled == 0.0 and areas.covered.is_near(500.0 * width, 1e-6)
+}

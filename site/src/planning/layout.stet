@@ -26,8 +26,18 @@ pub type Layout {
   pub readonly coverage: Coverage,
   pub readonly areas: Areas,
 }
+  claim identical(@areas, @coverage.areas())
 
 pub fn Layout.new(job: Job, handles: Guide) -> Layout {
+  claim identical(result.guide, handles) and identical(result.machine, job.machine)
+  claim identical(result.route.passes, job.passes_along(handles) + job.laps)
+
+  // What's measured is what's driven.
+  claim identical(
+    result.coverage,
+    coverage.measure(result.route.steps.map(step => step.track), job.machine.width, job.paddock),
+  )
+
   route = Route(job.passes_along(handles), job.laps, job.paddock, job.machine)
   sown = coverage.measure(route.steps.map(step => step.track), job.machine.width, job.paddock)
   Layout { guide: handles, machine: job.machine, route, coverage: sown, areas: sown.areas() }

@@ -14,12 +14,12 @@ pub data Row {
   overlaps: List<Span> = [],
 }
 
-spec fn times_sown(swaths: [Span], x: Int) -> Int {
+pub spec fn times_sown(swaths: [Span], x: Int) -> Int {
   swaths.count(swath => swath.from <= x < swath.to)
 }
 
 // Goes through the centimeters one by one, and counts those that are sown at least `times` times.
-spec fn length_sown(swaths: [Span], times: Int, from: Int, to: Int) -> Int {
+pub spec fn length_sown(swaths: [Span], times: Int, from: Int, to: Int) -> Int {
   decreases to - from
 
   if to <= from { return 0 }
@@ -27,7 +27,7 @@ spec fn length_sown(swaths: [Span], times: Int, from: Int, to: Int) -> Int {
 }
 
 // Goes through the centimeters one by one, and adds up the times that each is sown.
-spec fn total_sowing(swaths: [Span], from: Int, to: Int) -> Int {
+pub spec fn total_sowing(swaths: [Span], from: Int, to: Int) -> Int {
   decreases to - from
 
   if to <= from { return 0 }
@@ -36,7 +36,7 @@ spec fn total_sowing(swaths: [Span], from: Int, to: Int) -> Int {
 
 // Each centimeter that's missed is in one gap, and each that's sown again is in one overlap.
 spec fn is_marked_rightly(row: Row, ground: Span, swaths: [Span]) -> Bool {
-  every x: Int {
+  row.gaps.all(gap => ground.from <= gap.from < gap.to <= ground.to) and every x: Int {
     is_ground = ground.from <= x < ground.to
     times_sown(row.gaps, x) == Int(is_ground and times_sown(swaths, x) == 0)
       and times_sown(row.overlaps, x) == Int(is_ground and times_sown(swaths, x) >= 2)
