@@ -1,7 +1,10 @@
 import test_tabs { css }
 import ../geometry/point { Point }
 import ../pages { arched_project, drawn, enter, figures, open_with, plain_project, verdict }
+import ../planning/advice { Prices }
+import ../planning/fixtures { rectangle }
 import ../planning/machine { Machine }
+import ../planning/paddock { Tree }
 import ../project { Project }
 
 with test_tabs
@@ -18,6 +21,20 @@ test "the figures for a line that's 3 m out are those worked out by hand" {
     "Missed 0.10 ha 3.2% of the ground",
     "Cost $99 driving and waste",  // Driving is $55.60, turns $10.50, seed $4.70 and crop $28.60.
   ]
+}
+
+test "ground that's sown three times counts once in hectares, and twice in seed" {
+  // Both laps round the tree follow the turning circle, over 2,538 m² that the passes have sown.
+  // The fence's inner lap also cuts about 250 m² off each corner of the passes.
+  tab = open_with(Project {
+    ..plain_project(),
+    paddock: rectangle(300, 300, [Tree { at: Point(150, 150), radius: 2.0 }]),
+    machine: Machine { width: 10.0, turning_radius: 40.0 },
+    prices: Prices { seed_rate: 100.0 },
+  })
+
+  expect figures(tab)[2] == "Seed sown twice 61 kg on 0.35 ha"
+  expect tab.texts(css(".comparison tbody tr:has(.name) td"))[3] == "61"
 }
 
 test "the verdict follows the turning radius" {

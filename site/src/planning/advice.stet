@@ -17,7 +17,14 @@ pub data Prices {
 
 pub Prices is Json
 
+// In kilograms.
 pub fn wasted_seed(layout: Layout, prices: Prices) -> F64 {
+  // Every sowing after the first is wasted, so ground that's sown three times wastes two lots.
+  claim identical(result, layout.areas.extra / 10_000.0 * prices.seed_rate)
+
+  // Overlap never seems to save seed.
+  claim not (result < 0.0)
+
   layout.areas.extra / square_meters_per_hectare * prices.seed_rate
 }
 
@@ -36,6 +43,13 @@ pub fn recommend(layouts: [Frozen<Layout>], prices: Prices) -> Size? {
   claim if result is some(best) {
     best < layouts.size and layouts[best].verdict() == :drivable and every other in layouts {
       other.verdict() != :drivable or cost(layouts[best], prices) <= cost(other, prices)
+    }
+  }
+
+  // A tie goes to the first.
+  claim if result is some(best) {
+    every earlier in layouts[..best] {
+      earlier.verdict() != :drivable or cost(earlier, prices) > cost(layouts[best], prices)
     }
   }
 
@@ -66,6 +80,7 @@ fn cheapest(costs: [Int?]) -> Size? {
     best < costs.size
       and costs[best] is some(least)
       and every cost in costs { least <= (cost else least) }
+      and every cost in costs[..best] { cost != least }
   }
 
   least = try costs.filter_map(it => it).min()

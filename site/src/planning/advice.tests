@@ -5,9 +5,10 @@ import ./fixtures { ragged_paddock, rectangle, scribble, some_guide, some_machin
 import ./guide { Guide }
 import ./layout { Job }
 import ./machine { Machine }
-import ./paddock { Paddock }
+import ./paddock { Paddock, Tree }
 
 const seeder = Machine { width: 10.0, turning_radius: 5.0 }
+const free = Prices { per_kilometer: 0.0, per_turn: 0.0, per_missed_hectare: 0.0 }
 const along: Guide = [Point(0, 25), Point(300, 25)]
 const across: Guide = [Point(25, 0), Point(25, 100)]
 const kinked: Guide = [Point(0, 45), Point(140, 27), Point(150, 25), Point(160, 27), Point(300, 45)]
@@ -28,9 +29,21 @@ test "passes that fit a rectangle exactly miss only what the laps leave in the c
 test "a cost adds up driving, turns and missed ground" {
   // There are 1,560 m of passes, 1,423 m of laps and about 110 m of turns, and 174 m² is missed.
   layout = layouts_for([along])[0]
-  free = Prices { per_kilometer: 0.0, per_turn: 0.0, per_missed_hectare: 0.0 }
   expect cost(layout, Prices { ..free, per_kilometer: 10.0 }) == 31
   expect cost(layout, Prices { ..free, per_turn: 3.0, per_missed_hectare: 1000.0 }) == 21 + 17
+}
+
+test "ground that's sown three times wastes two lots of seed, and both are paid for" {
+  // This machine drives both laps round a small tree on its turning circle of 40.4 m, where the
+  // passes have already sown. That's a ring of 2,538 m².
+  machine = Machine { width: 10.0, turning_radius: 40.0 }
+  tree = Tree { at: Point(150, 150), radius: 2.0 }
+  bare = Layout(Job(rectangle(300, 300), machine), along)
+  treed = Layout(Job(rectangle(300, 300, [tree]), machine), along)
+  prices = Prices { ..free, seed_rate: 100.0, per_seed_kilogram: 2.0 }
+  expect (treed.areas.doubled - bare.areas.doubled).is_near(2538.0, 5.0)
+  expect (wasted_seed(treed, prices) - wasted_seed(bare, prices)).is_near(50.76, 0.1)
+  expect 101 <= cost(treed, prices) - cost(bare, prices) <= 102
 }
 
 test "long passes beat short ones, and the first of equals wins" {

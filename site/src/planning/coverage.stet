@@ -85,6 +85,7 @@ pub fn Coverage.areas(self) -> Areas {
   }
 }
 
+// In square meters.
 spec fn Coverage.surveyed_area(self, figure: Figure) -> F64 {
   F64(surveyed(figure, @sections)) * (@slicing.pitch / 100.0)
 }

@@ -27,6 +27,7 @@ pub type Layout {
   pub readonly areas: Areas,
 }
   claim identical(@areas, @coverage.areas())
+  claim 0.0 <= @areas.doubled <= @areas.extra
 
 pub fn Layout.new(job: Job, handles: Guide) -> Layout {
   claim identical(result.guide, handles) and identical(result.machine, job.machine)
