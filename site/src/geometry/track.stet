@@ -47,7 +47,30 @@ pub fn Track.tightest(self) -> F64 {
   radius
 }
 
+// Whether no bend is tighter than this.
+pub fn Track.keeps_to(self, radius: F64) -> Bool {
+  @waypoints.all(waypoint => waypoint.radius >= radius)
+}
+
+// Whether a machine that can follow the other track can follow this one.
+pub spec fn Track.is_as_gentle_as(self, other: Track) -> Bool {
+  every radius: F64 {
+    if other.keeps_to(radius) { @keeps_to(radius) }
+  }
+}
+
 pub fn Track.reversed(self) -> Track {
+  // It has the same places and bends in the opposite order, and faces the other way at each.
+  claim result.waypoints.size == @waypoints.size
+  claim every i, waypoint in result.waypoints {
+    own = @waypoints[@waypoints.size - 1 - i]
+    identical(waypoint.pose.at, own.pose.at)
+      and identical(waypoint.pose.heading, -own.pose.heading)
+      and identical(waypoint.radius, own.radius)
+  }
+
+  claim result.is_as_gentle_as(self)
+
   Track {
     waypoints: @waypoints.reversed().map(it => Waypoint { ..it, pose: it.pose.reversed() }),
     distances: @distances.reversed().map(distance => @length() - distance),
@@ -66,6 +89,8 @@ fn Track.waypoint_at(self, distance: F64) -> Waypoint {
 
 // The part between two distances from the start.
 pub fn Track.slice(self, from: F64, to: F64) -> Track {
+  claim result.is_as_gentle_as(self)
+
   var part = Track { waypoints: [@waypoint_at(from)], distances: [0.0] }
   for i in @distances.partition_point(it => it <= from)..@distances.size {
     if @distances[i] >= to { break }
@@ -80,6 +105,8 @@ pub fn Track.slice(self, from: F64, to: F64) -> Track {
 
 // This track and then another, which starts where this one ends.
 pub fn Track.then(take self, next: Track) -> Track {
+  claim identical(result.waypoints, old @waypoints + next.waypoints)
+
   so_far = @length()
   @waypoints.extend(next.waypoints)
   @distances.extend(next.distances.map(distance => so_far + distance))
@@ -88,6 +115,8 @@ pub fn Track.then(take self, next: Track) -> Track {
 
 // The part of a closed track that begins `from` its start, and may run on past its end.
 pub fn Track.around(self, from: F64, length: F64) -> Track {
+  claim result.is_as_gentle_as(self)
+
   start = from.floor_mod(@length())
   beyond = start + length - @length()
   if beyond <= 0.0 { return @slice(start, start + length) }

@@ -28,3 +28,23 @@ test "a closed track can be followed past its end" {
   nearest = half.nearest(Point(25, 0))
   expect nearest.along.is_near(31.41, 0.01) and nearest.away.is_near(5.0, 0.01)
 }
+
+test "a corner is recorded on both sides, and a slice that ends beside it keeps it" {
+  (east, south) = (Point(1, 0), Point(0, 1))
+  ell = Track.through([
+    Pose { at: Point(0, 0), heading: east },
+    Pose { at: Point(10, 0), heading: east },
+    Pose { at: Point(10, 0), heading: south },
+    Pose { at: Point(10, 10), heading: south },
+  ])
+
+  expect ell.waypoints.map(it => it.radius) == [straight, 0.0, 0.0, straight]
+  expect ell.slice(2.0, 9.0).tightest() == 0.0 and ell.slice(11.0, 18.0).tightest() == 0.0
+}
+
+test "a bend is found from the headings, however finely it's sampled" {
+  angle = each(0.1, 0.001, 0.00001)
+  outward = Point.at_angle(angle)
+  arc = Track.through([circle().start(), Pose { at: outward * 20.0, heading: outward.right() }])
+  expect arc.tightest().is_near(20.0, 0.001)
+}

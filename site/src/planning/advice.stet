@@ -64,6 +64,16 @@ pub fn recommend(layouts: [Frozen<Layout>], prices: Prices) -> Size? {
     }
   }
 
+  // That goes for the passes as they're driven, as well as how they were planned.
+  claim if result is some(best) {
+    every step in layouts[best].route.steps {
+      every waypoint in step.track.waypoints {
+        waypoint.radius >= layouts[best].machine.turning_radius
+          and waypoint.radius >= layouts[best].machine.width / 2.0
+      }
+    }
+  }
+
   // Nor into a turn that's known to hit something.
   claim if result is some(best) {
     every step in layouts[best].route.steps {

@@ -18,6 +18,35 @@ pub type Route { pub readonly passes: List<Pass>, pub readonly steps: List<Step>
   claim every pass in 0..@passes.size { @steps.map(step => step.pass).count_of(pass) == 1 }
   claim @steps.size == @passes.size
 
+  // Each step drives the pass that it names, and adds no bend that's tighter.
+  claim every step in @steps {
+    0 <= step.pass < @passes.size and drives(step.track, @passes[step.pass])
+  }
+
+  // There's a turn between every two passes.
+  claim every place, step in @steps { (step.turn is none) == (place == 0) }
+
+// A pass is driven from one end to the other. Only a lap may be begun partway round.
+spec fn drives(driven: Track, pass: Pass) -> Bool {
+  opaque
+
+  driven.is_as_gentle_as(pass.track)
+    and (identical(driven, pass.track)
+      or identical(driven, pass.track.reversed())
+      or (pass.course is :lap(_) and goes_round(driven, pass.track)))
+}
+
+spec fn goes_round(driven: Track, lap: Track) -> Bool {
+  is_once_round(driven, lap) or is_once_round(driven, lap.reversed())
+}
+
+spec fn is_once_round(driven: Track, lap: Track) -> Bool {
+  any start: F64 { identical(once_round(lap, start), some(driven)) }
+}
+
+// This is optional so that a proof can rely on the call having returned.
+fn once_round(lap: Track, start: F64) -> Track? { lap.around(start, lap.length()) }
+
 // The laps come last, so that they sow over the marks of the turns.
 pub fn Route.new(across: [Pass], laps: [Pass], paddock: Paddock, machine: Machine) -> Route {
   claim identical(result.passes, across + laps)
@@ -27,17 +56,38 @@ pub fn Route.new(across: [Pass], laps: [Pass], paddock: Paddock, machine: Machin
   var order = Order(passes.size)
   sequencing.arrange(edit order, across, edit navigator)
   arrange_laps(edit order, passes, across.size)
+  steps = steps_in(order, passes, machine, edit navigator)
+  Route { passes, steps }
+}
+
+fn steps_in(
+  order: Order,
+  passes: [Pass],
+  machine: Machine,
+  edit navigator: Navigator,
+) -> List<Step> {
+  claim result.map(step => step.pass) == order.passes
+  claim every step in result {
+    0 <= step.pass < passes.size and drives(step.track, passes[step.pass])
+  }
+
+  claim every place, step in result { (step.turn is none) == (place == 0) }
 
   var steps = List<Step>()
   for place, pass in order.passes {
     invariant steps.map(step => step.pass) == order.passes[..place]
+    invariant every step in steps {
+      0 <= step.pass < passes.size and drives(step.track, passes[step.pass])
+    }
+
+    invariant every i, step in steps { (step.turn is none) == (i == 0) }
 
     here = steps.last()?.track.end()
     track = as_driven(passes[pass], order.is_backward[pass], here, machine, edit navigator)
     steps.push(Step { pass, turn: turn_onto(track, here, edit navigator), track })
   }
 
-  Route { passes, steps }
+  steps
 }
 
 // Takes the nearest lap each time, but finishes those round trees before those along the fence.
@@ -65,6 +115,8 @@ fn as_driven(
   machine: Machine,
   edit navigator: Navigator,
 ) -> Track {
+  claim drives(result, pass)
+
   if pass.course is :lap(_) and here is some(from) {
     return joined_lap(pass.track, from, machine, edit navigator)
   }
@@ -91,6 +143,8 @@ fn easiest_start(
   to_beat: F64,
   way_to: fn(Pose) -> Way,
 ) -> Track? {
+  claim if result is some(track) { track.is_as_gentle_as(lap) and goes_round(track, lap) }
+
   var best: Track? = none, least = to_beat
   for track in [lap, lap.reversed()] {
     abreast = track.nearest(from.at).along
@@ -98,7 +152,7 @@ fn easiest_start(
       start = abreast + radii * machine.turning_radius
       way = way_to(track.pose_at(start.floor_mod(track.length())))
       if way is :blocked(_) or way.length() >= least { continue }
-      (best, least) = (track.around(start, track.length()), way.length())
+      (best, least) = (once_round(track, start), way.length())
     }
   }
 
