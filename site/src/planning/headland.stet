@@ -27,6 +27,10 @@ pub fn laps(paddock: Paddock, machine: Machine) -> List<Pass> {
     while not pieces.is_empty() {
       centers = take_circuit(edit pieces)
       track = Track.through(centers.map(center => center.shifted(-ball)))
+
+      // In a pocket where the ball only just fits, some pieces are too short to be noticed. One
+      // that's left alone would be joined to itself, and the machine can't back up along it.
+      if track.length() < pi * ball { continue }
       found.push(Pass { course: :lap(number), track })
     }
   }

@@ -1,4 +1,6 @@
-import ./fixtures { least_clearance, ragged_paddock, rectangle, some_machine, surveyed_radius }
+import ./fixtures {
+  goes_forward, least_clearance, ragged_paddock, rectangle, some_machine, surveyed_radius,
+}
 import ./paddock { Tree }
 
 const seeder = Machine { width: 10.0, turning_radius: 8.0 }
@@ -30,11 +32,28 @@ test "a paddock that's too small to turn in has no laps" {
   expect laps(rectangle(25, 300), seeder).is_empty()
 }
 
+test "where the turning circle only just fits, a lap goes right round or is left out" {
+  // This triangle holds a circle of `room`, and the second lap needs 23.08 m.
+  room = 23.08 + 0.005 * F64(each(0..=20))
+  paddock = Paddock { fence: [Point(0, 0), Point(4.0 * room, 0), Point(0, 3.0 * room)] }
+  survey_laps(paddock, seeder)
+  if room > 23.17 { expect laps(paddock, seeder).size == 2 }
+}
+
+test "a pocket of a ragged paddock has no lap that goes a hand's breadth and backs up" {
+  seed = each<u32>(895, 899, 10638, 12349, 12703, 17084, 17576, 17937, 17944)
+  survey_laps(ragged_paddock(seed), some_machine(seed + 7000))
+}
+
 test "every lap is closed, can be driven, and keeps its distance" (ground: u32, rig: u32) {
-  (paddock, machine) = (ragged_paddock(ground), some_machine(rig))
+  survey_laps(ragged_paddock(ground), some_machine(rig))
+}
+
+fn survey_laps(paddock: Paddock, machine: Machine) {
   for lap in laps(paddock, machine) {
     :lap(number) = lap.course else panic("these are all laps")
     expect lap.track.start().at.distance_to(lap.track.end().at) < 1e-6
+    expect goes_forward(lap.track)
     expect lap.track.length() >= 6.28 * machine.bend_limit()
     expect lap.track.tightest() >= machine.bend_limit()
     expect surveyed_radius(lap.track, machine.bend_limit() / 2.0) >= 0.99 * machine.bend_limit()

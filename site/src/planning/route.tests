@@ -146,14 +146,25 @@ test "a route begins at its only dead end, wherever that is" (
   survey(route, paddock, machine)
 }
 
-// Each pass is driven once and in full, and each turn can be driven unless it's marked.
+// Each pass is driven once and in full, with the laps last, and each turn can be driven unless
+// it's marked.
 fn survey(route: Route, paddock: Paddock, machine: Machine) {
   expect route.steps.map(it => it.pass).sorted() == List.filled_by(route.passes.size, i => i)
+  are_laps = route.steps.map(it => route.passes[it.pass].course is :lap(_))
+  expect are_laps == are_laps.sorted()
   for place, step in route.steps {
     planned = route.passes[step.pass].track
     expect step.track.length().is_near(planned.length(), 0.001)
     expect step.track.tightest() == planned.tightest()
     expect step.track.nearest(planned.pose_at(planned.length() / 3.0).at).away < 0.001
+
+    // Only a fold may step back, and that's recorded as a corner, which is too tight to recommend.
+    expect goes_forward(step.track) or step.track.tightest() == 0.0
+    if are_laps[place] {
+      expect is_same(step.track.start(), step.track.end())
+      expect planned.waypoints.all(it => step.track.nearest(it.pose.at).away < 0.001)
+    }
+
     if place == 0 { continue }
 
     turn = step.turn else panic("every later step has a turn")
