@@ -13,6 +13,9 @@ import ./machine { Machine }
 import ./paddock { Paddock }
 import ./passes { Pass }
 
+// Rounding leaves pieces that meet less than this far apart.
+const widest_seam = 0.01
+
 // What the ball's center keeps away from: a length of fence, or a point.
 type Obstacle = wall(edge: Edge, berth: F64) | post(at: Point, berth: F64)
 
@@ -28,9 +31,9 @@ pub fn laps(paddock: Paddock, machine: Machine) -> List<Pass> {
       centers = take_circuit(edit pieces)
       track = Track.through(centers.map(center => center.shifted(-ball)))
 
-      // In a pocket where the ball only just fits, some pieces are too short to be noticed. One
-      // that's left alone would be joined to itself, and the machine can't back up along it.
-      if track.length() < pi * ball { continue }
+      // In a pocket where the ball only just fits, some pieces are too short to be noticed. The
+      // rest may not go right round, and the machine can't back up to where they began.
+      if track.length() < 0.99 * tau * ball { continue }
       found.push(Pass { course: :lap(number), track })
     }
   }
@@ -120,19 +123,36 @@ fn take_circuit(edit pieces: List<List<Pose>>) -> List<Pose> {
     gap = gaps.min() else break
     if start.at.distance_to(end) <= gap { break }
     next = pieces.remove(gaps.find(gap) else panic("the least gap is one of them"))
-    pivot(edit circuit, next[0])
+    join(edit circuit, next[0])
     circuit.extend(next[1..])
   }
 
-  pivot(edit circuit, start)
+  join(edit circuit, start)
   circuit
+}
+
+// A gap between two pieces is one that was too short to be noticed, so it's put back. Spreading it
+// over the pivot could slide the ball backward, which would make the bend too tight.
+fn join(edit circuit: List<Pose>, to: Pose) {
+  from = circuit[circuit.size - 1]
+  heading = (to.at - from.at).unit()
+  is_on_the_way = 0.0 < pivot_angle(from.heading, heading) < pivot_angle(from.heading, to.heading)
+  if from.at.distance_to(to.at) > widest_seam and is_on_the_way {
+    pivot(edit circuit, Pose { at: from.at, heading })
+    circuit.push(Pose { at: to.at, heading })
+  }
+
+  pivot(edit circuit, to)
+}
+
+// The ball only pivots to the right, by up to a half turn, give or take some rounding.
+fn pivot_angle(from: Point, to: Point) -> F64 {
+  (from.angle_to(to) + pi / 2.0).floor_mod(tau) - pi / 2.0
 }
 
 fn pivot(edit circuit: List<Pose>, to: Pose) {
   from = circuit[circuit.size - 1]
-
-  // The ball only pivots to the right, by up to a half turn, give or take some rounding.
-  angle = (from.heading.angle_to(to.heading) + pi / 2.0).floor_mod(tau) - pi / 2.0
+  angle = pivot_angle(from.heading, to.heading)
   steps = steps_for(angle)
   for step in 1..=steps {
     share = F64(step) / F64(steps)
