@@ -7,7 +7,11 @@ pub const straight = 1e9
 // How many straight steps it takes to follow an arc through this angle, at about 5 degrees each.
 pub fn steps_for(angle: F64) -> Int { (angle.abs() / 0.09).ceil().to_int_clamped(1, 100) }
 
-// `radius` is that of the bend here. It's 0 at a corner, where the heading jumps.
+// Rounding can put a waypoint this far behind the one before it.
+const longest_slip = 0.01
+
+// `radius` is that of the bend here. It's 0 at a corner, where the heading jumps or the track
+// backs up.
 pub data Waypoint { pose: Pose, radius: F64 = straight }
 
 pub type Track {
@@ -20,6 +24,10 @@ pub type Track {
 // headings imply. So a mistake in the first can't hide a bend.
 pub fn Track.new(take waypoints: List<Waypoint>) -> Track {
   require waypoints.size >= 2
+  claim result.waypoints.size == old waypoints.size
+  claim every i, own in old waypoints {
+    identical(result.waypoints[i].pose, own.pose) and not (result.waypoints[i].radius > own.radius)
+  }
 
   var distances: List<F64> = [0.0]
   for i in 1..waypoints.size {
@@ -27,8 +35,10 @@ pub fn Track.new(take waypoints: List<Waypoint>) -> Track {
     step = from.at.distance_to(to.at)
     swing = from.heading.distance_to(to.heading)
     distances.push(distances[i - 1] + step)
-    if swing < 1e-6 { continue }
-    for j in i - 1..=i { waypoints[j].radius = min(waypoints[j].radius, step / swing) }
+    backs_up = (to.at - from.at).dot(from.heading) < -longest_slip
+    if swing < 1e-6 and not backs_up { continue }
+    radius = if backs_up { 0.0 } else { step / swing }
+    for j in i - 1..=i { waypoints[j].radius = min(waypoints[j].radius, radius) }
   }
 
   Track { waypoints, distances }

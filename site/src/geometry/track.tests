@@ -48,3 +48,9 @@ test "a bend is found from the headings, however finely it's sampled" {
   arc = Track.through([circle().start(), Pose { at: outward * 20.0, heading: outward.right() }])
   expect arc.tightest().is_near(20.0, 0.001)
 }
+
+test "backing up is a corner, though the heading never changes" {
+  (last, radius) = each((9.9, 0.0), (9.999, straight))
+  poses = [0.0, 10.0, last].map(x => Pose { at: Point(x, 0), heading: Point(1, 0) })
+  expect Track.through(poses).tightest() == radius
+}

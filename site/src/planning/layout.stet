@@ -28,6 +28,7 @@ pub type Layout {
 }
   claim identical(@areas, @coverage.areas())
   claim 0.0 <= @areas.doubled <= @areas.extra
+  claim every step in @route.steps { step.is_fairly_marked(@machine) }
 
 pub fn Layout.new(job: Job, handles: Guide) -> Layout {
   claim identical(result.guide, handles) and identical(result.machine, job.machine)

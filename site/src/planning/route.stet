@@ -50,6 +50,7 @@ fn once_round(lap: Track, start: F64) -> Track? { lap.around(start, lap.length()
 // The laps come last, so that they sow over the marks of the turns.
 pub fn Route.new(across: [Pass], laps: [Pass], paddock: Paddock, machine: Machine) -> Route {
   claim identical(result.passes, across + laps)
+  claim every step in result.steps { step.is_fairly_marked(machine) }
 
   passes = across + laps
   var navigator = Navigator(paddock, machine, laps.map(lap => lap.track))
@@ -71,6 +72,7 @@ fn steps_in(
     0 <= step.pass < passes.size and drives(step.track, passes[step.pass])
   }
 
+  claim every step in result { step.is_fairly_marked(old navigator.machine) }
   claim every place, step in result { (step.turn is none) == (place == 0) }
 
   var steps = List<Step>()
@@ -162,6 +164,15 @@ fn easiest_start(
 fn turn_onto(track: Track, here: Pose?, edit navigator: Navigator) -> Turn? {
   way = navigator.searched_way(try here, track.start())
   navigator.trace(way)
+}
+
+// Whether the step's turn keeps to the turning radius, or else is marked.
+pub spec fn Step.is_fairly_marked(self, machine: Machine) -> Bool {
+  if @turn is some(turn) {
+    turn.is_blocked or turn.track.keeps_to(0.99 * machine.turning_radius)
+  } else {
+    true
+  }
 }
 
 pub fn Step.is_blocked(self) -> Bool { @turn?.is_blocked else false }

@@ -172,6 +172,7 @@ fn survey(route: Route, paddock: Paddock, machine: Machine) {
     expect is_same(turn.track.end(), step.track.start())
     expect goes_forward(turn.track)
     radius = machine.turning_radius
+    expect turn.track.tightest() >= 0.999 * radius
     expect surveyed_radius(turn.track, max(radius / 2.0, 2.0)) >= 0.98 * radius
     expect turn.is_blocked or least_clearance(turn.track, paddock) >= machine.half_width() - 0.35
   }

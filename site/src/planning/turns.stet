@@ -14,6 +14,10 @@ pub const leeway = 0.25
 // ends. Turning into a neighboring pass takes under 8, so ordinary turns need no search.
 const roundabout_radii = 10.0
 
+// A turn's bends are worked out from its waypoints, so rounding can put them a hair under the
+// turning radius. They may be no tighter than this share of it.
+const least_radius_share = 0.99
+
 // A turn that's `is_blocked` would hit the fence or a tree, and no other way was found.
 pub data Turn { track: Track, is_blocked: Bool }
 
@@ -37,7 +41,7 @@ pub fn Way.length(self) -> F64 {
 
 pub type Navigator {
   paddock: Paddock,
-  machine: Machine,
+  pub readonly machine: Machine,
   // Each lap is a road round the obstacles. Lap n is road 2n, and road 2n + 1 the other way.
   roads: List<Track>,
   longest_lap: Int,
@@ -97,6 +101,8 @@ pub fn Navigator.is_dead_end(edit self, from: Pose) -> Bool {
 }
 
 pub fn Navigator.trace(self, way: Way) -> Turn {
+  claim result.is_blocked or result.track.keeps_to(0.99 * @machine.turning_radius)
+
   track = match way {
     :direct(curve) | :blocked(curve) => curve.track()
     :by_road(on, distance, off) => {
@@ -110,7 +116,9 @@ pub fn Navigator.trace(self, way: Way) -> Turn {
     }
   }
 
-  Turn { track, is_blocked: way is :blocked(_) }
+  // No way is planned too tight, but one that came out so mustn't be recommended.
+  is_too_tight = not track.keeps_to(least_radius_share * @machine.turning_radius)
+  Turn { track, is_blocked: way is :blocked(_) or is_too_tight }
 }
 
 // Whether both wings stay off the fence and the trees.

@@ -22,6 +22,12 @@ test "a turn needs room for its radius and for the outer wing" {
   expect turn.track.length().is_near(8.0 * pi + 4.0, 0.02)
 }
 
+test "a way that came out too tight for the machine would be marked, even in open ground" {
+  (radius, is_blocked) = each((8.0, false), (7.9, true))
+  curve = dubins.curves(northward(100, 100), northward(120, 100).reversed(), radius)[0]
+  expect Navigator(rectangle(300, 200), seeder, []).trace(:direct(curve)).is_blocked == is_blocked
+}
+
 test "a pass that ends too close to a tree to steer round it has no way on" {
   // At full lock, a wing clears this tree from 21.3 m short of its center.
   (short_by, is_blocked) = each((22.0, false), (20.5, true))
