@@ -1,6 +1,7 @@
 import math { pi }
-import ./fixtures { ragged_paddock, rectangle }
+import ./fixtures { ragged_paddock, rectangle, some_guide }
 import ./headland
+import ./layout { Job, Layout }
 import ./machine { Machine }
 import ./paddock { Tree }
 
@@ -77,4 +78,49 @@ test "east-west swaths that just touch leave no gap and no overlap, even along a
 
   areas = measure(tracks, width, rectangle(100, 80)).areas()
   expect areas.doubled == 0.0 and areas.covered.is_near(500.0 * width, 1e-6)
+}
+
+// Counts the times that the seeder's bar passes over a point, which goes from ahead of it to
+// behind.
+fn times_swept(track: Track, width: F64, point: Point) -> Int {
+  var times = 0
+  for i in 1..track.waypoints.size {
+    (from, to) = (track.waypoints[i - 1].pose, track.waypoints[i].pose)
+    (ahead, behind) = (from.heading.dot(point - from.at), to.heading.dot(to.at - point))
+    if ahead < 0.0 or behind <= 0.0 { continue }
+    level = from.at.toward(to.at, ahead / (ahead + behind))
+    if level.distance_to(point) <= width / 2.0 { times += 1 }
+  }
+
+  times
+}
+
+test "a layout's gaps and overlaps are where its bar never passes, and passes again" (
+  ground: u32,
+  line: u32,
+) {
+  set_time_limit(120s)
+  (paddock, machine) = (ragged_paddock(ground), Machine { width: 30.0, lift: :late })
+  layout = Layout(Job(paddock, machine), some_guide(line))
+  if layout.verdict() == :too_tight { return }
+  stretches = layout.coverage.stretches
+  for i in 0..stretches.size by 29 {
+    sown = stretches[i].sown
+    for span in sown.gaps + sown.overlaps + [stretches[i].ground] {
+      x = (span.from + span.to) / 2
+      point = Point(F64(x) / 100.0, layout.coverage.slicing.level(stretches[i].row))
+      expect paddock.clearance(point) > -0.01
+
+      // A point that's within 0.2 m of a swath's edge could fairly be counted either way.
+      counts = [Point(0, 0), Point(0.2, 0), Point(-0.2, 0), Point(0, 0.2), Point(0, -0.2)].map(
+        nudge => {
+          layout.route.steps.sum(step => times_swept(step.track, machine.width, point + nudge))
+        }
+      )
+
+      if counts.min() != counts.max() or span.to - span.from < 40 { continue }
+      expect sown.gaps.any(it => it.from <= x < it.to) == (counts[0] == 0)
+      expect sown.overlaps.any(it => it.from <= x < it.to) == (counts[0] > 1)
+    }
+  }
 }

@@ -1,5 +1,5 @@
 import ../geometry/point { Point }
-import ./fixtures { rectangle }
+import ./fixtures { ragged_paddock, rectangle, scribble, some_guide, some_machine }
 import ./guide { Guide }
 import ./machine { Lift }
 import ./paddock { Tree }
@@ -17,6 +17,20 @@ test "a short straight line fills a rectangle, up to its turning strip" {
     expect pass.track.start().at.distance_to(Point(20, 25.0 + 10.0 * F64(i))) < 0.001
     expect pass.track.length().is_near(260.0, 0.001) and pass.track.tightest() > 1e6
   }
+}
+
+test "a pass of just over 3 m is sown, and one of just under is left out" {
+  (length, count) = each((3.01, 6), (2.99, 0))
+  found = passes_for([Point(0, 45), Point(40, 45)], rectangle(40.0 + length, 100))
+  expect found.size == count and found.all(it => it.track.length().is_near(length, 0.001))
+}
+
+test "a pass that only grazes a tree's strip is still cut" {
+  // The line is 24.999 m from the middle of a circle of 25 m, so it loses 0.45 m.
+  paddock =
+    rectangle(300, 200, [Tree { at: Point(each(150.0, 150.3, 151.1), 129.999), radius: 5.0 }])
+  halves = passes_for([Point(0, 105), Point(300, 105)], paddock).filter(it => it.course == :line(0))
+  expect halves.size == 2 and halves.sum(it => it.track.length()).is_near(259.55, 0.01)
 }
 
 test "a tree cuts in two the passes that meet its strip" {
@@ -44,6 +58,46 @@ test "lifting early or late moves each end of a slanting pass" {
     passes_for([Point(100, 0), Point(200, 100)], rectangle(300, 100), Machine { ..seeder, lift })
   own = found.first_where(it => it.course == :line(0)) else panic("the master line is a pass")
   expect own.track.length().is_near(expected, 0.01)
+}
+
+test "the seeder's middle decides the lift, where it meets the strip before or after both tips" {
+  line: Guide = [Point(0, 22), Point(300, 22)]
+  (early, late) = (Machine { ..seeder, lift: :early }, Machine { ..seeder, lift: :late })
+
+  // The strips of this lane leave 4 m between them, so both tips are always in one.
+  expect passes_for(line, rectangle(300, 44), late).map(it => it.track.length().round()) == [260.0]
+
+  // Head on to a tree, the middle meets its strip 0.6 m before the tips do.
+  paddock = rectangle(300, 200, [Tree { at: Point(150, 102), radius: 2.0 }])
+  halves = passes_for(line, paddock, early).filter(it => it.course == :line(8))
+  expect halves.map(it => it.track.length().round_to(2)) == [108.0, 108.0]
+}
+
+test "no pass is made twice, or takes a wing through the fence or a tree" (
+  ground: u32,
+  rig: u32,
+  line: u32,
+) {
+  set_time_limit(120s)
+  (paddock, machine) = (ragged_paddock(ground), some_machine(rig))
+  found = passes_for(some_guide(line), paddock, machine)
+  for pass in found {
+    middle = pass.track.pose_at(pass.track.length() / 2.0).at
+    expect found.count(other => other.track.nearest(middle).away < 1.0) == 1
+    for waypoint in pass.track.waypoints {
+      expect paddock.clearance(waypoint.pose.at) >= machine.half_width() - 0.01
+    }
+  }
+}
+
+test "a pass swings at most 2 degrees between waypoints, except at a corner" (rig: u32, line: u32) {
+  for pass in passes_for(scribble(line), rectangle(300, 200), some_machine(rig)) {
+    waypoints = pass.track.waypoints
+    for i in 1..waypoints.size {
+      swing = waypoints[i - 1].pose.heading.angle_to(waypoints[i].pose.heading).abs()
+      expect swing.to_degrees() < 2.01 or waypoints[i].radius == 0.0
+    }
+  }
 }
 
 test "every pass stays its own number of widths from the line" (first: u8, second: u8, third: u8) {
