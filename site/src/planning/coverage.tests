@@ -34,6 +34,14 @@ test "a square corner misses as much outside as it doubles inside" {
   expect areas.doubled == 25.0 and areas.covered == 1100.0 - 25.0
 }
 
+test "a corner of just 10 degrees leaves its wedges too" {
+  // Each wedge is 20 m squared by the tangent of 5 degrees.
+  corner = Point(100, 50)
+  bent = line(Point(20, 50), corner).then(line(corner, corner + Point.at_angle(pi / 18.0) * 80.0))
+  areas = measure([bent], 40.0, rectangle(200, 100)).areas()
+  expect areas.doubled.is_near(35.0, 0.5) and areas.covered.is_near(6400.0 - 35.0, 0.5)
+}
+
 test "the areas agree with a survey of points" {
   paddock = ragged_paddock(each(1, 2, 3, 4))
   tracks = headland.laps(paddock, Machine {}).map(it => it.track)

@@ -12,6 +12,13 @@ test "a rectangle's laps are rectangles with rounded corners" {
   expect inner.course == :lap(2) and inner.track.length().is_near(680.0 - corners_save, 0.05)
 }
 
+test "a strip has as many laps as were asked for, a width apart" {
+  count = each(1..=6)
+  found = laps(rectangle(300, 200), Machine { ..seeder, laps: count })
+  expect found.map(it => it.track.nearest(Point(150, 0)).away.round_to(2))
+    == List.filled_by(count, i => 5.0 + 10.0 * F64(i))
+}
+
 test "a post in a straight fence changes nothing" {
   fence = [Point(0, 0), Point(120, 0), Point(300, 0), Point(300, 100), Point(0, 100)]
   lengths = laps(Paddock { fence }, seeder).map(it => it.track.length().round())

@@ -100,6 +100,21 @@ test "a pass swings at most 2 degrees between waypoints, except at a corner" (ri
   }
 }
 
+test "a pass inside a keyhole doesn't run out through its neck" {
+  // The neck is about 60 m wide, so it pinches the sixth pass into two legs and a loop.
+  outline = [(60, 600), (270, 380), (150, 220), (300, 80), (450, 220), (330, 380), (540, 600)]
+  handles: Guide = outline.map(((x, y)) => Point(F64(x), F64(y)))
+  line = Track.through(guide.master(handles, rectangle(600, 600)).stations.map(it => it.pose))
+  sixth = passes_for(handles, rectangle(600, 600)).filter(it => it.course == :line(6))
+  expect sixth.size == 3
+  for pass in sixth {
+    for i in 0..=50 {
+      point = pass.track.pose_at(F64(i) / 50.0 * pass.track.length()).at
+      expect line.nearest(point).away.is_near(60.0, 0.25)
+    }
+  }
+}
+
 test "every pass stays its own number of widths from the line" (first: u8, second: u8, third: u8) {
   handles = [
     Point(0, 200),

@@ -1,4 +1,4 @@
-// Proposes lines. None of this is trusted: a proposal is judged like any line drawn by hand.
+// Proposes lines. None of the search is trusted: a proposal is judged like any line drawn by hand.
 import math { pi }
 import ../geometry/point { Point }
 import ../geometry/polygon
@@ -12,6 +12,10 @@ const fences_tried = 5
 
 // Relaxes a line toward straight, a step at a time, until the machine can follow every pass.
 pub fn eased(handles: Guide, job: Job) -> Guide? {
+  claim if result is some(line) {
+    every pass in job.passes_along(line) { can_follow(pass, job.machine) }
+  }
+
   taut = straightened(handles)
   for step in 0..=easing_steps {
     share = F64(step) / F64(easing_steps)
@@ -45,6 +49,12 @@ fn center(points: [Point]) -> Point {
 type Best { line: Guide? = none, cost: Int = Int.max_value() }
 
 fn Best.consider(edit self, handles: [Point], job: Job, prices: Prices) -> ignorable Bool {
+  claim if result {
+    @line is some(line) and Layout(job, line).verdict() == :drivable
+  } else {
+    identical(self, old self)
+  }
+
   line = Guide.of(handles) else return false
   layout = Layout(job, line)
   cost = advice.cost(layout, prices)
@@ -55,6 +65,8 @@ fn Best.consider(edit self, handles: [Point], job: Job, prices: Prices) -> ignor
 
 // Tries lines that sit snugly against the longest fences, and then bearings all round the compass.
 pub fn best_straight(job: Job, prices: Prices) -> Guide? {
+  claim if result is some(line) { Layout(job, line).verdict() == :drivable }
+
   var best = Best {}
   edges = polygon.longest_edges(job.paddock.fence)
   for edge in edges[..min(edges.size, fences_tried)] {
@@ -77,6 +89,8 @@ pub fn best_straight(job: Job, prices: Prices) -> Guide? {
 
 // Eases a line if it has to, and then pushes it about in ever smaller ways, keeping what helps.
 pub fn refined(handles: Guide, job: Job, prices: Prices) -> Guide? {
+  claim if result is some(line) { Layout(job, line).verdict() == :drivable }
+
   start = try eased(handles, job)
   var best = Best {}
   best.consider(start, job, prices)

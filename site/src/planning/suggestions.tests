@@ -25,3 +25,9 @@ test "refining a crooked line makes it cheaper" {
   better = refined(crooked, job, Prices {}) else panic("it can be driven as it is")
   expect advice.cost(Layout(job, better), Prices {}) < advice.cost(Layout(job, crooked), Prices {})
 }
+
+test "nothing is suggested where no turn has room" {
+  job = Job(rectangle(300, 100), Machine { ..seeder, turning_radius: 20.0, laps: 1 })
+  expect best_straight(job, Prices {}) is none
+  expect refined([Point(0, 25), Point(300, 25)], job, Prices {}) is none
+}

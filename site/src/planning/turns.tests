@@ -63,6 +63,16 @@ test "a detour keeps close to the tree that it goes round" {
   expect least_clearance(track, paddock) >= 4.75
 }
 
+test "a way is only searched again if it's 10 turning radii longer than the straight line" {
+  // Round the smaller clump, the way along a lap is 9.6 radii longer. Round the larger, it's 10.5.
+  (radius, is_shortened) = each((59.0, false), (65.0, true))
+  paddock = rectangle(600, 600, [Tree { at: Point(300, 300), radius }])
+  (from, to) = (northward(280.0 - radius, 300), northward(320.0 + radius, 300).reversed())
+  var navigator = Navigator(paddock, seeder, headland.laps(paddock, seeder).map(it => it.track))
+  (quick, searched) = (navigator.quick_way(from, to), navigator.searched_way(from, to))
+  expect quick is :by_road(_, _, _) and (searched.length() < quick.length()) == is_shortened
+}
+
 test "a search never loses a clear way, or makes it longer" (ground: u32, rig: u32, place: u32) {
   (paddock, machine) = (ragged_paddock(ground), some_machine(rig))
   var navigator = Navigator(paddock, machine, headland.laps(paddock, machine).map(it => it.track))
