@@ -65,17 +65,22 @@ pub fn Coverage.areas(self) -> Areas {
   covered = @stretches.sum(it => it.sown.covered)
   doubled = @stretches.sum(it => it.sown.doubled)
   sowing = @stretches.sum(it => it.sown.sowing)
+  scale = @slicing.pitch / centimeters_per_meter
+
+  // These are the sums that the type's claim speaks of.
   prove arable == @stretches.sum(it => it.share(:arable))
   prove covered == @stretches.sum(it => it.share(:covered))
   prove doubled == @stretches.sum(it => it.share(:doubled))
   prove arable - covered == @stretches.sum(it => it.share(:missed))
   prove sowing - covered == @stretches.sum(it => it.share(:extra))
+
+  // The centimeters are in order, and rounding them to square meters keeps them so.
   proof tally.figures_agree(@sections)
-  scale = @slicing.pitch / centimeters_per_meter
   proof scaling_keeps_order(doubled, covered, scale)
   proof scaling_keeps_order(covered, arable, scale)
   proof scaling_keeps_order(arable - covered, arable, scale)
   proof scaling_keeps_order(doubled, sowing - covered, scale)
+
   Areas {
     arable: F64(arable) * scale,
     covered: F64(covered) * scale,

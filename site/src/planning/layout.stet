@@ -9,6 +9,7 @@ import ./route { Route }
 
 // A paddock and a machine, with the laps that all their layouts share.
 pub type Job { pub readonly paddock: Paddock, pub readonly machine: Machine, laps: List<Pass> }
+  claim identical(@laps, headland.laps(@paddock, @machine))
 
 pub fn Job.new(paddock: Paddock, machine: Machine) -> Job {
   Job { paddock, machine, laps: headland.laps(paddock, machine) }
@@ -26,8 +27,7 @@ pub type Layout {
   pub readonly coverage: Coverage,
   pub readonly areas: Areas,
 }
-  claim identical(@areas, @coverage.areas())
-  claim 0.0 <= @areas.doubled <= @areas.extra
+  claim identical(@areas, @coverage.areas()) and 0.0 <= @areas.doubled <= @areas.extra
   claim every step in @route.steps { step.is_fairly_marked(@machine) }
 
 pub fn Layout.new(job: Job, handles: Guide) -> Layout {

@@ -58,6 +58,9 @@ pub fn Route.new(across: [Pass], laps: [Pass], paddock: Paddock, machine: Machin
   sequencing.arrange(edit order, across, edit navigator)
   arrange_laps(edit order, passes, across.size)
   steps = steps_in(order, passes, machine, edit navigator)
+
+  // An Order has each pass once, and the steps follow it.
+  prove every pass in 0..passes.size { order.passes.count_of(pass) == 1 }
   Route { passes, steps }
 }
 
@@ -76,12 +79,7 @@ fn steps_in(
   claim every place, step in result { (step.turn is none) == (place == 0) }
 
   var steps = List<Step>()
-  for place, pass in order.passes {
-    invariant steps.map(step => step.pass) == order.passes[..place]
-    invariant every step in steps {
-      0 <= step.pass < passes.size and drives(step.track, passes[step.pass])
-    }
-
+  for pass in order.passes {
     invariant every i, step in steps { (step.turn is none) == (i == 0) }
 
     here = steps.last()?.track.end()

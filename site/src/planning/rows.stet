@@ -75,20 +75,20 @@ fn sweep(ground: Span, swaths: [Span]) -> Row {
   for at, swath in swaths {
     invariant ground.from <= twice <= once <= ground.to
 
-    // The totals are right for the swaths so far.
+    // The length that's covered is right for the swaths so far.
     invariant row.covered == length_sown(swaths[..at], 1, ground.from, ground.to)
+
+    // So is the length that's sown again.
     invariant row.doubled == length_sown(swaths[..at], 2, ground.from, ground.to)
+
+    // And so is the sowing.
     invariant row.sowing == total_sowing(swaths[..at], ground.from, ground.to)
+
+    // The gaps are known as far as `once`, and nothing is sown beyond it.
     invariant every x: Int {
       times_sown(row.gaps, x) == Int(ground.from <= x < once and times_sown(swaths[..at], x) == 0)
     }
 
-    invariant every x: Int {
-      times_sown(row.overlaps, x)
-        == Int(ground.from <= x < ground.to and times_sown(swaths[..at], x) >= 2)
-    }
-
-    invariant every span in row.overlaps { span.from < span.to }
     invariant every x in once..ground.to { times_sown(swaths[..at], x) == 0 }
     invariant every x in ground.from..ground.to {
       if at == 0 or x >= swaths[at - 1].from {
@@ -99,11 +99,6 @@ fn sweep(ground: Span, swaths: [Span]) -> Row {
     (from, to) = (max(swath.from, ground.from), min(swath.to, ground.to))
     fresh = Span { from: max(from, once), to }
     again = Span { from: max(from, twice), to: min(to, once) }
-
-    prove every x: Int {
-      times_sown(swaths[..at + 1], x)
-        == times_sown(swaths[..at], x) + Int(swath.from <= x < swath.to)
-    }
 
     proof grows_by(swaths[..at], swaths[..at + 1], 1, fresh, ground.from, ground.to)
     proof grows_by(swaths[..at], swaths[..at + 1], 2, again, ground.from, ground.to)
@@ -150,6 +145,7 @@ proof fn grows_by(before: [Span], after: [Span], times: Int, gain: Span, from: I
   if from < to { grows_by(before, after, times, gain, from, to - 1) }
 }
 
+// One more swath adds the part of it that lies on the ground.
 proof fn sowing_grows_by(before: [Span], after: [Span], gain: Span, from: Int, to: Int) {
   require every x in from..to {
     times_sown(after, x) == times_sown(before, x) + Int(gain.from <= x < gain.to)

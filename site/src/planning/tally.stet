@@ -57,13 +57,7 @@ pub fn stretches(sections: [Section]) -> List<Stretch> {
   }
 
   var found = List<Stretch>()
-  for row, section in sections {
-    invariant every figure: Figure {
-      found.sum(it => it.share(figure)) == surveyed(figure, sections[..row])
-    }
-
-    found.append(stretches_of(row, section))
-  }
+  for row, section in sections { found.append(stretches_of(row, section)) }
 
   found
 }
@@ -87,9 +81,6 @@ fn stretches_of(row: Int, section: Section) -> List<Stretch> {
     }
 
     worth_by_grounds(figure, section, grounds, section.across.to)
-    prove found.sum(it => it.share(figure)) == grounds.sum(
-      it => span_worth(figure, section.swaths, it.from, min(it.to, section.across.to))
-    )
   }
 
   found
