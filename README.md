@@ -19,15 +19,55 @@ Changes are saved in the browser and can be undone. A paddock can also be saved 
 
 ## The rules that it keeps
 
-| Rule | Proved | Only tested |
-|-|-|-|
-| Every pass appears exactly once in the driving order. | A route has one step for each pass and lap that it was given, and no others ([route.stet](site/src/planning/route.stet), [order.stet](site/src/planning/order.stet)). | Generating and trimming the passes, that a step drives the whole of its pass, and that the turns join up. |
-| Overlap is counted only once in the area covered. | In each row of ground, the length covered is the number of centimeters under at least one swath, and is never more than the row. The length sown twice is the number under at least two ([rows.stet](site/src/planning/rows.stet)). | Slicing the paddock and the swaths into rows, adding the rows up, and the weight of seed. |
-| Trees in open ground never make a layout "No room to turn". | Nothing. | On generated woodland with room to drive a full circle between any two obstacles and at every pass's end, no turn is marked. Each turn joins its passes, goes forward, keeps to the turning radius and keeps its wings clear. |
-| Among trees in open ground, the machine never drives far out of its way. | Nothing. | With the starting machine and generated trees of up to 10 m radius, no turn is more than 200 m longer than the straight line to its end, or to the nearest part of the lap that it joins, unless the fence is in the way. Other machines and larger trees do as well in proportion. The search for a shorter way never loses a clear one, or makes it longer. |
-| A layout with a bend tighter than the machine can follow is never recommended. | Every radius recorded along a recommended layout's passes and laps is at least the turning radius, and none of its turns is marked as blocked. It's the cheapest of those judged drivable, and there's a recommendation whenever one is ([advice.stet](site/src/planning/advice.stet)). | That the recorded radii are right, that turns keep to the turning radius, finding which turns are blocked, and the costs. Tests survey the tracks independently on generated paddocks. |
+### Every pass appears exactly once in the driving order
 
-Nothing is proved about what the page draws. Page tests read back its figures, lists and map, and compare them with answers worked out by hand.
+**Proved** in [route.stet](site/src/planning/route.stet), [order.stet](site/src/planning/order.stet) and [layout.stet](site/src/planning/layout.stet):
+
+- A layout has one step for each pass and lap that was generated, and no others.
+- A step drives the pass that it names, from one end to the other. Only a lap may be begun partway round.
+- Every step but the first has a turn before it.
+
+**Only tested:** generating and trimming the passes and laps, so that none is lost or made twice. That a lap begun partway is driven all the way round, that the laps come last, and that the turns join up.
+
+### Overlap is counted only once in the area covered
+
+The ground is sliced into rows, and the proofs start from where the fence, the trees and the swaths cross each row.
+
+**Proved** in [rows.stet](site/src/planning/rows.stet), [tally.stet](site/src/planning/tally.stet), [coverage.stet](site/src/planning/coverage.stet) and [advice.stet](site/src/planning/advice.stet):
+
+- A layout's areas are what you'd get by going through each centimeter of each row that's inside the fence and not under a tree. It counts once as covered if any swath lies on it, and otherwise as missed. It counts once as sown twice if two or more do.
+- The weight of seed sown twice is the seed rate times all the sowing beyond the first, so ground that's sown three times wastes two lots.
+- No area is negative. No more is covered or missed than is arable, and no more is sown twice than is covered.
+- The swaths are sliced from the tracks that the steps drive, at the machine's width.
+
+**Only tested:** the slicing, which finds those crossings, and how long and how thick the rows are. Tests compare it with areas worked out by hand, and with a count of the times that the seeder's bar passes over a point.
+
+### A layout with a bend tighter than the machine can follow is never recommended
+
+Each waypoint of a track has a recorded radius, and the proofs start from those.
+
+**Proved** in [advice.stet](site/src/planning/advice.stet), [layout.stet](site/src/planning/layout.stet) and [suggestions.stet](site/src/planning/suggestions.stet):
+
+- Along a recommended layout's passes and laps, both as they're planned and as they're driven, every recorded radius is at least the turning radius and at least half the width. None of its turns is marked as blocked.
+- A layout is only turned down for a recorded bend that's too tight, a turn that's marked, or having no passes. The cheapest of the rest is recommended, or the first of equals, and there's a recommendation whenever one is left.
+- A line that **Suggest layouts** finds is one that isn't turned down, and an eased line has no pass that's too tight.
+
+**Checked on every turn:** one with a recorded radius that's over 1% under the turning radius is marked as blocked. So it's proved that no such turn is recommended, but it's only tested that none is ever planned.
+
+**Only tested:** that the recorded radii are right, that there's no kink where two tracks meet, finding which turns would hit something, and the distances and costs. Tests survey the tracks independently on generated paddocks.
+
+### Turns among trees
+
+Nothing is proved about these two rules.
+
+| Rule | Tested |
+|-|-|
+| Trees in open ground never make a layout "No room to turn". | On generated woodland with room to drive a full circle between any two obstacles and at every pass's end, no turn is marked. Each turn joins its passes, goes forward, keeps to the turning radius and keeps its wings clear. |
+| Among trees in open ground, the machine never drives far out of its way. | With the starting machine and generated trees of up to 10 m radius, no turn is more than 200 m longer than the straight line to its end, or to the nearest part of the lap that it joins, unless the fence is in the way. Other machines and larger trees do as well in proportion. The search for a shorter way never loses a clear one, or makes it longer. |
+
+### Where the proofs stop
+
+They say nothing about a calculation that panics or never ends, and nothing about what the page draws or which layouts it passes to the rules. Page tests read back its figures, lists and map, and compare them with answers worked out by hand.
 
     stet prove --thorough
     stet test --thorough --scripts
@@ -36,8 +76,8 @@ Nothing is proved about what the page draws. Page tests read back its figures, l
 
 - The machine is a rigid bar on flat ground, and never reverses. A towed seeder's drift isn't modeled.
 - While sowing, it also can't follow a bend of under half its width, where the inner wing would run backward.
-- Bends are measured at waypoints that are at most 2° apart on a pass. Where a repeated bend would fold over itself, the pass has a corner, which is always too tight.
-- The turning strip goes round trees as well as inside the fence, and its laps are sown last. Laps round off their corners and stay out of gaps that are too narrow to turn in, and that ground counts as missed.
+- Bends are measured at waypoints that are at most 2° apart on a pass. Where a repeated bend would fold over itself, the pass has a corner, which is always too tight. A track that backed up would count as a corner too.
+- The turning strip goes round trees as well as inside the fence, and its laps are sown last. Laps round off their corners and stay out of gaps that are too narrow to turn in, and that ground counts as missed. A pocket that fits the turning circle by only a few centimeters may get no lap.
 - Every lift between passes is a turn, including a swerve round a tree. A turn may cross sown ground, and must keep both wings off the fence and the trees, to within about 0.3 m.
 - A turn is one curve if it can be, and otherwise follows a lap. If neither is clear, or the way is more than 10 turning radii longer than the straight line, the page searches for a shorter detour round the trees and the fence's corners. A detour is drawn, played and priced as one turn.
 - A lap is begun at a place that's easy to reach, and may be driven in either direction.
@@ -47,7 +87,8 @@ Nothing is proved about what the page draws. Page tests read back its figures, l
 - A layout's cost is its driving, its turns, its wasted seed and the profit on its missed ground. The starting prices are guesses. The driving order and the suggestions come from short searches, and may not be the best possible.
 - A paddock can be 4 km across, with 80 corners and 40 trees. At that size, each change took 0.4 s with a 15 m machine and 5 s with a 3 m one, where the first example takes about 50 ms. A change takes up to four times as long in a well-treed paddock with a part that can't be reached, since the search has to try everything. The largest paddock with a deeply jagged fence took about 2 s with a 15 m machine, and over 30 s with a 3 m one.
 - Drawing a new fence clears the trees and the kept layouts.
-- A line has up to 12 handles, and 12 layouts can be kept. Viewing a kept layout keeps the line that it replaces, if there's room.
+- A line has up to 12 handles. Neighbors are at least 5 m apart, and the line can't double back at one by more than 120°.
+- Up to 12 layouts can be kept. Viewing a kept layout keeps the line that it replaces, if there's room.
 
 ## What "No room" can still miss
 
