@@ -126,6 +126,8 @@ fn as_driven(
 
 // A lap can be begun anywhere and driven either way, so this picks a start that's easy to reach.
 fn joined_lap(lap: Track, from: Pose, machine: Machine, edit navigator: Navigator) -> Track {
+  claim result.is_as_gentle_as(lap) and (identical(result, lap) or goes_round(result, lap))
+
   quickest = easiest_start(lap, from, machine, F64.infinity(), to => navigator.quick_way(from, to))
   if quickest is some(track) { return track }
 
