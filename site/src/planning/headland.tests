@@ -31,6 +31,14 @@ test "a small tree is circled no tighter than the machine can turn, even if it's
   expect found.map(it => it.track.tightest().round_to(2)) == [8.08, 8.08, 8.08, 17.0]
 }
 
+test "the turning circle round a small tree is one lap, however many of the strip's lie inside it" {
+  // The strip's laps would be 5, 11 and 17 m from the tree's middle, and the machine needs 12 m.
+  paddock = rectangle(300, 200, [Tree { at: Point(150, 100), radius: 2.0 }])
+  found = laps(paddock, Machine { width: 6.0, turning_radius: 12.0, laps: 3 })
+  gaps = found.map(it => it.track.nearest(Point(150, 100)).away.round_to(1))
+  expect gaps == [97.0, 12.1, 91.0, 85.0, 17.0]
+}
+
 test "a tree by the fence is taken into the fence's laps" {
   expect laps(rectangle(300, 200, [Tree { at: Point(150, 12), radius: 5.0 }]), seeder).size == 2
 }
