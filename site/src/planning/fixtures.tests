@@ -56,6 +56,17 @@ pub fn scattered_trees(seed: u32) -> Paddock {
   Paddock { fence: rectangle(600, 400).fence.map(corner => corner - Point(300, 200)), trees }
 }
 
+// A large rectangle with a few small trees, which stand close enough to be circled together.
+pub fn copse(seed: u32) -> Paddock {
+  var dice = random.new(seed)
+  trees = List.filled_by(1 + dice.below(5), _ => Tree {
+    at: Point(280.0 + 40.0 * dice.float(), 280.0 + 40.0 * dice.float()),
+    radius: 2.0 + 4.0 * dice.float(),
+  })
+
+  rectangle(600, 600, trees)
+}
+
 pub fn some_machine(seed: u32) -> Machine {
   var dice = random.new(seed)
   Machine {

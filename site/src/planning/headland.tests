@@ -1,5 +1,5 @@
 import ./fixtures {
-  goes_forward, least_clearance, ragged_paddock, rectangle, some_machine, surveyed_radius,
+  copse, goes_forward, least_clearance, ragged_paddock, rectangle, some_machine, surveyed_radius,
 }
 import ./paddock { Tree }
 
@@ -82,8 +82,27 @@ test "every lap is closed, can be driven, and keeps its distance" (ground: u32, 
   survey_laps(ragged_paddock(ground), some_machine(rig))
 }
 
+test "the laps round a copse all differ, and go as far out as the strip does" (
+  ground: u32,
+  rig: u32,
+) {
+  (paddock, machine) = (copse(ground), Machine { ..some_machine(rig), width: each(3.0, 6.0) })
+  survey_laps(paddock, machine)
+
+  // Leaving out a repeat mustn't lose the one that it repeats, or any that's farther out.
+  clearances = laps(paddock, machine)
+    .filter(it => it.track.start().at.distance_to(Point(300, 300)) < 200.0)
+    .map(it => least_clearance(it.track, paddock))
+  expect clearances.any(it => it > machine.strip_width() - machine.half_width() - 0.2)
+}
+
 fn survey_laps(paddock: Paddock, machine: Machine) {
-  for lap in laps(paddock, machine) {
+  found = laps(paddock, machine)
+  for lap in found {
+    // The only lap that goes everywhere that this one does is itself.
+    places = lap.track.waypoints.map(it => it.pose.at)
+    expect found.count(other => places.all(it => other.track.nearest(it).away < 0.05)) == 1
+
     :lap(number) = lap.course else panic("these are all laps")
     expect lap.track.start().at.distance_to(lap.track.end().at) < 1e-6
     expect goes_forward(lap.track)
