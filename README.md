@@ -78,6 +78,7 @@ They say nothing about a calculation that panics or never ends, and nothing abou
 - While sowing, it also can't follow a bend of under half its width, where the inner wing would run backward.
 - Bends are measured at waypoints that are at most 2° apart on a pass. Where a repeated bend would fold over itself, the pass has a corner, which is always too tight. A track that backed up would count as a corner too.
 - The turning strip goes round trees as well as inside the fence, and its laps are sown last. Laps round off their corners and stay out of gaps that are too narrow to turn in, and that ground counts as missed. A pocket that fits the turning circle by only a few centimeters may get no lap.
+- A lap goes round a small tree no closer than the turning circle. If that puts several laps within 10 cm of each other all the way, only the first is driven. Where laps coincide for just part of the way, that ground is sown again.
 - Every lift between passes is a turn, including a swerve round a tree. A turn may cross sown ground, and must keep both wings off the fence and the trees, to within about 0.3 m.
 - A turn is one curve if it can be, and otherwise follows a lap. If neither is clear, or the way is more than 10 turning radii longer than the straight line, the page searches for a shorter detour round the trees and the fence's corners. A detour is drawn, played and priced as one turn.
 - A lap is begun at a place that's easy to reach, and may be driven in either direction.

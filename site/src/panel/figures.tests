@@ -24,17 +24,17 @@ test "the figures for a line that's 3 m out are those worked out by hand" {
 }
 
 test "ground that's sown three times counts once in hectares, and twice in seed" {
-  // Both laps round the tree follow the turning circle, over 2,538 m² that the passes have sown.
-  // The fence's inner lap also cuts about 250 m² off each corner of the passes.
+  // Both laps swing round the tree, over ground that the passes have sown. A count on a grid finds
+  // 3,320 m² that's sown again, of which 1,674 m² is sown three times.
   tab = open_with(Project {
     ..plain_project(),
-    paddock: rectangle(300, 300, [Tree { at: Point(150, 150), radius: 2.0 }]),
+    paddock: rectangle(300, 300, [Tree { at: Point(150, 50), radius: 2.0 }]),
     machine: Machine { width: 10.0, turning_radius: 40.0 },
     prices: Prices { seed_rate: 100.0 },
   })
 
-  expect figures(tab)[2] == "Seed sown twice 61 kg on 0.35 ha"
-  expect tab.texts(css(".comparison tbody tr:has(.name) td"))[3] == "61"
+  expect figures(tab)[2] == "Seed sown twice 50 kg on 0.33 ha"
+  expect tab.texts(css(".comparison tbody tr:has(.name) td"))[3] == "50"
 }
 
 test "the verdict follows the turning radius" {

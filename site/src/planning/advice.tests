@@ -34,16 +34,16 @@ test "a cost adds up driving, turns and missed ground" {
 }
 
 test "ground that's sown three times wastes two lots of seed, and both are paid for" {
-  // This machine drives both laps round a small tree on its turning circle of 40.4 m, where the
-  // passes have already sown. That's a ring of 2,538 m².
-  machine = Machine { width: 10.0, turning_radius: 40.0 }
-  tree = Tree { at: Point(150, 150), radius: 2.0 }
-  bare = Layout(Job(rectangle(300, 300), machine), along)
-  treed = Layout(Job(rectangle(300, 300, [tree]), machine), along)
+  // Both laps swing round this tree on the turning circle, over ground that the passes have sown.
+  // A count of the times that the bar passes over each point of a 0.25 m grid finds 1,674 m² that's
+  // sown three times, and 4,995 m² of sowing beyond the first.
+  paddock = rectangle(300, 300, [Tree { at: Point(150, 50), radius: 2.0 }])
+  layout = Layout(Job(paddock, Machine { width: 10.0, turning_radius: 40.0 }), along)
   prices = Prices { ..free, seed_rate: 100.0, per_seed_kilogram: 2.0 }
-  expect (treed.areas.doubled - bare.areas.doubled).is_near(2538.0, 5.0)
-  expect (wasted_seed(treed, prices) - wasted_seed(bare, prices)).is_near(50.76, 0.1)
-  expect 101 <= cost(treed, prices) - cost(bare, prices) <= 102
+  second_lot = layout.areas.doubled / 100.0
+  expect (layout.areas.extra - layout.areas.doubled).is_near(1674.0, 5.0)
+  expect (wasted_seed(layout, prices) - second_lot).is_near(16.74, 0.1)
+  expect cost(layout, prices) == 100
 }
 
 test "long passes beat short ones, and the first of equals wins" {

@@ -16,6 +16,9 @@ import ./passes { Pass }
 // Rounding leaves pieces that meet less than this far apart.
 const widest_seam = 0.01
 
+// A lap that's never farther than this from another is the same lap.
+const same_lap_gap = 0.1
+
 // What the ball's center keeps away from: a length of fence, or a point.
 type Obstacle = wall(edge: Edge, berth: F64) | post(at: Point, berth: F64)
 
@@ -34,11 +37,18 @@ pub fn laps(paddock: Paddock, machine: Machine) -> List<Pass> {
       // In a pocket where the ball only just fits, some pieces are too short to be noticed. The
       // rest may not go right round, and the machine can't back up to where they began.
       if track.length() < 0.99 * tau * ball { continue }
+
+      // Round small trees, several laps may all be pushed out to the turning circle.
+      if found.any(earlier => lies_on(track, earlier.track)) { continue }
       found.push(Pass { course: :lap(number), track })
     }
   }
 
   found
+}
+
+fn lies_on(track: Track, other: Track) -> Bool {
+  track.waypoints.all(waypoint => other.nearest(waypoint.pose.at).away <= same_lap_gap)
 }
 
 fn obstacles(paddock: Paddock, inset: F64, ball: F64) -> List<Obstacle> {
