@@ -57,6 +57,14 @@ test "a layout that's too tight isn't recommended, though it's cheaper" {
   expect recommend(layouts, prices) == 1
 }
 
+test "a bend that's only too tight between two waypoints isn't recommended" {
+  // The line is tightest away from its handles, at 621.91 m. So the 61st pass has 11.91 m.
+  line: Guide = [Point(600, 1100), Point(1900, 550), Point(2250, 450), Point(3400, 1250)]
+  (turning_radius, is_recommended) = each((12.0, false), (11.9, true))
+  job = Job(rectangle(4000, 1090), Machine { width: 10.0, turning_radius, laps: 3 })
+  expect (recommend([Frozen.of(Layout(job, line))], Prices {}) is not none) == is_recommended
+}
+
 test "if nothing can be driven, nothing is recommended" {
   expect recommend([], Prices {}) is none
   expect recommend(layouts_for([kinked]), Prices {}) is none
