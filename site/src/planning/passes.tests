@@ -1,4 +1,5 @@
 import ../geometry/point { Point }
+import ../geometry/spline
 import ./fixtures { ragged_paddock, rectangle, scribble, some_guide, some_machine }
 import ./guide { Guide }
 import ./machine { Lift }
@@ -99,6 +100,30 @@ test "a pass swings at most 2 degrees between waypoints, except at a corner" (ri
     }
   }
 }
+
+test "no pass bends tighter than it records, even between its waypoints" (line: u32) {
+  set_time_limit(120s)
+  handles = each(some_guide(line), scribble(line))
+  master = guide.master(handles, rectangle(300, 200))
+  fine = spline.stations(handles, master.spacing / 16.0).map(it => it.pose)
+  for pass in across(master, rectangle(300, 200), seeder) {
+    :line(number) = pass.course else panic("there are no laps here")
+    recorded = min(pass.track.tightest(), 1000.0)
+    poses = fine.map(it => it.shifted(10.0 * F64(number)))
+
+    // The finer copy goes through the pass's waypoints, and the rest of it has been trimmed off.
+    places = Set.of(pass.track.waypoints.map(it => place_of(it.pose)))
+    first = poses.find_where(it => places.has(place_of(it))) else continue
+    last = poses.find_last_where(it => places.has(place_of(it))) else continue
+    for i in first..last {
+      // This goes by how far the machine moves and swings, and not by the line's curvature.
+      (from, to) = (poses[i], poses[i + 1])
+      expect from.at.distance_to(to.at) >= (recorded - 0.001) * from.heading.distance_to(to.heading)
+    }
+  }
+}
+
+fn place_of(pose: Pose) -> (u64, u64) { (pose.at.x.bits(), pose.at.y.bits()) }
 
 test "a pass inside a keyhole doesn't run out through its neck" {
   // The neck is about 60 m wide, so it pinches the sixth pass into two legs and a loop.
