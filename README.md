@@ -76,7 +76,7 @@ They say nothing about a calculation that panics or never ends, and nothing abou
 
 - The machine is a rigid bar on flat ground, and never reverses. A towed seeder's drift isn't modeled.
 - While sowing, it also can't follow a bend of under half its width, where the inner wing would run backward.
-- Bends are measured at waypoints that are at most 2° apart on a pass. Where a repeated bend would fold over itself, the pass has a corner, which is always too tight. A track that backed up would count as a corner too.
+- Bends are measured at waypoints that are at most 2° apart on a pass, and at the tightest point between two. Where a repeated bend would fold over itself, the pass has a corner, which is always too tight. A track that backed up would count as a corner too.
 - The turning strip goes round trees as well as inside the fence, and its laps are sown last. Laps round off their corners and stay out of gaps that are too narrow to turn in, and that ground counts as missed. A pocket that fits the turning circle by only a few centimeters may get no lap.
 - A lap goes round a small tree no closer than the turning circle. If that puts several laps within 10 cm of each other all the way, only the first is driven. Where laps coincide for just part of the way, that ground is sown again.
 - Every lift between passes is a turn, including a swerve round a tree. A turn may cross sown ground, and must keep both wings off the fence and the trees, to within about 0.3 m.

@@ -6,7 +6,11 @@ import ./point { Point, Pose }
 const max_swing = 0.035
 const max_halvings = 12
 
-// `curvature` is one over the radius, and is positive in a bend to the right.
+// A share of a span that's too small to matter, but isn't lost in rounding.
+const hair = 1e-7
+
+// `curvature` is one over the radius, and is positive in a bend to the right. If a bend is at its
+// tightest on the way from the station before, this station has that curvature in place of its own.
 pub data Station { pose: Pose, curvature: F64 = 0.0 }
 
 // One span between two pegs. The `pull`s are the second derivatives at its ends.
@@ -69,13 +73,29 @@ fn Cubic.sample(self, edit found: List<Station>, from: F64, to: F64, spacing: F6
 
   // The ends of an S face the same way, so a whole span is never taken for straight.
   if halvings == max_halvings or (is_close and halvings >= 2) {
-    found.push(end)
+    found.push(Station { ..end, curvature: @station(@apex(from, to) else to).curvature })
     return
   }
 
   middle = (from + to) / 2.0
   @sample(edit found, from, middle, spacing, halvings + 1)
   @sample(edit found, middle, to, spacing, halvings + 1)
+}
+
+// The place between `from` and `to` where a bend stops tightening, if there is one.
+fn Cubic.apex(self, from: F64, to: F64) -> F64? {
+  if not @is_tightening(from) or @is_tightening(to) { return none }
+  var before = from, after = to
+  while after - before > hair {
+    middle = (before + after) / 2.0
+    if @is_tightening(middle) { before = middle } else { after = middle }
+  }
+
+  after
+}
+
+fn Cubic.is_tightening(self, share: F64) -> Bool {
+  @station(share + hair).curvature.abs() > @station(share).curvature.abs()
 }
 
 test "an arch passes through its pegs, with the curvature that its equations give" {
