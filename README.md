@@ -52,7 +52,7 @@ Each waypoint of a track has a recorded radius, and the proofs start from those.
 - A layout is only turned down for a recorded bend that's too tight, a turn that's marked, or having no passes. The cheapest of the rest is recommended, or the first of equals, and there's a recommendation whenever one is left.
 - A line that **Suggest layouts** finds is one that isn't turned down, and an eased line has no pass that's too tight.
 
-**Checked on every turn:** one with a recorded radius that's over 1% under the turning radius is marked as blocked. So it's proved that no such turn is recommended, but it's only tested that none is ever planned.
+**Checked on every turn:** one with a recorded radius that's over 0.1% under the turning radius is marked as blocked. So it's proved that no such turn is recommended, but it's only tested that none is ever planned.
 
 **Only tested:** that the recorded radii are right, that there's no kink where two tracks meet, finding which turns would hit something, and the distances and costs. Tests survey the tracks independently on generated paddocks.
 

@@ -74,12 +74,12 @@ pub fn recommend(layouts: [Frozen<Layout>], prices: Prices) -> Size? {
     }
   }
 
-  // Nor into a turn that's known to hit something, or is over 1% too tight.
+  // Nor into a turn that's known to hit something, or is over 0.1% too tight.
   claim if result is some(best) {
     every step in layouts[best].route.steps {
       if step.turn is some(turn) {
         not turn.is_blocked and every waypoint in turn.track.waypoints {
-          waypoint.radius >= 0.99 * layouts[best].machine.turning_radius
+          waypoint.radius >= 0.999 * layouts[best].machine.turning_radius
         }
       }
     }

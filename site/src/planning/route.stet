@@ -169,7 +169,7 @@ fn turn_onto(track: Track, here: Pose?, edit navigator: Navigator) -> Turn? {
 // Whether the step's turn keeps to the turning radius, or else is marked.
 pub spec fn Step.is_fairly_marked(self, machine: Machine) -> Bool {
   if @turn is some(turn) {
-    turn.is_blocked or turn.track.keeps_to(0.99 * machine.turning_radius)
+    turn.is_blocked or turn.track.keeps_to(0.999 * machine.turning_radius)
   } else {
     true
   }

@@ -16,7 +16,7 @@ const roundabout_radii = 10.0
 
 // A turn's bends are worked out from its waypoints, so rounding can put them a hair under the
 // turning radius. They may be no tighter than this share of it.
-const least_radius_share = 0.99
+const least_radius_share = 0.999
 
 // A turn that's `is_blocked` would hit the fence or a tree, and no other way was found.
 pub data Turn { track: Track, is_blocked: Bool }
@@ -101,7 +101,7 @@ pub fn Navigator.is_dead_end(edit self, from: Pose) -> Bool {
 }
 
 pub fn Navigator.trace(self, way: Way) -> Turn {
-  claim result.is_blocked or result.track.keeps_to(0.99 * @machine.turning_radius)
+  claim result.is_blocked or result.track.keeps_to(0.999 * @machine.turning_radius)
 
   track = match way {
     :direct(curve) | :blocked(curve) => curve.track()

@@ -23,7 +23,7 @@ test "a turn needs room for its radius and for the outer wing" {
 }
 
 test "a way that came out too tight for the machine would be marked, even in open ground" {
-  (radius, is_blocked) = each((8.0, false), (7.9, true))
+  (radius, is_blocked) = each((8.0, false), (7.99, true), (7.9, true))
   curve = dubins.curves(northward(100, 100), northward(120, 100).reversed(), radius)[0]
   expect Navigator(rectangle(300, 200), seeder, []).trace(:direct(curve)).is_blocked == is_blocked
 }
