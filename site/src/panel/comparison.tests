@@ -54,6 +54,26 @@ test "looking at a kept layout doesn't lose the line that was on the map" {
   expect saved(tab).guide == plain_project().guide
 }
 
+test "with a full list, the line on the map stays until there's room to keep it" {
+  others = List.filled_by(11, i => Kept {
+    name: "Slant {i}",
+    guide: [Point(30.0 + F64(i), 0), Point(28, 100)],
+  })
+
+  full = Project { ..plain_project(), kept: [across] + others }
+  tab = open_with(full)
+  tab.click("Across")
+  expect saved(tab) == full
+  expect tab.is_visible("Remove a layout first, so that there's room to keep your line.")
+  tab.click("Remove Slant 0")
+  tab.click("Across")
+  expect saved(tab).guide == across.guide and saved(tab).kept[11].guide == full.guide
+
+  // The list is full again, but now it has the line that's on the map.
+  tab.click("Layout 1")
+  expect saved(tab).guide == full.guide
+}
+
 test "a sorted table still removes the row that was clicked" {
   tab = open_with(Project { ..plain_project(), kept: [across] })
   tab.click("Keep this line")
