@@ -21,6 +21,11 @@ pub data Project {
 
 pub Project is Json
 
+// Whether the line is on the map or in the list.
+spec fn Project.has_line(self, line: Guide) -> Bool {
+  identical(@guide, line) or @kept.any(it => identical(it.guide, line) or it.guide == line)
+}
+
 pub fn Project.is_line_kept(self) -> Bool { @kept.any(it => it.guide == @guide) }
 pub fn Project.can_keep_line(self) -> Bool { @kept.size < max_kept and not @is_line_kept() }
 
@@ -37,6 +42,9 @@ pub fn Project.keep(edit self, kind: Str, guide: Guide) {
 
 // The line that's on the map is kept first, so that looking at another doesn't lose it.
 pub fn Project.switch_line(edit self, guide: Guide) {
+  // No line is lost.
+  claim @has_line(old @guide) and every kept in old @kept { @has_line(kept.guide) }
+
   if guide == @guide { return }
   @keep_line()
   @guide = guide
