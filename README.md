@@ -89,7 +89,7 @@ They say nothing about a calculation that panics or never ends, and nothing abou
 - A paddock can be 4 km across, with 80 corners and 40 trees. At that size, each change took 0.4 s with a 15 m machine and 5 s with a 3 m one, where the first example takes about 50 ms. A change takes up to four times as long in a well-treed paddock with a part that can't be reached, since the search has to try everything. The largest paddock with a deeply jagged fence took about 2 s with a 15 m machine, and over 30 s with a 3 m one.
 - Drawing a new fence clears the trees and the kept layouts.
 - A line has up to 12 handles. Neighbors are at least 5 m apart, and the line can't double back at one by more than 120°.
-- Up to 12 layouts can be kept. Viewing a kept layout keeps the line that it replaces, if there's room.
+- Up to 12 layouts can be kept. Viewing a kept layout keeps the line that it replaces, so if the list is full, the page asks you to make room first. It's proved in [project.stet](site/src/project.stet) that this loses no line.
 
 ## What "No room" can still miss
 

@@ -40,12 +40,22 @@ pub fn Project.keep(edit self, kind: Str, guide: Guide) {
   @kept.push(Kept { name: "{kind} {number}", guide })
 }
 
-// The line that's on the map is kept first, so that looking at another doesn't lose it.
-pub fn Project.switch_line(edit self, guide: Guide) {
+// The line that's on the map is kept first, so that looking at another doesn't lose it. This
+// returns false if there's no room for that.
+pub fn Project.switch_line(edit self, guide: Guide) -> Bool {
   // No line is lost.
   claim @has_line(old @guide) and every kept in old @kept { @has_line(kept.guide) }
 
-  if guide == @guide { return }
+  // The switch is made unless the list is full, and otherwise nothing changes.
+  claim if result {
+    identical(@guide, guide) or @guide == guide
+  } else {
+    @kept.size == max_kept and identical(self, old self)
+  }
+
+  if guide == @guide { return true }
+  if not (@is_line_kept() or @can_keep_line()) { return false }
   @keep_line()
   @guide = guide
+  true
 }

@@ -2,8 +2,10 @@
 import fields
 import icons { Icon }
 import extra/data_table
+import widgets/toasts
 import ../editor
 import ../planning/advice
+import ../planning/guide { Guide }
 import ../planning/layout { Job, Layout, Verdict }
 import ../project { max_kept }
 import ../units
@@ -115,11 +117,20 @@ view Name(entry: Entry) {
     <button
       class="link"
       aria-current={layout.guide == editor.guide}
-      on.click={editor.change(it => it.switch_line(layout.guide))}
+      on.click={look_at(layout.guide)}
     >
       {entry.name}
     </button>
     if @recommended == entry.index { <span class="badge success">"Recommended"</span> }
     if fault_label(layout.verdict()) is some(fault) { <span class="badge danger">{fault}</span> }
   </div>
+}
+
+fn look_at(line: Guide) {
+  var changed = copy editor.project
+  if changed.switch_line(line) {
+    editor.commit(changed)
+  } else {
+    toasts.show("Remove a layout first, so that there's room to keep your line.", kind: :warning)
+  }
 }
