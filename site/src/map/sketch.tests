@@ -39,3 +39,9 @@ test "a fence that's given up leaves the old paddock, and isn't there the next t
   tab.click("Draw a new paddock")
   expect tab.is_disabled("Back a corner") and tab.is_disabled("Close the fence")
 }
+
+test "the Fence tool's key, or Escape in a field, doesn't throw away a half-drawn fence" {
+  tab = sketched(triangle)
+  if each(true, false) { tab.press("f") } else { tab.press_in("Width (m)", "escape") }
+  expect tab.count(css("#map circle")) == 3 and tab.is_visible("Close the fence")
+}
