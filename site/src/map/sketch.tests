@@ -1,4 +1,5 @@
 import test_tabs { BrowserTab, css }
+import ../commands
 import ../pages { are_near, click_at, figures, open_with, plain_project, saved }
 
 with test_tabs
@@ -44,4 +45,15 @@ test "the Fence tool's key, or Escape in a field, doesn't throw away a half-draw
   tab = sketched(triangle)
   if each(true, false) { tab.press("f") } else { tab.press_in("Width (m)", "escape") }
   expect tab.count(css("#map circle")) == 3 and tab.is_visible("Close the fence")
+}
+
+test "no shortcut loses a corner, but Undo and Cancel when they're pressed outside a field" {
+  set_time_limit(120s)
+  tab = sketched(triangle)
+  for command in commands.all {
+    keys = command.keys.replace("mod", "ctrl")
+    tab.press_in("Width (m)", keys)
+    if command.id is not (:undo | :cancel) { tab.press_in("Zoom in", keys) }
+    expect tab.count(css("#map circle")) == 3 and tab.is_visible("Close the fence")
+  }
 }
