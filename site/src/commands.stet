@@ -25,6 +25,9 @@ var listener = shortcuts.Listener()
 
 pub fn press(event: KeyEvent) {
   chosen = @listener.press(event, all + [backspace]) else return
+
+  // Undo can't bring back a fence that's half drawn, so a stray key mustn't end the drawing.
+  if sketch.is_drawing and (chosen is :use_tool(_) or event.in_text_field) { return }
   match chosen {
     :undo => undo()
     :redo => redo()
