@@ -79,6 +79,16 @@ test "a tree is planted, moved, sized and removed" {
   expect saved(tab) == plain_project()
 }
 
+test "shrinking a small tree by the keys stops at the least size" {
+  tab = open_with(plain_project())
+  tab.click("Trees")
+  click_at(tab, Point(100, 50))
+  for _ in 0..2 {
+    tab.press_in("Size of tree 1", "shift+left")
+    expect saved(tab).paddock.trees[0].radius == 2.0
+  }
+}
+
 test "a tree that has been undone can't be removed as well" {
   tab = open_with(plain_project())
   tab.click("Trees")
