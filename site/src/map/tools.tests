@@ -89,6 +89,21 @@ test "shrinking a small tree by the keys stops at the least size" {
   }
 }
 
+test "each arrow moves a tree's rim just as far east or west as it points" {
+  set_time_limit(120s)
+  tab = open_with(plain_project())
+  tab.click("Trees")
+  click_at(tab, Point(100, 50))
+  var radius = 6.0
+  for (shift, meters) in [("", 1.0), ("shift+", 10.0)] {
+    for (arrow, eastward) in [("up", 0.0), ("down", 0.0), ("left", -1.0), ("right", 1.0)] {
+      tab.press_in("Size of tree 1", "{shift}{arrow}")
+      radius = max(radius + eastward * meters, 2.0)
+      expect saved(tab).paddock.trees[0].radius.is_near(radius, 1e-6)
+    }
+  }
+}
+
 test "a tree that has been undone can't be removed as well" {
   tab = open_with(plain_project())
   tab.click("Trees")
