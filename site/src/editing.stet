@@ -55,6 +55,14 @@ pub fn moved(project: Project, part: Part, to: Point) -> Project {
   }
 }
 
+// A rim only goes in and out, and stops short of its tree's middle.
+pub fn nudged(project: Project, part: Part, step: Point) -> Project {
+  :rim(i) = part else return moved(project, part, position(project, part) + step)
+  tree = project.paddock.trees[i]
+  resized = tree_at(tree.at, tree.radius + step.x)
+  with_trees(project, trees => trees[i] = resized)
+}
+
 // `part` names the new part, and so gives its place among the others.
 pub fn added(project: Project, part: Part, at: Point) -> Project {
   match part {

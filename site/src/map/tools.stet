@@ -154,8 +154,9 @@ pub fn nudge(event: KeyEvent) {
   }
 
   event.prevent_default()
-  to = editing.position(editor.project, part) + direction * if event.shift { 10.0 } else { 1.0 }
-  editor.commit(editing.moved(editor.project, part, to) catch refusal { return complain(refusal) })
+  step = direction * if event.shift { 10.0 } else { 1.0 }
+  changed = editing.nudged(editor.project, part, step) catch refusal { return complain(refusal) }
+  editor.commit(changed)
 }
 
 fn complain(refusal: Refusal) { toasts.show(refusal.reason, kind: :warning) }
