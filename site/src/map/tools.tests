@@ -1,4 +1,4 @@
-import test_tabs { css, open_tab }
+import test_tabs { BrowserTab, css, open_tab }
 import ../pages { are_near, click_at, drag, drawn, figures, open_with, plain_project, pull, saved }
 
 with test_tabs
@@ -142,4 +142,32 @@ test "a tree can be planted and moved by the keys alone" {
   tab.press_in("Add a tree", "enter")
   tab.press("shift+up")
   expect saved(tab).paddock.trees.map(it => it.at) == [Point(150, 40)]
+}
+
+test "with nothing selected, the arrows pan the map, even during a drive" {
+  tab = open_with(plain_project())
+  tab.click("Zoom in")
+  if each(false, true) { tab.type("Distance driven", "500") }
+  expect tab.attribute(css("#map"), "tabindex") == "0"
+  for (arrow, way) in [("right", Point(1, 0)), ("up", Point(0, -1))] {
+    before = view_corner(tab)
+    tab.press_in(css("#map"), arrow)
+    shift = view_corner(tab) - before
+    expect shift.length() > 10.0 and shift.unit().distance_to(way) < 1e-6
+  }
+
+  expect saved(tab) == plain_project()
+}
+
+test "an arrow that moves a handle leaves the map where it is" {
+  tab = open_with(plain_project())
+  before = view_corner(tab)
+  tab.press_in("Handle 1", "left")
+  expect saved(tab).guide[0] == Point(49, 45) and view_corner(tab) == before
+}
+
+fn view_corner(tab: BrowserTab) -> Point {
+  numbers = (tab.attribute(css("#map"), "viewBox") else "").words().list().map(it => it.to_float())
+  [some(x), some(y), _, _] = numbers else panic("a view box has four numbers")
+  Point(x, y)
 }
