@@ -28,7 +28,10 @@ pub view HelpButton() {
         "a blue wedge twice, and misses a brown one. Turns are driven forward, and have to keep "
         "both wings off the fence and the trees."
       </p>
-      <p>"The arrow keys move what's selected by 1 m, or by 10 m with Shift."</p>
+      <p>
+        "The arrow keys move what's selected by 1 m, or by 10 m with Shift. With nothing selected, "
+        "as after Escape, they pan the map."
+      </p>
       <shortcuts.Sheet commands={commands.all}/>
       <footer><button on.click={@is_open = false}>"Close"</button></footer>
     </dialog.Dialog>

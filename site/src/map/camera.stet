@@ -45,6 +45,12 @@ pub fn zoom_by(scale: F64) {
   follow(Motion { x: @frame.x / 2.0, y: @frame.y / 2.0, scale })
 }
 
+// Looks a tenth of the frame farther in this direction.
+pub fn pan(direction: Point) {
+  (dx, dy) = (-direction.x * @frame.x / 10.0, -direction.y * @frame.y / 10.0)
+  follow(Motion { x: @frame.x / 2.0, y: @frame.y / 2.0, dx, dy })
+}
+
 // After an Undo that brings back another paddock, the view has to go and find it.
 pub fn keep_in_view(previous: [Point]) {
   shared = editor.paddock.fence.count(corner => previous.has(corner))

@@ -9,6 +9,7 @@
   touch-action: none;
   user-select: none;
 }
+#map:focus-visible { outline: 2px solid var(--guide); outline-offset: -2px; }
 #map.aiming { cursor: crosshair; }
 
 .toolbar {

@@ -33,7 +33,7 @@ pub view PaddockMap() {
       class.aiming={tools.tool == :trees or sketch.is_drawing}
       viewBox={camera.view_box}
       role="group"
-      tabindex="-1"
+      tabindex="0"
       aria-label="Map of the paddock"
       on.pointerdown={tools.press(event)}
       on.pointermove={tools.move(event)}

@@ -142,9 +142,11 @@ pub fn remove_selected() {
   @chosen = none
 }
 
-// An arrow key moves the selected part by a meter, or by ten with Shift.
+// An arrow key moves the selected part by a meter, or by ten with Shift. With nothing selected, it
+// pans the map.
 pub fn nudge(event: KeyEvent) {
-  part = @selected else return
+  // With these held, an arrow is the browser's Back or Forward.
+  if event.alt or event.meta { return }
   direction = match event.key {
     "ArrowLeft" => Point(-1, 0)
     "ArrowRight" => Point(1, 0)
@@ -154,6 +156,7 @@ pub fn nudge(event: KeyEvent) {
   }
 
   event.prevent_default()
+  part = @selected else return camera.pan(direction)
   step = direction * if event.shift { 10.0 } else { 1.0 }
   changed = editing.nudged(editor.project, part, step) catch refusal { return complain(refusal) }
   editor.commit(changed)
