@@ -7,6 +7,16 @@ It's written in Stet, whose pages are experimental. It has no server, and has on
     stet run --watch    # serves it on this computer
     stet release        # writes the site to site/dist
 
+## Questions for the owner
+
+The spec doesn't settle these.
+
+1. **May a recommended layout begin where the machine can't drive in?** If one pass ends in a corner with no way out, the order starts there, and nothing says that the machine has to be backed in. With a 16 m turning radius, that's about 3 in 10 straight lines on the examples. It could be flagged, or turned down.
+2. **Are 800 rows fine enough for a large paddock?** A sliver that runs due east can be out by a row. That's about $5 of cost on a 600 m square. On a 4 km square, one layout showed 0.05 ha missed and the same turned north-south showed 1.04 ha, a difference of $354 in $20,000, which can change the recommendation. More rows would make each change slower.
+3. **Should a replaced paddock outlast a reload?** A new fence, an example or a file replaces the trees and the kept layouts without asking. Undo brings them back, but only until the page is reloaded or another tab saves. The page could ask first, or keep the last paddock.
+4. **Is a lap worth driving if it's nearly the same as the next?** Round a small tree, two laps can be just 40 cm apart. Both are driven, and the overlap is priced. One could be left out, and its sliver missed.
+5. **Is the wait on the largest paddocks acceptable?** The page is frozen while it works, for the times under "What it takes for granted". Kept layouts could be worked out in the background.
+
 ## Using it
 
 1. Choose **Paddock** to draw a fence or open an example. Adjust it with the **Fence** and **Trees** tools.
@@ -15,7 +25,7 @@ It's written in Stet, whose pages are experimental. It has no server, and has on
 4. **Keep this line** to compare it with others by distance, turns and seed sown twice. **Suggest layouts** adds a straight line and a refinement of yours.
 5. **Driving order** lists the passes, and **Drive it** plays them.
 
-Changes are saved in the browser and can be undone. A paddock can also be saved to a file.
+The arrow keys move what's selected, or else pan the map. Changes are saved in the browser, and can be undone until the page is reloaded. A paddock can also be saved to a file.
 
 ## The rules that it keeps
 
@@ -54,7 +64,7 @@ Each waypoint of a track has a recorded radius, and the proofs start from those.
 
 **Checked on every turn:** one with a recorded radius that's over 0.1% under the turning radius is marked as blocked. So it's proved that no such turn is recommended, but it's only tested that none is ever planned.
 
-**Only tested:** that the recorded radii are right, that there's no kink where two tracks meet, finding which turns would hit something, and the distances and costs. Tests survey the tracks independently on generated paddocks.
+**Only tested:** that the recorded radii are right, that there's no kink where two tracks meet, finding which turns would hit something, that the passes and laps keep their wings clear, and the distances and costs. Tests survey the tracks independently on generated paddocks, and compare the passes with copies that are sampled 16 times as finely.
 
 ### Turns among trees
 
@@ -83,10 +93,11 @@ They say nothing about a calculation that panics or never ends, and nothing abou
 - A turn is one curve if it can be, and otherwise follows a lap. If neither is clear, or the way is more than 10 turning radii longer than the straight line, the page searches for a shorter detour round the trees and the fence's corners. A detour is drawn, played and priced as one turn.
 - A lap is begun at a place that's easy to reach, and may be driven in either direction.
 - If just one pass has an end with no way out, the driving order starts there.
-- Passes of under 3 m are left out. Where a line curls so far that passes close in from two sides, the seam between them is missed or sown twice.
-- Areas come from 800 east-west rows, so a sliver that runs due east can be out by one row.
+- Passes of under 3 m are left out. Where a line curls so far that passes close in from two sides, the seam between them is missed or sown twice. A pass that ends at such a seam, or just short of a corner, counts as having a corner.
+- Areas come from 800 east-west rows, so a sliver that runs due east can be out by one row, which is 5 m in the largest paddock.
 - A layout's cost is its driving, its turns, its wasted seed and the profit on its missed ground. The starting prices are guesses. The driving order and the suggestions come from short searches, and may not be the best possible.
 - A paddock can be 4 km across, with 80 corners and 40 trees. At that size, each change took 0.4 s with a 15 m machine and 5 s with a 3 m one, where the first example takes about 50 ms. A change takes up to four times as long in a well-treed paddock with a part that can't be reached, since the search has to try everything. The largest paddock with a deeply jagged fence took about 2 s with a 15 m machine, and over 30 s with a 3 m one.
+- Those times are for one layout. Changing the paddock, the machine or the list works out every kept layout again, which took 8 s for a full list on the largest paddock with a 15 m machine.
 - Drawing a new fence clears the trees and the kept layouts.
 - A line has up to 12 handles. Neighbors are at least 5 m apart, and the line can't double back at one by more than 120°.
 - Up to 12 layouts can be kept. Viewing a kept layout keeps the line that it replaces, so if the list is full, the page asks you to make room first. It's proved in [project.stet](site/src/project.stet) that this loses no line.
