@@ -1,5 +1,6 @@
 import math { pi }
 import ./fixtures { ragged_paddock, rectangle, some_guide }
+import ./guide { Guide }
 import ./headland
 import ./layout { Job, Layout }
 import ./machine { Machine }
@@ -108,8 +109,16 @@ test "a layout's gaps and overlaps are where its bar never passes, and passes ag
   line: u32,
 ) {
   set_time_limit(120s)
-  (paddock, machine) = (ragged_paddock(ground), Machine { width: 30.0, lift: :late })
-  layout = Layout(Job(paddock, machine), some_guide(line))
+  survey_rows(ragged_paddock(ground), some_guide(line))
+}
+
+test "a row that runs along the hairline between two swaths is no fault" {
+  survey_rows(ragged_paddock(8301313), some_guide(0))
+}
+
+fn survey_rows(paddock: Paddock, line: Guide) {
+  machine = Machine { width: 30.0, lift: :late }
+  layout = Layout(Job(paddock, machine), line)
   if layout.verdict() == :too_tight { return }
   stretches = layout.coverage.stretches
   for i in 0..stretches.size by 29 {
@@ -122,13 +131,13 @@ test "a layout's gaps and overlaps are where its bar never passes, and passes ag
       // A point that's within 0.2 m of a swath's edge could fairly be counted either way.
       counts = [Point(0, 0), Point(0.2, 0), Point(-0.2, 0), Point(0, 0.2), Point(0, -0.2)].map(
         nudge => {
-          layout.route.steps.sum(step => times_swept(step.track, machine.width, point + nudge))
+          layout.route.steps.map(step => times_swept(step.track, machine.width, point + nudge))
         }
       )
 
-      if counts.min() != counts.max() or span.to - span.from < 40 { continue }
-      expect sown.gaps.any(it => it.from <= x < it.to) == (counts[0] == 0)
-      expect sown.overlaps.any(it => it.from <= x < it.to) == (counts[0] > 1)
+      if counts.any(it => it != counts[0]) or span.to - span.from < 40 { continue }
+      expect sown.gaps.any(it => it.from <= x < it.to) == (counts[0].sum() == 0)
+      expect sown.overlaps.any(it => it.from <= x < it.to) == (counts[0].sum() > 1)
     }
   }
 }
