@@ -1,5 +1,5 @@
-import math { pi }
-import ../geometry/point { Point }
+import math { pi, tau }
+import ../geometry/point { Point, Pose }
 import ../geometry/track { Track }
 import ./fixtures { ragged_paddock, rectangle, scribble, some_guide, some_machine, surveyed_radius }
 import ./guide { Guide }
@@ -90,6 +90,69 @@ test "a survey of a recommended layout finds no bend that's too tight" (
       >= 0.98 * machine.turning_radius
   }
 }
+
+test "a layout with no other fault is recommended just if its first pass can be driven onto" (
+  ground: u32,
+  rig: u32,
+  line: u32,
+) {
+  set_time_limit(120s)
+
+  // These machines only just fit their strips, so a pass that ends in a corner is often stuck.
+  drawn = some_machine(rig)
+  fitting = drawn.strip_width() - drawn.half_width()
+  machine = Machine { ..drawn, turning_radius: (each(0.6, 0.75) * fitting).clamp(2.0, 60.0) }
+  paddock = ragged_paddock(ground)
+  survey_start(Layout(Job(paddock, machine), some_guide(line)), paddock)
+}
+
+test "a lone pass can't be driven onto if there's no room for a lap, or for a circle" {
+  paddock = rectangle(300, 40)
+  machine = Machine { turning_radius: each(12.0, 12.45, 13.5, 30.0), laps: 1 }
+  layout = Layout(Job(paddock, machine), [Point(50, 20), Point(250, 20)])
+  survey_start(layout, paddock)
+}
+
+// The page allows the wings about 0.3 m, and the plain search is coarse, so what's in between
+// could fairly go either way.
+fn survey_start(layout: Layout, paddock: Paddock) {
+  if layout.verdict() is :too_tight | :no_room | :no_passes { return }
+  (start, machine) = (layout.route.steps[0].track.start(), layout.machine)
+  if recommend([Frozen.of(layout)], Prices {}) is none {
+    expect not has_way_in(start, paddock, machine.turning_radius, machine.half_width())
+  } else {
+    expect has_way_in(start, paddock, machine.turning_radius, machine.half_width() - 0.75)
+  }
+}
+
+// A plain search that shares nothing with the navigator. It retraces every way onto a pose, in
+// short moves, until one comes from somewhere with room to drive a full circle.
+fn has_way_in(start: Pose, paddock: Paddock, radius: F64, wing: F64) -> Bool {
+  var open: List<Pose> = [start.reversed()], seen = Set<(Int, Int, Int)>()
+  while open.pop() is some(pose) {
+    for steer in [1.0, -1.0] {
+      if paddock.clearance(pose.beside(steer * radius)) >= radius + wing { return true }
+    }
+
+    for steer in [1.0, -1.0, 0.0] {
+      heading = Point.at_angle(pose.heading.angle() + steer * tau / 48.0)
+      at = pose.at + (pose.heading + heading).unit() * (2.0 * radius * (pi / 48.0).sin())
+      cell = at * (24.0 / radius)
+      key = (
+        nearest_whole(cell.x),
+        nearest_whole(cell.y),
+        nearest_whole(heading.angle() * 48.0 / tau),
+      )
+      if paddock.clearance(at) < wing or seen.has(key) { continue }
+      seen.add(key)
+      open.push(Pose { at, heading })
+    }
+  }
+
+  false
+}
+
+fn nearest_whole(number: F64) -> Int { number.round().to_int() else panic("it's finite") }
 
 test "a scribbled line is either turned down, or leaves no ground without a pass" (
   ground: u32,
