@@ -11,11 +11,10 @@ It's written in Stet, whose pages are experimental. It has no server, and has on
 
 The spec doesn't settle these.
 
-1. **May a recommended layout begin where the machine can't drive in?** If one pass ends in a corner with no way out, the order starts there, and nothing says that the machine has to be backed in. With a 16 m turning radius, that's about 3 in 10 straight lines on the examples. It could be flagged, or turned down.
-2. **Are 800 rows fine enough for a large paddock?** A sliver that runs due east can be out by a row. That's about $5 of cost on a 600 m square. On a 4 km square, one layout showed 0.05 ha missed and the same turned north-south showed 1.04 ha, a difference of $354 in $20,000, which can change the recommendation. More rows would make each change slower.
-3. **Should a replaced paddock outlast a reload?** A new fence, an example or a file replaces the trees and the kept layouts without asking. Undo brings them back, but only until the page is reloaded or another tab saves. The page could ask first, or keep the last paddock.
-4. **Is a lap worth driving if it's nearly the same as the next?** Round a small tree, two laps can be just 40 cm apart. Both are driven, and the overlap is priced. One could be left out, and its sliver missed.
-5. **Is the wait on the largest paddocks acceptable?** The page is frozen while it works, for the times under "What it takes for granted". Kept layouts could be worked out in the background.
+1. **Are 800 rows fine enough for a large paddock?** A sliver that runs due east can be out by a row. That's about $5 of cost on a 600 m square. On a 4 km square, one layout showed 0.05 ha missed and the same turned north-south showed 1.04 ha, a difference of $354 in $20,000, which can change the recommendation. More rows would make each change slower.
+2. **Should a replaced paddock outlast a reload?** A new fence, an example or a file replaces the trees and the kept layouts without asking. Undo brings them back, but only until the page is reloaded or another tab saves. The page could ask first, or keep the last paddock.
+3. **Is a lap worth driving if it's nearly the same as the next?** Round a small tree, two laps can be just 40 cm apart. Both are driven, and the overlap is priced. One could be left out, and its sliver missed.
+4. **Is the wait on the largest paddocks acceptable?** The page is frozen while it works, for the times under "What it takes for granted". Kept layouts could be worked out in the background.
 
 ## Using it
 
@@ -59,12 +58,22 @@ Each waypoint of a track has a recorded radius, and the proofs start from those.
 **Proved** in [advice.stet](site/src/planning/advice.stet), [layout.stet](site/src/planning/layout.stet) and [suggestions.stet](site/src/planning/suggestions.stet):
 
 - Along a recommended layout's passes and laps, both as they're planned and as they're driven, every recorded radius is at least the turning radius and at least half the width. None of its turns is marked as blocked.
-- A layout is only turned down for a recorded bend that's too tight, a turn that's marked, or having no passes. The cheapest of the rest is recommended, or the first of equals, and there's a recommendation whenever one is left.
+- A layout is only turned down for a recorded bend that's too tight, a turn or a way in that's marked, or having no passes. The cheapest of the rest is recommended, or the first of equals, and there's a recommendation whenever one is left.
 - A line that **Suggest layouts** finds is one that isn't turned down, and an eased line has no pass that's too tight.
 
 **Checked on every turn:** one with a recorded radius that's over 0.1% under the turning radius is marked as blocked. So it's proved that no such turn is recommended, but it's only tested that none is ever planned.
 
 **Only tested:** that the recorded radii are right, that there's no kink where two tracks meet, finding which turns would hit something, that the passes and laps keep their wings clear, and the distances and costs. Tests survey the tracks independently on generated paddocks, and compare the passes with copies that are sampled 16 times as finely.
+
+### A recommended layout can be driven onto without reversing
+
+The map has no gate. So the first pass can be driven onto if there's a way to it, going forward at the turning radius with both wings clear, from a lap or from anywhere with room to drive a full circle. That way isn't drawn, and adds no turn, distance or cost.
+
+If there's none, the page says "There's no way onto the first pass", unless a bend is too tight or a turn has no room, which come first. Either way the start is marked in the driving order, and on the map by a turning circle that doesn't fit.
+
+**Proved** in [advice.stet](site/src/planning/advice.stet) and [suggestions.stet](site/src/planning/suggestions.stet): a layout that's recommended or suggested has a way in that isn't marked as blocked. Its radius is checked on every call, as a turn's is.
+
+**Only tested:** finding that way, that it ends at the first pass, and that its wings are clear. Tests survey it, and compare the verdict with a separate, plain search on generated paddocks.
 
 ### Turns among trees
 
@@ -92,7 +101,7 @@ They say nothing about a calculation that panics or never ends, and nothing abou
 - Every lift between passes is a turn, including a swerve round a tree. A turn may cross sown ground, and must keep both wings off the fence and the trees, to within about 0.3 m.
 - A turn is one curve if it can be, and otherwise follows a lap. If neither is clear, or the way is more than 10 turning radii longer than the straight line, the page searches for a shorter detour round the trees and the fence's corners. A detour is drawn, played and priced as one turn.
 - A lap is begun at a place that's easy to reach, and may be driven in either direction.
-- If just one pass has an end with no way out, the driving order starts there.
+- If just one pass has an end with no way out, the driving order starts there, and that start is what's marked.
 - Passes of under 3 m are left out. Where a line curls so far that passes close in from two sides, the seam between them is missed or sown twice. A pass that ends at such a seam, or just short of a corner, counts as having a corner.
 - Areas come from 800 east-west rows, so a sliver that runs due east can be out by one row, which is 5 m in the largest paddock.
 - A layout's cost is its driving, its turns, its wasted seed and the profit on its missed ground. The starting prices are guesses. The driving order and the suggestions come from short searches, and may not be the best possible.
@@ -104,7 +113,7 @@ They say nothing about a calculation that panics or never ends, and nothing abou
 
 ## What "No room" can still miss
 
-"No room" means that no way was found. The search tries 12 places round each tree, turning circles at each corner that juts in, and a few ways out of each end of the turn. So a driver might still find a way:
+"No room" means that no way was found. The search tries 12 places round each tree, turning circles at each corner that juts in, and a few ways out of each end of the turn. The same goes for the way onto the first pass. So a driver might still find a way:
 
 - through a gap or a lane that's barely wider than the machine, above all one that bends, or that leaves no room to line up;
 - by weaving among trees that stand closer together than the machine's turning circle;

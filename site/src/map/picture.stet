@@ -88,7 +88,13 @@ view Trouble(layout: Frozen<Layout>) {
     .map(pass => paths.tight_parts(pass.track, layout.machine.bend_limit()))
     .join("")
 
-  <path class="blocked" d={turn_paths(layout, true)}/>
+  live stuck_start = if layout.route.way_in is some(way) and way.is_blocked {
+    paths.track(way.track)
+  } else {
+    ""
+  }
+
+  <path class="blocked" d={@stuck_start + turn_paths(layout, true)}/>
   <path class="tight-halo" d={@tight}/>
   <path class="tight" d={@tight}/>
 }

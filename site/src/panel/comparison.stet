@@ -56,6 +56,7 @@ table fault_label(verdict: Verdict) -> Str? {
   :drivable  => none
   :too_tight => "Too tight"
   :no_room   => "No room to turn"
+  :no_way_in => "No room to turn"
   :no_passes => "No passes"
 }
 

@@ -24,6 +24,7 @@ fn headline(layout: Layout) -> Text {
     :drivable => "The machine can drive this"
     :too_tight => "{layout.tight_pass_count().with_noun("pass bends", "passes bend")} too tightly"
     :no_room => "{layout.blocked_turn_count().with_noun("turn has", "turns have")} no room"
+    :no_way_in => "There's no way onto the first pass"
     :no_passes => "There's no room for a pass"
   }
 }
@@ -31,6 +32,7 @@ fn headline(layout: Layout) -> Text {
 fn explanation(layout: Layout) -> Text {
   match layout.verdict() {
     :no_room => "A wing would hit the fence or a tree. Try a wider turning strip."
+    :no_way_in => "The machine would have to be backed in. Try a wider turning strip."
     :no_passes => "The turning strip takes up the paddock. Try fewer laps or a narrower machine."
     :drivable | :too_tight => about_bends(layout)
   }

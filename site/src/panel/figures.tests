@@ -64,7 +64,9 @@ test "turns that don't fit are marked, until the strip is widened as the page su
   tab = open_with(plain_project())
   enter(tab, "Turning radius (m)", "9")
   enter(tab, "Strip (laps)", "1")
-  expect verdict(tab) == "8 turns have no room" and drawn(tab, "blocked").size == 8
+
+  // The start is marked too, but it isn't a turn.
+  expect verdict(tab) == "8 turns have no room" and drawn(tab, "blocked").size == 9
   enter(tab, "Strip (laps)", "2")
   expect verdict(tab) == "The machine can drive this"
   enter(tab, "Strip (laps)", "5")

@@ -33,7 +33,7 @@ fn entries(layout: Layout) -> List<Entry> {
       length: step.track.length(),
       bend: step.track.tightest(),
       is_too_tight: not can_follow(layout.route.passes[step.pass], layout.machine),
-      is_blocked: step.is_blocked(),
+      is_blocked: if place == 0 { layout.route.has_no_way_in() } else { step.is_blocked() },
     }
   })
 }

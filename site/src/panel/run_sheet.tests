@@ -46,6 +46,8 @@ test "a pass is badged for its own trouble" with test_tabs {
   machine = Machine { width: 10.0, turning_radius: 9.0, laps: 1 }
   tab = open_with(Project { ..plain_project(), machine })
   tab.click("Driving order")
-  expect rows(tab)[..3].map(it => it.contains("No way in")) == [false, true, true]
+
+  // No pass can be driven onto, even the first. The lap can't be either, from the last of them.
+  expect rows(tab).map(it => it.contains("No way in")) == List.filled(9, true)
   expect not rows(tab).any(it => it.contains("Too tight"))
 }

@@ -85,6 +85,15 @@ pub fn recommend(layouts: [Frozen<Layout>], prices: Prices) -> Size? {
     }
   }
 
+  // Nor to a start that they'd have to back into.
+  claim if result is some(best) {
+    layouts[best].route.way_in is some(way)
+      and not way.is_blocked
+      and every waypoint in way.track.waypoints {
+        waypoint.radius >= 0.999 * layouts[best].machine.turning_radius
+      }
+  }
+
   cheapest(layouts.map(it => if it.verdict() == :drivable { cost(it, prices) } else { none }))
 }
 

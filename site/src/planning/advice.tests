@@ -106,6 +106,14 @@ test "a layout with no other fault is recommended just if its first pass can be 
   survey_start(Layout(Job(paddock, machine), some_guide(line)), paddock)
 }
 
+test "a start whose way in has under a meter to spare is still recommended" {
+  (seed, share) = each<(u32, F64)>((1880, 0.79), (11357, 0.73))
+  drawn = some_machine(seed + 50_000)
+  turning_radius = min(share * (drawn.strip_width() - drawn.half_width()), 60.0)
+  job = Job(ragged_paddock(seed), Machine { ..drawn, turning_radius })
+  expect Layout(job, some_guide(seed + 90_000)).verdict() == :drivable
+}
+
 test "a lone pass can't be driven onto if there's no room for a lap, or for a circle" {
   paddock = rectangle(300, 40)
   machine = Machine { turning_radius: each(12.0, 12.45, 13.5, 30.0), laps: 1 }

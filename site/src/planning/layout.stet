@@ -5,7 +5,7 @@ import ./headland
 import ./machine { Machine }
 import ./paddock { Paddock }
 import ./passes { Pass }
-import ./route { Route }
+import ./route { Route, is_fairly_marked }
 
 // A paddock and a machine, with the laps that all their layouts share.
 pub type Job { pub readonly paddock: Paddock, pub readonly machine: Machine, laps: List<Pass> }
@@ -28,7 +28,8 @@ pub type Layout {
   pub readonly areas: Areas,
 }
   claim identical(@areas, @coverage.areas()) and 0.0 <= @areas.doubled <= @areas.extra
-  claim every step in @route.steps { step.is_fairly_marked(@machine) }
+  claim every step in @route.steps { is_fairly_marked(step.turn, @machine) }
+  claim is_fairly_marked(@route.way_in, @machine)
 
 pub fn Layout.new(job: Job, handles: Guide) -> Layout {
   claim identical(result.guide, handles) and identical(result.machine, job.machine)
@@ -68,7 +69,7 @@ pub fn Layout.tightest_bend(self) -> F64? {
     .min()
 }
 
-pub type Verdict = drivable | too_tight | no_room | no_passes
+pub type Verdict = drivable | too_tight | no_room | no_way_in | no_passes
 
 pub fn Layout.verdict(self) -> Verdict {
   // A layout is only turned down for a fault that it has.
@@ -78,15 +79,19 @@ pub fn Layout.verdict(self) -> Verdict {
     if step.turn is some(turn) { not turn.is_blocked }
   }
 
+  spec has_way_in = @route.way_in is some(way) and not way.is_blocked
+
   claim match result {
-    :drivable => is_gentle and has_pass and has_room
+    :drivable => is_gentle and has_pass and has_room and has_way_in
     :too_tight => not is_gentle
     :no_passes => is_gentle and not has_pass
     :no_room => is_gentle and has_pass and not has_room
+    :no_way_in => is_gentle and has_pass and has_room and not has_way_in
   }
 
   if not @route.passes.all(pass => can_follow(pass, @machine)) { return :too_tight }
   if @route.passes.all(pass => pass.course is :lap(_)) { return :no_passes }
   if @route.steps.any(step => step.is_blocked()) { return :no_room }
+  if @route.has_no_way_in() { return :no_way_in }
   :drivable
 }

@@ -13,7 +13,13 @@ import ./turns { Navigator, Turn, Way }
 // step has no turn before it.
 pub data Step { pass: Int, turn: Turn?, track: Track }
 
-pub type Route { pub readonly passes: List<Pass>, pub readonly steps: List<Step> }
+// `way_in` shows whether the first step can be driven onto. It isn't a part of the drive, so it
+// adds no turn and no distance.
+pub type Route {
+  pub readonly passes: List<Pass>,
+  pub readonly steps: List<Step>,
+  pub readonly way_in: Turn?,
+}
   // Every pass appears exactly once in the driving order, and nothing else does.
   claim every pass in 0..@passes.size { @steps.map(step => step.pass).count_of(pass) == 1 }
   claim @steps.size == @passes.size
@@ -25,6 +31,7 @@ pub type Route { pub readonly passes: List<Pass>, pub readonly steps: List<Step>
 
   // There's a turn between every two passes.
   claim every place, step in @steps { (step.turn is none) == (place == 0) }
+  claim (@way_in is none) == @steps.is_empty()
 
 // A pass is driven from one end to the other. Only a lap may be begun partway round.
 spec fn drives(driven: Track, pass: Pass) -> Bool {
@@ -50,7 +57,8 @@ fn once_round(lap: Track, start: F64) -> Track? { lap.around(start, lap.length()
 // The laps come last, so that they sow over the marks of the turns.
 pub fn Route.new(across: [Pass], laps: [Pass], paddock: Paddock, machine: Machine) -> Route {
   claim identical(result.passes, across + laps)
-  claim every step in result.steps { step.is_fairly_marked(machine) }
+  claim every step in result.steps { is_fairly_marked(step.turn, machine) }
+  claim is_fairly_marked(result.way_in, machine)
 
   passes = across + laps
   var navigator = Navigator(paddock, machine, laps.map(lap => lap.track))
@@ -58,10 +66,11 @@ pub fn Route.new(across: [Pass], laps: [Pass], paddock: Paddock, machine: Machin
   sequencing.arrange(edit order, across, edit navigator)
   arrange_laps(edit order, passes, across.size)
   steps = steps_in(order, passes, machine, edit navigator)
+  way_in = steps.first().map(first => navigator.way_in(first.track.start()))
 
   // An Order has each pass once, and the steps follow it.
   prove every pass in 0..passes.size { order.passes.count_of(pass) == 1 }
-  Route { passes, steps }
+  Route { passes, steps, way_in }
 }
 
 fn steps_in(
@@ -75,7 +84,7 @@ fn steps_in(
     0 <= step.pass < passes.size and drives(step.track, passes[step.pass])
   }
 
-  claim every step in result { step.is_fairly_marked(old navigator.machine) }
+  claim every step in result { is_fairly_marked(step.turn, old navigator.machine) }
   claim every place, step in result { (step.turn is none) == (place == 0) }
 
   var steps = List<Step>()
@@ -166,9 +175,9 @@ fn turn_onto(track: Track, here: Pose?, edit navigator: Navigator) -> Turn? {
   navigator.trace(way)
 }
 
-// Whether the step's turn keeps to the turning radius, or else is marked.
-pub spec fn Step.is_fairly_marked(self, machine: Machine) -> Bool {
-  if @turn is some(turn) {
+// Whether a turn keeps to the turning radius, or else is marked.
+pub spec fn is_fairly_marked(planned: Turn?, machine: Machine) -> Bool {
+  if planned is some(turn) {
     turn.is_blocked or turn.track.keeps_to(0.999 * machine.turning_radius)
   } else {
     true
@@ -179,6 +188,7 @@ pub fn Step.is_blocked(self) -> Bool { @turn?.is_blocked else false }
 pub fn Step.turn_length(self) -> F64 { @turn?.track.length() else 0.0 }
 pub fn Step.length(self) -> F64 { @turn_length() + @track.length() }
 
+pub fn Route.has_no_way_in(self) -> Bool { @way_in?.is_blocked else false }
 pub fn Route.turn_count(self) -> Int { @steps.count(step => step.turn is not none) }
 pub fn Route.lifted_length(self) -> F64 { @steps.sum(step => step.turn_length()) }
 pub fn Route.length(self) -> F64 { @steps.sum(step => step.length()) }

@@ -1,4 +1,4 @@
-import math { pi }
+import math { pi, tau }
 import random
 import ./fixtures {
   goes_forward, least_clearance, machine_with_room, open_woodland, ragged_paddock, rectangle,
@@ -147,7 +147,7 @@ test "a route begins at its only dead end, wherever that is" (
 }
 
 // Each pass is driven once and in full, with the laps last, and each turn can be driven unless
-// it's marked.
+// it's marked. So can the way in, which comes off a lap or a full circle.
 fn survey(route: Route, paddock: Paddock, machine: Machine) {
   expect route.steps.map(it => it.pass).sorted() == List.filled_by(route.passes.size, i => i)
   are_laps = route.steps.map(it => route.passes[it.pass].course is :lap(_))
@@ -165,10 +165,17 @@ fn survey(route: Route, paddock: Paddock, machine: Machine) {
       expect planned.waypoints.all(it => step.track.nearest(it.pose.at).away < 0.001)
     }
 
-    if place == 0 { continue }
+    turn = (if place == 0 { route.way_in } else { step.turn }) else panic("every step has a way in")
+    if place > 0 {
+      expect is_same(turn.track.start(), route.steps[place - 1].track.end())
+    } else {
+      origin = turn.track.start()
+      is_on_lap =
+        route.passes.any(it => it.course is :lap(_) and it.track.nearest(origin.at).away < 0.01)
+      round = turn.track.pose_at(0.9997 * tau * machine.turning_radius)
+      expect is_on_lap or origin.at.distance_to(round.at) < 0.01 * machine.turning_radius
+    }
 
-    turn = step.turn else panic("every later step has a turn")
-    expect is_same(turn.track.start(), route.steps[place - 1].track.end())
     expect is_same(turn.track.end(), step.track.start())
     expect goes_forward(turn.track)
     radius = machine.turning_radius

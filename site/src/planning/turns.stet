@@ -1,4 +1,5 @@
 // Gets the machine from the end of one pass to the start of another, with the seeder up.
+import math { tau }
 import ../geometry/chains
 import ../geometry/dubins { Curve }
 import ../geometry/point { Pose }
@@ -17,6 +18,9 @@ const roundabout_radii = 10.0
 // A turn's bends are worked out from its waypoints, so rounding can put them a hair under the
 // turning radius. They may be no tighter than this share of it.
 const least_radius_share = 0.999
+
+// Room for a turning circle is looked for at this many places along each way out of a pose.
+const circle_tries = 96
 
 // A turn that's `is_blocked` would hit the fence or a tree, and no other way was found.
 pub data Turn { track: Track, is_blocked: Bool }
@@ -94,10 +98,55 @@ pub fn Navigator.searched_way(edit self, from: Pose, to: Pose) -> Way {
 
 // Whether no way can be found from here onto a lap.
 pub fn Navigator.is_dead_end(edit self, from: Pose) -> Bool {
-  if @roads.is_empty() or not @ramps(from).is_empty() { return false }
-  lap = @roads[2 * @longest_lap]
+  not @roads.is_empty() and @way_onto_lap(from) is none
+}
+
+fn Navigator.way_onto_lap(edit self, from: Pose) -> Way? {
+  if @ramps(from).first() is some(ramp) { return :direct(ramp.curve) }
+  lap = try @roads.get(2 * @longest_lap)
   abreast = lap.pose_at(lap.nearest(from.at).along)
-  [abreast, abreast.reversed()].all(to => @searched_way(from, to) is :blocked(_))
+  for to in [abreast, abreast.reversed()] {
+    way = @searched_way(from, to)
+    if way is not :blocked(_) { return way }
+  }
+
+  none
+}
+
+// Holds the wheel still, a little longer each time, until there's room for a full circle.
+fn Navigator.way_onto_circle(self, from: Pose) -> Way? {
+  radius = @machine.turning_radius
+  for steer in [0.0, 1.0, -1.0] {
+    for i in 0..circle_tries {
+      lead = dubins.steered(from, steer, tau * radius * F64(i) / F64(circle_tries), radius)
+      if not @is_clear(lead) { break }
+      circle =
+        @circles_from(lead.pose_at(lead.length())).first_where(it => @is_clear(it)) else continue
+      return :detour([lead, circle])
+    }
+  }
+
+  none
+}
+
+fn Navigator.circles_from(self, from: Pose) -> [Curve; 2] {
+  radius = @machine.turning_radius
+  [
+    dubins.steered(from, 1.0, tau * radius, radius),
+    dubins.steered(from, -1.0, tau * radius, radius),
+  ]
+}
+
+// A way onto the first pass, from somewhere that the machine could keep driving: a turning circle,
+// or a lap. It's found as a way out, and then turned round. If there's none, it's a circle that
+// doesn't fit.
+pub fn Navigator.way_in(edit self, start: Pose) -> Turn {
+  claim result.is_blocked or result.track.keeps_to(0.999 * old @machine.turning_radius)
+
+  from = start.reversed()
+  way = @way_onto_circle(from) else @way_onto_lap(from) else :blocked(@circles_from(from)[0])
+  way_out = @trace(way)
+  Turn { ..way_out, track: way_out.track.reversed() }
 }
 
 pub fn Navigator.trace(self, way: Way) -> Turn {
