@@ -11,10 +11,9 @@ It's written in Stet, whose pages are experimental. It has no server, and has on
 
 The spec doesn't settle these.
 
-1. **Are 800 rows fine enough for a large paddock?** A sliver that runs due east can be out by a row. That's about $5 of cost on a 600 m square. On a 4 km square, one layout showed 0.05 ha missed and the same turned north-south showed 1.04 ha, a difference of $354 in $20,000, which can change the recommendation. More rows would make each change slower.
-2. **Should a replaced paddock outlast a reload?** A new fence, an example or a file replaces the trees and the kept layouts without asking. Undo brings them back, but only until the page is reloaded or another tab saves. The page could ask first, or keep the last paddock.
-3. **Is a lap worth driving if it's nearly the same as the next?** Round a small tree, two laps can be just 40 cm apart. Both are driven, and the overlap is priced. One could be left out, and its sliver missed.
-4. **Is the wait on the largest paddocks acceptable?** The page is frozen while it works, for the times under "What it takes for granted". Kept layouts could be worked out in the background.
+1. **Should a replaced paddock outlast a reload?** A new fence, an example or a file replaces the trees and the kept layouts without asking. Undo brings them back, but only until the page is reloaded or another tab saves. The page could ask first, or keep the last paddock.
+2. **Is a lap worth driving if it's nearly the same as the next?** Round a small tree, two laps can be just 40 cm apart. Both are driven, and the overlap is priced. One could be left out, and its sliver missed.
+3. **Is the wait on the largest paddocks acceptable?** The page is frozen while it works, for the times under "What it takes for granted". Kept layouts could be worked out in the background.
 
 ## Using it
 
@@ -49,7 +48,17 @@ The ground is sliced into rows, and the proofs start from where the fence, the t
 - No area is negative. No more is covered or missed than is arable, and no more is sown twice than is covered.
 - The swaths are sliced from the tracks that the steps drive, at the machine's width.
 
-**Only tested:** the slicing, which finds those crossings, and how long and how thick the rows are. Tests compare it with areas worked out by hand, and with a count of the times that the seeder's bar passes over a point.
+**Only tested:** the slicing, which finds those crossings and joins swaths that just touch, and how long and how thick the rows are. Tests compare it with areas worked out by hand, and with a count of the times that the seeder's bar passes over a point.
+
+### The areas don't depend on which way the paddock faces
+
+Missed ground and ground sown twice are each within 0.05 ha or 5% of the true figure, whichever is more. The seed, the cost and the map's shading follow from the same rows.
+
+**Only tested:** against a much finer survey, on generated paddocks of up to 4 km with straight and curved lines. The limits that are left:
+
+- The areas are sampled, in rows that run at a slant to the passes and the fence, and are up to about 2 m thick on the largest paddocks. So the allowance is measured, and isn't guaranteed. In 7,400 layouts, the worst error was a sixth of it, at 0.008 ha in 0.41 ha. The worst for the shading was a fifth.
+- The true figure is taken to be that of the tracks as they're drawn. Those are straight between waypoints, which are up to 5° apart on a lap.
+- A shaded patch's corners can be out by a row, and a hairline of under 3 cm is counted but isn't shaded.
 
 ### A layout with a bend tighter than the machine can follow is never recommended
 
@@ -103,7 +112,6 @@ They say nothing about a calculation that panics or never ends, and nothing abou
 - A lap is begun at a place that's easy to reach, and may be driven in either direction.
 - If just one pass has an end with no way out, the driving order starts there, and that start is what's marked.
 - Passes of under 3 m are left out. Where a line curls so far that passes close in from two sides, the seam between them is missed or sown twice. A pass that ends at such a seam, or just short of a corner, counts as having a corner.
-- Areas come from 800 east-west rows, so a sliver that runs due east can be out by one row, which is 5 m in the largest paddock.
 - A layout's cost is its driving, its turns, its wasted seed and the profit on its missed ground. The starting prices are guesses. The driving order and the suggestions come from short searches, and may not be the best possible.
 - A paddock can be 4 km across, with 80 corners and 40 trees. At that size, each change took 0.4 s with a 15 m machine and 5 s with a 3 m one, where the first example takes about 50 ms. A change takes up to four times as long in a well-treed paddock with a part that can't be reached, since the search has to try everything. The largest paddock with a deeply jagged fence took about 2 s with a 15 m machine, and over 30 s with a 3 m one.
 - Those times are for one layout. Changing the paddock, the machine or the list works out every kept layout again, which took 8 s for a full list on the largest paddock with a 15 m machine.

@@ -5,6 +5,7 @@ pub data Edge { from: Point, to: Point }
 
 pub fn Edge.length(self) -> F64 { @from.distance_to(@to) }
 pub fn Edge.heading(self) -> Point { (@to - @from).unit() }
+pub fn Edge.reversed(self) -> Edge { Edge { from: @to, to: @from } }
 pub fn Edge.middle(self) -> Point { @from.toward(@to, 0.5) }
 
 fn Edge.separates(self, other: Edge) -> Bool {

@@ -6,18 +6,22 @@ import ../geometry/track { Track }
 const least_swing = 0.02
 const longest_chord = 40.0
 
-pub fn line(points: [Point]) -> Text {
+// Points are rounded to `steps` a meter.
+pub fn line(points: [Point], steps: F64 = 10.0) -> Text {
   var data = ""
   for i, point in points {
-    data.add("{if i == 0 { "M" } else { "L" }}{tenths(point.x)} {tenths(point.y)}")
+    data.add("{if i == 0 { "M" } else { "L" }}{rounded(point.x, steps)} {rounded(point.y, steps)}")
   }
 
   data
 }
 
-fn tenths(meters: F64) -> F64 { (meters * 10.0).round() / 10.0 }
+fn rounded(meters: F64, steps: F64) -> F64 { (meters * steps).round() / steps }
 
-pub fn polygons(outlines: [List<Point>]) -> Text { outlines.map(it => line(it) + "Z").join("") }
+// These go to the centimeter, since a tenth of a meter along a sliver is a lot of ground.
+pub fn polygons(outlines: [List<Point>]) -> Text {
+  outlines.map(it => line(it, steps: 100.0) + "Z").join("")
+}
 
 pub fn track(track: Track) -> Text {
   var last = track.start(), points: List<Point> = [track.start().at]

@@ -20,7 +20,7 @@ fn layouts_for(guides: [Guide], machine: Machine = seeder) -> List<Frozen<Layout
 
 test "passes that fit a rectangle exactly miss only what the laps leave in the corners" {
   areas = layouts_for([along])[0].areas
-  expect areas.arable == 30_000.0 and areas.doubled < 0.5
+  expect areas.arable.is_near(30_000.0, 0.1) and areas.doubled < 0.5
 
   // The outer wing rounds each of eight corners at a radius of 10.05 m.
   expect areas.missed.is_near(2.0 * (4.0 - pi) * 10.05 * 10.05, 2.0)
@@ -195,6 +195,7 @@ test "the seam inside a line that loops round the paddock counts as missed" {
   layout = Layout(Job(paddock, Machine { ..some_machine(0), lift: :late }), scribble(8))
   expect is_on_seam(Point(25, -116), layout, paddock)
   slicing = layout.coverage.slicing
-  nearby = layout.coverage.stretches.filter(it => slicing.level(it.row).is_near(-116.0, 0.5))
-  expect nearby.any(it => it.sown.gaps.any(gap => gap.from <= 2500 < gap.to))
+  seam = slicing.from_map(Point(25, -116))
+  nearby = layout.coverage.stretches.filter(it => slicing.level(it.row).is_near(seam.y, 0.5))
+  expect nearby.any(it => it.sown.gaps.any(gap => F64(gap.from) <= 100.0 * seam.x < F64(gap.to)))
 }

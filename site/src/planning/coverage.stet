@@ -1,30 +1,11 @@
 // How much of the paddock gets sown. The ground is sliced into rows, and each row is measured.
-import ../geometry/point { Point, Pose }
-import ../geometry/polygon
+import ../geometry/polygon { Edge }
 import ../geometry/track { Track }
 import ./paddock { Paddock }
 import ./rows { Span }
+import ./slicing { Slicing, bounds_along, centimeters_per_meter }
+import ./swaths
 import ./tally { Figure, Section, Stretch, surveyed }
-
-const row_count = 800
-pub const centimeters_per_meter = 100.0
-
-// A row is sampled just off its middle. That keeps it from lying exactly on the edge that two
-// east-west passes share, where rounding would decide whether it was missed or sown twice.
-const sampled_at = 0.50137
-
-// No smooth bend swings this far between two waypoints.
-const corner_swing = 0.1
-
-// Row n is the ground from `top + n * pitch` southward.
-pub data Slicing { top: F64, pitch: F64 } where 0.0 <= pitch and pitch.is_finite()
-
-pub fn Slicing.level(self, row: Int) -> F64 { @top + (F64(row) + sampled_at) * @pitch }
-
-// The first row that's sampled at or south of `y`.
-fn Slicing.row_from(self, y: F64) -> Int {
-  ((y - @top) / @pitch - sampled_at).ceil().to_int_clamped(0, row_count)
-}
 
 // `sections` is what each row crosses. It's only there for the claims to speak of.
 pub type Coverage {
@@ -41,11 +22,14 @@ pub type Coverage {
 pub data Areas { arable: F64, covered: F64, missed: F64, doubled: F64, extra: F64 }
 
 pub fn measure(tracks: [Track], width: F64, paddock: Paddock) -> Coverage {
-  claim identical(result.sections, sections_of(tracks, width, paddock, result.slicing))
+  claim identical(
+    result.sections,
+    sections_of(swaths.borders(tracks, width), paddock, result.slicing),
+  )
 
-  bounds = polygon.bounds(paddock.fence)
-  slicing = Slicing { top: bounds.low.y, pitch: bounds.size().y / F64(row_count) }
-  sections = sections_of(tracks, width, paddock, slicing)
+  borders = swaths.borders(tracks, width)
+  slicing = Slicing(paddock.fence, borders, width, tracks.size)
+  sections = sections_of(borders, paddock, slicing)
   Coverage { slicing, stretches: tally.stretches(sections), sections: proof_only(sections) }
 }
 
@@ -95,67 +79,55 @@ spec fn Coverage.surveyed_area(self, figure: Figure) -> F64 {
   F64(surveyed(figure, @sections)) * (@slicing.pitch / 100.0)
 }
 
-fn sections_of(tracks: [Track], width: F64, paddock: Paddock, slicing: Slicing) -> List<Section> {
-  var fenced = List.filled(row_count, List<Span>()), swaths = List.filled(row_count, List<Span>())
-  slice(paddock.fence, slicing, edit fenced)
-  for track in tracks {
-    for outline in swath_outlines(track, width) { slice(outline, slicing, edit swaths) }
-  }
-
-  bounds = polygon.bounds(paddock.fence)
+fn sections_of(borders: [Edge], paddock: Paddock, slicing: Slicing) -> List<Section> {
+  var fenced = slice(polygon.edges(paddock.fence), slicing), sown = slice(borders, slicing)
+  var trees = tree_spans(paddock, slicing)
+  bounds = bounds_along(slicing.heading, paddock.fence)
   across = Span { from: centimeters(bounds.low.x), to: centimeters(bounds.high.x) }
-  List.filled_by(row_count, row => Section {
+  List.filled_by(slicing.count, row => Section {
     across,
     fenced: replace(edit fenced[row], []),
-    trees: tree_spans(paddock, slicing.level(row)),
-    swaths: replace(edit swaths[row], []),
+    trees: replace(edit trees[row], []),
+    swaths: replace(edit sown[row], []),
   })
 }
 
-// The ground that the seeder sweeps. A corner splits it, which leaves a wedge open on the outside
-// and an overlap on the inside.
-fn swath_outlines(track: Track, width: F64) -> List<List<Point>> {
-  var outlines = List<List<Point>>(), poses = List<Pose>()
-  for waypoint in track.waypoints {
-    swing = poses.last()?.heading.distance_to(waypoint.pose.heading) else 0.0
-    if swing > corner_swing { outlines.push(outline_of(replace(edit poses, []), width)) }
-    poses.push(waypoint.pose)
-  }
-
-  outlines.push(outline_of(poses, width))
-  outlines
-}
-
-fn outline_of(poses: [Pose], width: F64) -> List<Point> {
-  poses.map(pose => pose.beside(-width / 2.0))
-    + poses.reversed().map(pose => pose.beside(width / 2.0))
-}
-
-// Adds the spans in which each row crosses an outline. A row enters as often as it leaves, and
-// pairing those in order counts the ground twice where the outline lies over itself.
-fn slice(outline: [Point], slicing: Slicing, edit spans: List<List<Span>>) {
-  var southward = List<(Int, Int)>(), northward = List<(Int, Int)>()
-  for edge in polygon.edges(outline) {
-    (from, to) = (slicing.row_from(edge.from.y), slicing.row_from(edge.to.y))
-    edit crossings = if from < to { southward } else { northward }
+// The spans in which each row crosses the outlines that these edges make up. A row enters as often
+// as it leaves, and pairing those in order counts the ground twice where two outlines lie on it.
+fn slice(edges: [Edge], slicing: Slicing) -> List<List<Span>> {
+  var entries = List.filled(slicing.count, List<Int>())
+  var exits = List.filled(slicing.count, List<Int>())
+  for edge in edges {
+    (start, end) = (slicing.from_map(edge.from), slicing.from_map(edge.to))
+    (from, to) = (slicing.row_from(start.y), slicing.row_from(end.y))
+    edit crossings = if from < to { exits } else { entries }
     for row in min(from, to)..max(from, to) {
-      crossings.push((row, centimeters(polygon.x_at(edge.from, edge.to, slicing.level(row)))))
+      crossings[row].push(centimeters(polygon.x_at(start, end, slicing.level(row))))
     }
   }
 
-  southward.sort()
-  northward.sort()
-  for i, (row, x) in southward {
-    other = northward[i].1
-    spans[row].push(Span { from: min(x, other), to: max(x, other) })
-  }
+  List.filled_by(slicing.count, row => {
+    entries[row].sort()
+    exits[row].sort()
+    List.filled_by(entries[row].size, i => {
+      Span { from: min(entries[row][i], exits[row][i]), to: max(entries[row][i], exits[row][i]) }
+    })
+  })
 }
 
-fn tree_spans(paddock: Paddock, y: F64) -> List<Span> {
-  paddock.trees.filter(tree => (tree.at.y - y).abs() < tree.radius).map(tree => {
-    half = (tree.radius.powi(2) - (tree.at.y - y).powi(2)).sqrt()
-    Span { from: centimeters(tree.at.x - half), to: centimeters(tree.at.x + half) }
-  })
+fn tree_spans(paddock: Paddock, slicing: Slicing) -> List<List<Span>> {
+  var spans = List.filled(slicing.count, List<Span>())
+  for tree in paddock.trees {
+    at = slicing.from_map(tree.at)
+    for row in slicing.row_from(at.y - tree.radius)..slicing.row_from(at.y + tree.radius) {
+      aside = (at.y - slicing.level(row)).abs()
+      if aside >= tree.radius { continue }
+      half = (tree.radius.powi(2) - aside.powi(2)).sqrt()
+      spans[row].push(Span { from: centimeters(at.x - half), to: centimeters(at.x + half) })
+    }
+  }
+
+  spans
 }
 
 fn centimeters(meters: F64) -> Int {

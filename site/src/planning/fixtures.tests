@@ -141,7 +141,9 @@ pub fn least_clearance(track: Track, paddock: Paddock) -> F64 {
 }
 
 // The point, turned about the origin.
-pub fn turned(point: Point, angle: F64) -> Point { point * angle.cos() + point.right() * angle.sin() }
+pub fn turned(point: Point, angle: F64) -> Point {
+  point * angle.cos() + point.right() * angle.sin()
+}
 
 // An area may be out by 0.05 ha or 5%, whichever is more.
 pub fn is_within_allowance(found: F64, truth: F64) -> Bool {

@@ -1,4 +1,4 @@
-// Measures one row of ground, which is a thin east-west slice of the paddock. Positions here are
+// Measures one row of ground, which is a thin slice of the paddock. Positions here are
 // whole centimeters, so that the sums are exact and can be proved.
 
 // The centimeters from `from` up to, but not including, `to`.
