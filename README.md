@@ -11,9 +11,8 @@ It's written in Stet, whose pages are experimental. It has no server, and has on
 
 The spec doesn't settle these.
 
-1. **Should a replaced paddock outlast a reload?** A new fence, an example or a file replaces the trees and the kept layouts without asking. Undo brings them back, but only until the page is reloaded or another tab saves. The page could ask first, or keep the last paddock.
-2. **Is a lap worth driving if it's nearly the same as the next?** Round a small tree, two laps can be just 40 cm apart. Both are driven, and the overlap is priced. One could be left out, and its sliver missed.
-3. **Is the wait on the largest paddocks acceptable?** The page is frozen while it works, for the times under "What it takes for granted". Kept layouts could be worked out in the background.
+1. **Is a lap worth driving if it's nearly the same as the next?** Round a small tree, two laps can be just 40 cm apart. Both are driven, and the overlap is priced. One could be left out, and its sliver missed.
+2. **Is the wait on the largest paddocks acceptable?** The page is frozen while it works, for the times under "What it takes for granted". Kept layouts could be worked out in the background.
 
 ## Using it
 
@@ -83,6 +82,14 @@ If there's none, the page says "There's no way onto the first pass", unless a be
 **Proved** in [advice.stet](site/src/planning/advice.stet) and [suggestions.stet](site/src/planning/suggestions.stet): a layout that's recommended or suggested has a way in that isn't marked as blocked. Its radius is checked on every call, as a turn's is.
 
 **Only tested:** finding that way, that it ends at the first pass, and that its wings are clear. Tests survey it, and compare the verdict with a separate, plain search on generated paddocks.
+
+### A paddock that you've worked on is never replaced without your saying so
+
+Before a new fence, an example or a file replaces it, the page offers "Save to a file first", "Replace" and "Cancel". Cancel or Escape changes nothing. It doesn't ask if the fence, trees, line and kept layouts are all just those of one example, whatever the machine and the prices, or if a file can't be opened.
+
+For a new fence, it asks before the drawing begins. If the old paddock is worked on during the drawing, in the panel or in another tab, it asks again when the fence is closed.
+
+**Only tested:** page tests try each way of replacing a paddock against each kind of work. The page can't tell whether the browser really kept a file that it saved.
 
 ### Turns among trees
 

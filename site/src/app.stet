@@ -3,7 +3,7 @@ import widgets/toasts
 import widgets/tooltips
 import ./commands
 import ./editor
-import ./files { FileControls }
+import ./files { FileControls, ReplaceQuestion }
 import ./help { HelpButton }
 import ./map/map { PaddockMap }
 import ./panel/panel { Panel }
@@ -16,6 +16,7 @@ view Page() {
       <section class="field" aria-label="Paddock"><PaddockMap/></section>
       <Panel/>
     </main>
+    <ReplaceQuestion/>
     <Refusals/>
     <toasts.ToastList/>
     <tooltips.Tooltips/>

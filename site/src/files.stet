@@ -1,26 +1,34 @@
-// The menu that starts a paddock afresh, or moves one to and from a file.
+// The menu that starts a paddock afresh, or moves one to and from a file, and the question that's
+// asked before one is replaced.
 import browser
 import icons { Icon }
 import json
 import uploads
+import widgets/dialog
 import widgets/menus
 import widgets/toasts
 import ./editor
 import ./map/camera
+import ./map/sketch
 import ./map/tools
 import ./project { Project }
 import ./samples { Sample }
 
+// What's to take the paddock's place. A `drawing` is yet to begin, and a `drawn_fence` is finished.
+pub type Replacement = example(Sample) | file(Project) | drawing | drawn_fence
+
+var proposed: Replacement? = none
+
 pub view FileControls() {
   <menus.Menu class="ghost">
     view label() { "Paddock" <Icon name={icons.chevron_down}/> }
-    <menus.MenuItem on.click={tools.begin_sketch()}>"Draw a new paddock"</menus.MenuItem>
+    <menus.MenuItem on.click={propose(:drawing)}>"Draw a new paddock"</menus.MenuItem>
     for sample in Sample.all {
-      <menus.MenuItem on.click={open_sample(sample)}>"Example: {sample.title}"</menus.MenuItem>
+      <menus.MenuItem on.click={propose(:example(sample))}>
+        "Example: {sample.title}"
+      </menus.MenuItem>
     }
-    <menus.MenuItem on.click={Files.download(File([json.encode(editor.project)], "paddock.json"))}>
-      "Save to a file"
-    </menus.MenuItem>
+    <menus.MenuItem on.click={save()}>"Save to a file"</menus.MenuItem>
   </menus.Menu>
   <uploads.FileButton
     class="ghost icon"
@@ -32,6 +40,55 @@ pub view FileControls() {
   >
     <Icon name={icons.folder_open}/>
   </uploads.FileButton>
+}
+
+pub view ReplaceQuestion() {
+  replacement = @proposed else return
+
+  <dialog.AlertDialog aria-label="Replace this paddock?" on.close={@proposed = none}>
+    <h2>"Replace this paddock?"</h2>
+    <p>
+      "Its fence, trees, line and kept layouts will go. Undo can bring them back, but only until "
+      "the page is reloaded."
+    </p>
+    <footer>
+      <button
+        class="primary"
+        autofocus
+        on.click={
+          save()
+          carry_out(replacement)
+        }
+      >
+        "Save to a file first"
+      </button>
+      <button on.click={carry_out(replacement)}>"Replace"</button>
+      <button on.click={@proposed = none}>"Cancel"</button>
+    </footer>
+  </dialog.AlertDialog>
+}
+
+// This asks first, unless the paddock is just an example, which can always be had again.
+pub fn propose(replacement: Replacement) {
+  if Sample.all.any(sample => editor.project.has_same_work(sample.project())) {
+    carry_out(replacement)
+  } else {
+    @proposed = replacement
+  }
+}
+
+fn carry_out(replacement: Replacement) {
+  @proposed = none
+  match replacement {
+    :example(sample) => open_sample(sample)
+    :file(project) => switch_to(project)
+    :drawing => tools.begin_sketch()
+    :drawn_fence => sketch.put_up_fence()
+  }
+}
+
+fn save() {
+  Files.download(File([json.encode(editor.project)], "paddock.json"))
 }
 
 // An example is another paddock for the same farmer, whose machine and prices stay as they are.
@@ -51,7 +108,7 @@ action open_file(file: File) {
 
   text = await Files.read_text(file)
   if json.try_decode<Project>(text else "") is some(project) {
-    switch_to(project)
+    propose(:file(project))
   } else {
     toasts.show("That file isn't a paddock that this page saved.", kind: :error)
   }

@@ -8,6 +8,7 @@ test "Undo brings back the paddock that an example replaced, and shows it" {
   view_box = tab.attribute(css("#map"), "viewBox")
   tab.click("Paddock")
   tab.click("Example: Dogleg")
+  tab.click("Replace")
   expect saved(tab) == Project { ..Sample.dogleg.project(), machine: plain_project().machine }
   expect tab.attribute(css("#map"), "viewBox") != view_box
   tab.click("Undo")
@@ -21,6 +22,7 @@ test "a saved file opens again, and a damaged one changes nothing" {
   text = tab.downloads()[0].text()
   tab.click("Paddock")
   tab.click("Example: Old timber")
+  tab.click("Replace")
 
   tab.add_file("bad.json", "application/json", text.replace(`"laps":2`, `"laps":0`).bytes)
   tab.type(css("input[type=file]"), "bad.json")

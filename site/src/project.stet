@@ -26,6 +26,16 @@ spec fn Project.has_line(self, line: Guide) -> Bool {
   identical(@guide, line) or @kept.any(it => identical(it.guide, line) or it.guide == line)
 }
 
+// Whether the fence, the trees, the line and the kept layouts are all the same.
+pub fn Project.has_same_work(self, other: Project) -> Bool {
+  // Only the machine and the prices are overlooked, even if a project comes to hold more.
+  claim result
+    == (Project { ..self, machine: Machine {}, prices: Prices {} }
+      == Project { ..other, machine: Machine {}, prices: Prices {} })
+
+  @paddock == other.paddock and @guide == other.guide and @kept == other.kept
+}
+
 pub fn Project.is_line_kept(self) -> Bool { @kept.any(it => it.guide == @guide) }
 pub fn Project.can_keep_line(self) -> Bool { @kept.size < max_kept and not @is_line_kept() }
 

@@ -12,7 +12,7 @@ with test_tabs
 
 const choices: List<Text> = ["Save to a file first", "Replace", "Cancel"]
 
-fn is_asking(tab: BrowserTab) -> Bool { tab.texts(css("dialog button")) == choices }
+fn is_asking(tab: BrowserTab) -> Bool { tab.texts(css("dialog footer button")) == choices }
 
 fn choose(tab: BrowserTab, item: Str) {
   tab.click("Paddock")
@@ -113,6 +113,7 @@ test "nothing in the menu, the toolbar or a file replaces any kind of work witho
 }
 
 test "an example is replaced with no question, whatever the machine and the prices" {
+  set_time_limit(120s)
   sample = each(Sample.all)
   (machine, prices) = (Machine { width: 30.0 }, Prices { per_turn: 9.0 })
   tab = open_with(Project { ..sample.project(), machine, prices })

@@ -2,7 +2,9 @@
 import widgets/toasts
 import ../editing
 import ../editor
+import ../files
 import ../geometry/point { Point }
+import ../project { Project }
 import ../units
 import ./camera
 import ./paths
@@ -14,7 +16,13 @@ pub var is_drawing = false
 var corners: List<Point> = []
 var pointer: Point? = none
 
-pub fn begin() { (@is_drawing, @corners, @pointer) = (true, [], none) }
+// The project as it was when the farmer agreed to replace it.
+var given_up: Project? = none
+
+pub fn begin() {
+  (@is_drawing, @corners, @pointer, @given_up) = (true, [], none, editor.project)
+}
+
 pub fn cancel() { @is_drawing = false }
 pub fn take_back() { _ = @corners.pop() }
 
@@ -32,14 +40,28 @@ pub fn tap(at: Point) {
   }
 }
 
+// The old paddock can still be worked on during the drawing, in the panel or in another tab.
 fn finish() {
-  fresh = editing.refenced(editor.project, @corners) catch refusal {
-    return toasts.show(refusal.reason, kind: :warning)
+  if refenced() is none { return }
+  if @given_up is some(old_project) and old_project.has_same_work(editor.project) {
+    put_up_fence()
+  } else {
+    files.propose(:drawn_fence)
   }
+}
 
-  editor.commit(fresh)
+pub fn put_up_fence() {
+  editor.commit(refenced() else return)
   @is_drawing = false
   camera.fit()
+}
+
+// If the corners won't do, this says why.
+fn refenced() -> Project? {
+  editing.refenced(editor.project, @corners) catch refusal {
+    toasts.show(refusal.reason, kind: :warning)
+    return none
+  }
 }
 
 pub view SketchButtons() {

@@ -8,6 +8,7 @@ fn sketched(points: [Point]) -> BrowserTab {
   tab = open_with(plain_project())
   tab.click("Fence")
   tab.click("Draw a new fence")
+  tab.click("Replace")
   for point in points { click_at(tab, point) }
 
   tab
@@ -38,6 +39,7 @@ test "a fence that's given up leaves the old paddock, and isn't there the next t
   expect saved(tab) == plain_project() and tab.is_visible("Handle 1")
   tab.click("Paddock")
   tab.click("Draw a new paddock")
+  tab.click("Replace")
   expect tab.is_disabled("Back a corner") and tab.is_disabled("Close the fence")
 }
 
