@@ -96,9 +96,57 @@ test "the laps round a copse all differ, and go as far out as the strip does" (
   expect clearances.any(it => it > machine.strip_width() - machine.half_width() - 0.2)
 }
 
+test "a lone tree has every lap but those within a quarter width of one that's farther out" (
+  rig: u32,
+  size: u8,
+) {
+  machine = Machine { ..some_machine(rig), width: each(3.0, 8.0, 12.0) }
+  tree = Tree { at: Point(300, 300), radius: 2.0 + F64(size) / 25.0 }
+  var expected = List<F64>()
+  for number in reverse 1..=machine.laps {
+    radius = max(tree.radius + (F64(number) - 0.5) * machine.width, 1.01 * machine.bend_limit())
+    if expected.all(it => it - radius > machine.width / 4.0) { expected.insert(0, radius) }
+  }
+
+  radii = laps(rectangle(600, 600, [tree]), machine)
+    .map(it => it.track.start().at.distance_to(tree.at))
+    .filter(it => it < 150.0)
+  expect radii.size == expected.size
+  for i, radius in radii { expect radius.is_near(expected[i], 0.01) }
+}
+
+test "laps that are just a quarter width apart are one, and any farther apart are two" {
+  // The turning circle is 10.1 m from the tree's middle, and the second lap is 6 m off its edge.
+  (radius, count) = each((5.09, 1), (5.1, 1), (5.11, 2))
+  paddock = rectangle(300, 200, [Tree { at: Point(150, 100), radius }])
+  expect laps(paddock, Machine { width: 4.0 }).size == 2 + count
+}
+
+test "laps that are close round one tree and far apart round its neighbor are both driven" {
+  trees = [Tree { at: Point(140, 100), radius: 2.0 }, Tree { at: Point(160, 100), radius: 10.0 }]
+  expect laps(rectangle(300, 200, trees), Machine { width: 9.0, turning_radius: 15.0 }).size == 4
+}
+
+// Whether every meter of a lap is within `gap` of another.
+fn stays_near(lap: Track, other: Track, gap: F64) -> Bool {
+  var at = 0.0
+  while at < lap.length() {
+    if other.nearest(lap.pose_at(at).at).away > gap { return false }
+    at += 1.0
+  }
+
+  true
+}
+
 fn survey_laps(paddock: Paddock, machine: Machine) {
   found = laps(paddock, machine)
   for lap in found {
+    // No other lap is within a quarter of the width all the way, less a little for the chords.
+    gap = machine.width / 4.0 - 0.1
+    expect found.count(
+      it => stays_near(lap.track, it.track, gap) and stays_near(it.track, lap.track, gap)
+    ) == 1
+
     // The only lap that goes everywhere that this one does is itself.
     places = lap.track.waypoints.map(it => it.pose.at)
     expect found.count(other => places.all(it => other.track.nearest(it).away < 0.05)) == 1
