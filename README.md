@@ -7,13 +7,6 @@ It's written in Stet, whose pages are experimental. It has no server, and has on
     stet run --watch    # serves it on this computer
     stet release        # writes the site to site/dist
 
-## Questions for the owner
-
-The spec doesn't settle these.
-
-1. **Is a lap worth driving if it's nearly the same as the next?** Round a small tree, two laps can be just 40 cm apart. Both are driven, and the overlap is priced. One could be left out, and its sliver missed.
-2. **Is the wait on the largest paddocks acceptable?** The page is frozen while it works, for the times under "What it takes for granted". Kept layouts could be worked out in the background.
-
 ## Using it
 
 1. Choose **Paddock** to draw a fence or open an example. Adjust it with the **Fence** and **Trees** tools.
@@ -113,7 +106,7 @@ They say nothing about a calculation that panics or never ends, and nothing abou
 - While sowing, it also can't follow a bend of under half its width, where the inner wing would run backward.
 - Bends are measured at waypoints that are at most 2° apart on a pass, and at the tightest point between two. Where a repeated bend would fold over itself, the pass has a corner, which is always too tight. A track that backed up would count as a corner too.
 - The turning strip goes round trees as well as inside the fence, and its laps are sown last. Laps round off their corners and stay out of gaps that are too narrow to turn in, and that ground counts as missed. A pocket that fits the turning circle by only a few centimeters may get no lap.
-- A lap goes round a small tree no closer than the turning circle. If that puts several laps within 10 cm of each other all the way, only the first is driven. Where laps coincide for just part of the way, that ground is sown again.
+- A lap goes round a small tree no closer than the turning circle. If that leaves two laps nowhere more than a quarter of the machine's width apart, only the one that's nearer to the passes is driven, and the ground that this leaves unsown counts as missed. Laps that are the same to within 1 cm are driven once, under the lowest number. Laps that are farther apart anywhere are both driven, and where they coincide, that ground is sown again. This is only tested.
 - Every lift between passes is a turn, including a swerve round a tree. A turn may cross sown ground, and must keep both wings off the fence and the trees, to within about 0.3 m.
 - A turn is one curve if it can be, and otherwise follows a lap. If neither is clear, or the way is more than 10 turning radii longer than the straight line, the page searches for a shorter detour round the trees and the fence's corners. A detour is drawn, played and priced as one turn.
 - A lap is begun at a place that's easy to reach, and may be driven in either direction.
@@ -121,7 +114,7 @@ They say nothing about a calculation that panics or never ends, and nothing abou
 - Passes of under 3 m are left out. Where a line curls so far that passes close in from two sides, the seam between them is missed or sown twice. A pass that ends at such a seam, or just short of a corner, counts as having a corner.
 - A layout's cost is its driving, its turns, its wasted seed and the profit on its missed ground. The starting prices are guesses. The driving order and the suggestions come from short searches, and may not be the best possible.
 - A paddock can be 4 km across, with 80 corners and 40 trees. At that size, each change took 0.4 s with a 15 m machine and 5 s with a 3 m one, where the first example takes about 50 ms. A change takes up to four times as long in a well-treed paddock with a part that can't be reached, since the search has to try everything. The largest paddock with a deeply jagged fence took about 2 s with a 15 m machine, and over 30 s with a 3 m one.
-- Those times are for one layout. Changing the paddock, the machine or the list works out every kept layout again, which took 8 s for a full list on the largest paddock with a 15 m machine.
+- The page is frozen while it works, and those times are for one layout. Changing the paddock, the machine or the list works out every kept layout again, which took 8 s for a full list on the largest paddock with a 15 m machine.
 - Drawing a new fence clears the trees and the kept layouts.
 - A line has up to 12 handles. Neighbors are at least 5 m apart, and the line can't double back at one by more than 120°.
 - Up to 12 layouts can be kept. Viewing a kept layout keeps the line that it replaces, so if the list is full, the page asks you to make room first. It's proved in [project.stet](site/src/project.stet) that this loses no line.

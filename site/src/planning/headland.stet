@@ -16,8 +16,9 @@ import ./passes { Pass }
 // Rounding leaves pieces that meet less than this far apart.
 const widest_seam = 0.01
 
-// A lap that's never farther than this from another is the same lap.
-const same_lap_gap = 0.1
+// Two laps aren't both worth driving if they're never more than this share of the width apart. The
+// last digit keeps rounding from deciding it for laps that are just that far apart.
+const close_share = 0.250001
 
 // What the ball's center keeps away from: a length of fence, or a point.
 type Obstacle = wall(edge: Edge, berth: F64) | post(at: Point, berth: F64)
@@ -38,8 +39,14 @@ pub fn laps(paddock: Paddock, machine: Machine) -> List<Pass> {
       // rest may not go right round, and the machine can't back up to where they began.
       if track.length() < 0.99 * tau * ball { continue }
 
-      // Round small trees, several laps may all be pushed out to the turning circle.
-      if found.any(earlier => lies_on(track, earlier.track)) { continue }
+      // Round small trees, laps are pushed out to the turning circle, so they may be the same or
+      // close together. A later lap that differs is the one that's nearer to the passes.
+      gap = close_share * machine.width
+      if found.find_where(earlier => stay_within(gap, track, earlier.track)) is some(close) {
+        if stay_within(widest_seam, track, found[close].track) { continue }
+        _ = found.remove(close)
+      }
+
       found.push(Pass { course: :lap(number), track })
     }
   }
@@ -47,8 +54,10 @@ pub fn laps(paddock: Paddock, machine: Machine) -> List<Pass> {
   found
 }
 
-fn lies_on(track: Track, other: Track) -> Bool {
-  track.waypoints.all(waypoint => other.nearest(waypoint.pose.at).away <= same_lap_gap)
+// Whether every part of each track is within `gap` of the other.
+fn stay_within(gap: F64, one: Track, other: Track) -> Bool {
+  one.waypoints.all(waypoint => other.nearest(waypoint.pose.at).away <= gap)
+    and other.waypoints.all(waypoint => one.nearest(waypoint.pose.at).away <= gap)
 }
 
 fn obstacles(paddock: Paddock, inset: F64, ball: F64) -> List<Obstacle> {
