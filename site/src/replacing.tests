@@ -168,3 +168,19 @@ test "no key changes the paddock or the selection behind the question" {
 
   expect not is_asking(tab) and saved(tab) == mine and tab.is_visible("Remove")
 }
+
+test "the key that picks a menu's item doesn't also answer the question" {
+  tab = open_with(worked_on(:tree))
+  tab.click("Paddock")
+  tab.press_in("Example: Dogleg", each("enter", "space"))
+  expect is_asking(tab) and saved(tab) == worked_on(:tree) and tab.downloads().is_empty()
+}
+
+test "a file that was canceled can be chosen again" {
+  tab = open_with(worked_on(:tree))
+  open_file(tab, json.encode(worked_on(:handle)))
+  tab.click("Cancel")
+  tab.type(css("input[type=file]"), "paddock.json")
+  tab.click("Save to a file first")
+  expect saved(tab) == worked_on(:handle) and tab.downloads().size == 1
+}
