@@ -113,8 +113,8 @@ They say nothing about a calculation that panics or never ends, and nothing abou
 - If just one pass has an end with no way out, the driving order starts there, and that start is what's marked.
 - Passes of under 3 m are left out. Where a line curls so far that passes close in from two sides, the seam between them is missed or sown twice. A pass that ends at such a seam, or just short of a corner, counts as having a corner.
 - A layout's cost is its driving, its turns, its wasted seed and the profit on its missed ground. The starting prices are guesses. The driving order and the suggestions come from short searches, and may not be the best possible.
-- A paddock can be 4 km across, with 80 corners and 40 trees. At that size, each change took 0.4 s with a 15 m machine and 5 s with a 3 m one, where the first example takes about 50 ms. A change takes up to four times as long in a well-treed paddock with a part that can't be reached, since the search has to try everything. The largest paddock with a deeply jagged fence took about 2 s with a 15 m machine, and over 30 s with a 3 m one.
-- The page is frozen while it works, and those times are for one layout. Changing the paddock, the machine or the list works out every kept layout again, which took 8 s for a full list on the largest paddock with a 15 m machine.
+- A paddock can be 4 km across, with 80 corners and 40 trees. At that size, each change took 0.5 s with a 15 m machine and 3 to 5 s with a 3 m one, where the first example takes about 50 ms. A change takes up to four times as long in a well-treed paddock with a part that can't be reached, since the search has to try everything. The largest paddock with a deeply jagged fence took about 2 s with a 15 m machine, and about a minute with a 3 m one.
+- The page is frozen while it works, and those times are for one layout. Changing the paddock, the machine or the list works out every kept layout again, which took 12 s and 300 MB for a full list on the largest paddock with a 15 m machine.
 - Drawing a new fence clears the trees and the kept layouts.
 - A line has up to 12 handles. Neighbors are at least 5 m apart, and the line can't double back at one by more than 120°.
 - Up to 12 layouts can be kept. Viewing a kept layout keeps the line that it replaces, so if the list is full, the page asks you to make room first. It's proved in [project.stet](site/src/project.stet) that this loses no line.
