@@ -48,7 +48,7 @@ Missed ground and ground sown twice are each within 0.05 ha or 5% of the true fi
 
 **Only tested:** against a much finer survey, on generated paddocks of up to 4 km with straight and curved lines. The limits that are left:
 
-- The areas are sampled, in rows that run at a slant to the passes and the fence, and are up to about 2 m thick on the largest paddocks. So the allowance is measured, and isn't guaranteed. In 7,400 layouts, the worst error was a sixth of it, at 0.008 ha in 0.41 ha. The worst for the shading was a fifth.
+- The areas are sampled, in rows that run at a slant to the passes and the fence, and are up to about 3 m thick on the largest paddocks. So the allowance is measured, and isn't guaranteed. In 7,400 layouts, the worst error was a sixth of it, at 0.008 ha in 0.41 ha. The worst for the shading was a fifth.
 - The true figure is taken to be that of the tracks as they're drawn. Those are straight between waypoints, which are up to 5° apart on a lap.
 - A shaded patch's corners can be out by a row, and a hairline of under 3 cm is counted but isn't shaded.
 
