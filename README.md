@@ -17,7 +17,43 @@ It's written in Stet, whose pages are experimental. It has no server, and has on
 
 The arrow keys move what's selected, or else pan the map. Changes are saved in the browser, and can be undone until the page is reloaded. A paddock can also be saved to a file.
 
+### Import a boundary
+
+This item of the **Paddock** menu opens a GeoJSON collection, feature or bare shape, in longitude and latitude on WGS 84.
+
+- Each polygon is a paddock, as is each part of a multipolygon. If there are several, you choose from a list of their names and hectares, less any holes. One that's refused leaves the list open.
+- North is up. Sides run straight on the ground, and the corners are numbered clockwise from the file's first. Heights are ignored, and so is a point that repeats the one before it.
+- A boundary that would do as a fence comes in as it is. Any other, of up to 10,000 points, is thinned to 80 corners at most without going outside it, and the page says how much ground that gave up.
+- Each hole becomes a tree: the smallest circle that holds it. Each point becomes a tree of its "radius" in meters, or else 6 m, if that reaches inside the boundary. A radius under 2 m becomes 2 m. Other features are ignored, including multipoints.
+- The line starts straight, parallel to the fence's longest side and halfway across the paddock. The machine and the prices stay, and the kept layouts go. One Undo takes the import back.
+- The page refuses, says why and changes nothing, if the file isn't GeoJSON or has no polygon, or if the paddock has positions that aren't degrees or are over 80° from the equator, crosses or touches itself, can't be thinned for under 2% of its ground, or is past the limits for a paddock or its trees. A point that isn't in degrees might be a tree in any of the paddocks, so that's refused too.
+
+An imported paddock keeps its place on Earth through edits, Undo, a reload and saving to a file. Examples, newly drawn fences and paddocks from before there was an import have no place.
+
+### Export for the tractor
+
+This saves the layout that's on the map as one GeoJSON collection. **No real guidance screen has been tried with it.** Each feature has a "kind":
+
+| Kind | Shape | Also has |
+|-|-|-|
+| "fence" | A polygon, counterclockwise as GeoJSON asks | |
+| "tree" | A point | "radius" |
+| "master" | The guidance line, run on past the paddock at both ends | The machine's "width" |
+| "pass" or "lap" | A line for each row of **Driving order**, in that order and in the direction that it's driven | That row's "number" and "name" |
+
+Turns are left out, and a line's points are at most 25 m apart. If the paddock has no place, the layout can't be driven or a new fence is being drawn, nothing is saved and the page says why.
+
 ## The rules that it keeps
+
+### An imported paddock is true on the ground
+
+Every distance on its map, and every position that's exported, is true to within 5 cm.
+
+### An import never gives the machine ground that isn't yours
+
+It gets none that's more than 5 cm outside the boundary, or inside one of its holes.
+
+### An export has every pass exactly once, and can be driven
 
 ### Every pass appears exactly once in the driving order
 
