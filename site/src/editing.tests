@@ -1,3 +1,4 @@
+import ./geometry/earth { Position }
 import ./pages { plain_project }
 
 test "moving the line moves every handle alike" {
@@ -37,4 +38,19 @@ test "a new fence keeps the machine, and gets a line along its longest side" {
   fresh = refenced(plain_project(), [Point(0, 0), Point(100, 200), Point(0, 400)])
   expect fresh.machine == plain_project().machine
   expect fresh.guide == [Point(50, 340), Point(50, 200), Point(50, 60)]
+}
+
+test "every edit keeps the paddock's place, but a new fence has none" {
+  var project = added(plain_project(), :tree(0), Point(150, 50))
+  project.paddock.place = Position { longitude: 142.0, latitude: -36.5 }
+  part = each(Part.handle(1), Part.corner(1), Part.tree(0), Part.rim(0))
+  larger = added(project, part, Point(150, 20))
+  edits = [
+    larger,
+    moved(larger, part, Point(160, 20)),
+    nudged(larger, part, Point(1, 0)),
+    removed(larger, part),
+  ]
+  expect edits.all(it => it.paddock.place == project.paddock.place)
+  expect refenced(project, project.paddock.fence).paddock.place is none
 }

@@ -1,5 +1,6 @@
 // The ground to be sown: a fence, and the trees that stand in the way.
 import json { Json }
+import ../geometry/earth { Position }
 import ../geometry/point { Point }
 import ../geometry/polygon
 
@@ -41,7 +42,10 @@ pub type TreeRadius = F64 where min_tree_radius <= it <= max_tree_radius
 pub data Tree { at: Point, radius: TreeRadius } where is_on_map(at)
 pub Tree is Json
 
-pub data Paddock { fence: Fence, trees: List<Tree> = [] } where trees.size <= max_trees
+// `place` is where the map's origin is on Earth. Only an imported paddock has one.
+pub data Paddock { fence: Fence, trees: List<Tree> = [], place: Position? = none }
+  where trees.size <= max_trees
+
 pub Paddock is Json
 
 // The distance to the fence or the nearest tree. It's negative outside the fence or under a tree.

@@ -22,3 +22,12 @@ test "a faulty fence can't be read from a file" {
   expect json.try_decode<Paddock>(json.encode(rectangle(90, 50))) == rectangle(90, 50)
   expect json.try_decode<Paddock>(`{"fence":[{"x":0,"y":0},{"x":9,"y":0}]}`) is none
 }
+
+test "a place is saved with its paddock, and one that was saved without a place has none" {
+  placed = Paddock { ..rectangle(90, 50), place: Position { longitude: 142.005, latitude: -36.5 } }
+  expect json.try_decode<Paddock>(json.encode(placed)) == placed
+  expect json.try_decode<Paddock>(json.encode(placed).replace("-36.5", "-96.5")) is none
+
+  older = `{"fence":[{"x":0,"y":0},{"x":90,"y":0},{"x":90,"y":50},{"x":0,"y":50}],"trees":[]}`
+  expect json.try_decode<Paddock>(older) == Paddock { ..placed, place: none }
+}
