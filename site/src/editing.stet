@@ -8,7 +8,7 @@ import ./planning/paddock {
 }
 import ./project { Project }
 
-const new_tree_radius = 6.0
+pub const new_tree_radius = 6.0
 
 // Something on the map that can be picked up. A tree's rim sets its size.
 pub type Part = line | handle(Int) | corner(Int) | tree(Int) | rim(Int)
@@ -124,7 +124,7 @@ fn with_trees(project: Project, change: fn(edit List<Tree>)) -> Project {
   Project { ..copy project, paddock: Paddock { ..copy project.paddock, trees } }
 }
 
-fn tree_at(at: Point, radius: F64) -> Tree {
+pub fn tree_at(at: Point, radius: F64) -> Tree {
   if not is_on_map(at) { fail Refusal { reason: FenceFault.off_map.message } }
   Tree { at, radius: radius.clamp(min_tree_radius, max_tree_radius) }
 }

@@ -8,9 +8,24 @@ pub fn Edge.heading(self) -> Point { (@to - @from).unit() }
 pub fn Edge.reversed(self) -> Edge { Edge { from: @to, to: @from } }
 pub fn Edge.middle(self) -> Point { @from.toward(@to, 0.5) }
 
-fn Edge.separates(self, other: Edge) -> Bool {
+// This is negative if the other's ends are on opposite sides of this edge's line.
+fn Edge.sidedness(self, other: Edge) -> F64 {
   along = @to - @from
-  along.cross(other.from - @from) * along.cross(other.to - @from) < 0.0
+  along.cross(other.from - @from) * along.cross(other.to - @from)
+}
+
+fn Edge.separates(self, other: Edge) -> Bool { @sidedness(other) < 0.0 }
+
+// Whether the two cross or touch.
+pub fn Edge.meets(self, other: Edge) -> Bool {
+  overlap(@from.y, @to.y, other.from.y, other.to.y)
+    and overlap(@from.x, @to.x, other.from.x, other.to.x)
+    and @sidedness(other) <= 0.0
+    and other.sidedness(self) <= 0.0
+}
+
+fn overlap(from: F64, to: F64, other_from: F64, other_to: F64) -> Bool {
+  min(from, to) <= max(other_from, other_to) and min(other_from, other_to) <= max(from, to)
 }
 
 pub fn edges(corners: [Point]) -> List<Edge> {
@@ -70,6 +85,24 @@ pub fn is_simple(corners: [Point], gap: F64) -> Bool {
   }
 
   true
+}
+
+// Whether any edges cross or touch, other than neighbors. This sweeps from west to east, so it's
+// quick enough for thousands of corners.
+pub fn meets_itself(corners: [Point]) -> Bool {
+  sides = edges(corners)
+  wests = sides.map(side => min(side.from.x, side.to.x))
+  var order = List.filled_by(sides.size, i => i)
+  order.sort_with((i, j) => wests[i] < wests[j])
+  for place, i in order {
+    east = max(sides[i].from.x, sides[i].to.x)
+    for j in order[place + 1..] {
+      if wests[j] > east { break }
+      if 1 < (i - j).abs() < sides.size - 1 and sides[i].meets(sides[j]) { return true }
+    }
+  }
+
+  false
 }
 
 pub data Bounds { low: Point, high: Point }

@@ -18,3 +18,18 @@ test "a polygon that crosses or touches itself isn't simple" {
   expect not is_simple([Point(0, 0), Point(5, 0), Point(9, 0)], 1.0)
   expect not is_simple([Point(0, 0), Point(9, 0), Point(9, 0), Point(0, 9)], 1.0)
 }
+
+test "a polygon meets itself if it crosses or touches, but not if it only comes close" {
+  expect not meets_itself(ell)
+  expect meets_itself([Point(0, 0), Point(9, 9), Point(9, 0), Point(0, 9)])
+  (tip, does_meet) = each((-1.0, true), (0.0, true), (0.001, false))
+  notched = [
+    Point(0, 0),
+    Point(5, 0),
+    Point(9, 0),
+    Point(9, 9),
+    Point(each(4.0, 5.0), tip),
+    Point(0, 9),
+  ]
+  expect meets_itself(notched) == does_meet
+}

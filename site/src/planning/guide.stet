@@ -5,7 +5,7 @@ import ../geometry/spline { Station }
 import ./paddock { Paddock, is_on_map }
 
 pub const max_handles = 12
-const min_handle_gap = 5.0
+pub const min_handle_gap = 5.0
 
 // The points that the line is bent through.
 pub type Guide = List<Point> where is_usable(it)

@@ -28,11 +28,15 @@ pub table FenceFault | message: Str {
 pub fn fence_fault(corners: [Point]) -> FenceFault? {
   if corners.size < 3 { return :too_few }
   if corners.size > max_corners { return :too_many }
-  size = polygon.bounds(corners).size()
-  if max(size.x, size.y) > max_side { return :too_large }
+  if is_too_large(corners) { return :too_large }
   if not corners.all(is_on_map) { return :off_map }
   if not polygon.is_simple(corners, 1.0) { return :crossed }
   none
+}
+
+pub fn is_too_large(corners: [Point]) -> Bool {
+  size = polygon.bounds(corners).size()
+  max(size.x, size.y) > max_side
 }
 
 pub type Fence = List<Point> where fence_fault(it) is none

@@ -1,0 +1,106 @@
+// Turns one of a farm map's outlines into a paddock, or fails with a sentence that says why not.
+import ../editing { Refusal, new_tree_radius, tree_at }
+import ../geometry/circle { Circle }
+import ../geometry/earth { Position }
+import ../geometry/point { Point }
+import ../geometry/polygon
+import ../planning/guide { Guide, min_handle_gap }
+import ../planning/paddock {
+  Fence, FenceFault, Paddock, Tree, is_too_large, max_tree_radius, max_trees, min_tree_radius,
+}
+import ../units
+import ./geojson { Marker, Outline, Ring }
+
+const max_latitude = 80.0
+const max_points = 10_000
+
+pub data Imported { paddock: Paddock, guide: Guide }
+
+pub fn imported(outline: Outline, markers: [Marker]) -> Imported {
+  rings = outline.rings else fail not_degrees("That paddock's positions")
+  if rings.any(ring => ring.any(it => it.latitude.abs() > max_latitude)) {
+    fail Refusal { reason: "That paddock is over 80° from the equator." }
+  }
+
+  if (rings.first()?.size else 0) < 3 { fail refusal(:too_few) }
+  place = earth.middle(rings[0])
+  boundary = on_map(rings[0], place)
+  if boundary.size > max_points {
+    fail Refusal { reason: "A boundary can have up to {max_points.with_commas()} points." }
+  }
+
+  if is_too_large(boundary) {
+    fail Refusal { reason: "That paddock is too large. {FenceFault.too_large.message}" }
+  }
+
+  if polygon.meets_itself(boundary) {
+    fail Refusal { reason: "That boundary crosses itself, or touches itself." }
+  }
+
+  holes = rings[1..].filter(ring => not ring.is_empty()).map(ring => on_map(ring, place))
+  trees = planted(holes.map(hole => circle.round(hole)) + reaching(markers, boundary, place))
+  fence = Fence.of(clockwise_from_first(boundary)) else fail refusal(:too_many)
+  Imported { paddock: Paddock { fence, trees, place }, guide: line_across(fence) }
+}
+
+// In square meters, less its holes.
+pub fn area(outline: Outline) -> F64? {
+  rings = try outline.rings
+  place = try (try rings.first()).first()
+  areas = rings.map(ring => polygon.area(on_map(ring, place)))
+  max(0.0, areas[0] - areas[1..].sum())
+}
+
+fn on_map(ring: Ring, place: Position) -> List<Point> { ring.map(it => it.on_map(place)) }
+
+fn clockwise_from_first(corners: [Point]) -> List<Point> {
+  if polygon.is_clockwise(corners) { corners } else { [corners[0]] + corners[1..].reversed() }
+}
+
+// The circles of the markers that reach inside the boundary.
+fn reaching(markers: [Marker], boundary: [Point], place: Position) -> List<Circle> {
+  var found = List<Circle>()
+  for marker in markers {
+    center = (marker.at else fail not_degrees("A point's positions")).on_map(place)
+    radius = max(marker.radius else new_tree_radius, min_tree_radius)
+    if polygon.depth(boundary, center) > -radius { found.push(Circle { center, radius }) }
+  }
+
+  found
+}
+
+fn planted(circles: [Circle]) -> List<Tree> {
+  if circles.size > max_trees {
+    fail Refusal {
+      reason: "That paddock has {circles.size} trees, and a paddock can have up to {max_trees}.",
+    }
+  }
+
+  circles.map(it => {
+    if it.radius > max_tree_radius {
+      (needed, most) = (units.whole(it.radius), units.entered(max_tree_radius))
+      fail Refusal {
+        reason: "That paddock needs a tree of radius {needed} m, and a tree's can be up to {most}.",
+      }
+    }
+
+    tree_at(it.center, it.radius)
+  })
+}
+
+// The handles are spread by the size of the paddock, since even its longest side may be short.
+fn line_across(fence: Fence) -> Guide {
+  along = polygon.longest_edges(fence)[0].heading()
+  box = polygon.bounds(fence.map(corner => Point(along.dot(corner), along.cross(corner))))
+  middle = along * box.middle().x + along.right() * box.middle().y
+
+  // The spare hundredth keeps rounding from putting a tiny paddock's handles too close.
+  reach = along * max(0.35 * box.size().x, 1.01 * min_handle_gap)
+  Guide.of([middle - reach, middle, middle + reach]) else panic("the fence is round the origin")
+}
+
+fn refusal(fault: FenceFault) -> Refusal { Refusal { reason: fault.message } }
+
+fn not_degrees(subject: Str) -> Refusal {
+  Refusal { reason: "{subject} aren't degrees of longitude and latitude, in that order." }
+}
