@@ -8,11 +8,11 @@ pub fn Edge.heading(self) -> Point { (@to - @from).unit() }
 pub fn Edge.reversed(self) -> Edge { Edge { from: @to, to: @from } }
 pub fn Edge.middle(self) -> Point { @from.toward(@to, 0.5) }
 
+// This is positive for a point on the edge's right, and negative for one on its left.
+pub fn Edge.offset_of(self, point: Point) -> F64 { (@to - @from).cross(point - @from) }
+
 // This is negative if the other's ends are on opposite sides of this edge's line.
-fn Edge.sidedness(self, other: Edge) -> F64 {
-  along = @to - @from
-  along.cross(other.from - @from) * along.cross(other.to - @from)
-}
+fn Edge.sidedness(self, other: Edge) -> F64 { @offset_of(other.from) * @offset_of(other.to) }
 
 fn Edge.separates(self, other: Edge) -> Bool { @sidedness(other) < 0.0 }
 
@@ -105,10 +105,34 @@ pub fn meets_itself(corners: [Point]) -> Bool {
   false
 }
 
+// Whether no part of `inner` is more than 2 cm outside `outer`. The two may share sides, so it's a
+// copy that's shrunk by a hair that has to be strictly inside.
+pub fn contains(outer: [Point], inner: [Point]) -> Bool {
+  sides = edges(clockwise(inner))
+  var shrunk = List<Point>()
+  for i, side in sides {
+    (before, after) = (side.heading(), sides[(i + 1) % sides.size].heading())
+    step = (before + after).right() * (1e-7 / (1.0 + before.dot(after)))
+    if not (step.length() <= 0.02) { return false }
+    shrunk.push(side.to + step)
+  }
+
+  outline = edges(outer)
+  depth(outer, shrunk[0]) > 0.0 and not edges(shrunk).any(side => outline.any(it => it.meets(side)))
+}
+
 pub data Bounds { low: Point, high: Point }
 
 pub fn Bounds.size(self) -> Point { @high - @low }
 pub fn Bounds.middle(self) -> Point { @low.toward(@high, 0.5) }
+
+pub fn Bounds.holds(self, point: Point) -> Bool { @overlaps(Edge { from: point, to: point }) }
+
+// Whether these bounds and the edge's have any point in common.
+pub fn Bounds.overlaps(self, edge: Edge) -> Bool {
+  overlap(@low.x, @high.x, edge.from.x, edge.to.x)
+    and overlap(@low.y, @high.y, edge.from.y, edge.to.y)
+}
 
 pub fn bounds(points: [Point]) -> Bounds {
   require not points.is_empty()

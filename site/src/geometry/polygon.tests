@@ -33,3 +33,11 @@ test "a polygon meets itself if it crosses or touches, but not if it only comes 
   ]
   expect meets_itself(notched) == does_meet
 }
+
+test "a polygon contains one that shares its sides, but not one that cuts across a bay" {
+  expect contains(ell, ell) and contains(ell, ell.reversed())
+  expect contains(ell, [Point(0, 0), Point(20, 0), Point(0, 20)])
+  expect not contains(ell, [Point(0, 0), Point(20, 0), Point(0.1, 20)])
+  expect not contains(ell, [Point(12, 12), Point(19, 12), Point(12, 19)])
+  expect not contains(ell, [Point(-1, -1), Point(50, -1), Point(-1, 50)])
+}

@@ -1,0 +1,62 @@
+// Boundaries such as are recorded by driving round, and a plain survey of what's made of them.
+import math { tau }
+import random
+import ./point { Point }
+import ./polygon
+
+pub fn ring(radius: F64, count: Int) -> List<Point> {
+  List.filled_by(count, i => Point.at_angle(F64(i) * tau / F64(count)) * radius)
+}
+
+// The same sides, with a point at least every `spacing`.
+pub fn driven_round(corners: [Point], spacing: F64) -> List<Point> {
+  polygon.edges(corners).flat_map(side => {
+    count = (side.length() / spacing).ceil().to_int_clamped()
+    List.filled_by(count, i => side.from.toward(side.to, F64(i) / F64(count)))
+  })
+}
+
+// 600 by 400 m, with a point every meter and a creek along the north.
+pub fn creekside() -> List<Point> {
+  driven_round([Point(0, 0), Point(600, 0), Point(600, 400), Point(0, 400)], 1.0).map(it => {
+    if it.y == 0.0 { Point(it.x, 20.0 * (tau * it.x / 200.0).sin()) } else { it }
+  })
+}
+
+// Bays and headlands round the origin, with a receiver's wobble of up to `wobble` meters.
+pub fn wandering(seed: u32, count: Int, wobble: F64) -> List<Point> {
+  var dice = random.new(seed)
+  size = 100.0 + 1200.0 * dice.float().powi(2)
+  waves = List.filled_by(4, _ => (F64(1 + dice.below(6)), 0.15 * dice.float(), tau * dice.float()))
+  List.filled_by(count, i => {
+    angle = F64(i) * tau / F64(count)
+    swell = waves.sum(((beats, height, phase)) => height * (beats * angle + phase).sin())
+    Point.at_angle(angle) * (size * (1.0 + swell) + wobble * (2.0 * dice.float() - 1.0))
+  })
+}
+
+// Corners anywhere in a square, joined in any order and then untangled, so that it's all spikes,
+// necks and hooks.
+pub fn tangle(seed: u32, count: Int, size: F64) -> List<Point> {
+  var dice = random.new(seed)
+  var corners = List.filled_by(count, _ => Point(dice.float() - 0.5, dice.float() - 0.5) * size)
+  while polygon.meets_itself(corners) {
+    for i in 0..count {
+      for j in i + 2..count - if i == 0 { 1 } else { 0 } {
+        one = polygon.Edge { from: corners[i], to: corners[i + 1] }
+        other = polygon.Edge { from: corners[j], to: corners[(j + 1) % count] }
+        if one.meets(other) { corners[i + 1..=j].reverse() }
+      }
+    }
+  }
+
+  polygon.clockwise(corners)
+}
+
+// How far the fence strays outside the boundary, or the boundary into the fence, looking at points
+// that are `spacing` apart.
+pub fn trespass(fence: [Point], boundary: [Point], spacing: F64) -> F64 {
+  outside = driven_round(fence, spacing).map(it => -polygon.depth(boundary, it))
+  inside = driven_round(boundary, spacing).map(it => polygon.depth(fence, it))
+  (outside + inside).max() else panic("both have corners")
+}
