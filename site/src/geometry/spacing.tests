@@ -1,0 +1,53 @@
+import ./outlines { ring, tangle, trespass }
+
+// A field of 600 by 400 m, whose north side goes by way of these points.
+fn field_with(north: [(F64, F64)]) -> List<Point> {
+  [Point(0, 0)]
+    + north.map(((x, y)) => Point(x, y))
+    + [Point(600, 0), Point(600, 400), Point(0, 400)]
+}
+
+fn lost_in_spacing(corners: [Point]) -> F64 {
+  left = spaced(corners, 1.0) else panic("it can be spaced")
+  expect polygon.is_simple(left, 1.0) and left.size <= corners.size
+  expect trespass(left, corners, 0.25) < 1e-6
+  polygon.area(corners) - polygon.area(left)
+}
+
+test "a polygon with room to spare is left as it is" {
+  expect spaced(ring(100, 40), 1.0) == ring(100, 40)
+}
+
+test "each kind of pinch costs little ground" {
+  (north, most): (List<(F64, F64)>, F64) = each(
+    // Two points together on a side, and at a corner that juts out.
+    ([(300.0, 0.0), (300.2, 0.0)], 0.01),
+    ([(300.0, -90.0), (300.2, -90.0)], 1.0),
+    // An inlet of 100 m that comes to a point, and one that doesn't.
+    ([(300.0, 0.0), (300.0, 100.0), (300.01, 0.0)], 60.0),
+    ([(300.0, 0.0), (300.0, 100.0), (300.3, 100.0), (300.3, 0.0)], 120.0),
+    // A spike of 15 m², and a yard of 400 m² behind a neck. Moving a corner of the neck takes a
+    // sliver off a side of 300 m as well.
+    ([(300.0, 0.0), (300.0, -100.0), (300.3, 0.0)], 15.01),
+    (
+      [(300.0, 0.0), (290.0, -10.0), (290.0, -25.0), (310.0, -25.0), (310.0, -10.0), (300.5, 0.0)],
+      700.0,
+    ),
+  )
+
+  expect lost_in_spacing(field_with(north)) < most
+}
+
+test "a small circle gives up corners until they're far enough apart" {
+  expect lost_in_spacing(ring(8, 80)) < 0.01 * polygon.area(ring(8, 80))
+}
+
+test "a polygon that's too thin all over can't be spaced" {
+  expect spaced([Point(0, 0), Point(90, 0), Point(90, 0.5), Point(0, 0.5)], 1.0) is none
+}
+
+test "a tangle is spaced from the inside" (seed: u32) {
+  corners = tangle(seed, 40, 100.0)
+  left = spaced(corners, 1.0) else panic("it can be spaced")
+  expect polygon.is_simple(left, 1.0) and trespass(left, corners, 1.0) < 1e-6
+}
