@@ -4,17 +4,25 @@ import ../geometry/circle { Circle }
 import ../geometry/earth { Position }
 import ../geometry/point { Point }
 import ../geometry/polygon
+import ../geometry/spacing
+import ../geometry/thinning
 import ../planning/guide { Guide, min_handle_gap }
 import ../planning/paddock {
-  Fence, FenceFault, Paddock, Tree, is_too_large, max_tree_radius, max_trees, min_tree_radius,
+  Fence, FenceFault, Paddock, Tree, is_too_large, max_corners, max_tree_radius, max_trees,
+  min_fence_gap, min_tree_radius,
 }
 import ../units
 import ./geojson { Marker, Outline, Ring }
 
 const max_latitude = 80.0
 const max_points = 10_000
+const max_share_lost = 0.02
 
-pub data Imported { paddock: Paddock, guide: Guide }
+// The ground that thinning gave up, and all that was inside the boundary, in square meters.
+pub data Loss { area: F64, out_of: F64 }
+
+// `loss` is none if the boundary came in as it was.
+pub data Imported { paddock: Paddock, guide: Guide, loss: Loss? }
 
 pub fn imported(outline: Outline, markers: [Marker]) -> Imported {
   rings = outline.rings else fail not_degrees("That paddock's positions")
@@ -39,8 +47,25 @@ pub fn imported(outline: Outline, markers: [Marker]) -> Imported {
 
   holes = rings[1..].filter(ring => not ring.is_empty()).map(ring => on_map(ring, place))
   trees = planted(holes.map(hole => circle.round(hole)) + reaching(markers, boundary, place))
-  fence = Fence.of(clockwise_from_first(boundary)) else fail refusal(:too_many)
-  Imported { paddock: Paddock { fence, trees, place }, guide: line_across(fence) }
+  (fence, loss) = fenced(clockwise_from_first(boundary))
+  Imported { paddock: Paddock { fence, trees, place }, guide: line_across(fence), loss }
+}
+
+// The thinning isn't trusted, so what it comes up with is checked against the boundary.
+fn fenced(boundary: List<Point>) -> (Fence, Loss?) {
+  if Fence.of(boundary) is some(fence) { return (fence, none) }
+
+  // The spare hundredth keeps rounding in an export from spoiling the fence.
+  corners = spacing.spaced(thinning.thinned(boundary, max_corners), 1.01 * min_fence_gap)
+  whole = polygon.area(boundary)
+  if corners is some(it) and Fence.of(it) is some(fence) and polygon.contains(boundary, fence) {
+    lost = max(0.0, whole - polygon.area(fence))
+    if lost < max_share_lost * whole { return (fence, Loss { area: lost, out_of: whole }) }
+  }
+
+  fail Refusal {
+    reason: "That boundary can't be thinned to a fence without giving up 2% of its ground or more.",
+  }
 }
 
 // In square meters, less its holes.

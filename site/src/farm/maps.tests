@@ -1,6 +1,7 @@
 // The GeoJSON files that the tests import.
 import ../geometry/earth { Position }
 import ../geometry/geodesy { at }
+import ../geometry/point { Point }
 
 pub fn box(west: F64, north: F64, east: F64, south: F64) -> List<Position> {
   [at(west, north), at(east, north), at(east, south), at(west, south)]
@@ -21,6 +22,11 @@ pub fn shape(kind: Str, coordinates: Str) -> Text {
 }
 
 pub fn polygon_of(rings: [List<Position>]) -> Text { shape("Polygon", coordinates(rings)) }
+
+// A boundary that's given in meters from Home's north-west corner.
+pub fn laid_out(points: [Point]) -> Text {
+  polygon_of([points.map(it => earth.position_of(it, home()[0]))])
+}
 
 pub fn feature(geometry: Str, properties: Str = "null") -> Text {
   "\{\"type\":\"Feature\",\"properties\":{properties},\"geometry\":{geometry}}"

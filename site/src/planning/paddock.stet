@@ -9,6 +9,9 @@ pub const max_corners = 80
 pub const max_trees = 40
 const max_side = 4000.0
 
+// A fence is taken to touch itself if a corner is closer than this to another side.
+pub const min_fence_gap = 1.0
+
 // Nothing can be put farther than this from the origin, either way.
 const map_reach = 10_000.0
 
@@ -30,7 +33,7 @@ pub fn fence_fault(corners: [Point]) -> FenceFault? {
   if corners.size > max_corners { return :too_many }
   if is_too_large(corners) { return :too_large }
   if not corners.all(is_on_map) { return :off_map }
-  if not polygon.is_simple(corners, 1.0) { return :crossed }
+  if not polygon.is_simple(corners, min_fence_gap) { return :crossed }
   none
 }
 
