@@ -3,6 +3,7 @@ import widgets/toasts
 import widgets/tooltips
 import ./commands
 import ./editor
+import ./farm/chooser { BoundaryChooser }
 import ./files { FileControls, ReplaceQuestion }
 import ./help { HelpButton }
 import ./map/map { PaddockMap }
@@ -16,6 +17,7 @@ view Page() {
       <section class="field" aria-label="Paddock"><PaddockMap/></section>
       <Panel/>
     </main>
+    <BoundaryChooser/>
     <ReplaceQuestion/>
     <Refusals/>
     <toasts.ToastList/>

@@ -8,14 +8,17 @@ import widgets/dialog
 import widgets/menus
 import widgets/toasts
 import ./editor
+import ./farm/chooser
+import ./farm/importing { Imported }
 import ./map/camera
 import ./map/sketch
 import ./map/tools
 import ./project { Project }
 import ./samples { Sample }
+import ./units
 
 // What's to take the paddock's place. A `drawing` is yet to begin, and a `drawn_fence` is finished.
-pub type Replacement = example(Sample) | file(Project) | drawing | drawn_fence
+pub type Replacement = example(Sample) | file(Project) | boundary(Imported) | drawing | drawn_fence
 
 var proposed: Replacement? = none
 
@@ -23,6 +26,7 @@ pub view FileControls() {
   <menus.Menu class="ghost">
     view label() { "Paddock" <Icon name={icons.chevron_down}/> }
     <menus.MenuItem on.click={propose(:drawing)}>"Draw a new paddock"</menus.MenuItem>
+    <menus.MenuItem on.click={chooser.ask_for_file()}>"Import a boundary"</menus.MenuItem>
     for sample in Sample.all {
       <menus.MenuItem on.click={propose(:example(sample))}>
         "Example: {sample.title}"
@@ -82,6 +86,7 @@ fn carry_out(replacement: Replacement) {
   match replacement {
     :example(sample) => open_sample(sample)
     :file(project) => switch_to(project)
+    :boundary(imported) => open_boundary(imported)
     :drawing => tools.begin_sketch()
     :drawn_fence => sketch.put_up_fence()
   }
@@ -94,6 +99,23 @@ fn save() {
 // An example is another paddock for the same farmer, whose machine and prices stay as they are.
 fn open_sample(sample: Sample) {
   switch_to(Project { ..sample.project(), machine: editor.machine, prices: editor.prices })
+}
+
+fn open_boundary(imported: Imported) {
+  switch_to(Project {
+    ..editor.project,
+    paddock: imported.paddock,
+    guide: imported.guide,
+    kept: [],
+  })
+
+  loss = imported.loss else return
+  (hectares, share) = (units.hectares(loss.area), units.percent(loss.area, loss.out_of))
+  toasts.show(
+    "The boundary was thinned to {imported.paddock.fence.size} corners. "
+      + "That gave up {hectares} ha of ground ({units.whole(loss.area)} m², or {share}).",
+    duration: 30s,
+  )
 }
 
 fn switch_to(project: Project) {

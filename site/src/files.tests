@@ -1,5 +1,5 @@
 import test_tabs { css }
-import ./pages { open_with, plain_project, saved }
+import ./pages { open_with, plain_project, saved, saved_file_input }
 
 with test_tabs
 
@@ -25,11 +25,11 @@ test "a saved file opens again, and a damaged one changes nothing" {
   tab.click("Replace")
 
   tab.add_file("bad.json", "application/json", text.replace(`"laps":2`, `"laps":0`).bytes)
-  tab.type(css("input[type=file]"), "bad.json")
+  tab.type(css(saved_file_input), "bad.json")
   expect tab.is_visible("That file isn't a paddock that this page saved.")
   expect saved(tab) == Project { ..Sample.timber.project(), machine: plain_project().machine }
 
   tab.add_file("good.json", "application/json", text.bytes)
-  tab.type(css("input[type=file]"), "good.json")
+  tab.type(css(saved_file_input), "good.json")
   expect saved(tab) == plain_project()
 }

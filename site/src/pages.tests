@@ -39,6 +39,20 @@ pub fn enter(tab: BrowserTab, field: Str, text: Str) {
   tab.press("enter")
 }
 
+// The page has a file input for saved paddocks, and another for farm maps.
+pub const saved_file_input = "input[accept='.json']"
+
+pub fn choose(tab: BrowserTab, item: Str) {
+  tab.click("Paddock")
+  tab.click(item)
+}
+
+pub fn import_map(tab: BrowserTab, text: Str) {
+  choose(tab, "Import a boundary")
+  tab.add_file("farm.geojson", "application/geo+json", text.bytes)
+  tab.type(css("input[accept*=geojson]"), "farm.geojson")
+}
+
 pub fn figures(tab: BrowserTab) -> List<Text> { tab.texts(css(".figures > div")) }
 pub fn verdict(tab: BrowserTab) -> Text { tab.texts(css(".verdict h2"))[0] }
 

@@ -1,8 +1,9 @@
 // The question that's asked before a paddock is replaced.
 import json
 import test_tabs { BrowserTab, css, open_tab }
+import ./farm/maps
 import ./geometry/point { Point }
-import ./pages { click_at, enter, open_with, saved }
+import ./pages { choose, click_at, enter, import_map, open_with, saved, saved_file_input }
 import ./planning/advice { Prices }
 import ./planning/machine { Machine }
 import ./project { Project }
@@ -14,14 +15,9 @@ const choices: List<Text> = ["Save to a file first", "Replace", "Cancel"]
 
 fn is_asking(tab: BrowserTab) -> Bool { tab.texts(css("dialog footer button")) == choices }
 
-fn choose(tab: BrowserTab, item: Str) {
-  tab.click("Paddock")
-  tab.click(item)
-}
-
 fn open_file(tab: BrowserTab, text: Str) {
   tab.add_file("paddock.json", "application/json", text.bytes)
-  tab.type(css("input[type=file]"), "paddock.json")
+  tab.type(css(saved_file_input), "paddock.json")
 }
 
 test "an example doesn't replace a paddock that has a new tree, until it's been saved" {
@@ -96,7 +92,12 @@ test "nothing in the menu, the toolbar or a file replaces any kind of work witho
   tab.press("escape")
   expect items.size >= 4
   for item in items {
-    choose(tab, item)
+    if item == "Import a boundary" {
+      import_map(tab, maps.polygon_of([maps.home()]))
+    } else {
+      choose(tab, item)
+    }
+
     expect is_asking(tab)
     tab.click("Cancel")
   }
@@ -180,7 +181,7 @@ test "a file that was canceled can be chosen again" {
   tab = open_with(worked_on(:tree))
   open_file(tab, json.encode(worked_on(:handle)))
   tab.click("Cancel")
-  tab.type(css("input[type=file]"), "paddock.json")
+  tab.type(css(saved_file_input), "paddock.json")
   tab.click("Save to a file first")
   expect saved(tab) == worked_on(:handle) and tab.downloads().size == 1
 }
