@@ -6,7 +6,6 @@ import ../editor
 import ../geometry/point { Point }
 import ../map/drive
 import ../planning/layout { Layout, can_follow }
-import ../planning/passes { Course }
 import ../units
 
 const compass: [Str] = ["E", "SE", "S", "SW", "W", "NW", "N", "NE"]
@@ -28,7 +27,7 @@ fn entries(layout: Layout) -> List<Entry> {
     step = layout.route.steps[place]
     Entry {
       number: place + 1,
-      name: pass_name(layout, step.pass),
+      name: layout.route.pass_name(step.pass),
       heading: compass_point(step.track.start().heading),
       length: step.track.length(),
       bend: step.track.tightest(),
@@ -36,23 +35,6 @@ fn entries(layout: Layout) -> List<Entry> {
       is_blocked: if place == 0 { layout.route.has_no_way_in() } else { step.is_blocked() },
     }
   })
-}
-
-// Where trees or bays cut a course into several passes, each gets a part number.
-fn pass_name(layout: Layout, index: Int) -> Text {
-  all = layout.route.passes
-  course = all[index].course
-  if all.count(it => it.course == course) == 1 { return course_name(course) }
-  "{course_name(course)}, part {all[..=index].count(it => it.course == course)}"
-}
-
-fn course_name(course: Course) -> Text {
-  match course {
-    :line(0) => "Master line"
-    :line(number) if number < 0 => "Left {-number}"
-    :line(number) => "Right {number}"
-    :lap(number) => "Lap {number}"
-  }
 }
 
 fn compass_point(heading: Point) -> Str {

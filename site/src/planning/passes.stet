@@ -14,6 +14,15 @@ const shortest_pass = 3.0
 // A pass follows a numbered copy of the master line, or is a lap of the turning strip.
 pub type Course = line(Int) | lap(Int)
 
+pub fn Course.title(self) -> Text {
+  match self {
+    :line(0) => "Master line"
+    :line(number) if number < 0 => "Left {-number}"
+    :line(number) => "Right {number}"
+    :lap(number) => "Lap {number}"
+  }
+}
+
 // One unbroken run with the seeder in the ground.
 pub data Pass { course: Course, track: Track }
 

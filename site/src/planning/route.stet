@@ -193,6 +193,13 @@ pub fn Route.turn_count(self) -> Int { @steps.count(step => step.turn is not non
 pub fn Route.lifted_length(self) -> F64 { @steps.sum(step => step.turn_length()) }
 pub fn Route.length(self) -> F64 { @steps.sum(step => step.length()) }
 
+// Where trees or bays cut a course into several passes, each gets a part number.
+pub fn Route.pass_name(self, index: Int) -> Text {
+  course = @passes[index].course
+  if @passes.count(it => it.course == course) == 1 { return course.title() }
+  "{course.title()}, part {@passes[..=index].count(it => it.course == course)}"
+}
+
 // The machine is at step `place`. `sown` is how much of that pass is done, or none in its turn.
 pub data Progress { place: Int, pose: Pose, sown: F64? }
 
