@@ -9,6 +9,7 @@ import widgets/menus
 import widgets/toasts
 import ./editor
 import ./farm/chooser
+import ./farm/exporting
 import ./farm/importing { Imported }
 import ./map/camera
 import ./map/sketch
@@ -33,6 +34,7 @@ pub view FileControls() {
       </menus.MenuItem>
     }
     <menus.MenuItem on.click={save()}>"Save to a file"</menus.MenuItem>
+    <menus.MenuItem on.click={export_layout()}>"Export for the tractor"</menus.MenuItem>
   </menus.Menu>
   <uploads.FileButton
     class="ghost icon"
@@ -94,6 +96,18 @@ fn carry_out(replacement: Replacement) {
 
 fn save() {
   Files.download(File([json.encode(editor.project)], "paddock.json"))
+}
+
+fn export_layout() {
+  if sketch.is_drawing {
+    return toasts.show("There's no layout on the map while a fence is being drawn.", kind: :error)
+  }
+
+  layout = exporting.exported(editor.paddock, editor.layout) catch refusal {
+    return toasts.show(refusal.reason, kind: :error)
+  }
+
+  Files.download(File([layout.geojson()], "paddock.geojson", type: "application/geo+json"))
 }
 
 // An example is another paddock for the same farmer, whose machine and prices stay as they are.

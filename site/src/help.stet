@@ -29,6 +29,18 @@ pub view HelpButton() {
         "both wings off the fence and the trees."
       </p>
       <p>
+        <strong>"Import a boundary"</strong> ", in the Paddock menu, opens a GeoJSON map in "
+        "longitude and latitude on WGS 84. Each polygon is a paddock, and its holes and points "
+        "become trees. A boundary that was recorded by driving round is thinned from the inside, "
+        "and the page says how much ground that gave up."
+      </p>
+      <p>
+        <strong>"Export for the tractor"</strong> " saves the fence, the trees, the master line and "
+        "each pass and lap as GeoJSON, in driving order and without the turns. It needs an "
+        "imported paddock, and a layout that the machine can drive. No real guidance screen has "
+        "been tried with it, so check the line on yours before you sow."
+      </p>
+      <p>
         "The arrow keys move what's selected by 1 m, or by 10 m with Shift. With nothing selected, "
         "as after Escape, they pan the map."
       </p>

@@ -54,6 +54,7 @@ pub fn import_map(tab: BrowserTab, text: Str) {
 }
 
 pub fn figures(tab: BrowserTab) -> List<Text> { tab.texts(css(".figures > div")) }
+pub fn complaints(tab: BrowserTab) -> Text { tab.texts(css(".toast[data-kind=error]")).join(" ") }
 pub fn verdict(tab: BrowserTab) -> Text { tab.texts(css(".verdict h2"))[0] }
 
 // This arch's radius is 177.8 m at y = 100, so it's under 20 m from the 16th pass inside it. The

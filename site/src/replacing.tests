@@ -88,7 +88,8 @@ test "nothing in the menu, the toolbar or a file replaces any kind of work witho
   mine = worked_on(each(Work.all))
   tab = open_with(mine)
   tab.click("Paddock")
-  items = tab.texts(css("[role=menuitem]")).filter(it => it != "Save to a file")
+  items = tab.texts(css("[role=menuitem]"))
+    .filter(it => it != "Save to a file" and it != "Export for the tractor")
   tab.press("escape")
   expect items.size >= 4
   for item in items {

@@ -3,7 +3,7 @@ import test_tabs { BrowserTab, css, open_tab }
 import ../geometry/geodesy { at }
 import ../geometry/outlines { ring }
 import ../geometry/polygon
-import ../pages { enter, figures, import_map, open_with, plain_project, saved, verdict }
+import ../pages { complaints, enter, figures, import_map, open_with, plain_project, saved, verdict }
 import ../planning/advice { Prices }
 import ../project { Project }
 import ../samples { Sample }
@@ -12,7 +12,6 @@ import ./maps { box, collection, feature, home, laid_out, polygon_of }
 with test_tabs
 
 fn listed(tab: BrowserTab) -> List<Text> { tab.texts(css("dialog tbody tr:has(button)")) }
-fn complaints(tab: BrowserTab) -> Text { tab.texts(css(".toast[data-kind=error]")).join(" ") }
 
 test "a file with one paddock replaces an example at once, and keeps the prices" {
   set_time_limit(120s)

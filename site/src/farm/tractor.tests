@@ -1,0 +1,98 @@
+// "Export for the tractor", on the page.
+import test_tabs { BrowserTab, css, open_tab }
+import ../geometry/geodesy { ground_distance }
+import ../geometry/point { Point }
+import ../pages { choose, click_at, complaints, enter, import_map, saved_file_input, verdict }
+import ./exporting { read_back }
+import ./maps { home, polygon_of }
+
+with test_tabs
+
+fn open_home() -> BrowserTab {
+  tab = open_tab("/")
+  import_map(tab, polygon_of([home()]))
+  tab
+}
+
+// The file that this item of the menu saves, if it saves one.
+fn download(tab: BrowserTab, item: Str = "Export for the tractor") -> Text? {
+  before = tab.downloads().size
+  choose(tab, item)
+  tab.downloads().get(before)?.text()
+}
+
+test "the export has the rows of Driving order, and is the same after a reload or from a file" {
+  set_time_limit(180s)
+  tab = open_home()
+  first = download(tab) else panic("Home can be exported")
+  expect tab.downloads()[0].name == "paddock.geojson"
+  tab.click("Driving order")
+  rows = tab.texts(css(".run-sheet tbody tr:has(button)"))
+  lines = read_back(first)[2..]
+  expect lines.size == 27 and rows.size >= 10
+  for i, row in rows {
+    (start, next) = (lines[i].positions[0], lines[i].positions[1])
+    way = if lines[i].kind == "lap" {
+      ""
+    } else if next.longitude > start.longitude {
+      "E"
+    } else {
+      "W"
+    }
+
+    expect row.starts_with("{lines[i].number else 0} {lines[i].name else ""} {way}")
+  }
+
+  tab.reload()
+  expect download(tab) == first
+  file = download(tab, item: "Save to a file") else panic("it can always be saved")
+  choose(tab, "Example: Dogleg")
+  tab.click("Replace")
+  expect download(tab) is none
+  tab.add_file("paddock.json", "application/json", file.bytes)
+  tab.type(css(saved_file_input), "paddock.json")
+  expect download(tab) == first
+}
+
+test "moving one corner leaves the others where they were on the ground" {
+  set_time_limit(180s)
+  tab = open_home()
+  tab.click("Fence")
+  for _ in 0..5 { tab.press_in("Corner 2", "shift+right") }
+
+  ring = read_back(download(tab) else panic("it can still be driven"))[0].positions
+  expect [ring[0], ring[1], ring[2]] == [home()[0], home()[3], home()[2]]
+  expect ground_distance(ring[3], home()[1]).is_near(50.0, 0.01)
+  expect ground_distance(ring[3], home()[0]).is_near(945.91, 0.01)
+}
+
+test "an example isn't exported, even if it can be driven" {
+  tab = open_tab("/")
+  tab.click("North to south")
+  expect verdict(tab) == "The machine can drive this"
+  expect download(tab) is none and complaints(tab).contains("no place on Earth")
+}
+
+test "a layout with no room to turn isn't exported" {
+  set_time_limit(120s)
+  tab = open_home()
+  enter(tab, "Turning radius (m)", "30")
+  expect download(tab) is none and complaints(tab).contains("no room to turn")
+}
+
+test "a fence that's drawn after an import isn't exported, until it's undone" {
+  set_time_limit(180s)
+  tab = open_home()
+  first = download(tab) else panic("Home can be exported")
+  choose(tab, "Draw a new paddock")
+  tab.click("Replace")
+  expect download(tab) is none and complaints(tab).contains("being drawn")
+  for corner in [Point(-300, -200), Point(300, -200), Point(300, 200), Point(-300, 200)] {
+    click_at(tab, corner)
+  }
+
+  tab.click("Close the fence")
+  expect download(tab) is none and complaints(tab).contains("no place on Earth")
+  tab.click("Undo")
+  expect download(tab) == first
+}
