@@ -35,7 +35,8 @@ pub view HelpButton() {
         "and the page says how much ground that gave up."
       </p>
       <p>
-        <strong>"Export for the tractor"</strong> " saves the fence, the trees, the master line and "
+        <strong>"Export for the tractor"</strong>
+        " saves the fence, the trees, the master line and "
         "each pass and lap as GeoJSON, in driving order and without the turns. It needs an "
         "imported paddock, and a layout that the machine can drive. No real guidance screen has "
         "been tried with it, so check the line on yours before you sow."

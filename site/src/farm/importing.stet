@@ -8,8 +8,8 @@ import ../geometry/spacing
 import ../geometry/thinning
 import ../planning/guide { Guide, min_handle_gap }
 import ../planning/paddock {
-  Fence, FenceFault, Paddock, Tree, is_too_large, max_corners, max_tree_radius, max_trees,
-  min_fence_gap, min_tree_radius,
+  Fence, FenceFault, Paddock, Tree, fence_fault, is_too_large, max_corners, max_tree_radius,
+  max_trees, min_fence_gap, min_tree_radius,
 }
 import ../units
 import ./geojson { Marker, Outline, Ring }
@@ -25,6 +25,14 @@ pub data Loss { area: F64, out_of: F64 }
 pub data Imported { paddock: Paddock, guide: Guide, loss: Loss? }
 
 pub fn imported(outline: Outline, markers: [Marker]) -> Imported {
+  // The machine gets no ground outside the boundary, and no hole's corner is outside the trees.
+  claim if succeeds {
+    outline.rings is some(given)
+      and result.paddock.place is some(origin)
+      and is_cut_from(result.paddock.fence, clockwise_from_first(on_map(given[0], origin)))
+      and every hole in given[1..] { is_under_a_tree(on_map(hole, origin), result.paddock.trees) }
+  }
+
   rings = outline.rings else fail not_degrees("That paddock's positions")
   if rings.any(ring => ring.any(it => it.latitude.abs() > max_latitude)) {
     fail Refusal { reason: "That paddock is over 80° from the equator." }
@@ -45,14 +53,35 @@ pub fn imported(outline: Outline, markers: [Marker]) -> Imported {
     fail Refusal { reason: "That boundary crosses itself, or touches itself." }
   }
 
-  holes = rings[1..].filter(ring => not ring.is_empty()).map(ring => on_map(ring, place))
-  trees = planted(holes.map(hole => circle.round(hole)) + reaching(markers, boundary, place))
+  trees = planted(rings[1..], reaching(markers, boundary, place), place)
   (fence, loss) = fenced(clockwise_from_first(boundary))
   Imported { paddock: Paddock { fence, trees, place }, guide: line_across(fence), loss }
 }
 
+// Either it's the boundary itself, or it's inside that and has over 98% of its ground.
+spec fn is_cut_from(fence: [Point], boundary: [Point]) -> Bool {
+  identical(fence, boundary)
+    or (polygon.contains(boundary, fence)
+      and max(0.0, polygon.area(boundary) - polygon.area(fence)) < 0.02 * polygon.area(boundary))
+}
+
+spec fn is_under_a_tree(hole: [Point], trees: [Tree]) -> Bool {
+  hole.is_empty() or any tree in trees {
+    every corner in hole { not (corner.distance_to(tree.at) > tree.radius) }
+  }
+}
+
 // The thinning isn't trusted, so what it comes up with is checked against the boundary.
 fn fenced(boundary: List<Point>) -> (Fence, Loss?) {
+  claim if succeeds { is_cut_from(result.0, boundary) }
+
+  // A boundary that would do as a fence comes in as it is, and the loss is told for any other.
+  claim if fence_fault(boundary) is none {
+    succeeds and identical(result.0, boundary) and result.1 is none
+  } else {
+    fails or result.1 is not none
+  }
+
   if Fence.of(boundary) is some(fence) { return (fence, none) }
 
   // The spare hundredth keeps rounding in an export from spoiling the fence.
@@ -94,23 +123,41 @@ fn reaching(markers: [Marker], boundary: [Point], place: Position) -> List<Circl
   found
 }
 
-fn planted(circles: [Circle]) -> List<Tree> {
-  if circles.size > max_trees {
+fn planted(holes: [Ring], points: [Circle], place: Position) -> List<Tree> {
+  claim if succeeds {
+    every hole in holes { is_under_a_tree(on_map(hole, place), result) }
+  }
+
+  var trees = List<Tree>()
+  for i, hole in holes {
+    invariant every done in holes[..i] { is_under_a_tree(on_map(done, place), trees) }
+
+    if not hole.is_empty() { trees.push(tree_over(circle.round(on_map(hole, place)))) }
+  }
+
+  trees.extend(points.map(it => tree_over(it)))
+  if trees.size > max_trees {
     fail Refusal {
-      reason: "That paddock has {circles.size} trees, and a paddock can have up to {max_trees}.",
+      reason: "That paddock has {trees.size} trees, and a paddock can have up to {max_trees}.",
     }
   }
 
-  circles.map(it => {
-    if it.radius > max_tree_radius {
-      (needed, most) = (units.whole(it.radius), units.entered(max_tree_radius))
-      fail Refusal {
-        reason: "That paddock needs a tree of radius {needed} m, and a tree's can be up to {most}.",
-      }
-    }
+  trees
+}
 
-    tree_at(it.center, it.radius)
-  })
+fn tree_over(ground: Circle) -> Tree {
+  claim if succeeds {
+    identical(result.at, ground.center) and result.radius >= ground.radius
+  }
+
+  if not (ground.radius <= max_tree_radius) {
+    (needed, most) = (units.whole(ground.radius), units.entered(max_tree_radius))
+    fail Refusal {
+      reason: "That paddock needs a tree of radius {needed} m, and a tree's can be up to {most}.",
+    }
+  }
+
+  tree_at(ground.center, ground.radius)
 }
 
 // The handles are spread by the size of the paddock, since even its longest side may be short.

@@ -40,7 +40,9 @@ pub fn collection(features: [Text]) -> Text {
   "\{\"type\":\"FeatureCollection\",\"features\":[{features.join(",")}]}"
 }
 
-pub fn track() -> Text { feature(shape("LineString", "[[142,-36.5],[142.01,-36.504]]")) }
+pub fn track() -> Text {
+  feature(shape("LineString", "[[142,-36.5],[142.01,-36.504]]"))
+}
 
 pub fn home_with_trees() -> Text {
   collection([
