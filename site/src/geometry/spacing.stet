@@ -15,15 +15,24 @@ pub fn spaced(corners: [Point], gap: F64) -> List<Point>? {
   var left: List<Point> = corners
   loop {
     found = pinches(left, gap)
-    first = found.first() else return left
-
-    // Each step has fewer corners, or else fewer pinches, so this comes to an end.
-    left = try remedies(left, first, gap).first_where(it => {
-      (it.size < left.size or pinches(it, gap).size < found.size)
-        and not polygon.meets_itself(it)
-        and polygon.contains(left, it)
-    })
+    if found.is_empty() { return left }
+    left = try eased(left, found, gap)
   }
+}
+
+// One step, for the first pinch that has a remedy, since mending that may free the others. A step
+// leaves fewer corners, or else fewer pinches, so they come to an end.
+fn eased(corners: [Point], found: [Pinch], gap: F64) -> List<Point>? {
+  for pinch in found {
+    for remedy in remedies(corners, pinch, gap) {
+      is_progress = remedy.size < corners.size or pinches(remedy, gap).size < found.size
+      if is_progress and not polygon.meets_itself(remedy) and polygon.contains(corners, remedy) {
+        return remedy
+      }
+    }
+  }
+
+  none
 }
 
 fn pinches(corners: [Point], gap: F64) -> List<Pinch> {
@@ -40,7 +49,7 @@ fn pinches(corners: [Point], gap: F64) -> List<Pinch> {
   found
 }
 
-// Smaller polygons that might not have this pinch, from the largest down.
+// Polygons that might not have this pinch, and keep most of the ground, from the largest down.
 fn remedies(corners: [Point], pinch: Pinch, gap: F64) -> List<List<Point>> {
   involved = [pinch.corner, pinch.side, (pinch.side + 1) % corners.size]
   tries = involved.flat_map(at => shifts(corners, at, gap)) + halves(corners, pinch)
@@ -48,7 +57,7 @@ fn remedies(corners: [Point], pinch: Pinch, gap: F64) -> List<List<Point>> {
   var sized = tries
     .filter(it => it.size >= 3 and polygon.is_clockwise(it))
     .map(it => (polygon.area(it), it))
-    .filter(((area, _)) => area < whole + 1e-6)
+    .filter(((area, _)) => whole / 2.0 < area < whole + 1e-6)
   sized.sort_with((a, b) => a.0 > b.0)
   sized.map(((_, it)) => it)
 }

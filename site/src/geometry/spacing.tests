@@ -1,4 +1,6 @@
-import ./outlines { ring, tangle, trespass }
+import ../planning/fixtures { turned }
+import ./outlines { ring, tangle, trespass, wandering }
+import ./thinning
 
 // A field of 600 by 400 m, whose north side goes by way of these points.
 fn field_with(north: [(F64, F64)]) -> List<Point> {
@@ -46,8 +48,34 @@ test "a polygon that's too thin all over can't be spaced" {
   expect spaced([Point(0, 0), Point(90, 0), Point(90, 0.5), Point(0, 0.5)], 1.0) is none
 }
 
+// The last has a pinch whose only remedy, at first, is to keep a sliver and lose all the rest.
+test "tangles can be spaced" {
+  for seed in List.filled_by(300, i => u32(i)) + [3_424_642_827] {
+    expect spaced(tangle(seed, 40, 100.0), 1.0) is not none
+  }
+}
+
+// A very few can't be, where widening an inlet would only close a neck beside it.
 test "a tangle is spaced from the inside" (seed: u32) {
   corners = tangle(seed, 40, 100.0)
-  left = spaced(corners, 1.0) else panic("it can be spaced")
+  left = spaced(corners, 1.0) else return
   expect polygon.is_simple(left, 1.0) and trespass(left, corners, 1.0) < 1e-6
+}
+
+// Many of its corners are in line with each other, exactly or to within rounding.
+test "an outline that was traced from pixels is thinned and spaced from the inside" (seed: u32) {
+  var stairs = List<Point>()
+  for point in wandering(seed, 200, 0.0) {
+    next = Point(point.x.round(), point.y.round())
+    if stairs.last() is some(last) and last.x != next.x and last.y != next.y {
+      stairs.push(Point(next.x, last.y))
+    }
+
+    if stairs.last() != next { stairs.push(next) }
+  }
+
+  corners = stairs.map(it => turned(it, F64(seed % 2) * 0.3))
+  left = spaced(thinning.thinned(corners, 80), 1.0) else panic("it can be spaced")
+  expect polygon.is_simple(left, 1.0) and polygon.contains(corners, left)
+  expect trespass(left, corners, 20.0) < 1e-6
 }
