@@ -124,10 +124,9 @@ fn open_boundary(imported: Imported) {
   })
 
   loss = imported.loss else return
-  (hectares, share) = (units.hectares(loss.area), units.percent(loss.area, loss.out_of))
   toasts.show(
     "The boundary was thinned to {imported.paddock.fence.size} corners. "
-      + "That gave up {hectares} ha of ground ({units.whole(loss.area)} m², or {share}).",
+      + "That gave up {units.hectares(loss)} ha of ground ({units.whole(loss)} m²).",
     duration: 30s,
   )
 }

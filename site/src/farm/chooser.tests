@@ -70,7 +70,7 @@ test "the page says how much ground the thinning gave up, once it's been agreed 
   tab.click("Replace")
   lost = (polygon.area(ring(400, 720)) - polygon.area(saved(tab).paddock.fence)).to_fixed(0)
   expect tab.is_visible(
-    "The boundary was thinned to 80 corners. That gave up 0.06 ha of ground ({lost} m², or 0.1%)."
+    "The boundary was thinned to 80 corners. That gave up 0.06 ha of ground ({lost} m²)."
   )
 
   expect figures(tab)[3].ends_with("of 50.21 ha")

@@ -18,11 +18,8 @@ const max_latitude = 80.0
 const max_points = 10_000
 const max_share_lost = 0.02
 
-// The ground that thinning gave up, and all that was inside the boundary, in square meters.
-pub data Loss { area: F64, out_of: F64 }
-
-// `loss` is none if the boundary came in as it was.
-pub data Imported { paddock: Paddock, guide: Guide, loss: Loss? }
+// `loss` is the square meters that thinning gave up. It's none if the boundary came in as it was.
+pub data Imported { paddock: Paddock, guide: Guide, loss: F64? }
 
 pub fn imported(outline: Outline, markers: [Marker]) -> Imported {
   // The machine gets no ground outside the boundary, and no hole's corner is outside the trees.
@@ -72,7 +69,7 @@ spec fn is_under_a_tree(hole: [Point], trees: [Tree]) -> Bool {
 }
 
 // The thinning isn't trusted, so what it comes up with is checked against the boundary.
-fn fenced(boundary: List<Point>) -> (Fence, Loss?) {
+fn fenced(boundary: List<Point>) -> (Fence, F64?) {
   claim if succeeds { is_cut_from(result.0, boundary) }
 
   // A boundary that would do as a fence comes in as it is, and the loss is told for any other.
@@ -89,7 +86,7 @@ fn fenced(boundary: List<Point>) -> (Fence, Loss?) {
   whole = polygon.area(boundary)
   if corners is some(it) and Fence.of(it) is some(fence) and polygon.contains(boundary, fence) {
     lost = max(0.0, whole - polygon.area(fence))
-    if lost < max_share_lost * whole { return (fence, Loss { area: lost, out_of: whole }) }
+    if lost < max_share_lost * whole { return (fence, lost) }
   }
 
   fail Refusal {

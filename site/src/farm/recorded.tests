@@ -16,7 +16,7 @@ fn surveyed(boundary: [Point], spacing: F64 = 1.0) -> Imported {
   fence = found.paddock.fence.map(it => earth.position_of(it, place).on_map(home()[0]))
   expect fence.size <= 80 and trespass(fence, boundary, spacing) < 0.005
   lost = polygon.area(boundary) - polygon.area(fence)
-  expect (found.loss?.area else 0.0).is_near(lost, 1.0) and lost < 0.02 * polygon.area(boundary)
+  expect (found.loss else 0.0).is_near(lost, 1.0) and lost < 0.02 * polygon.area(boundary)
   found
 }
 
@@ -25,7 +25,7 @@ test "two circles and a creek keep nearly all their ground" {
   (boundary, whole, least) =
     each((ring(400, 720), 50.26, 50.0), (ring(100, 720), 3.14, 3.1), (creekside(), 24.0, 23.9))
   found = surveyed(boundary)
-  expect found.loss.map(it => (it.out_of / 10_000.0).round_to(2)) == whole
+  expect found.loss is not none and (polygon.area(boundary) / 10_000.0).round_to(2) == whole
   expect polygon.area(found.paddock.fence) / 10_000.0 >= least
   expect found.guide[0].distance_to(found.guide[2]) >= 100.0
 }
@@ -33,7 +33,7 @@ test "two circles and a creek keep nearly all their ground" {
 test "80 corners come in as they are, and 81 or two that are too close are thinned" {
   expect surveyed(ring(300, 80)).loss is none and surveyed(ring(300, 81)).loss is not none
   doubled = [Point(0, 0), Point(600, 0), Point(600.2, 0.2), Point(600, 400), Point(0, 400)]
-  expect (surveyed(doubled).loss?.area else 1e9) < 100.0
+  expect (surveyed(doubled).loss else 1e9) < 100.0
 }
 
 test "a square that was driven round, either way, has its four corners again" {
