@@ -27,7 +27,7 @@
   border-bottom: 1px solid var(--border);
 }
 .top h1 { margin: 0; font-size: 1.35rem; white-space: nowrap; }
-.top p { margin: 0; }
+.top > p { margin: 0; }
 .top .actions { display: flex; gap: 0.15rem; margin-inline-start: auto; }
 
 main { flex: 1; min-height: 0; display: grid; grid-template-columns: minmax(0, 1fr) 32rem; }
