@@ -9,11 +9,12 @@ It's written in Stet, whose pages are experimental. It has no server, and has on
 
 ## Using it
 
-1. Choose **Paddock** to draw a fence or open an example. Adjust it with the **Fence** and **Trees** tools.
+1. Choose **Paddock** to draw a fence, import a boundary or open an example. Adjust it with the **Fence** and **Trees** tools.
 2. Enter the machine's width and turning radius, and how many laps wide the turning strip is. A field that refuses an entry says what range it takes.
 3. Drag the purple line or its handles, or pull a new handle out of a +. Red marks what can't be driven. **Ease the curve** relaxes the line until no pass is too tight.
 4. **Keep this line** to compare it with others by distance, turns and seed sown twice. **Suggest layouts** adds a straight line and a refinement of yours.
 5. **Driving order** lists the passes, and **Drive it** plays them.
+6. If the boundary was imported, **Export for the tractor** saves the layout for a guidance screen.
 
 The arrow keys move what's selected, or else pan the map. Changes are saved in the browser, and can be undone until the page is reloaded. A paddock can also be saved to a file.
 
@@ -49,11 +50,31 @@ Turns are left out, and a line's points are at most 25 m apart. If the paddock h
 
 Every distance on its map, and every position that's exported, is true to within 5 cm.
 
+**Only tested:** against Vincenty's formula, at generated places up to 80° from the equator and across the 180th meridian. Distances agree to 1 mm across the largest paddock, and to 2 cm wherever it could be dragged. An exported line is the track that the page planned, which is straight between waypoints. On the outside of a wide curve, those straights can be 0.3 m or so from a perfectly smooth copy of the master.
+
 ### An import never gives the machine ground that isn't yours
 
 It gets none that's more than 5 cm outside the boundary, or inside one of its holes.
 
+**Proved** in [importing.stet](site/src/farm/importing.stet) and [circle.stet](site/src/geometry/circle.stet), of the boundary and the holes as they're laid on the map:
+
+- A boundary that would do as a fence becomes the fence, corner for corner.
+- For each hole there's a tree that has none of the hole's corners outside it.
+
+**Checked on every import:** any other fence is within 2 cm of being inside the boundary, and has over 98% of its ground. It's proved that no fence gets past that check, but the check itself is only tested.
+
+**Only tested:** reading the file, the trees at its points, that a hole's circle is the smallest, and that the thinning finds a fence at all. Tests survey the fences of generated boundaries, with wobbles, ditches, spikes and necks.
+
+The thinning isn't the best possible, so it can refuse a boundary that could just have been kept under 2%. A boundary that wobbles loses a strip about one and a half times as wide as its wobble, and a neck of about 3 m or less may be cut, with all that's behind it. A file with 10,000 points took up to 2 s to open, during which the page is frozen.
+
 ### An export has every pass exactly once, and can be driven
+
+**Proved** in [exporting.stet](site/src/farm/exporting.stet):
+
+- An export is made just when the paddock has a place and the layout isn't turned down, for any of the faults below. So none has a recorded bend that's tighter than the turning radius, or needs a turn that's marked as blocked.
+- It has one row for each pass and lap, and no others. They're numbered from 1 in the driving order, and each has its track's points in the order that they're driven.
+
+**Only tested:** writing those rows as GeoJSON, their names and kinds, the spacing of their points, and the fence, the trees and the master. Tests read the file back, and measure it on the ellipsoid.
 
 ### Every pass appears exactly once in the driving order
 
@@ -114,7 +135,7 @@ If there's none, the page says "There's no way onto the first pass", unless a be
 
 ### A paddock that you've worked on is never replaced without your saying so
 
-Before a new fence, an example or a file replaces it, the page offers "Save to a file first", "Replace" and "Cancel". Cancel or Escape changes nothing. It doesn't ask if the fence, trees, line and kept layouts are all just those of one example, whatever the machine and the prices, or if a file can't be opened.
+Before a new fence, an example, a file or an imported boundary replaces it, the page offers "Save to a file first", "Replace" and "Cancel". Cancel or Escape changes nothing. It doesn't ask if the fence, trees, line and kept layouts are all just those of one example, whatever the machine and the prices, or if a file can't be opened.
 
 For a new fence, it asks before the drawing begins. If the old paddock is worked on during the drawing, in the panel or in another tab, it asks again when the fence is closed.
 
@@ -175,6 +196,6 @@ A tree in open ground does still get a turn marked if the strip is so narrow tha
 
 ## The code
 
-In site/src, geometry/ has curves and polygons, and planning/ turns a line into a layout. Neither knows about the page. editor.stet holds the project, map/ draws and edits it, and panel/ has the figures and tables.
+In site/src, geometry/ has curves and polygons, and planning/ turns a line into a layout. Neither knows about the page. farm/ reads and writes GeoJSON, editor.stet holds the project, map/ draws and edits it, and panel/ has the figures and tables.
 
 It uses Stet's look, data_table, gestures, undo, uploads, icons, dialog, menus, tabs, toasts, tooltips and shortcuts. From extra/zoomable it takes only the buttons, since that frame stops at its picture's edges, and a fence has to be drawn beyond them. It leaves extra/panes, since the panel has one useful width and goes below the map on a phone.
