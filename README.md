@@ -50,7 +50,7 @@ Turns are left out, and a line's points are at most 25 m apart. If the paddock h
 
 Every distance on its map, and every position that's exported, is true to within 5 cm.
 
-**Only tested:** against Vincenty's formula, at generated places up to 80° from the equator and across the 180th meridian. Distances agree to 1 mm across the largest paddock, and to 2 cm wherever it could be dragged. An exported line is the track that the page planned, which is straight between waypoints. On the outside of a wide curve, those straights can be 0.3 m or so from a perfectly smooth copy of the master.
+**Only tested:** against Vincenty's formula, at generated places up to 80° from the equator and across the 180th meridian. Distances agree to 1 mm across the largest paddock, and to 2 cm wherever it could be dragged. An exported line is the track that the page planned, which is straight between waypoints. On the outside of a wide curve, those straights can be some tenths of a meter from a perfectly smooth copy of the master.
 
 ### An import never gives the machine ground that isn't yours
 
@@ -58,7 +58,7 @@ It gets none that's more than 5 cm outside the boundary, or inside one of its ho
 
 **Proved** in [importing.stet](site/src/farm/importing.stet) and [circle.stet](site/src/geometry/circle.stet), of the boundary and the holes as they're laid on the map:
 
-- A boundary that would do as a fence becomes the fence, corner for corner.
+- If a boundary would do as a fence, the fence that it gets is that boundary, corner for corner.
 - For each hole there's a tree that has none of the hole's corners outside it.
 
 **Checked on every import:** any other fence is within 2 cm of being inside the boundary, and has over 98% of its ground. It's proved that no fence gets past that check, but the check itself is only tested.
