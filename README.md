@@ -26,10 +26,20 @@ This item of the **Paddock** menu opens a GeoJSON collection, feature or bare sh
 - North is up. Sides run straight on the ground, and the corners are numbered clockwise from the file's first. Heights are ignored, and so is a point that repeats the one before it.
 - A boundary that would do as a fence comes in as it is. Any other, of up to 10,000 points, is thinned to 80 corners at most without going outside it, and the page says how much ground that gave up.
 - Each hole becomes a tree: the smallest circle that holds it. Each point becomes a tree of its "radius" in meters, or else 6 m, if that reaches inside the boundary. A radius under 2 m becomes 2 m. Other features are ignored, including multipoints.
-- The line starts straight, parallel to the fence's longest side and halfway across the paddock. The machine and the prices stay, and the kept layouts go. One Undo takes the import back.
+- The line starts straight, parallel to the fence's longest side and halfway across the paddock. The machine and the prices stay, and the kept layouts go. One Undo takes the import back. To keep your line instead, see [Keep my work](#keep-my-work).
 - The page refuses, says why and changes nothing, if the file isn't GeoJSON or has no polygon, or if the paddock has positions that aren't degrees or are over 80° from the equator, crosses or touches itself, can't be thinned for under 2% of its ground, or is past the limits for a paddock or its trees. A point that isn't in degrees might be a tree in any of the paddocks, so that's refused too.
 
 An imported paddock keeps its place on Earth through edits, Undo, a reload and saving to a file. Examples, newly drawn fences and paddocks from before there was an import have no place.
+
+### Keep my work
+
+This is a fourth choice in the question that's asked before an imported boundary replaces your paddock. It's offered if the open paddock has a place on Earth, and its fence and the new one overlap or come within 100 m of each other. The file is read, listed, thinned and refused as for any import.
+
+- It takes the new fence. Your trees, line and kept layouts stay where they are on the ground, even those that are now outside it. Kept layouts keep their names and order, and the machine and the prices stay.
+- The file's points aren't planted. Its holes still are, since the machine has to be kept out of them, unless one of your trees already covers the hole to within 2 cm. So if you moved, shrank or removed a hole's tree, the hole gets a new one.
+- Every layout is worked out again, and the map shows the whole of the new fence. The page says how much ground any thinning gave up, and one Undo takes it all back.
+- The new fence is laid on the map that you already have, which reaches 10 km each way from the middle of the first boundary. North is exactly up at that middle, and within about half a degree at the map's edge.
+- If there would be over 40 trees, or the fence as it lies on that map would be off the edge or over 4 km across, the page says why and changes nothing. The question stays open.
 
 ### Export for the tractor
 
@@ -66,6 +76,10 @@ It gets none that's more than 5 cm outside the boundary, or inside one of its ho
 **Only tested:** reading the file, the trees at its points, that a hole's circle is the smallest, and that the thinning finds a fence at all. Tests survey the fences of generated boundaries, with wobbles, ditches, spikes and necks.
 
 The thinning isn't the best possible, so it can refuse a boundary that could just have been kept under 2%. A boundary that wobbles loses a strip about one and a half times as wide as its wobble, and a neck of about 3 m or less may be cut, with all that's behind it. A file with 10,000 points took up to 2 s to open, during which the page is frozen.
+
+### "Keep my work" never loses or moves your work
+
+It never loses a tree, a line or a kept layout, or moves one by more than 5 cm on the ground.
 
 ### An export has every pass exactly once, and can be driven
 
@@ -135,7 +149,7 @@ If there's none, the page says "There's no way onto the first pass", unless a be
 
 ### A paddock that you've worked on is never replaced without your saying so
 
-Before a new fence, an example, a file or an imported boundary replaces it, the page offers "Save to a file first", "Replace" and "Cancel". Cancel or Escape changes nothing. It doesn't ask if the fence, trees, line and kept layouts are all just those of one example, whatever the machine and the prices, or if a file can't be opened.
+Before a new fence, an example, a file or an imported boundary replaces it, the page offers "Save to a file first", "Replace" and "Cancel", and for a boundary nearby, "Keep my work". Cancel or Escape changes nothing. It doesn't ask if the fence, trees, line and kept layouts are all just those of one example, whatever the machine and the prices, or if a file can't be opened.
 
 For a new fence, it asks before the drawing begins. If the old paddock is worked on during the drawing, in the panel or in another tab, it asks again when the fence is closed.
 
