@@ -121,6 +121,14 @@ pub fn contains(outer: [Point], inner: [Point]) -> Bool {
   depth(outer, shrunk[0]) > 0.0 and not edges(shrunk).any(side => outline.any(it => it.meets(side)))
 }
 
+// The least distance between two polygons, which is 0 if they overlap.
+pub fn gap_between(one: [Point], other: [Point]) -> F64 {
+  sides = edges(other)
+  if edges(one).any(side => sides.any(it => it.meets(side))) { return 0.0 }
+  depths = one.map(corner => depth(other, corner)) + other.map(corner => depth(one, corner))
+  max(0.0, -(depths.max() else panic("a polygon has corners")))
+}
+
 pub data Bounds { low: Point, high: Point }
 
 pub fn Bounds.size(self) -> Point { @high - @low }

@@ -41,3 +41,16 @@ test "a polygon contains one that shares its sides, but not one that cuts across
   expect not contains(ell, [Point(12, 12), Point(19, 12), Point(12, 19)])
   expect not contains(ell, [Point(-1, -1), Point(50, -1), Point(-1, 50)])
 }
+
+test "the gap between two polygons is from a corner of either, and is 0 if they overlap" {
+  (corners, gap): (List<Point>, F64) = each(
+    ([Point(13, 14), Point(19, 14), Point(19, 19)], 3.0),
+    ([Point(23, -4), Point(30, -4), Point(30, -9)], 5.0),
+    ([Point(-7, -50), Point(-7, 50), Point(-60, 0)], 7.0),
+    ([Point(2, 2), Point(5, 2), Point(2, 5)], 0.0),
+    ([Point(-50, 4), Point(50, 4), Point(50, 5)], 0.0),
+    (ell, 0.0),
+  )
+
+  expect gap_between(ell, corners) == gap and gap_between(corners, ell) == gap
+}
