@@ -19,7 +19,7 @@ const max_points = 10_000
 const max_share_lost = 0.02
 
 // `loss` is the square meters that thinning gave up. It's none if the boundary came in as it was.
-pub data Imported { paddock: Paddock, guide: Guide, loss: F64? }
+pub data Imported { paddock: Paddock, guide: Guide, loss: F64?, holes: List<Ring> }
 
 pub fn imported(outline: Outline, markers: [Marker]) -> Imported {
   // The machine gets no ground outside the boundary, and no hole's corner is outside the trees.
@@ -28,6 +28,10 @@ pub fn imported(outline: Outline, markers: [Marker]) -> Imported {
       and result.paddock.place is some(origin)
       and is_cut_from(result.paddock.fence, clockwise_from_first(on_map(given[0], origin)))
       and every hole in given[1..] { is_under_a_tree(on_map(hole, origin), result.paddock.trees) }
+  }
+
+  claim if succeeds {
+    outline.rings is some(given) and identical(result.holes, given[1..])
   }
 
   rings = outline.rings else fail not_degrees("That paddock's positions")
@@ -52,7 +56,8 @@ pub fn imported(outline: Outline, markers: [Marker]) -> Imported {
 
   trees = planted(rings[1..], reaching(markers, boundary, place), place)
   (fence, loss) = fenced(clockwise_from_first(boundary))
-  Imported { paddock: Paddock { fence, trees, place }, guide: line_across(fence), loss }
+  paddock = Paddock { fence, trees, place }
+  Imported { paddock, guide: line_across(fence), loss, holes: rings[1..] }
 }
 
 // Either it's the boundary itself, or it's inside that and has over 98% of its ground.
@@ -62,7 +67,7 @@ spec fn is_cut_from(fence: [Point], boundary: [Point]) -> Bool {
       and max(0.0, polygon.area(boundary) - polygon.area(fence)) < 0.02 * polygon.area(boundary))
 }
 
-spec fn is_under_a_tree(hole: [Point], trees: [Tree]) -> Bool {
+pub spec fn is_under_a_tree(hole: [Point], trees: [Tree]) -> Bool {
   hole.is_empty() or any tree in trees {
     every corner in hole { not (corner.distance_to(tree.at) > tree.radius) }
   }
@@ -102,7 +107,7 @@ pub fn area(outline: Outline) -> F64? {
   max(0.0, areas[0] - areas[1..].sum())
 }
 
-fn on_map(ring: Ring, place: Position) -> List<Point> { ring.map(it => it.on_map(place)) }
+pub fn on_map(ring: Ring, place: Position) -> List<Point> { ring.map(it => it.on_map(place)) }
 
 fn clockwise_from_first(corners: [Point]) -> List<Point> {
   if polygon.is_clockwise(corners) { corners } else { [corners[0]] + corners[1..].reversed() }
@@ -120,7 +125,7 @@ fn reaching(markers: [Marker], boundary: [Point], place: Position) -> List<Circl
   found
 }
 
-fn planted(holes: [Ring], points: [Circle], place: Position) -> List<Tree> {
+pub fn planted(holes: [Ring], points: [Circle], place: Position) -> List<Tree> {
   claim if succeeds {
     every hole in holes { is_under_a_tree(on_map(hole, place), result) }
   }

@@ -1,14 +1,19 @@
 // "Keep my work": a newer boundary is laid on the map that's open, so nothing on that map moves.
+import ../editing { Refusal }
 import ../geometry/earth { Position }
 import ../geometry/point { Point }
 import ../geometry/polygon
-import ../planning/paddock { Paddock }
-import ./importing { Imported }
+import ../planning/paddock { Paddock, Tree, fence_fault, max_trees }
+import ../project { Project }
+import ./importing { Imported, is_under_a_tree, on_map, planted }
 
 const max_gap = 100.0
 
 // Nothing this far from the origin is near anything on the map.
 const horizon = 100_000.0
+
+// A hole that's only been rounded differently in the newer file doesn't need a second tree.
+const hole_leeway = 0.02
 
 pub fn is_offered(paddock: Paddock, newer: Imported) -> Bool {
   claim if result { paddock.place is not none }
@@ -17,6 +22,52 @@ pub fn is_offered(paddock: Paddock, newer: Imported) -> Bool {
 
   // A fence on the far side of the Earth comes out as a ring round the whole map.
   fence[0].length() < horizon and polygon.gap_between(paddock.fence, fence) <= max_gap
+}
+
+pub fn with_work_kept(project: Project, newer: Imported) -> Project {
+  // The line, the kept layouts, the machine and the prices are untouched. So are the farmer's
+  // trees, and the map's place on Earth.
+  claim if succeeds {
+    mine = project.paddock.trees
+    identical(result, Project { ..project, paddock: result.paddock })
+      and identical(result.paddock.place, project.paddock.place)
+      and mine.size <= result.paddock.trees.size <= mine.size + newer.holes.size
+      and identical(result.paddock.trees[..mine.size], mine)
+  }
+
+  // The fence is the newer one, and the machine gets no ground in its holes.
+  claim if succeeds {
+    result.paddock.place is some(origin)
+      and identical(result.paddock.fence, fence_on_map(newer, origin))
+      and every hole in newer.holes {
+        is_under_a_tree(on_map(hole, origin), result.paddock.trees)
+          or any tree in result.paddock.trees {
+            every corner in on_map(hole, origin) {
+              corner.distance_to(tree.at) <= tree.radius + 0.02
+            }
+          }
+      }
+  }
+
+  paddock = project.paddock
+  place = paddock.place else panic("it's only offered for a paddock that has a place")
+  fence = fence_on_map(newer, place)
+  if fence_fault(fence) is some(fault) { fail Refusal { reason: fault.message } }
+  bare =
+    newer.holes.filter(hole => not paddock.trees.any(tree => covers(tree, on_map(hole, place))))
+  trees = paddock.trees + planted(bare, [], place)
+  if trees.size > max_trees {
+    fail Refusal {
+      reason: "With the boundary's holes, there would be {trees.size} trees, "
+        + "and a paddock can have up to {max_trees}.",
+    }
+  }
+
+  Project { ..project, paddock: Paddock { ..paddock, fence, trees } }
+}
+
+fn covers(tree: Tree, hole: [Point]) -> Bool {
+  hole.all(corner => corner.distance_to(tree.at) <= tree.radius + hole_leeway)
 }
 
 fn fence_on_map(newer: Imported, origin: Position) -> List<Point> {

@@ -1,12 +1,25 @@
+import random
+import ../geometry/geodesy { at, ground_distance }
+import ../geometry/outlines { ring }
+import ../planning/fixtures { ragged_paddock }
 import ./importing { first_in }
-import ./maps { box, home, laid_out, polygon_of }
+import ./maps { box, dam, home, laid_out, polygon_of, wider }
 
 fn boundary(rings: [List<Position>]) -> Imported { first_in(polygon_of(rings)) }
 
+fn opened(rings: [List<Position>]) -> Project {
+  found = boundary(rings)
+  Project { paddock: found.paddock, guide: found.guide }
+}
+
+fn on_earth(project: Project, point: Point) -> Position {
+  earth.position_of(point, project.paddock.place else panic("it was imported"))
+}
+
 test "it's offered for a fence that overlaps or is near, and no other" {
-  (ring, is_near) = each(
+  (corners, is_near) = each(
     (home(), true),
-    (maps.wider(), true),
+    (wider(), true),
     (maps.near(), true),
     (maps.far(), false),
     (maps.prairie(), false),
@@ -18,8 +31,8 @@ test "it's offered for a fence that overlaps or is near, and no other" {
     (box(-38.005, 36.88, -37.985, 36.86), false),
   )
 
-  expect is_offered(boundary([home()]).paddock, boundary([ring])) == is_near
-  expect is_offered(boundary([ring]).paddock, boundary([home()])) == is_near
+  expect is_offered(boundary([home()]).paddock, boundary([corners])) == is_near
+  expect is_offered(boundary([corners]).paddock, boundary([home()])) == is_near
 }
 
 test "near means within 100 m, even from corner to corner" {
@@ -34,4 +47,91 @@ test "it's offered across the 180th meridian, but not for a paddock with no plac
   newer = boundary([box(-179.9998, -16.8, -179.99, -16.81)])
   expect is_offered(paddock, newer)
   expect not is_offered(Paddock { ..newer.paddock, place: none }, newer)
+}
+
+test "anywhere on Earth, the fence is on the newer boundary, and no work moves" (seed: u32) {
+  var dice = random.new(seed)
+  longitude = [180.0, 360.0 * dice.float() - 180.0][dice.below(2)]
+  origin = at(longitude, [79.8, -79.8, 159.6 * dice.float() - 79.8][dice.below(3)])
+  first = opened([ring(300, 5).map(it => earth.position_of(it, origin))])
+  var mine = copy first
+  mine.paddock.trees = ragged_paddock(seed).trees
+  mine.keep("Straight", [Point(-9000, 40), Point(9000, 70)])
+  mine.keep_line()
+
+  var kept = copy mine
+  for _ in 0..3 {
+    shift = Point(dice.float() - 0.5, dice.float() - 0.5) * 15_000.0
+    corners = ring(1900, 3 + dice.below(9)).map(it => earth.position_of(it + shift, origin))
+    kept = with_work_kept(kept, boundary([corners]))
+    expect kept.paddock.fence.size == corners.size
+    for i, corner in kept.paddock.fence {
+      expect ground_distance(on_earth(kept, corner), corners[i]) < 0.001
+    }
+
+    expect (kept.guide, kept.kept, kept.paddock.trees)
+      == (mine.guide, mine.kept, mine.paddock.trees)
+    expect on_earth(kept, kept.guide[0]) == on_earth(mine, mine.guide[0])
+  }
+}
+
+test "a new hole gets a tree, and one that's still under its tree doesn't get another" {
+  mine = opened([home(), dam()])
+  rounded = dam().map(it => at(it.longitude + 0.0000001, it.latitude))
+  shed = box(142.0105, -36.501, 142.0107, -36.5011)
+  kept = with_work_kept(mine, boundary([wider(), shed, each(dam(), rounded)]))
+  [first, second] = kept.paddock.trees else panic("there should be two trees")
+  expect first == mine.paddock.trees[0] and second.radius.is_near(10.54, 0.01)
+  expect ground_distance(on_earth(kept, second.at), at(142.0106, -36.50105)) < 0.001
+  expect with_work_kept(kept, boundary([wider(), shed, dam()])) == kept
+  expect with_work_kept(kept, boundary([home()])).paddock.trees == kept.paddock.trees
+}
+
+test "a hole whose tree was moved, shrunk or removed gets a new one, and the old one stays" {
+  var mine = opened([home(), dam()])
+  tree = copy mine.paddock.trees[0]
+  (trees, added): (List<Tree>, List<Tree>) = each(
+    ([Tree { ..tree, at: tree.at + Point(0.05, 0) }], [tree]),
+    ([Tree { ..tree, radius: tree.radius - 0.03 }], [tree]),
+    ([], [tree]),
+    ([Tree { at: tree.at + Point(3, 0), radius: 30.0 }], []),
+  )
+
+  mine.paddock.trees = trees
+  expect with_work_kept(mine, boundary([wider(), dam()])).paddock.trees == trees + added
+}
+
+fn reason_for(mine: Project, newer: Imported) -> Text {
+  expect is_offered(mine.paddock, newer)
+  _ = with_work_kept(mine, newer) catch refused { return refused.reason }
+  "none"
+}
+
+test "a hole can be the 40th tree, but not the 41st" {
+  var mine = opened([home()])
+  mine.paddock.trees = List.filled(39, Tree { at: Point(0, 0), radius: 6.0 })
+  expect reason_for(mine, boundary([wider(), dam()])) == "none"
+  mine.paddock.trees.push(Tree { at: Point(50, 0), radius: 6.0 })
+  expect reason_for(mine, boundary([wider()])) == "none"
+  expect reason_for(mine, boundary([wider(), dam()]))
+    == "With the boundary's holes, there would be 41 trees, and a paddock can have up to 40."
+}
+
+test "a fence can't be shifted off the edge of the map" {
+  var mine = opened([home()])
+  for west in [142.01, 142.05] {
+    mine = with_work_kept(mine, boundary([box(west, -36.5, west + 0.04, -36.504)]))
+  }
+
+  expect reason_for(mine, boundary([box(142.09, -36.5, 142.116, -36.504)])) == "none"
+  expect reason_for(mine, boundary([box(142.09, -36.5, 142.117, -36.504)]))
+    == "That's off the edge of the map."
+}
+
+// Meridians close in so fast at 79° that the newer fence is turned by a tenth of a degree.
+test "a fence has to be within 4 km across as it lies on the map that's open" {
+  (side, reason) = each((3990.0, "none"), (3999.0, "A paddock can be up to 4 km across."))
+  square = [Point(-1, -1), Point(1, -1), Point(1, 1), Point(-1, 1)].map(it => it * (side / 2.0))
+  newer = boundary([square.map(it => earth.position_of(it, at(20, 79)))])
+  expect reason_for(opened([box(20.09, 79.001, 20.11, 78.999)]), newer) == reason
 }
