@@ -7,7 +7,8 @@ test "the help opens and closes" {
   tab = open_tab("/")
   tab.click("How it works")
   expect tab.is_visible("One line, many passes")
-  expect tab.texts(css("dialog strong")) == ["Import a boundary", "Export for the tractor"]
+  expect tab.texts(css("dialog strong"))
+    == ["Import a boundary", "Keep my work", "Export for the tractor"]
   expect tab.has_text(css("dialog"), "No real guidance screen has been tried")
   tab.press("escape")
   expect not tab.is_visible("One line, many passes")

@@ -11,6 +11,7 @@ import ./editor
 import ./farm/chooser
 import ./farm/exporting
 import ./farm/importing { Imported }
+import ./farm/keeping
 import ./map/camera
 import ./map/sketch
 import ./map/tools
@@ -50,6 +51,10 @@ pub view FileControls() {
 
 pub view ReplaceQuestion() {
   replacement = @proposed else return
+  nearby: Imported? = match replacement {
+    :boundary(imported) if keeping.is_offered(editor.paddock, imported) => imported
+    else => none
+  }
 
   <dialog.AlertDialog aria-label="Replace this paddock?" on.close={@proposed = none}>
     <h2>"Replace this paddock?"</h2>
@@ -57,7 +62,16 @@ pub view ReplaceQuestion() {
       "Its fence, trees, line and kept layouts will go. Undo can bring them back, but only until "
       "the page is reloaded."
     </p>
+    if nearby is not none {
+      <p>
+        "Or choose " <strong>"Keep my work"</strong> " to take the new fence, and leave your trees, "
+        "line and kept layouts where they are on the ground."
+      </p>
+    }
     <footer>
+      if nearby is some(imported) {
+        <button on.click={keep_work(imported)}>"Keep my work"</button>
+      }
       <button
         class="primary"
         autofocus
@@ -123,6 +137,21 @@ fn open_boundary(imported: Imported) {
     kept: [],
   })
 
+  tell_loss(imported)
+}
+
+// A refusal leaves the question open, so that another choice can be made.
+fn keep_work(imported: Imported) {
+  project = keeping.with_work_kept(editor.project, imported) catch refusal {
+    return toasts.show("Your work can't be kept with that fence. {refusal.reason}", kind: :error)
+  }
+
+  @proposed = none
+  switch_to(project)
+  tell_loss(imported)
+}
+
+fn tell_loss(imported: Imported) {
   loss = imported.loss else return
   toasts.show(
     "The boundary was thinned to {imported.paddock.fence.size} corners. "

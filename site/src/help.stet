@@ -35,6 +35,12 @@ pub view HelpButton() {
         "and the page says how much ground that gave up."
       </p>
       <p>
+        <strong>"Keep my work"</strong> " is offered when you import a boundary within 100 m of "
+        "a paddock that was imported before. It takes the new fence, and leaves your trees, line "
+        "and kept layouts where they are on the ground, even outside the fence. The file's points "
+        "aren't planted, but a hole gets a tree unless one of yours already covers it."
+      </p>
+      <p>
         <strong>"Export for the tractor"</strong>
         " saves the fence, the trees, the master line and "
         "each pass and lap as GeoJSON, in driving order and without the turns. It needs an "

@@ -46,7 +46,7 @@ fn steps(line: Written) -> List<F64> {
 }
 
 // How far a position is from a straight line, by the three sides of their triangle.
-fn offset(position: Position, line: Written) -> F64 {
+pub fn offset(position: Position, line: Written) -> F64 {
   (start, end) = (line.positions[0], line.positions[line.positions.size - 1])
   (base, near, far) =
     (ground_distance(start, end), ground_distance(start, position), ground_distance(end, position))

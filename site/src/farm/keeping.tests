@@ -7,12 +7,12 @@ import ./maps { box, dam, home, laid_out, polygon_of, wider }
 
 fn boundary(rings: [List<Position>]) -> Imported { first_in(polygon_of(rings)) }
 
-fn opened(rings: [List<Position>]) -> Project {
+pub fn opened(rings: [List<Position>]) -> Project {
   found = boundary(rings)
   Project { paddock: found.paddock, guide: found.guide }
 }
 
-fn on_earth(project: Project, point: Point) -> Position {
+pub fn on_earth(project: Project, point: Point) -> Position {
   earth.position_of(point, project.paddock.place else panic("it was imported"))
 }
 

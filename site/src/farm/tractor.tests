@@ -8,14 +8,14 @@ import ./maps { home, polygon_of }
 
 with test_tabs
 
-fn open_home() -> BrowserTab {
+pub fn open_home() -> BrowserTab {
   tab = open_tab("/")
   import_map(tab, polygon_of([home()]))
   tab
 }
 
 // The file that this item of the menu saves, if it saves one.
-fn download(tab: BrowserTab, item: Str = "Export for the tractor") -> Text? {
+pub fn download(tab: BrowserTab, item: Str = "Export for the tractor") -> Text? {
   before = tab.downloads().size
   choose(tab, item)
   tab.downloads().get(before)?.text()
