@@ -3,6 +3,7 @@ import ../editing { Refusal }
 import ../geometry/earth { Position }
 import ../geometry/point { Point }
 import ../geometry/polygon
+import ../planning/guide { Guide, between_handles }
 import ../planning/paddock { Paddock, Tree, fence_fault, max_trees }
 import ../project { Project }
 import ./importing { Imported, is_under_a_tree, on_map, planted }
@@ -35,6 +36,13 @@ pub fn with_work_kept(project: Project, newer: Imported) -> Project {
       and identical(result.paddock.trees[..mine.size], mine)
   }
 
+  // Any line goes through the very same stations, from its first handle to its last.
+  claim if succeeds {
+    every line: Guide {
+      identical(between_handles(line, result.paddock), between_handles(line, project.paddock))
+    }
+  }
+
   // The fence is the newer one, and the machine gets no ground in its holes.
   claim if succeeds {
     result.paddock.place is some(origin)
@@ -63,7 +71,8 @@ pub fn with_work_kept(project: Project, newer: Imported) -> Project {
     }
   }
 
-  Project { ..project, paddock: Paddock { ..paddock, fence, trees } }
+  first_fence = paddock.first_fence else paddock.fence
+  Project { ..project, paddock: Paddock { fence, trees, place, first_fence } }
 }
 
 fn covers(tree: Tree, hole: [Point]) -> Bool {

@@ -1,7 +1,10 @@
+import json
 import random
 import ../geometry/geodesy { at, ground_distance }
 import ../geometry/outlines { ring }
 import ../planning/fixtures { ragged_paddock }
+import ../planning/guide
+import ../planning/passes { Pass }
 import ./importing { first_in }
 import ./maps { box, dam, home, laid_out, polygon_of, wider }
 
@@ -134,4 +137,48 @@ test "a fence has to be within 4 km across as it lies on the map that's open" {
   square = [Point(-1, -1), Point(1, -1), Point(1, 1), Point(-1, 1)].map(it => it * (side / 2.0))
   newer = boundary([square.map(it => earth.position_of(it, at(20, 79)))])
   expect reason_for(opened([box(20.09, 79.001, 20.11, 78.999)]), newer) == reason
+}
+
+fn passes_of(project: Project) -> List<Pass> {
+  passes.across(guide.master(project.guide, project.paddock), project.paddock, project.machine)
+}
+
+// Whether each waypoint, and the middle of each straight, is on the same pass in the larger
+// paddock.
+fn lies_along(smaller: Project, larger: Project) -> Bool {
+  (inner, outer) = (passes_of(smaller), passes_of(larger))
+  not inner.is_empty() and inner.all(pass => {
+    same = outer.filter(it => it.course == pass.course)
+    sides = polygon.edges(pass.track.waypoints.map(it => it.pose.at))
+    sides[..sides.size - 1].all(side => {
+      [side.from, side.middle()].all(point => same.any(it => it.track.nearest(point).away < 0.001))
+    })
+  })
+}
+
+// Sampled afresh for the larger fence, the outer passes of these bends would move by 20 cm.
+test "a bent line's passes stay in their tracks, as the fence grows or shrinks" {
+  set_time_limit(120s)
+  (small, large) = (home(), box(141.99, -36.49, 142.03, -36.518))
+  is_growing = each(true, false)
+  var mine = opened([if is_growing { small } else { large }])
+  bend: List<Point> = each(
+    [Point(-300, 0), Point(0, 135), Point(300, 0)],
+    [Point(-900, -300), Point(-500, -150), Point(-100, -200), Point(300, 0)],
+  )
+
+  mine.guide = bend
+  mine.machine.width = 40.0
+  mine.machine.laps = 1
+  between = with_work_kept(mine, boundary([wider()]))
+  kept = with_work_kept(between, boundary([if is_growing { large } else { small }]))
+  reloaded = json.decode<Project>(json.encode(kept))
+  expect if is_growing { lies_along(mine, reloaded) } else { lies_along(reloaded, mine) }
+}
+
+test "a paddock that was saved before work could be kept still opens" {
+  fence = `[{"x":0,"y":0},{"x":300,"y":0},{"x":0,"y":200}]`
+  place = `{"longitude":142.005,"latitude":-36.502}`
+  paddock = json.decode<Paddock>("\{\"fence\":{fence},\"trees\":[],\"place\":{place}}")
+  expect paddock.first_fence is none and is_offered(paddock, boundary([wider()]))
 }

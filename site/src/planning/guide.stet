@@ -2,7 +2,7 @@
 import ../geometry/point { Point, Pose }
 import ../geometry/polygon
 import ../geometry/spline { Station }
-import ./paddock { Paddock, is_on_map }
+import ./paddock { Fence, Paddock, is_on_map }
 
 pub const max_handles = 12
 pub const min_handle_gap = 5.0
@@ -27,14 +27,28 @@ pub data Master { stations: List<Station>, spacing: F64 }
 
 // The line runs on straight from its end handles, until it has passed the whole paddock.
 pub fn master(handles: Guide, paddock: Paddock) -> Master {
-  spacing = polygon.bounds(paddock.fence + handles).size().length() / 200.0
-  bent = spline.stations(handles, spacing)
+  spacing = spacing_for(paddock.fence, handles)
+  bent = between_handles(handles, paddock)
   before = run_on(bent[0].pose.reversed(), paddock, spacing).reversed()
   after = run_on(bent[bent.size - 1].pose, paddock, spacing)
   stations = before.map(pose => Station { pose: pose.reversed() })
     + bent
     + after.map(pose => Station { pose })
-  Master { stations, spacing }
+  Master { stations, spacing: max(spacing, bend_spacing(handles, paddock)) }
+}
+
+pub fn between_handles(handles: Guide, paddock: Paddock) -> List<Station> {
+  spline.stations(handles, bend_spacing(handles, paddock))
+}
+
+// A track is straight between stations, so other stations would move it by some tenths of a meter
+// on a bend. They stay as they were when a newer boundary is brought in.
+fn bend_spacing(handles: Guide, paddock: Paddock) -> F64 {
+  spacing_for(paddock.first_fence else paddock.fence, handles)
+}
+
+fn spacing_for(fence: Fence, handles: Guide) -> F64 {
+  polygon.bounds(fence + handles).size().length() / 200.0
 }
 
 fn run_on(end: Pose, paddock: Paddock, spacing: F64) -> List<Pose> {

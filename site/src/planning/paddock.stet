@@ -50,8 +50,13 @@ pub data Tree { at: Point, radius: TreeRadius } where is_on_map(at)
 pub Tree is Json
 
 // `place` is where the map's origin is on Earth. Only an imported paddock has one.
-pub data Paddock { fence: Fence, trees: List<Tree> = [], place: Position? = none }
-  where trees.size <= max_trees
+// `first_fence` is the one that it had before its work was first kept for a newer boundary.
+pub data Paddock {
+  fence: Fence,
+  trees: List<Tree> = [],
+  place: Position? = none,
+  first_fence: Fence? = none,
+} where trees.size <= max_trees
 
 pub Paddock is Json
 
