@@ -64,7 +64,9 @@ pub view ReplaceQuestion() {
     </p>
     if nearby is not none {
       <p>
-        "Or choose " <strong>"Keep my work"</strong> " to take the new fence, and leave your trees, "
+        "Or choose "
+        <strong>"Keep my work"</strong>
+        " to take the new fence, and leave your trees, "
         "line and kept layouts where they are on the ground."
       </p>
     }

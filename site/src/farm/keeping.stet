@@ -6,6 +6,7 @@ import ../geometry/polygon
 import ../planning/guide { Guide, between_handles }
 import ../planning/paddock { Paddock, Tree, fence_fault, max_trees }
 import ../project { Project }
+import ./geojson { Ring }
 import ./importing { Imported, is_under_a_tree, on_map, planted }
 
 const max_gap = 100.0
@@ -47,23 +48,14 @@ pub fn with_work_kept(project: Project, newer: Imported) -> Project {
   claim if succeeds {
     result.paddock.place is some(origin)
       and identical(result.paddock.fence, fence_on_map(newer, origin))
-      and every hole in newer.holes {
-        is_under_a_tree(on_map(hole, origin), result.paddock.trees)
-          or any tree in result.paddock.trees {
-            every corner in on_map(hole, origin) {
-              corner.distance_to(tree.at) <= tree.radius + 0.02
-            }
-          }
-      }
+      and every hole in newer.holes { is_shut_off(on_map(hole, origin), result.paddock.trees) }
   }
 
   paddock = project.paddock
   place = paddock.place else panic("it's only offered for a paddock that has a place")
   fence = fence_on_map(newer, place)
   if fence_fault(fence) is some(fault) { fail Refusal { reason: fault.message } }
-  bare =
-    newer.holes.filter(hole => not paddock.trees.any(tree => covers(tree, on_map(hole, place))))
-  trees = paddock.trees + planted(bare, [], place)
+  trees = with_holes_covered(paddock.trees, newer.holes, place)
   if trees.size > max_trees {
     fail Refusal {
       reason: "With the boundary's holes, there would be {trees.size} trees, "
@@ -73,6 +65,25 @@ pub fn with_work_kept(project: Project, newer: Imported) -> Project {
 
   first_fence = paddock.first_fence else paddock.fence
   Project { ..project, paddock: Paddock { fence, trees, place, first_fence } }
+}
+
+spec fn is_shut_off(hole: [Point], trees: [Tree]) -> Bool {
+  is_under_a_tree(hole, trees) or any tree in trees {
+    every corner in hole { corner.distance_to(tree.at) <= tree.radius + 0.02 }
+  }
+}
+
+fn with_holes_covered(mine: [Tree], holes: [Ring], place: Position) -> List<Tree> {
+  claim if succeeds {
+    mine.size <= result.size <= mine.size + holes.size and identical(result[..mine.size], mine)
+  }
+
+  claim if succeeds {
+    every hole in holes { is_shut_off(on_map(hole, place), result) }
+  }
+
+  bare = holes.filter(hole => not mine.any(tree => covers(tree, on_map(hole, place))))
+  mine + planted(bare, [], place)
 }
 
 fn covers(tree: Tree, hole: [Point]) -> Bool {
