@@ -44,6 +44,8 @@ main { flex: 1; min-height: 0; display: grid; grid-template-columns: minmax(0, 1
 .panel > * { flex: none; }
 .panel [role="tabpanel"] { margin: 0; padding: 0; }
 
+dialog.four-choices { width: min(31rem, 100% - 2rem); }
+
 /* The tables are narrow, and mark the row that the map is showing. */
 .compact :is(th, td) { padding: 0.2rem 0.35rem; font-size: 0.82rem; }
 .compact .link { font-size: inherit; }

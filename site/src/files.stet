@@ -56,7 +56,7 @@ pub view ReplaceQuestion() {
     else => none
   }
 
-  <dialog.AlertDialog aria-label="Replace this paddock?" on.close={@proposed = none}>
+  <dialog.AlertDialog aria-label="Replace this paddock?" class.four-choices={nearby is not none} on.close={@proposed = none}>
     <h2>"Replace this paddock?"</h2>
     <p>
       "Its fence, trees, line and kept layouts will go. Undo can bring them back, but only until "
@@ -64,10 +64,8 @@ pub view ReplaceQuestion() {
     </p>
     if nearby is not none {
       <p>
-        "Or choose "
-        <strong>"Keep my work"</strong>
-        " to take the new fence, and leave your trees, "
-        "line and kept layouts where they are on the ground."
+        "Or choose " <strong>"Keep my work"</strong> " to take the new fence, and leave your "
+        "trees, line and kept layouts where they are on the ground."
       </p>
     }
     <footer>

@@ -212,3 +212,13 @@ test "the question follows what another tab saves while it's open" {
   expect Project { ..saved(tab), paddock: theirs.paddock } == theirs
   expect figures(tab)[3].ends_with("of 59.65 ha")
 }
+
+test "the four choices are in one row on a laptop, and fit a phone" {
+  set_time_limit(120s)
+  tab = open_with(opened([home()]))
+  import_map(tab, polygon_of([wider()]))
+  expect tab.bounding_box("Keep my work").y == tab.bounding_box("Cancel").y
+  tab.resize(390, 800)
+  box = tab.bounding_box(css("dialog"))
+  expect box.x > 0.0 and box.x + box.width < 390.0
+}
