@@ -182,3 +182,13 @@ test "a paddock that was saved before work could be kept still opens" {
   paddock = json.decode<Paddock>("\{\"fence\":{fence},\"trees\":[],\"place\":{place}}")
   expect paddock.first_fence is none and is_offered(paddock, boundary([wider()]))
 }
+
+// Home's line is 221.94 m from its south fence, so the 17th to the 42nd copies fit in the paddock
+// to the south.
+test "the paddock next door is sown from the same line, even if that doesn't cross it" {
+  (corners, first, last) =
+    each((maps.near(), -12, 12), (box(142, -36.504, 142.01, -36.508), 17, 42))
+  kept = with_work_kept(opened([home()]), boundary([corners]))
+  expect passes_of(kept).map(it => it.course)
+    == List.filled_by(last - first + 1, i => passes.Course.line(first + i))
+}
