@@ -69,17 +69,27 @@ It gets none that's more than 5 cm outside the boundary, or inside one of its ho
 **Proved** in [importing.stet](site/src/farm/importing.stet) and [circle.stet](site/src/geometry/circle.stet), of the boundary and the holes as they're laid on the map:
 
 - If a boundary would do as a fence, the fence that it gets is that boundary, corner for corner.
-- For each hole there's a tree that has none of the hole's corners outside it.
+- For each hole there's a tree that has none of the hole's corners outside it. After "Keep my work", [keeping.stet](site/src/farm/keeping.stet) proves the same to within 2 cm, since the tree may be one that you already had.
 
 **Checked on every import:** any other fence is within 2 cm of being inside the boundary, and has over 98% of its ground. It's proved that no fence gets past that check, but the check itself is only tested.
 
-**Only tested:** reading the file, the trees at its points, that a hole's circle is the smallest, and that the thinning finds a fence at all. Tests survey the fences of generated boundaries, with wobbles, ditches, spikes and necks.
+**Only tested:** reading the file, the trees at its points, moving the fence onto the open map for "Keep my work", that a hole's circle is the smallest, and that the thinning finds a fence at all. Tests survey the fences of generated boundaries, with wobbles, ditches, spikes and necks.
 
 The thinning isn't the best possible, so it can refuse a boundary that could just have been kept under 2%. A boundary that wobbles loses a strip about one and a half times as wide as its wobble, and a neck of about 3 m or less may be cut, with all that's behind it. A file with 10,000 points took up to 2 s to open, during which the page is frozen.
 
 ### "Keep my work" never loses or moves your work
 
 It never loses a tree, a line or a kept layout, or moves one by more than 5 cm on the ground.
+
+**Proved** in [keeping.stet](site/src/farm/keeping.stet), whenever the choice isn't refused:
+
+- The map keeps its place on Earth. On it, the line and the kept layouts are exactly as they were, with the same names in the same order, and so are the machine and the prices.
+- Every tree is exactly as it was. No more trees are added than the boundary has holes.
+- From its first handle to its last, any line is drawn through the very same waypoints as before. Their spacing follows the size of the fence, so the paddock remembers the fence that it had when its work was first kept.
+
+**Only tested:** that the passes lie along the old ones, to 1 mm on straight and bent lines, and that the new fence is where the file says, to 1 mm anywhere on the map. When the choice is offered and when it's refused, that the page saves the result, and Undo. The laps, the turns and the ends of the passes follow the new fence, so they do move.
+
+With a boundary of 4 km and 10,000 points, 40 trees and a full list of layouts, it took about 15 s, during which the page is frozen.
 
 ### An export has every pass exactly once, and can be driven
 
