@@ -56,7 +56,11 @@ pub view ReplaceQuestion() {
     else => none
   }
 
-  <dialog.AlertDialog aria-label="Replace this paddock?" class.four-choices={nearby is not none} on.close={@proposed = none}>
+  <dialog.AlertDialog
+    aria-label="Replace this paddock?"
+    class.four-choices={nearby is not none}
+    on.close={@proposed = none}
+  >
     <h2>"Replace this paddock?"</h2>
     <p>
       "Its fence, trees, line and kept layouts will go. Undo can bring them back, but only until "
