@@ -56,6 +56,10 @@ Turns are left out, and a line's points are at most 25 m apart. If the paddock h
 
 ## The rules that it keeps
 
+Each rule says which parts are **proved** for every input, which are **checked** as the page runs, and which are **only tested**. [REVIEWS.md](REVIEWS.md) has the known bugs.
+
+A *track* is the path of a pass, a lap or a turn. It runs straight from one *waypoint* to the next, and the page records the radius of the bend at each. A turn is *marked* as blocked if the page found no room for it. The proofs start from those radii and marks, and [stop short](#where-the-proofs-stop) of whether they're right.
+
 ### An imported paddock is true on the ground
 
 Every distance on its map, and every position that's exported, is true to within 5 cm.
@@ -64,16 +68,16 @@ Every distance on its map, and every position that's exported, is true to within
 
 ### An import never gives the machine ground that isn't yours
 
-It gets none that's more than 5 cm outside the boundary, or inside one of its holes.
+It gets none that's more than 5 cm outside the boundary, or inside one of its holes. The proofs and the check only cover where the fence and the trees are put. [A wing can cross them by more than that](#where-the-proofs-stop).
 
 **Proved** in [importing.stet](site/src/farm/importing.stet) and [circle.stet](site/src/geometry/circle.stet), of the boundary and the holes as they're laid on the map:
 
-- If a boundary would do as a fence, the fence that it gets is that boundary, corner for corner.
-- For each hole there's a tree that has none of the hole's corners outside it. After "Keep my work", [keeping.stet](site/src/farm/keeping.stet) proves the same to within 2 cm, since the tree may be one that you already had.
+- The fence is either the boundary itself, corner for corner, or has passed the check below.
+- Each hole has a tree that covers all of its corners. After "Keep my work", [keeping.stet](site/src/farm/keeping.stet) proves the same to within 2 cm, since the tree may be one that you already had.
 
-**Checked on every import:** any other fence is within 2 cm of being inside the boundary, and has over 98% of its ground. It's proved that no fence gets past that check, but the check itself is only tested.
+**Checked on every import:** a thinned fence goes no more than 2 cm outside the boundary, and has over 98% of its ground. The check itself is only tested.
 
-**Only tested:** reading the file, the trees at its points, moving the fence onto the open map for "Keep my work", that a hole's circle is the smallest, and that the thinning finds a fence at all. Tests survey the fences of generated boundaries, with wobbles, ditches, spikes and necks.
+**Only tested:** reading the file, laying the boundary on the map with its corners clockwise, the trees at the file's points, moving the fence onto the open map for "Keep my work", that a hole's circle is the smallest, that an import is only thinned when it has to be, and that the thinning finds a fence at all. Tests survey the fences of generated boundaries, with wobbles, ditches, spikes and necks.
 
 The thinning isn't the best possible, so it can refuse a boundary that could just have been kept under 2%. A boundary that wobbles loses a strip about one and a half times as wide as its wobble, and a neck of about 3 m or less may be cut, with all that's behind it. A file with 10,000 points took up to 2 s to open, during which the page is frozen.
 
@@ -85,9 +89,11 @@ It never loses a tree, a line or a kept layout, or moves one by more than 5 cm o
 
 - The map keeps its place on Earth. On it, the line and the kept layouts are exactly as they were, with the same names in the same order, and so are the machine and the prices.
 - Every tree is exactly as it was. No more trees are added than the boundary has holes.
-- From its first handle to its last, any line is drawn through the very same waypoints as before. Their spacing follows the size of the fence, so the paddock remembers the fence that it had when its work was first kept.
+- Between its first and last handles, each line has the very same waypoints as before, however much the fence grows or shrinks.
 
-**Only tested:** that the passes lie along the old ones, to 1 mm on straight and bent lines, and that the new fence is where the file says, to 1 mm anywhere on the map. When the choice is offered and when it's refused, that the page saves the result, and Undo. The laps, the turns and the ends of the passes follow the new fence, so they do move.
+**Only tested:** that the passes lie along the old ones to 1 mm, that the new fence is within 1 mm of where the file says, when the choice is offered or refused, saving the result, and Undo.
+
+The laps, the turns and the ends of the passes follow the new fence, so they do move.
 
 With a boundary of 4 km and 10,000 points, 40 trees and a full list of layouts, it took about 15 s, during which the page is frozen.
 
@@ -95,7 +101,7 @@ With a boundary of 4 km and 10,000 points, 40 trees and a full list of layouts, 
 
 **Proved** in [exporting.stet](site/src/farm/exporting.stet):
 
-- An export is made just when the paddock has a place and the layout isn't turned down, for any of the faults below. So none has a recorded bend that's tighter than the turning radius, or needs a turn that's marked as blocked.
+- A layout can be exported if the paddock has a place on Earth and the layout isn't [turned down](#a-layout-with-a-bend-tighter-than-the-machine-can-follow-is-never-recommended), and not otherwise. So no export has a recorded bend that's tighter than the turning radius, or needs a turn that's marked as blocked.
 - It has one row for each pass and lap, and no others. They're numbered from 1 in the driving order, and each has its track's points in the order that they're driven.
 
 **Only tested:** writing those rows as GeoJSON, their names and kinds, the spacing of their points, and the fence, the trees and the master. Tests read the file back, and measure it on the ellipsoid.
@@ -104,11 +110,13 @@ With a boundary of 4 km and 10,000 points, 40 trees and a full list of layouts, 
 
 **Proved** in [route.stet](site/src/planning/route.stet), [order.stet](site/src/planning/order.stet) and [layout.stet](site/src/planning/layout.stet):
 
-- A layout has one step for each pass and lap that was generated, and no others.
-- A step drives the pass that it names, from one end to the other. Only a lap may be begun partway round.
-- Every step but the first has a turn before it.
+- The driving order has each pass and lap that was generated once, and nothing else.
+- Each is driven from one end to the other. Only a lap may be begun partway round.
+- Each but the first has a turn before it.
 
-**Only tested:** generating and trimming the passes and laps, so that none is lost or made twice. That a lap begun partway is driven all the way round, that the laps come last, and that the turns join up.
+**Only tested:** generating and trimming the passes and laps, that a lap begun partway is driven all the way round, that the laps come last, and that the turns join up.
+
+Trimming has a known bug. A pass that runs exactly along the edge of the turning strip can be cut into dozens of scraps, each with its own turn, or be left out. It can happen to a straight line from **Suggest layouts**, above all if the seeder is lifted early or late.
 
 ### Overlap is counted only once in the area covered
 
@@ -135,17 +143,15 @@ Missed ground and ground sown twice are each within 0.05 ha or 5% of the true fi
 
 ### A layout with a bend tighter than the machine can follow is never recommended
 
-Each waypoint of a track has a recorded radius, and the proofs start from those.
-
 **Proved** in [advice.stet](site/src/planning/advice.stet), [layout.stet](site/src/planning/layout.stet) and [suggestions.stet](site/src/planning/suggestions.stet):
 
-- Along a recommended layout's passes and laps, both as they're planned and as they're driven, every recorded radius is at least the turning radius and at least half the width. None of its turns is marked as blocked.
-- A layout is only turned down for a recorded bend that's too tight, a turn or a way in that's marked, or having no passes. The cheapest of the rest is recommended, or the first of equals, and there's a recommendation whenever one is left.
-- A line that **Suggest layouts** finds is one that isn't turned down, and an eased line has no pass that's too tight.
+- On a recommended layout's passes and laps, every recorded radius is at least the turning radius and at least half the width. None of its turns is marked as blocked.
+- A layout is turned down only if it has a recorded bend that's too tight, a blocked turn, a blocked way onto its first pass, or no passes. If any are left in **Compare**, the cheapest is recommended, or the first of equals.
+- If **Suggest layouts** finds a line, it's one that isn't turned down. If **Ease the curve** finds one, none of its passes is too tight, though its turns may still have no room.
 
-**Checked on every turn:** one with a recorded radius that's over 0.1% under the turning radius is marked as blocked. So it's proved that no such turn is recommended, but it's only tested that none is ever planned.
+**Checked on every turn:** if its recorded radius is more than 0.1% too tight, it's marked as blocked, so its layout isn't recommended. That no such turn is ever planned is only tested.
 
-**Only tested:** that the recorded radii are right, that there's no kink where two tracks meet, finding which turns would hit something, that the passes and laps keep their wings clear, and the distances and costs. Tests survey the tracks independently on generated paddocks, and compare the passes with copies that are sampled 16 times as finely.
+**Only tested:** that the recorded radii are right, that there's no kink where two tracks meet, that those two buttons find a line at all, and the distances and costs. Tests survey the tracks independently on generated paddocks, and compare the passes with copies that are sampled 16 times as finely.
 
 ### A recommended layout can be driven onto without reversing
 
@@ -176,7 +182,9 @@ Nothing is proved about these two rules.
 
 ### Where the proofs stop
 
-They say nothing about a calculation that panics or never ends, and nothing about what the page draws or which layouts it passes to the rules. Page tests read back its figures, lists and map, and compare them with answers worked out by hand.
+Nothing is proved about keeping the wings off the fence and the trees, or about which turns get marked. That's only tested, and isn't exact. In a turn, a wing can go about 0.3 m over the fence or into a tree's circle. On a lap, it can go about 0.2 m into the largest trees' circles, which is a known bug where the tree stands for a hole.
+
+The proofs also say nothing about a calculation that panics or never ends, and nothing about what the page draws or which layouts it passes to the rules. Page tests read back its figures, lists and map, and compare them with answers worked out by hand.
 
     stet prove --thorough
     stet test --thorough --scripts
