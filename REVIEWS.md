@@ -45,3 +45,34 @@ These look deliberate, or aren't ruled out, but could hurt a user.
 - **Areas:** missed and twice-sown ground on 12 of those paddocks agreed with a separate count of random points.
 - **"Keep my work":** on 96 bent lines, the exported passes moved by under 1 mm, and each export had every row once. Moving a fence corner by hand moved them by about 1 cm at most.
 - **The page:** files that are cut short, begin with a byte-order mark, or repeat a paddock or a point; a decimal comma; full storage; keys behind the help; a full list; and 250 random steps.
+
+## 2027-01-09, a second review, of 9255c73
+
+This one looked where the first didn't, and leaves out what that found. One more bug was found. It and the points for the owner were all seen on the released page in Chromium, with the starting machine. Home and Wider are the boxes in TICKET.md.
+
+### 3. Undo can't bring back a replaced paddock, though the page hasn't been reloaded
+
+**Input.** Import Home, bend the line and press **Keep this line**. Import Wider, and choose "Replace". Click the middle handle, and hold the down arrow until it has gone 100 m, and then the up arrow until it's back. That's 200 key repeats, or about 7 s at 30 a second. Then Undo as far as it goes.
+
+**Right answer.** Home comes back, with its bent line and Layout 1. README.md says that changes "can be undone until the page is reloaded". The question that the farmer agreed to says of his fence, trees, line and kept layouts that "Undo can bring them back, but only until the page is reloaded". Neither gives any other limit.
+
+**What it did.** Undo stops at Wider, with no kept layouts, and its button is disabled. Home's line and Layout 1 are gone from the browser's storage too, and there was no warning. With 199 key presses, they do come back.
+
+**One change in another tab does the same.** After "Replace", open the page in a second tab, and change the seed rate there. Undo in the first tab is disabled at once, even while it still shows "Undo brings back the paddock that you had". Undo in the second only takes back the seed rate, so Home is lost from both. A test expects the first tab's Undo to be disabled, so that much is deliberate, but the farmer is promised otherwise.
+
+### For the owner to decide
+
+- **One pocket that can't be reached stops every layout from being recommended or exported.** Import Home with a point at (142.0011, −36.5009) of "radius" 90, like a dam near a corner. The page plans a lap of 103 m in the corner behind it, counts that ground as covered, and finds no way in. It says "Try a wider turning strip", but every strip from 1 to 6 laps is turned down, and **Suggest layouts** adds nothing. With 2 laps, that's the only blocked turn in 37 ha. Should such a pocket just count as missed, as a narrow gap does?
+- **A boundary that overshoots its start by 1 cm is refused, and the page doesn't say where.** Home with (142.0000001, −36.4999999) as its last position "crosses itself, or touches itself". That's README.md's rule, but a boundary that's recorded by driving round can easily end so, and the page has no way to mend it.
+- **Suggestions that arrive after an Undo wipe out Redo.** Bend the line, press **Suggest layouts**, and Undo while it's searching. Once it ends, the bent line can't be had again. The search took 19 s on 590 ha with 30 trees and a 9 m machine, and there's no button to stop it.
+- **The top bar is too wide for a phone with a touch screen.** It needs 405 px, so the page scrolls sideways. The help button is cut off at 390 px, and is wholly off the screen at 360 px.
+
+### What else was tried, and held
+
+The first four were run through the planning code, outside the page. Nothing panicked.
+
+- **Fences as they'd be drawn by hand:** about 11,000, with round figures, corners in a straight line, slits and spikes, and trees on the fence, outside it or on top of each other. Machines were 3 to 40 m wide. No drivable layout had a gap in its route, or a wing more than 0.3 m over the fence or a tree. Where there were no trees, no lap's wing crossed the fence.
+- **Odd lines:** 4,000, with hooks, curls and handles from 6 m to 1.5 km apart. **Ease the curve** found a line for all 800 too-tight ones that it was given.
+- **Orchards, rows and rings of trees:** 2,500. In the 1,146 with room for a full circle between trees, no turn was blocked, or went 200 m out of its way.
+- **Boundaries from other sources:** 2,800 that were traced from pixels, had points all along their sides, were rounded to 5 or 6 places, or had slits or nearly repeated corners. Every one that came in could be driven. Six with 3 m pixels couldn't be thinned, and 149 were refused as crossing or touching themselves, nearly all of them for a repeated corner.
+- **The page, by mouse, keys and touch:** a tab that was frozen or gone back to while another saved; prices such as "1,200" and "$450"; Ctrl+Z in a field; a drag straight after typing, or one that ends off the map or becomes a pinch; Escape from a menu or a dialog during a drawing; the same file twice; sorted tables; and changing the machine during **Drive it**.
