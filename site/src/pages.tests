@@ -1,7 +1,7 @@
 // What the page tests share: a paddock whose figures can be worked out by hand, and ways to read
 // the map.
 import json
-import test_tabs { BrowserTab, css, open_blank_tab }
+import test_tabs { BrowserTab, becomes_true, css, open_blank_tab }
 import ./geometry/point { Point }
 import ./planning/fixtures { rectangle }
 import ./planning/machine { Machine }
@@ -56,6 +56,17 @@ pub fn import_map(tab: BrowserTab, text: Str) {
 pub fn figures(tab: BrowserTab) -> List<Text> { tab.texts(css(".figures > div")) }
 pub fn complaints(tab: BrowserTab) -> Text { tab.texts(css(".toast[data-kind=error]")).join(" ") }
 pub fn verdict(tab: BrowserTab) -> Text { tab.texts(css(".verdict h2"))[0] }
+
+// Areas are right to 0.05 ha.
+pub fn misses(tab: BrowserTab, hectares: F64) -> Bool {
+  shown = figures(tab)[4].words().list()[1].to_float() else panic("not a number")
+  shown.is_near(hectares, 0.05)
+}
+
+pub fn suggest_layouts(tab: BrowserTab) {
+  tab.click("Suggest layouts")
+  expect becomes_true(60s, () => tab.is_enabled("Suggest layouts"))
+}
 
 // This arch's radius is 177.8 m at y = 100, so it's under 20 m from the 16th pass inside it. The
 // strip leaves room for three such passes, the last of which has folded into a corner.

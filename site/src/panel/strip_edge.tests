@@ -1,0 +1,54 @@
+// A suggested straight line fits snugly against a fence, so it has passes along the strip's edge.
+import test_tabs { BrowserTab, css, open_tab }
+import ../farm/exporting { read_back }
+import ../farm/maps
+import ../farm/tractor { download }
+import ../pages { choose, enter, figures, import_map, misses, saved, suggest_layouts }
+import ../planning/layout { Job }
+
+with test_tabs
+
+const early = "Early: less overlap"
+const late = "Late: fewer gaps"
+
+// The length of each piece of a line. Driving order only draws the rows that are in view.
+fn pieces(tab: BrowserTab, name: Str) -> List<F64> {
+  project = saved(tab)
+  Job(project.paddock, project.machine)
+    .passes_along(project.guide)
+    .filter(it => it.course.title() == name)
+    .map(it => it.track.length().round())
+}
+
+fn has_turns(tab: BrowserTab, count: Int) -> Bool { figures(tab)[1].starts_with("Turns {count} ") }
+
+test "Dogleg's pass along the strip's edge is left out if lifted late, and whole if lifted early" {
+  set_time_limit(180s)
+  tab = open_tab("/")
+  choose(tab, "Example: Dogleg")
+  suggest_layouts(tab)
+  tab.click("Straight 1")
+  tab.type("Lift the seeder", late)
+  expect pieces(tab, "Left 1").is_empty() and has_turns(tab, 62)
+  expect tab.texts(css(".comparison .name")).has("Straight 1 Recommended")
+  tab.type("Lift the seeder", early)
+  expect pieces(tab, "Master line") == [518.0] and has_turns(tab, 63) and misses(tab, 1.33)
+}
+
+test "an imported paddock's pass along the strip's edge is never in scraps, and is exported whole" {
+  set_time_limit(180s)
+  tab = open_tab("/")
+  import_map(tab, maps.polygon_of([maps.half()]))
+  suggest_layouts(tab)
+  tab.click("Straight 1")
+  tab.type("Lift the seeder", early)
+  expect pieces(tab, "Master line") == [384.0] and has_turns(tab, 26) and misses(tab, 0.55)
+  names = read_back(download(tab) else panic("it can be driven")).filter_map(it => it.name)
+  expect names.filter(it => it.starts_with("Master line")) == ["Master line"]
+
+  tab.type("Lift the seeder", late)
+  expect pieces(tab, "Left 1").is_empty() and has_turns(tab, 27)
+  tab.type("Lift the seeder", "Halfway")
+  enter(tab, "Width (m)", "12.5")
+  expect pieces(tab, "Left 1") == [394.0] and has_turns(tab, 33) and misses(tab, 0.21)
+}
