@@ -1,6 +1,8 @@
+import math { tau }
+import random
 import ../geometry/point { Point }
 import ../geometry/spline
-import ./fixtures { ragged_paddock, rectangle, scribble, some_guide, some_machine }
+import ./fixtures { ragged_paddock, rectangle, scribble, some_guide, some_machine, turned }
 import ./guide { Guide }
 import ./machine { Lift }
 import ./paddock { Tree }
@@ -72,6 +74,62 @@ test "the seeder's middle decides the lift, where it meets the strip before or a
   paddock = rectangle(300, 200, [Tree { at: Point(150, 102), radius: 2.0 }])
   halves = passes_for(line, paddock, early).filter(it => it.course == :line(8))
   expect halves.map(it => it.track.length().round_to(2)) == [108.0, 108.0]
+}
+
+// The pieces of a line that runs beside a straight fence, and has 400 m between the strips at its
+// ends. The part of the seeder that decides the lift is `first` and `last` beyond the strip's edge
+// there. The paddock may lie anywhere and face any way, and its fence may have posts along it.
+fn beside_fence(seed: u32, machine: Machine, first: F64, last: F64) -> List<F64> {
+  var dice = random.new(seed)
+  (angle, origin) = (tau * dice.float(), Point(dice.float() - 0.5, dice.float() - 0.5) * 15_000.0)
+  (strip, posts) = (machine.strip_width(), dice.below(4))
+  side = 400.0 + 2.0 * strip
+  fence = List.filled_by(posts + 1, i => Point(side * F64(i) / F64(posts + 1), 0))
+    + [Point(side, 0), Point(side, side), Point(0, side)]
+  edge = match machine.lift {
+    :early => strip + machine.width / 2.0
+    :halfway => strip
+    :late => strip - machine.width / 2.0
+  }
+
+  line = [Point(strip, edge + first), Point(strip + 400.0, edge + last)]
+  paddock = Paddock { fence: fence.map(it => origin + turned(it, angle)) }
+  passes_for(line.map(it => origin + turned(it, angle)), paddock, machine)
+    .filter(it => it.course == :line(0))
+    .map(it => it.track.length())
+}
+
+// Wherever the rule changes, rounding could fall on either side. So this is every tenth of a
+// millimeter near the edge, give or take a rounding error.
+fn near_edge(tenths: Int, seed: u32) -> F64 {
+  F64(tenths) / 10_000.0 + [0.0, 1e-12, -1e-12][Int(seed % 3)]
+}
+
+test "a pass that's parallel to a straight fence is whole or left out, by 1 mm from the edge" (
+  seed: u32,
+) {
+  set_time_limit(120s)
+  machine = some_machine(seed)
+  for tenths in -25..=25 {
+    beyond = near_edge(tenths, seed)
+    found = beside_fence(seed, machine, beyond, beyond)
+    is_sown = if machine.lift == :late { tenths > 10 } else { tenths >= -10 }
+    expect found.map(it => it.round_to(1)) == if is_sown { [400.0] } else { [] }
+  }
+}
+
+test "a pass that's all but parallel to a straight fence is never in pieces" (seed: u32) {
+  set_time_limit(120s)
+  machine = some_machine(seed)
+  slant = 0.1.powi(1 + Int(seed % 13))
+  for tenths in -25..=25 {
+    beyond = near_edge(tenths, seed)
+    found = beside_fence(seed, machine, beyond - slant, beyond + slant)
+    expect found.size <= 1
+    if beyond.abs() + slant <= 0.001 {
+      expect found.map(it => it.round_to(1)) == if machine.lift == :late { [] } else { [400.0] }
+    }
+  }
 }
 
 test "no pass is made twice, or takes a wing through the fence or a tree" (
