@@ -116,7 +116,13 @@ With a boundary of 4 km and 10,000 points, 40 trees and a full list of layouts, 
 
 **Only tested:** generating and trimming the passes and laps, that a lap begun partway is driven all the way round, that the laps come last, and that the turns join up.
 
-Trimming has a known bug. A pass that runs exactly along the edge of the turning strip can be cut into dozens of scraps, each with its own turn, or be left out. It can happen to a straight line from **Suggest layouts**, above all if the seeder is lifted early or late.
+### A straight pass beside a straight fence is never in pieces
+
+Only a tree or another part of the fence can cut it. A pass runs *along the edge* of the turning strip where the part of the seeder that decides the lift keeps within 1 mm of that edge for 3 m or more, and until it strays to 1.25 mm. There it's sown if you lift Early or Halfway. If you lift Late it's left out, since it would sow no new ground.
+
+A fence whose corners are out of line by more than a quarter of a millimeter isn't straight for this, so its corners can still cut a pass that's right on the edge.
+
+**Only tested:** on generated fences that face any way, with any machine, at every tenth of a millimeter near the edge and at slight slants.
 
 ### Overlap is counted only once in the area covered
 

@@ -25,8 +25,9 @@ pub view HelpButton() {
       </p>
       <p>
         "Passes stop at the turning strip, which is sown last. One that meets it at a slant sows "
-        "a blue wedge twice, and misses a brown one. Turns are driven forward, and have to keep "
-        "both wings off the fence and the trees."
+        "a blue wedge twice, and misses a brown one. One that runs right along its edge is sown "
+        "whole, unless you lift late, when it would sow nothing new. Turns are driven forward, and "
+        "have to keep both wings off the fence and the trees."
       </p>
       <p>
         <strong>"Import a boundary"</strong> ", in the Paddock menu, opens a GeoJSON map in "

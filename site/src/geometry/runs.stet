@@ -36,6 +36,35 @@ fn last_inside(known_inside: F64, known_outside: F64, margin: fn(F64) -> F64) ->
   within
 }
 
+// The same parts of the path in order, with those that overlap made one.
+pub fn merged(take runs: List<Run>) -> List<Run> {
+  runs.sort_with((a, b) => a.from < b.from)
+  var found = List<Run>()
+  for run in runs {
+    if found.last() is some(last) and run.from <= last.to {
+      found[found.size - 1].to = max(last.to, run.to)
+    } else {
+      found.push(run)
+    }
+  }
+
+  found
+}
+
+// What's left of the runs once the cuts are taken out.
+pub fn without(take runs: List<Run>, cuts: [Run]) -> List<Run> {
+  for cut in cuts {
+    runs = runs
+      .flat_map(it => [
+        Run { ..it, to: min(it.to, cut.from) },
+        Run { ..it, from: max(it.from, cut.to) },
+      ])
+      .filter(it => it.length() > 0.0)
+  }
+
+  runs
+}
+
 test "every run is found, including those at the ends" {
   found = inside(100.0, at => min((at - 30.0).abs() - 10.0, (at - 80.0).abs() - 0.5))
   rounded = found.map(run => (run.from.round_to(2), run.to.round_to(2)))
