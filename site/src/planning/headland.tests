@@ -1,5 +1,6 @@
 import ./fixtures {
   copse, goes_forward, least_clearance, ragged_paddock, rectangle, some_machine, surveyed_radius,
+  turned,
 }
 import ./paddock { Tree }
 
@@ -53,6 +54,19 @@ test "where the turning circle only just fits, a lap goes right round or is left
   paddock = Paddock { fence: [Point(0, 0), Point(4.0 * room, 0), Point(0, 3.0 * room)] }
   survey_laps(paddock, seeder)
   if room > 23.17 { expect laps(paddock, seeder).size == 2 }
+}
+
+test "a lane that just fits a lap has one, and no scraps, whichever way it faces" (
+  rig: u32,
+  bearing: u8,
+) {
+  machine = some_machine(rig)
+  across = 2.0 * (machine.strip_width() - machine.half_width() + 1.01 * machine.bend_limit())
+  fence = rectangle(across + 200.0, across).fence.map(it => turned(it, F64(bearing)))
+  found = laps(Paddock { fence }, machine)
+  expect found.map(it => it.course) == List.filled_by(machine.laps, i => passes.Course.lap(i + 1))
+  expect found[found.size - 1].track.length()
+    .is_near(400.0 + tau * 1.01 * machine.bend_limit(), 1.0)
 }
 
 test "a pocket of a ragged paddock has no lap that goes a hand's breadth and backs up" {
