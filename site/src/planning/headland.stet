@@ -16,6 +16,10 @@ import ./passes { Pass }
 // Rounding leaves pieces that meet less than this far apart.
 const widest_seam = 0.01
 
+// A ball that just fits a lane touches both sides all the way. This much slack, which is far more
+// than rounding and far less than can be entered, keeps its path in one piece.
+const slack = 1e-9
+
 // Two laps aren't both worth driving if they're never more than this share of the width apart. The
 // last digit keeps rounding from deciding it for laps that are just that far apart.
 const close_share = 0.250001
@@ -129,7 +133,7 @@ fn margin_without(around: [Obstacle], left_out: Int, point: Point) -> F64 {
     if i != left_out { least = min(least, obstacle.margin(point)) }
   }
 
-  least
+  least + slack
 }
 
 // Joins pieces end to start, until they come back to where they began.
