@@ -86,6 +86,17 @@ test "the far passes of a paddock of nearly 4 km are where they were planned" {
   expect found[1..].all(line => steps(line).all(it => it <= 25.0))
 }
 
+test "the lap round a large hole keeps its wing within 5 cm of the hole's edge" {
+  (radius, least) = each((150.0, 157.44), (190.0, 197.44))
+  middle = at(142.006, -36.504)
+  hole = outlines.ring(radius, 360).map(it => earth.position_of(it, middle))
+  laps = read_back(export_of(polygon_of([maps.tall(), hole]))).filter(it => it.kind == "lap")
+  gaps = laps
+    .flat_map(lap => polygon.edges(lap.positions.map(it => it.on_map(middle))))
+    .map(side => Point(0, 0).distance_to_segment(side.from, side.to))
+  expect least <= (gaps.min() else panic("there are laps")) <= radius + 7.51
+}
+
 test "importing an export gives the same fence and trees" {
   text = each(maps.home_with_trees(), maps.laid_out(outlines.creekside()))
   (before, again) = (first_in(text).paddock, first_in(export_of(text)))

@@ -10,6 +10,7 @@ pub fn box(west: F64, north: F64, east: F64, south: F64) -> List<Position> {
 pub fn home() -> List<Position> { box(142, -36.5, 142.01, -36.504) }
 pub fn wider() -> List<Position> { box(142, -36.499, 142.012, -36.504) }
 pub fn half() -> List<Position> { box(142, -36.5, 142.005, -36.504) }
+pub fn tall() -> List<Position> { box(142, -36.5, 142.012, -36.508) }
 pub fn near() -> List<Position> { box(142.011, -36.5, 142.02, -36.504) }
 pub fn far() -> List<Position> { box(142.012, -36.5, 142.02, -36.504) }
 pub fn prairie() -> List<Position> { box(-118.06, 56.035, -118, 56) }
