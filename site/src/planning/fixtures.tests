@@ -56,6 +56,19 @@ pub fn scattered_trees(seed: u32) -> Paddock {
   Paddock { fence: rectangle(600, 400).fence.map(corner => corner - Point(300, 200)), trees }
 }
 
+// A ragged paddock of up to three times the size, with trees of any radius that's allowed. They
+// may overlap each other or the fence, or leave any gap.
+pub fn among_dams(seed: u32) -> Paddock {
+  var dice = random.new(seed)
+  scale = 1.0 + 2.0 * dice.float()
+  trees = List.filled_by(1 + dice.below(8), _ => Tree {
+    at: Point(dice.float() - 0.5, dice.float() - 0.5) * (400.0 * scale),
+    radius: 2.0 + 198.0 * dice.float().powi(3),
+  })
+
+  Paddock { fence: ragged_paddock(seed).fence.map(corner => corner * scale), trees }
+}
+
 // A large rectangle with a few small trees, which stand close enough to be circled together.
 pub fn copse(seed: u32) -> Paddock {
   var dice = random.new(seed)

@@ -1,5 +1,7 @@
 import ../geometry/point { Point }
-import ./fixtures { rectangle }
+import ../geometry/track { Track }
+import ./fixtures { among_dams, rectangle, some_guide, some_machine }
+import ./paddock { Tree }
 
 // The top of this arch has a radius of 177.8 m, at y = 100.
 const arch: Guide = [Point(100, 400), Point(500, 100), Point(900, 400)]
@@ -17,4 +19,29 @@ test "a bend of under the turning radius is too tight, however narrow the machin
   (turning_radius, tight) = each((17.7, 0), (17.8, 1))
   layout = Layout(Job(rectangle(1000, 285), Machine { width: 10.0, turning_radius }), arch)
   expect layout.tight_pass_count() == tight and (layout.verdict() == :too_tight) == (tight > 0)
+}
+
+// How far a track's line comes inside half a width of a tree, or its wings inside the tree.
+fn trespass(track: Track, tree: Tree, machine: Machine) -> F64 {
+  var deepest = tree.radius + machine.width / 2.0 - track.nearest(tree.at).away
+  for i in 1..track.waypoints.size {
+    for wing in [-machine.width / 2.0, machine.width / 2.0] {
+      (from, to) = (track.waypoints[i - 1].pose.beside(wing), track.waypoints[i].pose.beside(wing))
+      deepest = max(deepest, tree.radius - tree.at.distance_to_segment(from, to))
+    }
+  }
+
+  deepest
+}
+
+// The owner allows 5 cm inside a hole, and "Keep my work" lets a hole stick out of its tree by 2.
+test "nothing is sown more than 3 cm inside a tree of any size" (ground: u32, rig: u32, line: u32) {
+  set_time_limit(120s)
+  (paddock, machine) = (among_dams(ground), some_machine(rig))
+  job = Job(paddock, machine)
+  for pass in job.passes_along(some_guide(line)) + job.laps {
+    // A pass that folds is never driven.
+    if pass.course is :line(_) and not can_follow(pass, machine) { continue }
+    for tree in paddock.trees { expect trespass(pass.track, tree, machine) <= 0.03 }
+  }
 }
