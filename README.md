@@ -68,7 +68,7 @@ Every distance on its map, and every position that's exported, is true to within
 
 ### An import never gives the machine ground that isn't yours
 
-It gets none that's more than 5 cm outside the boundary, or inside one of its holes. The proofs and the check only cover where the fence and the trees are put. [A wing can cross them by more than that](#where-the-proofs-stop).
+It gets none that's more than 5 cm outside the boundary, or inside one of its holes, and it never sows more than 5 cm inside a hole. The proofs and the check only cover where the fence and the trees are put. [In a turn, with the seeder up, a wing can cross them by more than that](#where-the-proofs-stop).
 
 **Proved** in [importing.stet](site/src/farm/importing.stet) and [circle.stet](site/src/geometry/circle.stet), of the boundary and the holes as they're laid on the map:
 
@@ -78,6 +78,8 @@ It gets none that's more than 5 cm outside the boundary, or inside one of its ho
 **Checked on every import:** a thinned fence goes no more than 2 cm outside the boundary, and has over 98% of its ground. The check itself is only tested.
 
 **Only tested:** reading the file, laying the boundary on the map with its corners clockwise, the trees at the file's points, moving the fence onto the open map for "Keep my work", that a hole's circle is the smallest, that an import is only thinned when it has to be, and that the thinning finds a fence at all. Tests survey the fences of generated boundaries, with wobbles, ditches, spikes and necks.
+
+It's also only tested that no pass or lap sows more than 3 cm inside a tree's circle, on generated trees of every size. A lap round a large tree has closer waypoints for that.
 
 The thinning isn't the best possible, so it can refuse a boundary that could just have been kept under 2%. A boundary that wobbles loses a strip about one and a half times as wide as its wobble, and a neck of about 3 m or less may be cut, with all that's behind it. A file with 10,000 points took up to 2 s to open, during which the page is frozen.
 
@@ -188,7 +190,7 @@ Nothing is proved about these two rules.
 
 ### Where the proofs stop
 
-Nothing is proved about keeping the wings off the fence and the trees, or about which turns get marked. That's only tested, and isn't exact. In a turn, a wing can go about 0.3 m over the fence or into a tree's circle. On a lap, it can go about 0.2 m into the largest trees' circles, which is a known bug where the tree stands for a hole.
+Nothing is proved about keeping the wings off the fence and the trees, or about which turns get marked. That's only tested, and isn't exact. In a turn, a wing can go about 0.3 m over the fence or into a tree's circle. While sowing, it goes no more than 3 cm into a tree's circle.
 
 The proofs also say nothing about a calculation that panics or never ends, and nothing about what the page draws or which layouts it passes to the rules. Page tests read back its figures, lists and map, and compare them with answers worked out by hand.
 

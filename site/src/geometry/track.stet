@@ -4,8 +4,12 @@ import ./point { Point, Pose }
 // The radius that stands for no bend at all.
 pub const straight = 1e9
 
-// How many straight steps it takes to follow an arc through this angle, at about 5 degrees each.
-pub fn steps_for(angle: F64) -> Int { (angle.abs() / 0.09).ceil().to_int_clamped(1, 100) }
+// An arc is followed in straight steps, which each turn through about 5 degrees.
+pub const usual_step = 0.09
+
+pub fn steps_for(angle: F64, step: F64 = usual_step) -> Int {
+  max(1, (angle.abs() / step).ceil().to_int_clamped())
+}
 
 // Rounding can put a waypoint this far behind the one before it.
 const longest_slip = 0.01

@@ -8,7 +8,7 @@ import math { pi, tau }
 import ../geometry/point { Point, Pose }
 import ../geometry/polygon { Edge }
 import ../geometry/runs
-import ../geometry/track { Track, steps_for }
+import ../geometry/track { Track, steps_for, usual_step }
 import ./machine { Machine }
 import ./paddock { Paddock }
 import ./passes { Pass }
@@ -24,8 +24,13 @@ const slack = 1e-9
 // last digit keeps rounding from deciding it for laps that are just that far apart.
 const close_share = 0.250001
 
-// What the ball's center keeps away from: a length of fence, or a point.
-type Obstacle = wall(edge: Edge, berth: F64) | post(at: Point, berth: F64)
+// A lap is straight between waypoints, so it cuts into a tree's circle, by this much at most. With
+// the 2 cm that a hole may stick out of a kept tree, that's within the 5 cm that's allowed.
+const deepest_cut = 0.025
+
+// What the ball's center keeps away from: a length of fence, or a point. `step` is the widest angle
+// between two waypoints round it.
+type Obstacle = wall(edge: Edge, berth: F64) | post(at: Point, berth: F64, step: F64)
 
 // Every lap is a closed track. Those nearest the fence and the trees have the number 1.
 pub fn laps(paddock: Paddock, machine: Machine) -> List<Pass> {
@@ -33,7 +38,7 @@ pub fn laps(paddock: Paddock, machine: Machine) -> List<Pass> {
   ball = machine.bend_limit() * 1.01
   var found = List<Pass>()
   for number in 1..=machine.laps {
-    around = obstacles(paddock, (F64(number) - 0.5) * machine.width, ball)
+    around = obstacles(paddock, machine, number, ball)
     var pieces = free_pieces(around, paddock.fence)
     while not pieces.is_empty() {
       centers = take_circuit(edit pieces)
@@ -64,7 +69,8 @@ fn stay_within(gap: F64, one: Track, other: Track) -> Bool {
     and other.waypoints.all(waypoint => one.nearest(waypoint.pose.at).away <= gap)
 }
 
-fn obstacles(paddock: Paddock, inset: F64, ball: F64) -> List<Obstacle> {
+fn obstacles(paddock: Paddock, machine: Machine, lap: Int, ball: F64) -> List<Obstacle> {
+  inset = (F64(lap) - 0.5) * machine.width
   edges = polygon.edges(polygon.clockwise(paddock.fence))
   var found = List<Obstacle>()
   for i, edge in edges {
@@ -76,11 +82,14 @@ fn obstacles(paddock: Paddock, inset: F64, ball: F64) -> List<Obstacle> {
     // a little proud of the walls, so that it crosses them cleanly.
     swing = max(inset, ball)
     inward = (edge.heading() + next.heading()).unit().right()
-    found.push(:post(edge.to - inward * (swing - inset), swing + ball + 0.05))
+    found.push(:post(edge.to - inward * (swing - inset), swing + ball + 0.05, usual_step))
   }
 
   for tree in paddock.trees {
-    post = Obstacle.post(tree.at, max(tree.radius + inset, ball) + ball)
+    // Every lap takes the same steps as the first, so that their swaths lie edge to edge.
+    first_lap = max(tree.radius + machine.half_width(), ball)
+    step = min(usual_step, 2.0 * (1.0 - deepest_cut / first_lap).acos())
+    post = Obstacle.post(tree.at, max(tree.radius + inset, ball) + ball, step)
     if not found.has(post) { found.push(post) }
   }
 
@@ -90,14 +99,14 @@ fn obstacles(paddock: Paddock, inset: F64, ball: F64) -> List<Obstacle> {
 fn Obstacle.margin(self, point: Point) -> F64 {
   match self {
     :wall(edge, berth) => point.distance_to_segment(edge.from, edge.to) - berth
-    :post(at, berth) => point.distance_to(at) - berth
+    :post(at, berth, _) => point.distance_to(at) - berth
   }
 }
 
 fn Obstacle.outline_length(self) -> F64 {
   match self {
     :wall(edge, _) => edge.length()
-    :post(_, berth) => tau * berth
+    :post(_, berth, _) => tau * berth
   }
 }
 
@@ -107,7 +116,7 @@ fn Obstacle.outline_at(self, distance: F64) -> Pose {
     :wall(edge, berth) => {
       Pose { at: edge.from + edge.heading() * distance, heading: edge.heading() }.shifted(berth)
     }
-    :post(at, berth) => Pose { at, heading: Point.at_angle(-distance / berth) }.shifted(berth)
+    :post(at, berth, _) => Pose { at, heading: Point.at_angle(-distance / berth) }.shifted(berth)
   }
 }
 
@@ -118,7 +127,7 @@ fn free_pieces(around: [Obstacle], fence: [Point]) -> List<List<Pose>> {
     length = obstacle.outline_length()
     for run in runs.inside(length, at => margin_without(around, i, obstacle.outline_at(at).at)) {
       if polygon.depth(fence, obstacle.outline_at(run.from).at) < 0.0 { continue }
-      steps = if obstacle is :post(_, berth) { steps_for(run.length() / berth) } else { 1 }
+      steps = if obstacle is :post(_, berth, angle) { steps_for(run.length() / berth, step: angle) } else { 1 }
       step = run.length() / F64(steps)
       pieces.push(List.filled_by(steps + 1, n => obstacle.outline_at(run.from + F64(n) * step)))
     }
