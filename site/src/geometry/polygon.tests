@@ -19,6 +19,14 @@ test "a polygon that crosses or touches itself isn't simple" {
   expect not is_simple([Point(0, 0), Point(9, 0), Point(9, 0), Point(0, 9)], 1.0)
 }
 
+test "two sides that are in one straight line don't cross, whichever way they face" {
+  notched: List<(F64, F64)> = [(0, 0), (93, 0), (93, 60), (107, 60), (107, 0), (200, 0), (100, 200)]
+  for i in 0..20_000 {
+    along = Point.at_angle(F64(i))
+    expect is_simple(notched.map(((x, y)) => along * (x - 100.0) + along.right() * (y + 60.0)), 1.0)
+  }
+}
+
 test "a polygon meets itself if it crosses or touches, but not if it only comes close" {
   expect not meets_itself(ell)
   expect meets_itself([Point(0, 0), Point(9, 9), Point(9, 0), Point(0, 9)])
