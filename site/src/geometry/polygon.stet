@@ -76,7 +76,8 @@ pub fn is_simple(corners: [Point], gap: F64) -> Bool {
   sides = edges(corners)
   for i, side in sides {
     for j, other in sides {
-      if side.separates(other) and other.separates(side) { return false }
+      // Rounding can make two sides that are in line seem to separate each other, though far apart.
+      if side.separates(other) and other.separates(side) and side.meets(other) { return false }
       is_own_corner = j == i or j == (i + 1) % sides.size
       if not is_own_corner and other.from.distance_to_segment(side.from, side.to) < gap {
         return false
