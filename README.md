@@ -112,7 +112,7 @@ With a boundary of 4 km and 10,000 points, 40 trees and a full list of layouts, 
 
 **Proved** in [route.stet](site/src/planning/route.stet), [order.stet](site/src/planning/order.stet) and [layout.stet](site/src/planning/layout.stet):
 
-- The driving order has each pass and lap that was generated once, and nothing else.
+- The driving order has each pass and lap that was generated once, and nothing else, apart from any that's [left out of a pocket](#a-small-pocket-that-cant-be-reached-counts-as-missed).
 - Each is driven from one end to the other. Only a lap may be begun partway round.
 - Each but the first has a turn before it.
 
@@ -125,6 +125,19 @@ Only a tree or another part of the fence can cut it. A pass runs *along the edge
 A fence whose corners are out of line by more than a quarter of a millimeter isn't straight for this, so its corners can still cut a pass that's right on the edge.
 
 **Only tested:** on generated fences that face any way, with any machine, at every tenth of a millimeter near the edge and at slight slants.
+
+### A small pocket that can't be reached counts as missed
+
+A *pocket* is a part of the paddock, such as the corner behind a dam, for which both of these hold:
+
+- Every gap into it is narrower than the machine's width, by any amount over a thousandth of a millimeter. A gap is the shortest line between two trees, a tree and the fence, or two parts of the fence.
+- It has less than 10% of the ground that's inside the fence and not under a tree. It's measured up to those gaps, in 500 rows across the paddock, so a part within a row or two of 10% could go either way. Each part is judged by itself, even if it opens off another.
+
+A pocket gets no pass or lap, its ground counts as missed, and the layout isn't turned down for it. If that left out a pass or a lap, the page says "Some ground can't be reached". Any other part is planned as usual, so if the machine finds no way to a pass or a lap there, the layout is turned down.
+
+**Proved** in [layout.stet](site/src/planning/layout.stet): a pass or a lap is left out just if it starts in one of the pockets that were found, and the layout is marked for that message just if one is. The areas come from the tracks that are driven, as below, so what's left out is never counted as covered.
+
+**Only tested:** finding the pockets and their sizes, and that a pass lies wholly in the part where it starts. Tests shut off parts of 9.8% and 10.2% with gaps 1 mm either side of the width, and compare the laps among crowded trees with a plain flood fill.
 
 ### Overlap is counted only once in the area covered
 

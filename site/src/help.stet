@@ -30,6 +30,11 @@ pub view HelpButton() {
         "have to keep both wings off the fence and the trees."
       </p>
       <p>
+        "If every gap into a pocket is narrower than the machine, as behind a dam, it isn't sown "
+        "and counts as missed. If a tenth of the paddock or more is shut off in one part, the "
+        "layout is turned down instead."
+      </p>
+      <p>
         <strong>"Import a boundary"</strong> ", in the Paddock menu, opens a GeoJSON map in "
         "longitude and latitude on WGS 84. Each polygon is a paddock, and its holes and points "
         "become trees. A boundary that was recorded by driving round is thinned from the inside, "

@@ -24,6 +24,22 @@ pub fn Edge.meets(self, other: Edge) -> Bool {
     and other.sidedness(self) <= 0.0
 }
 
+// The shortest line from this edge to one that doesn't cross it.
+pub fn Edge.shortest_line_to(self, other: Edge) -> Edge {
+  var best = Edge { from: @from, to: other.nearest_to(@from) }
+  for line in [
+    Edge { from: @to, to: other.nearest_to(@to) },
+    Edge { from: @nearest_to(other.from), to: other.from },
+    Edge { from: @nearest_to(other.to), to: other.to },
+  ] {
+    if line.length() < best.length() { best = line }
+  }
+
+  best
+}
+
+fn Edge.nearest_to(self, point: Point) -> Point { @from.toward(@to, point.share_along(@from, @to)) }
+
 fn overlap(from: F64, to: F64, other_from: F64, other_to: F64) -> Bool {
   min(from, to) <= max(other_from, other_to) and min(other_from, other_to) <= max(from, to)
 }

@@ -14,6 +14,12 @@ pub view VerdictCard() {
     <div role="status">
       <h2>{headline(editor.layout)}</h2>
       <p>{explanation(editor.layout)}</p>
+      if editor.layout.skips_pocket {
+        <p>
+          <strong>"Some ground can't be reached."</strong>
+          " Every gap into it is narrower than the machine, so it counts as missed."
+        </p>
+      }
     </div>
     if editor.layout.verdict() == :too_tight { <EaseButton/> }
   </div>

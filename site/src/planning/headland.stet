@@ -127,7 +127,12 @@ fn free_pieces(around: [Obstacle], fence: [Point]) -> List<List<Pose>> {
     length = obstacle.outline_length()
     for run in runs.inside(length, at => margin_without(around, i, obstacle.outline_at(at).at)) {
       if polygon.depth(fence, obstacle.outline_at(run.from).at) < 0.0 { continue }
-      steps = if obstacle is :post(_, berth, angle) { steps_for(run.length() / berth, step: angle) } else { 1 }
+      steps = if obstacle is :post(_, berth, angle) {
+        steps_for(run.length() / berth, step: angle)
+      } else {
+        1
+      }
+
       step = run.length() / F64(steps)
       pieces.push(List.filled_by(steps + 1, n => obstacle.outline_at(run.from + F64(n) * step)))
     }

@@ -5,19 +5,38 @@ import ./headland
 import ./machine { Machine }
 import ./paddock { Paddock }
 import ./passes { Pass }
+import ./pockets { Pockets }
 import ./route { Route, is_fairly_marked }
 
-// A paddock and a machine, with the laps that all their layouts share.
-pub type Job { pub readonly paddock: Paddock, pub readonly machine: Machine, laps: List<Pass> }
+// A paddock and a machine, with the laps and the pockets that all their layouts share.
+pub type Job {
+  pub readonly paddock: Paddock,
+  pub readonly machine: Machine,
+  laps: List<Pass>,
+  pockets: Pockets,
+}
   claim identical(@laps, headland.laps(@paddock, @machine))
+  claim identical(@pockets, Pockets(@paddock, @machine.width))
 
 pub fn Job.new(paddock: Paddock, machine: Machine) -> Job {
-  Job { paddock, machine, laps: headland.laps(paddock, machine) }
+  Job {
+    paddock,
+    machine,
+    laps: headland.laps(paddock, machine),
+    pockets: Pockets(paddock, machine.width),
+  }
 }
 
-pub fn Job.passes_along(self, handles: Guide) -> List<Pass> {
+pub fn Job.passes_along(self, handles: Guide) -> List<Pass> { @in_reach(@all_passes(handles)) }
+
+fn Job.all_passes(self, handles: Guide) -> List<Pass> {
   passes.across(guide.master(handles, @paddock), @paddock, @machine)
 }
+
+// No pass or lap goes through a gap that's narrower than the machine, so its start speaks for it.
+fn Job.is_in_pocket(self, pass: Pass) -> Bool { @pockets.holds(pass.track.start().at) }
+
+fn Job.in_reach(self, all: [Pass]) -> List<Pass> { all.filter(it => not @is_in_pocket(it)) }
 
 // A layout holds the machine that it was made for, so it can't be judged against another.
 pub type Layout {
@@ -26,6 +45,8 @@ pub type Layout {
   pub readonly route: Route,
   pub readonly coverage: Coverage,
   pub readonly areas: Areas,
+  // Whether a pass or a lap was left out, since it's in a pocket that can't be reached.
+  pub readonly skips_pocket: Bool,
 }
   claim identical(@areas, @coverage.areas()) and 0.0 <= @areas.doubled <= @areas.extra
   claim every step in @route.steps { is_fairly_marked(step.turn, @machine) }
@@ -33,7 +54,13 @@ pub type Layout {
 
 pub fn Layout.new(job: Job, handles: Guide) -> Layout {
   claim identical(result.guide, handles) and identical(result.machine, job.machine)
-  claim identical(result.route.passes, job.passes_along(handles) + job.laps)
+  claim identical(result.route.passes, job.passes_along(handles) + job.in_reach(job.laps))
+
+  // The machine is never sent into a pocket, and nothing is left out without saying so.
+  claim every pass in result.route.passes { not job.is_in_pocket(pass) }
+  claim result.skips_pocket
+    == any pass in job.all_passes(handles) + job.laps { job.is_in_pocket(pass) }
+  claim result.skips_pocket or identical(result.route.passes, job.all_passes(handles) + job.laps)
 
   // What's measured is what's driven.
   claim identical(
@@ -41,9 +68,18 @@ pub fn Layout.new(job: Job, handles: Guide) -> Layout {
     coverage.measure(result.route.steps.map(step => step.track), job.machine.width, job.paddock),
   )
 
-  route = Route(job.passes_along(handles), job.laps, job.paddock, job.machine)
+  across = job.all_passes(handles)
+  route = Route(job.in_reach(across), job.in_reach(job.laps), job.paddock, job.machine)
+  skips_pocket = route.passes.size < across.size + job.laps.size
   sown = coverage.measure(route.steps.map(step => step.track), job.machine.width, job.paddock)
-  Layout { guide: handles, machine: job.machine, route, coverage: sown, areas: sown.areas() }
+  Layout {
+    guide: handles,
+    machine: job.machine,
+    route,
+    coverage: sown,
+    areas: sown.areas(),
+    skips_pocket,
+  }
 }
 
 pub fn can_follow(pass: Pass, machine: Machine) -> Bool {

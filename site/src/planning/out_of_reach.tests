@@ -18,10 +18,10 @@ fn generated(line: Guide, paddock: Paddock, machine: Machine) -> List<Pass> {
 // In each of these, the ground to the west of x = 0 is `share` of the paddock, and the widest way
 // into it is `gap`.
 fn behind_lane(gap: F64, share: F64) -> Paddock {
-  west = -60.0 - (480_000.0 + 60.0 * gap) * share / (1.0 - share) / 200.0
+  west = -60.0 - (800_000.0 + 60.0 * gap) * share / (1.0 - share) / 200.0
   north: List<Point> = [
     Point(west, -100), Point(-60, -100), Point(-60, -gap / 2.0), Point(0, -gap / 2.0),
-    Point(0, -200), Point(1200, -200),
+    Point(0, -200), Point(2000, -200),
   ]
   Paddock { fence: north + north.reversed().map(it => Point(it.x, -it.y)) }
 }
@@ -35,9 +35,9 @@ fn behind_trees(gap: F64, share: F64, widest: Int) -> Paddock {
   })
 
   shade = 5.0 * pi * radius * radius
-  west = -((480_000.0 - shade) * share / (1.0 - share) + shade) / 400.0
+  west = -((800_000.0 - shade) * share / (1.0 - share) + shade) / 400.0
   Paddock {
-    fence: [Point(west, -200), Point(1200, -200), Point(1200, 200), Point(west, 200)],
+    fence: [Point(west, -200), Point(2000, -200), Point(2000, 200), Point(west, 200)],
     trees,
   }
 }
