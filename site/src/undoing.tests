@@ -1,8 +1,11 @@
 // Undo after a paddock has been replaced, and what the page promises of it.
+import json
 import test_tabs { BrowserTab, css, open_tab }
-import ./farm/maps { polygon_of, wider }
+import ./farm/keeping { opened }
+import ./farm/maps { home, polygon_of, wider }
 import ./farm/tractor { open_home }
-import ./pages { enter, import_map, saved }
+import ./pages { choose, enter, import_map, open_with, saved, saved_file_input }
+import ./samples { Sample }
 
 with test_tabs
 
@@ -40,4 +43,44 @@ test "the question warns that another tab ends Undo, and nothing promises it onc
   expect promises_undo(tab)
   enter(other, "Width (m)", "12")
   expect tab.is_disabled("Undo") and not promises_undo(tab)
+}
+
+type Replacing = example | file | boundary | work_kept
+
+fn replace_by(way: Replacing, tab: BrowserTab) {
+  match way {
+    :example => choose(tab, "Example: Dogleg")
+    :file => {
+      tab.add_file("paddock.json", "application/json", json.encode(Sample.timber.project()).bytes)
+      tab.type(css(saved_file_input), "paddock.json")
+    }
+    :boundary | :work_kept => import_map(tab, polygon_of([wider()]))
+  }
+
+  tab.click(if way == :work_kept { "Keep my work" } else { "Replace" })
+}
+
+type Sequel = nothing | changed_here | changed_elsewhere | changed_in_both | undone | reloaded
+
+// This goes by what Undo really does, and by any message that mentions it.
+test "whatever follows a replacement, Undo is promised just if it brings the paddock back" {
+  set_time_limit(120s)
+  (mine, sequel) = (opened([home()]), each(Sequel.all))
+  tab = open_with(mine)
+  replace_by(each(Replacing.all), tab)
+  if sequel is :changed_elsewhere | :changed_in_both {
+    tab.store(:local, "project", json.encode(Sample.creek.project()))
+  }
+
+  if sequel is :changed_here | :changed_in_both { tab.click("Keep this line") }
+  if sequel == :undone { tab.click("Undo") }
+  if sequel == :reloaded { tab.reload() }
+  is_promised = tab.texts(css(".toast")).any(it => it.contains("Undo"))
+  var comes_back = false
+  while tab.is_enabled("Undo") {
+    tab.click("Undo")
+    comes_back = saved(tab) == mine
+  }
+
+  expect is_promised == comes_back and comes_back == (sequel is :nothing | :changed_here)
 }
