@@ -16,7 +16,7 @@ It's written in Stet, whose pages are experimental. It has no server, and has on
 5. **Driving order** lists the passes, and **Drive it** plays them.
 6. If the boundary was imported, **Export for the tractor** saves the layout for a guidance screen.
 
-The arrow keys move what's selected, or else pan the map. Changes are saved in the browser, and can be undone until the page is reloaded. A paddock can also be saved to a file.
+The arrow keys move what's selected, or else pan the map. Changes are saved in the browser. Any number of them can be undone, until the page is reloaded. **A change in another tab ends Undo too.** A paddock can also be saved to a file.
 
 ### Import a boundary
 
@@ -190,7 +190,9 @@ Before a new fence, an example, a file or an imported boundary replaces it, the 
 
 For a new fence, it asks before the drawing begins. If the old paddock is worked on during the drawing, in the panel or in another tab, it asks again when the fence is closed.
 
-**Only tested:** page tests try each way of replacing a paddock against each kind of work. The page can't tell whether the browser really kept a file that it saved.
+Undo reaches a replaced paddock however many changes come after it. A reload or a change in another tab ends Undo, and the question warns of both. The message that promises Undo goes as soon as Undo is used or has ended.
+
+**Only tested:** page tests try each way of replacing a paddock against each kind of work, and against what may follow it. One undoes 1,200 changes. The page can't tell whether the browser really kept a file that it saved.
 
 ### Turns among trees
 

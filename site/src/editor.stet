@@ -1,12 +1,15 @@
 // The project that's open, its history, and the layout that follows from it.
 import storage
 import extra/undo
+import widgets/toasts
 import ./planning/layout { Job, Layout }
 import ./project { Project }
 import ./samples { Sample }
 
 live saved = storage.slot("project", Sample.creek.project(), on.outside_change: start_afresh())
-pub var history = undo.History<Project>.new(max_steps: 200)
+
+// No step is ever forgotten, since a paddock that was replaced may be behind any number of them.
+pub var history = undo.History<Project>.new(max_steps: Size.max_items())
 
 // What a drag would make of the project. It's shown, but isn't saved until the drag ends.
 pub var draft: Project? = none
@@ -47,9 +50,21 @@ pub fn change_in_background(make_change: fn(edit Project)) {
 
 pub fn preview(changed: Project?) { @draft = changed }
 
+// Only a toast that has a button can be taken down early, as this must be once it's untrue.
+pub action promise_undo() {
+  restart if running
+
+  _ = await toasts.show_with_button(
+    "Undo brings back the paddock that you had.",
+    "OK",
+    duration: 5s,
+  )
+}
+
 // In the middle of a drag, this takes back just the drag.
 pub fn go_back() {
   if @draft.take() is not none { return }
+  promise_undo.stop()
   var earlier = copy @saved.value
   if @history.undo(edit earlier) { @saved.set(earlier) }
 }
@@ -63,5 +78,6 @@ pub fn go_forward() {
 // Once another tab has saved, an Undo or a drag here would erase its work.
 fn start_afresh() {
   @history.clear()
+  promise_undo.stop()
   @draft = none
 }

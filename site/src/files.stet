@@ -64,7 +64,7 @@ pub view ReplaceQuestion() {
     <h2>"Replace this paddock?"</h2>
     <p>
       "Its fence, trees, line and kept layouts will go. Undo can bring them back, but only until "
-      "the page is reloaded."
+      "the page is reloaded. A change in another tab ends Undo too."
     </p>
     if nearby is not none {
       <p>
@@ -166,7 +166,7 @@ fn tell_loss(imported: Imported) {
 
 fn switch_to(project: Project) {
   tools.use_tool(:line)
-  if project != editor.project { toasts.show("Undo brings back the paddock that you had.") }
+  if project != editor.project { editor.promise_undo() }
   editor.commit(project)
   camera.fit()
 }

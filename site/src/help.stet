@@ -55,7 +55,8 @@ pub view HelpButton() {
       </p>
       <p>
         "The arrow keys move what's selected by 1 m, or by 10 m with Shift. With nothing selected, "
-        "as after Escape, they pan the map."
+        "as after Escape, they pan the map. Undo goes back through any number of changes, until "
+        "the page is reloaded or something is changed in another tab."
       </p>
       <shortcuts.Sheet commands={commands.all}/>
       <footer><button on.click={@is_open = false}>"Close"</button></footer>
