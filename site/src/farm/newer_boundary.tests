@@ -137,6 +137,40 @@ test "a tree that's left outside the fence is there when the fence goes back" {
   expect shows_whole_fence(tab)
 }
 
+fn dam_moved_east(degrees: F64) -> Text {
+  polygon_of([home(), dam().map(it => at(it.longitude + degrees, it.latitude))])
+}
+
+fn news_of_trees(tab: BrowserTab) -> Text {
+  tab.texts(css(".toast")).filter(it => it.contains("tree")).join(" ")
+}
+
+test "a dam that's surveyed a little off grows its tree, and one that's well off gets another" {
+  set_time_limit(180s)
+  tab = open_tab("/")
+  import_map(tab, dam_moved_east(0.0))
+  first = saved(tab)
+  [tree] = first.paddock.trees else panic("the dam has a tree")
+  expect tree.radius.round_to(2) == 24.46
+
+  keep_work(tab, dam_moved_east(0.000004))
+  [grown] = saved(tab).paddock.trees else panic("there should still be one tree")
+  expect grown.at == tree.at and grown.radius.round_to(2) == 24.72
+  expect news_of_trees(tab).starts_with("1 tree was grown to cover")
+
+  keep_work(tab, dam_moved_east(0.000004))
+  expect saved(tab).paddock.trees == [grown] and news_of_trees(tab) == ""
+
+  keep_work(tab, dam_moved_east(0.0001))
+  [same, planted] = saved(tab).paddock.trees else panic("there should be two trees")
+  expect same == grown and planted.radius.round_to(2) == 24.46
+  expect news_of_trees(tab).starts_with("1 tree was planted to cover")
+
+  for _ in 0..2 { tab.click("Undo") }
+
+  expect saved(tab) == first
+}
+
 test "a recorded boundary is thinned as ever, and the page says what that gave up" {
   set_time_limit(180s)
   circle = ring(400, 720).map(it => earth.position_of(it + Point(0, 100), at(142.005, -36.502)))
