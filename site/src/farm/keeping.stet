@@ -51,6 +51,15 @@ pub fn with_work_kept(project: Project, newer: Imported) -> Project {
       and every hole in newer.holes { is_shut_off(on_map(hole, origin), result.paddock.trees) }
   }
 
+  // Trees don't pile up. One is only planted for a hole that none of the farmer's could grow over.
+  claim if succeeds {
+    project.paddock.place is some(origin)
+      and result.paddock.trees.size
+        <= project.paddock.trees.size + newer.holes.count(
+          hole => not is_within_growth(on_map(hole, origin), project.paddock.trees)
+        )
+  }
+
   paddock = project.paddock
   place = paddock.place else panic("it's only offered for a paddock that has a place")
   fence = fence_on_map(newer, place)
@@ -70,6 +79,14 @@ pub fn with_work_kept(project: Project, newer: Imported) -> Project {
 spec fn is_shut_off(hole: [Point], trees: [Tree]) -> Bool {
   is_under_a_tree(hole, trees) or any tree in trees {
     every corner in hole { corner.distance_to(tree.at) <= tree.radius + 0.02 }
+  }
+}
+
+spec fn is_within_growth(hole: [Point], trees: [Tree]) -> Bool {
+  any tree in trees {
+    every corner in hole {
+      corner.distance_to(tree.at) <= tree.radius + 2.0 and corner.distance_to(tree.at) <= 200.0
+    }
   }
 }
 

@@ -104,6 +104,43 @@ test "a hole whose tree was moved, shrunk or removed gets a new one, and the old
   expect with_work_kept(mine, boundary([wider(), dam()])).paddock.trees == trees + added
 }
 
+test "survey after survey of the same holes leaves one tree on each, where it was" (seed: u32) {
+  var dice = random.new(seed)
+  holes = List.filled_by(1 + dice.below(40), i => {
+    middle = Point(60.0 + 100.0 * F64(i % 8), 50.0 + 80.0 * F64(i / 8))
+    ring(1.0 + 30.0 * dice.float(), 3 + dice.below(9)).map(it => it + middle)
+  })
+
+  var surveys = List<List<List<Position>>>()
+  for _ in 0..7 {
+    var rings: List<List<Position>> = [home()]
+    for hole in holes {
+      error = Point(dice.float() - 0.5, dice.float() - 0.5)
+      rings.push(hole.map(it => earth.position_of(it + error, home()[0])))
+    }
+
+    surveys.push(rings)
+  }
+
+  var mine = opened(surveys[0])
+  for rings in surveys[1..] {
+    kept = with_work_kept(mine, boundary(rings))
+    expect kept.paddock.trees.map(it => it.at) == mine.paddock.trees.map(it => it.at)
+    for i, tree in kept.paddock.trees {
+      // It's as it was if that covers the hole to 2 cm, and otherwise just large enough.
+      reach = rings[i + 1].map(it => ground_distance(it, on_earth(kept, tree.at))).max() else 0.0
+      before = mine.paddock.trees[i].radius
+      if tree.radius == before {
+        expect reach < before + 0.0201
+      } else {
+        expect reach > before + 0.0199 and tree.radius.is_near(reach, 0.0001)
+      }
+    }
+
+    mine = kept
+  }
+}
+
 fn reason_for(mine: Project, newer: Imported) -> Text {
   expect is_offered(mine.paddock, newer)
   _ = with_work_kept(mine, newer) catch refused { return refused.reason }
