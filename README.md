@@ -36,7 +36,9 @@ An imported paddock keeps its place on Earth through edits, Undo, a reload and s
 This is a fourth choice in the question that's asked before an imported boundary replaces your paddock. It's offered if the open paddock has a place on Earth, and its fence and the new one overlap or come within 100 m of each other. The file is read, listed, thinned and refused as for any import.
 
 - It takes the new fence. Your trees, line and kept layouts stay where they are on the ground, even those that are now outside it. Kept layouts keep their names and order, and the machine and the prices stay.
-- The file's points aren't planted. Its holes still are, since the machine has to be kept out of them, unless one of your trees already covers the hole to within 2 cm. So if you moved, shrank or removed a hole's tree, the hole gets a new one.
+- The file's points aren't planted, but the machine still has to be kept out of its holes. A hole that one of your trees covers to within 2 cm changes nothing.
+- If a tree would cover the hole with a radius that's up to 2 m larger, and no more than 200 m, it grows just enough, and its middle stays put. If several would, it's the one that needs least, or the first of equals. Any other hole gets a new tree, as when you removed its tree or moved it far.
+- Each hole is judged against your trees as they were before the import, so a tree that grows for several holes still gains 2 m at most. The page says how many trees were grown and how many planted, if any were.
 - Every layout is worked out again, and the map shows the whole of the new fence. The page says how much ground any thinning gave up, and one Undo takes it all back.
 - The new fence is laid on the map that you already have, which reaches 10 km each way from the middle of the first boundary. North is exactly up at that middle, and within about half a degree at the map's edge.
 - If there would be over 40 trees, or the fence as it lies on that map would be off the edge or over 4 km across, the page says why and changes nothing. The question stays open.
@@ -85,15 +87,16 @@ The thinning isn't the best possible, so it can refuse a boundary that could jus
 
 ### "Keep my work" never loses or moves your work
 
-It never loses a tree, a line or a kept layout, or moves one by more than 5 cm on the ground.
+It never loses a tree, a line or a kept layout, or moves one by more than 5 cm on the ground. It never shrinks a tree, or grows one by more than 2 m at a time.
 
 **Proved** in [keeping.stet](site/src/farm/keeping.stet), whenever the choice isn't refused:
 
 - The map keeps its place on Earth. On it, the line and the kept layouts are exactly as they were, with the same names in the same order, and so are the machine and the prices.
-- Every tree is exactly as it was. No more trees are added than the boundary has holes.
+- Every tree is still there, with the very same middle, and a radius that's no smaller and at most 2 m larger. If the holes were all covered already, the trees are exactly as they were.
+- No more trees are added than there are holes that none of yours could grow over.
 - Between its first and last handles, each line has the very same waypoints as before, however much the fence grows or shrinks.
 
-**Only tested:** that the passes lie along the old ones to 1 mm, that the new fence is within 1 mm of where the file says, when the choice is offered or refused, saving the result, and Undo.
+**Only tested:** which tree grows, that it's by no more than is needed, what the page says of that, that the passes lie along the old ones to 1 mm, that the new fence is within 1 mm of where the file says, when the choice is offered or refused, saving the result, and Undo.
 
 The laps, the turns and the ends of the passes follow the new fence, so they do move.
 

@@ -150,9 +150,18 @@ fn keep_work(imported: Imported) {
     return toasts.show("Your work can't be kept with that fence. {refusal.reason}", kind: :error)
   }
 
+  news = keeping.tree_news(editor.paddock.trees, project.paddock.trees)
   @proposed = none
   switch_to(project)
   tell_loss(imported)
+  tell_trees(news)
+}
+
+// The next survey takes this down, so that it can't be mistaken for news of that one.
+action tell_trees(news: Text?) {
+  restart if running
+
+  _ = await toasts.show_with_button(news else return, "OK", duration: 30s)
 }
 
 fn tell_loss(imported: Imported) {

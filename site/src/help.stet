@@ -44,7 +44,8 @@ pub view HelpButton() {
         <strong>"Keep my work"</strong> " is offered when you import a boundary within 100 m of "
         "a paddock that was imported before. It takes the new fence, and leaves your trees, line "
         "and kept layouts where they are on the ground, even outside the fence. The file's points "
-        "aren't planted, but a hole gets a tree unless one of yours already covers it."
+        "aren't planted. If none of your trees covers a hole, one grows by up to 2 m to do so, or "
+        "else the hole gets a new tree."
       </p>
       <p>
         <strong>"Export for the tractor"</strong>

@@ -126,6 +126,7 @@ fn reaching(markers: [Marker], boundary: [Point], place: Position) -> List<Circl
 }
 
 pub fn planted(holes: [Ring], points: [Circle], place: Position) -> List<Tree> {
+  claim if succeeds { result.size <= holes.size + points.size }
   claim if succeeds {
     every hole in holes { is_under_a_tree(on_map(hole, place), result) }
   }

@@ -2,7 +2,7 @@ import json
 import random
 import ../geometry/geodesy { at, ground_distance }
 import ../geometry/outlines { ring }
-import ../planning/fixtures { ragged_paddock }
+import ../planning/fixtures { ragged_paddock, turned }
 import ../planning/guide
 import ../planning/passes { Pass }
 import ./importing { first_in }
@@ -90,18 +90,73 @@ test "a new hole gets a tree, and one that's still under its tree doesn't get an
   expect with_work_kept(kept, boundary([home()])).paddock.trees == kept.paddock.trees
 }
 
-test "a hole whose tree was moved, shrunk or removed gets a new one, and the old one stays" {
-  var mine = opened([home(), dam()])
-  tree = copy mine.paddock.trees[0]
+// The dam's own tree, moved east and with more radius or less.
+fn dam_tree(east: F64, more: F64) -> Tree {
+  tree = opened([home(), dam()]).paddock.trees[0]
+  Tree { at: tree.at + Point(east, 0), radius: tree.radius + more }
+}
+
+fn trees_after(trees: List<Tree>, holes: List<List<Position>>) -> List<Tree> {
+  var mine = opened([home()])
+  mine.paddock.trees = trees
+  with_work_kept(mine, boundary([wider()] + holes)).paddock.trees
+}
+
+// How much each of these trees grows for the holes, to the centimeter, and how many are planted.
+fn changes(trees: List<Tree>, holes: List<List<Position>>) -> (List<F64>, Int) {
+  after = trees_after(trees, holes)
+  expect after[..trees.size].map(it => it.at) == trees.map(it => it.at)
+  growths = List.filled_by(trees.size, i => (after[i].radius - trees[i].radius).round_to(2))
+  (growths, after.size - trees.size)
+}
+
+test "a hole whose tree was moved far, shrunk much or removed gets a new one, and the old one stays" {
   (trees, added): (List<Tree>, List<Tree>) = each(
-    ([Tree { ..tree, at: tree.at + Point(0.05, 0) }], [tree]),
-    ([Tree { ..tree, radius: tree.radius - 0.03 }], [tree]),
-    ([], [tree]),
-    ([Tree { at: tree.at + Point(3, 0), radius: 30.0 }], []),
+    ([dam_tree(3, 0)], [dam_tree(0, 0)]),
+    ([dam_tree(0, -2.001)], [dam_tree(0, 0)]),
+    ([], [dam_tree(0, 0)]),
+    ([dam_tree(3, 5.5)], []),
   )
 
-  mine.paddock.trees = trees
-  expect with_work_kept(mine, boundary([wider(), dam()])).paddock.trees == trees + added
+  expect trees_after(trees, [dam()]) == trees + added
+}
+
+test "the tree that needs least grows just enough, or the first of equals, unless one covers it" {
+  (trees, growths): (List<Tree>, List<F64>) = each(
+    ([dam_tree(0.05, 0)], [0.04]),
+    ([dam_tree(0, -0.03)], [0.03]),
+    ([dam_tree(0, -1.999)], [2.0]),
+    ([dam_tree(0, -1.5), dam_tree(0, -0.5), dam_tree(0, -1)], [0.0, 0.5, 0.0]),
+    ([dam_tree(0, -1), dam_tree(0, -1)], [1.0, 0.0]),
+    ([dam_tree(0, -0.5), dam_tree(0, -0.019)], [0.0, 0.0]),
+    // The second needs 32.50 m for corners that are 27.92 m and 16.65 m off, but grows less.
+    ([dam_tree(0, -1), dam_tree(10, 7.5)], [0.0, 0.55]),
+  )
+
+  expect changes(trees, [dam()]) == (growths, 0)
+}
+
+// A small hole whose farthest corner is this far from the middle of Home's map.
+fn hole_out_to(reach: F64, bearing: F64) -> List<Position> {
+  ring(3, 4).map(it => on_earth(opened([home()]), turned(it + Point(reach - 3.0, 0), bearing)))
+}
+
+test "a tree doesn't grow past the limit for a tree" {
+  (reach, expected): (F64, (List<F64>, Int)) = each((199.99, ([0.99], 0)), (200.01, ([0.0], 1)))
+  expect changes([Tree { at: Point(0, 0), radius: 199.0 }], [hole_out_to(reach, 0)]) == expected
+}
+
+test "several holes in any order don't add up to more than 2 m of growth" {
+  holes = [hole_out_to(21, 0), hole_out_to(21.5, 1), hole_out_to(23, 2)]
+  trees: List<Tree> = [Tree { at: Point(0, 0), radius: 20.0 }]
+  expect changes(trees, each(holes, holes.reversed())) == ([1.5], 1)
+}
+
+test "the news counts the trees that were grown and planted, if any were" {
+  (small, large) = (dam_tree(0, 0), dam_tree(0, 1))
+  expect tree_news([small, large], [small, large]) is none
+  expect tree_news([small, small, small], [large, small, large, small])
+    == "2 trees were grown and 1 tree was planted to cover the boundary's holes."
 }
 
 test "survey after survey of the same holes leaves one tree on each, where it was" (seed: u32) {
