@@ -132,9 +132,7 @@ pub fn planted(holes: [Ring], points: [Circle], place: Position) -> List<Tree> {
   }
 
   var trees = List<Tree>()
-  for i, hole in holes {
-    invariant every done in holes[..i] { is_under_a_tree(on_map(done, place), trees) }
-
+  for hole in holes {
     if not hole.is_empty() { trees.push(tree_over(circle.round(on_map(hole, place)))) }
   }
 

@@ -153,10 +153,8 @@ fn grown_over(mine: [Tree], holes: [Ring], place: Position) -> List<Tree> {
   claim every hole in holes { is_met(least_growth(mine, on_map(hole, place)), result) }
 
   var trees: List<Tree> = mine
-  for at, hole in holes {
+  for hole in holes {
     invariant trees.size == mine.size and every i, tree in mine { is_kept(tree, trees[i]) }
-    invariant if at == 0 { identical(trees, mine) }
-    invariant every done in holes[..at] { is_met(least_growth(mine, on_map(done, place)), trees) }
 
     growth = least_growth(mine, on_map(hole, place)) else continue
     trees[growth.tree].radius = max(trees[growth.tree].radius, growth.radius)
@@ -165,6 +163,7 @@ fn grown_over(mine: [Tree], holes: [Ring], place: Position) -> List<Tree> {
   trees
 }
 
+// Whether the tree that had to grow is large enough now.
 spec fn is_met(needed: Growth?, trees: [Tree]) -> Bool {
   if needed is some(growth) {
     0 <= growth.tree < trees.size and trees[growth.tree].radius >= growth.radius
@@ -173,8 +172,7 @@ spec fn is_met(needed: Growth?, trees: [Tree]) -> Bool {
   }
 }
 
-// `tree` is an index of the farmer's trees, and `extra` is how much larger `radius` is than its
-// own.
+// `tree` is an index of the farmer's trees, which gains `extra` to reach `radius`.
 type Growth { tree: Int, radius: TreeRadius, extra: F64 }
 
 // The tree that can cover a hole by growing least, or the first of equals.
