@@ -58,7 +58,7 @@ Turns are left out, and a line's points are at most 25 m apart. If the paddock h
 
 ## The rules that it keeps
 
-Each rule says which parts are **proved** for every input, which are **checked** as the page runs, and which are **only tested**. [REVIEWS.md](REVIEWS.md) has the known bugs.
+Each rule says which parts are **proved** for every input, which are **checked** as the page runs, and which are **only tested**. [REVIEWS.md](REVIEWS.md) has the points that reviews have left for the owner.
 
 A *track* is the path of a pass, a lap or a turn. It runs straight from one *waypoint* to the next, and the page records the radius of the bend at each. A turn is *marked* as blocked if the page found no room for it. The proofs start from those radii and marks, and [stop short](#where-the-proofs-stop) of whether they're right.
 
@@ -220,7 +220,7 @@ The proofs also say nothing about a calculation that panics or never ends, and n
 - The machine is a rigid bar on flat ground, and never reverses. A towed seeder's drift isn't modeled.
 - While sowing, it also can't follow a bend of under half its width, where the inner wing would run backward.
 - Bends are measured at waypoints that are at most 2° apart on a pass, and at the tightest point between two. Where a repeated bend would fold over itself, the pass has a corner, which is always too tight. A track that backed up would count as a corner too.
-- The turning strip goes round trees as well as inside the fence, and its laps are sown last. Laps round off their corners and stay out of gaps that are too narrow to turn in, and that ground counts as missed. A pocket that fits the turning circle by only a few centimeters may get no lap.
+- The turning strip goes round trees as well as inside the fence, and its laps are sown last. Laps round off their corners and stay out of gaps that are too narrow to turn in, and that ground counts as missed. A nook that fits the turning circle by only a few centimeters may get no lap.
 - A lap goes round a small tree no closer than the turning circle. If that leaves two laps nowhere more than a quarter of the machine's width apart, only the one that's nearer to the passes is driven, and the ground that this leaves unsown counts as missed. Laps that are the same to within 1 cm are driven once, under the lowest number. Laps that are farther apart anywhere are both driven, and where they coincide, that ground is sown again. This is only tested.
 - Every lift between passes is a turn, including a swerve round a tree. A turn may cross sown ground, and must keep both wings off the fence and the trees, to within about 0.3 m.
 - A turn is one curve if it can be, and otherwise follows a lap. If neither is clear, or the way is more than 10 turning radii longer than the straight line, the page searches for a shorter detour round the trees and the fence's corners. A detour is drawn, played and priced as one turn.
@@ -228,8 +228,9 @@ The proofs also say nothing about a calculation that panics or never ends, and n
 - If just one pass has an end with no way out, the driving order starts there, and that start is what's marked.
 - Passes of under 3 m are left out. Where a line curls so far that passes close in from two sides, the seam between them is missed or sown twice. A pass that ends at such a seam, or just short of a corner, counts as having a corner.
 - A layout's cost is its driving, its turns, its wasted seed and the profit on its missed ground. The starting prices are guesses. The driving order and the suggestions come from short searches, and may not be the best possible.
-- A paddock can be 4 km across, with 80 corners and 40 trees. At that size, each change took 0.5 s with a 15 m machine and 3 to 5 s with a 3 m one, where the first example takes about 50 ms. A change takes up to four times as long in a well-treed paddock with a part that can't be reached, since the search has to try everything. The largest paddock with a deeply jagged fence took about 2 s with a 15 m machine, and about a minute with a 3 m one.
+- A paddock can be 4 km across, with 80 corners and 40 trees. At that size, each change took 0.5 s with a 15 m machine and 3 to 5 s with a 3 m one, where the first example takes about 50 ms. A change takes up to four times as long in a well-treed paddock with a large part that can't be reached, since the search has to try everything. The largest paddock with a deeply jagged fence took about 2 s with a 15 m machine, and about a minute with a 3 m one.
 - The page is frozen while it works, and those times are for one layout. Changing the paddock, the machine or the list works out every kept layout again, which took 12 s and 300 MB for a full list on the largest paddock with a 15 m machine.
+- Undo keeps a copy of the project for every change, so the page's memory grows until it's reloaded.
 - Drawing a new fence clears the trees and the kept layouts.
 - A line has up to 12 handles. Neighbors are at least 5 m apart, and the line can't double back at one by more than 120°.
 - Up to 12 layouts can be kept. Viewing a kept layout keeps the line that it replaces, so if the list is full, the page asks you to make room first. It's proved in [project.stet](site/src/project.stet) that this loses no line.
@@ -240,7 +241,7 @@ The proofs also say nothing about a calculation that panics or never ends, and n
 
 - through a gap or a lane that's barely wider than the machine, above all one that bends, or that leaves no room to line up;
 - by weaving among trees that stand closer together than the machine's turning circle;
-- out of a corner or a pocket where only a very exact swing fits, or where the wings would fit but a circle as wide as the machine wouldn't;
+- out of a corner or a nook where only a very exact swing fits, or where the wings would fit but a circle as wide as the machine wouldn't;
 - by driving the passes in another order.
 
 A tree in open ground does still get a turn marked if the strip is so narrow that a pass ends too close to steer round it. That turn really has no room, and needs a wider strip.

@@ -1,5 +1,7 @@
 # Reviews
 
+Bugs 1 to 3 have since been fixed, and so have two of the points for the owner: the pocket that can't be reached, and the hole that was planted without a word. README.md has the rules as they are now. The other points are still open.
+
 ## 2027-01-09, of b47b973
 
 Two bugs were found, and both were seen on the page. The machine is the starting one, unless another is given.
