@@ -134,7 +134,7 @@ A fence whose corners are out of line by more than a quarter of a millimeter isn
 A *pocket* is a part of the paddock, such as the corner behind a dam, for which both of these hold:
 
 - Every gap into it is narrower than the machine's width, by any amount over a thousandth of a millimeter. A gap is the shortest line between two trees, a tree and the fence, or two parts of the fence.
-- It has less than 10% of the ground that's inside the fence and not under a tree. It's measured up to those gaps, in 500 rows across the paddock, so a part within a row or two of 10% could go either way. Each part is judged by itself, even if it opens off another.
+- It has less than 10% of the ground that's inside the fence and not under a tree. It's measured up to those gaps, in 500 rows across the paddock, so a part within a row or two of 10% could go either way. Each part is judged by itself, even if it opens off another, so several pockets can add up to more than 10%.
 
 A pocket gets no pass or lap, its ground counts as missed, and the layout isn't turned down for it. If that left out a pass or a lap, the page says "Some ground can't be reached". Any other part is planned as usual, so if the machine finds no way to a pass or a lap there, the layout is turned down.
 
