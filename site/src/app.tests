@@ -1,5 +1,5 @@
 import test_tabs { css, open_tab }
-import ./pages { verdict }
+import ./testing/page_readings { verdict }
 
 with test_tabs
 

@@ -1,5 +1,5 @@
 import ./geometry/earth { Position }
-import ./pages { plain_project }
+import ./testing/projects { plain_project }
 
 test "moving the line moves every handle alike" {
   expect moved(plain_project(), :line, Point(60, 40)).guide == [Point(60, 40), Point(260, 40)]

@@ -1,5 +1,7 @@
 import test_tabs { css }
-import ./pages { open_with, plain_project, saved, saved_file_input }
+import ./testing/page_readings { saved }
+import ./testing/page_steps { open_with, saved_file_input }
+import ./testing/projects { plain_project }
 
 with test_tabs
 

@@ -1,13 +1,14 @@
 // The question that's asked before a paddock is replaced.
 import json
 import test_tabs { BrowserTab, css, open_tab }
-import ./farm/maps
 import ./geometry/point { Point }
-import ./pages { choose, click_at, enter, import_map, open_with, saved, saved_file_input }
 import ./planning/advice { Prices }
 import ./planning/machine { Machine }
 import ./project { Project }
 import ./samples { Sample }
+import ./testing/farm_maps
+import ./testing/page_readings { saved }
+import ./testing/page_steps { choose, click_at, enter, import_map, open_with, saved_file_input }
 
 with test_tabs
 
@@ -94,7 +95,7 @@ test "nothing in the menu, the toolbar or a file replaces any kind of work witho
   expect items.size >= 4
   for item in items {
     if item == "Import a boundary" {
-      import_map(tab, maps.polygon_of([maps.home()]))
+      import_map(tab, farm_maps.polygon_of([farm_maps.home()]))
     } else {
       choose(tab, item)
     }

@@ -2,10 +2,11 @@
 import json
 import test_tabs { BrowserTab, css, open_tab }
 import ./farm/keeping { opened }
-import ./farm/maps { home, polygon_of, wider }
 import ./farm/tractor { open_home }
-import ./pages { choose, enter, import_map, open_with, saved, saved_file_input }
 import ./samples { Sample }
+import ./testing/farm_maps { home, polygon_of, wider }
+import ./testing/page_readings { saved }
+import ./testing/page_steps { choose, enter, import_map, open_with, saved_file_input }
 
 with test_tabs
 

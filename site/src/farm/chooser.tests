@@ -1,13 +1,15 @@
 import json
 import test_tabs { BrowserTab, css, open_tab }
-import ../geometry/geodesy { at }
-import ../geometry/outlines { ring }
 import ../geometry/polygon
-import ../pages { complaints, enter, figures, import_map, open_with, plain_project, saved, verdict }
 import ../planning/advice { Prices }
 import ../project { Project }
 import ../samples { Sample }
-import ./maps { box, collection, feature, home, laid_out, polygon_of }
+import ../testing/farm_maps { box, collection, feature, home, laid_out, polygon_of }
+import ../testing/geodesy { at }
+import ../testing/outlines { ring }
+import ../testing/page_readings { complaints, figures, saved, verdict }
+import ../testing/page_steps { enter, import_map, open_with }
+import ../testing/projects { plain_project }
 
 with test_tabs
 
@@ -17,7 +19,7 @@ test "a file with one paddock replaces an example at once, and keeps the prices"
   set_time_limit(120s)
   prices = Prices { per_turn: 9.0 }
   tab = open_with(Project { ..Sample.creek.project(), prices })
-  import_map(tab, maps.home_with_trees())
+  import_map(tab, farm_maps.home_with_trees())
   expect verdict(tab) == "The machine can drive this" and tab.count(css(".tree")) == 3
   expect figures(tab)[1] == "Turns 49 42 passes, 8 laps"
     and figures(tab)[3].ends_with("of 39.54 ha")
@@ -31,7 +33,7 @@ test "one of several paddocks is chosen, asked about, and taken back by one Undo
   tab.click("Add a tree")
   enter(tab, "Width (m)", "12")
   mine = saved(tab)
-  import_map(tab, maps.three_paddocks())
+  import_map(tab, farm_maps.three_paddocks())
   expect listed(tab) == ["Home 39.77 ha", "Paddock 2 1458.20 ha", "Back 1666.41 ha"]
   tab.click("Back")
   expect complaints(tab).contains("too large") and not tab.is_visible("Replace")
@@ -41,7 +43,7 @@ test "one of several paddocks is chosen, asked about, and taken back by one Undo
   tab.reload()
   expect saved(tab) == mine and tab.count(css(".tree")) == 3
 
-  import_map(tab, maps.three_paddocks())
+  import_map(tab, farm_maps.three_paddocks())
   tab.click("Home")
   tab.click("Replace")
   opened = saved(tab)
@@ -55,7 +57,7 @@ test "one of several paddocks is chosen, asked about, and taken back by one Undo
 
 test "the list can be canceled, and has a paddock that isn't in degrees too" {
   tab = open_with(plain_project())
-  gridded = maps.shape("Polygon", "[[[589000,5960000],[589500,5960000],[589500,5960500]]]")
+  gridded = farm_maps.shape("Polygon", "[[[589000,5960000],[589500,5960000],[589500,5960500]]]")
   import_map(tab, collection([feature(gridded), feature(polygon_of([home()]))]))
   expect listed(tab) == ["Paddock 1 Unknown", "Paddock 2 39.77 ha"]
   if each(true, false) { tab.click("Cancel") } else { tab.press("escape") }
@@ -81,12 +83,12 @@ test "a refusal gives its reason, asks nothing and changes nothing" {
   swapped = "[[[-36.5,142],[-36.5,142.01],[-36.504,142.01],[-36.504,142],[-36.5,142]]]"
   square =
     "[[[589000,5960000],[589500,5960000],[589500,5960500],[589000,5960500],[589000,5960000]]]"
-  wood = List.filled_by(41, i => maps.marker(at(142.0005 + 0.0002 * F64(i), -36.502)))
+  wood = List.filled_by(41, i => farm_maps.marker(at(142.0005 + 0.0002 * F64(i), -36.502)))
   (text, reason) = each(
     (json.encode(plain_project()), "isn't GeoJSON"),
-    (collection([maps.track()]), "has no polygon"),
-    (maps.shape("Polygon", swapped), "aren't degrees"),
-    (maps.shape("Polygon", square), "aren't degrees"),
+    (collection([farm_maps.track()]), "has no polygon"),
+    (farm_maps.shape("Polygon", swapped), "aren't degrees"),
+    (farm_maps.shape("Polygon", square), "aren't degrees"),
     (polygon_of([[a, c, b, d]]), "crosses itself"),
     (collection([feature(polygon_of([home()]))] + wood), "can have up to 40"),
     (polygon_of([home(), box(142.002, -36.501, 142.008, -36.5013)]), "radius 269 m"),

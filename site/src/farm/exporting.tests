@@ -1,11 +1,11 @@
 import random
-import ../geometry/geodesy { at, ground_distance }
-import ../geometry/outlines
-import ../planning/fixtures { machine_with_room, ragged_paddock, some_guide }
 import ../planning/layout { Job }
 import ../planning/machine { Machine }
+import ../testing/farm_maps { home, polygon_of, prairie }
+import ../testing/geodesy { at, ground_distance }
+import ../testing/outlines
+import ../testing/paddocks { machine_with_room, ragged_paddock, some_guide }
 import ./importing { first_in, layout_of }
-import ./maps { home, polygon_of, prairie }
 
 // A feature of an export, as another program would read it.
 pub data Written { kind: Text, name: Text?, number: Int?, size: F64?, positions: List<Position> }
@@ -90,7 +90,7 @@ test "the lap round a large hole keeps its wing within 5 cm of the hole's edge" 
   (radius, least) = each((150.0, 157.44), (190.0, 197.44))
   middle = at(142.006, -36.504)
   hole = outlines.ring(radius, 360).map(it => earth.position_of(it, middle))
-  laps = read_back(export_of(polygon_of([maps.tall(), hole]))).filter(it => it.kind == "lap")
+  laps = read_back(export_of(polygon_of([farm_maps.tall(), hole]))).filter(it => it.kind == "lap")
   gaps = laps
     .flat_map(lap => polygon.edges(lap.positions.map(it => it.on_map(middle))))
     .map(side => Point(0, 0).distance_to_segment(side.from, side.to))
@@ -98,7 +98,7 @@ test "the lap round a large hole keeps its wing within 5 cm of the hole's edge" 
 }
 
 test "importing an export gives the same fence and trees" {
-  text = each(maps.home_with_trees(), maps.laid_out(outlines.creekside()))
+  text = each(farm_maps.home_with_trees(), farm_maps.laid_out(outlines.creekside()))
   (before, again) = (first_in(text).paddock, first_in(export_of(text)))
   expect again.loss is none
     and again.paddock.trees.map(it => it.radius) == before.trees.map(it => it.radius)

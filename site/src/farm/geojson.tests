@@ -1,13 +1,15 @@
-import ../geometry/geodesy { at }
-import ../pages { plain_project }
-import ./maps { collection, coordinates, dam, feature, home, marker, polygon_of, prairie, shape }
+import ../testing/farm_maps {
+  collection, coordinates, dam, feature, home, marker, polygon_of, prairie, shape,
+}
+import ../testing/geodesy { at }
+import ../testing/projects { plain_project }
 
 test "a collection, a feature and a bare shape all open" {
   bare = polygon_of([home(), dam()])
   text = each(
     bare,
     feature(bare),
-    collection([feature("null"), maps.track(), feature(bare)]),
+    collection([feature("null"), farm_maps.track(), feature(bare)]),
     "\{\"type\":\"GeometryCollection\",\"geometries\":[{bare}]}",
   )
 
@@ -27,7 +29,7 @@ test "heights and repeated points are ignored, and a ring needn't be closed" {
 test "each part of a multipolygon is a paddock, and one with no name has its number in the list" {
   parts = shape("MultiPolygon", "[{coordinates([home()])},{coordinates([prairie()])}]")
   found = read(collection([
-    maps.track(),
+    farm_maps.track(),
     feature(parts, `{"name":"Home"}`),
     feature(shape("Polygon", "[]")),
     feature(parts, `{"name":" "}`),
@@ -58,7 +60,7 @@ test "a file that isn't GeoJSON, or has no polygon, is refused" {
   other = each("", "<kml/>", "[1,2]", `{"type":"Topology"}`, json.encode(plain_project()))
   expect read(other) fails Refusal { reason: "That file isn't GeoJSON." }
   nested = `{"type":"GeometryCollection","geometries":[`.repeat(5000) + "]}".repeat(5000)
-  expect read(each(maps.track(), collection([]), nested)) fails Refusal {
+  expect read(each(farm_maps.track(), collection([]), nested)) fails Refusal {
     reason: "That file has no polygon, so there's no boundary in it.",
   }
 }

@@ -1,7 +1,7 @@
-import ../geometry/geodesy { at, ground_distance }
 import ../planning/layout { Job, Layout }
 import ../planning/machine { Machine }
-import ./maps { box, collection, dam, feature, home, marker, polygon_of, prairie }
+import ../testing/farm_maps { box, collection, dam, feature, home, marker, polygon_of, prairie }
+import ../testing/geodesy { at, ground_distance }
 
 pub fn first_in(text: Str) -> Imported {
   found = geojson.read(text)
@@ -49,7 +49,7 @@ test "a paddock can lie across the 180th meridian, or at 80°" {
 }
 
 test "a hole and the points that reach inside become trees" {
-  found = first_in(maps.home_with_trees())
+  found = first_in(farm_maps.home_with_trees())
   (trees, layout) = (found.paddock.trees, layout_of(found))
   expect trees.map(it => it.radius.round_to(2)) == [24.46, 10.0, 6.0]
   place = found.paddock.place else panic("it was imported")
@@ -97,17 +97,17 @@ fn reason_for(text: Str) -> Text {
 
 test "each refusal says which it is" {
   [a, b, c, d] = home() else panic("Home has four corners")
-  utm = maps.shape("Point", "[589000,5960000]")
+  utm = farm_maps.shape("Point", "[589000,5960000]")
   wide_hole = box(142.002, -36.501, 142.008, -36.5013)
   (text, reason) = each(
     (
-      maps.shape("Polygon", "[[[-36.5,142],[-36.5,142.01],[-36.504,142]]]"),
+      farm_maps.shape("Polygon", "[[[-36.5,142],[-36.5,142.01],[-36.504,142]]]"),
       "That paddock's positions aren't degrees",
     ),
     (home_with([utm]), "A point's positions aren't degrees"),
     (polygon_of([box(20, -79.999, 20.01, -80.001)]), "That paddock is over 80° from the equator."),
     (polygon_of([[a, b, b]]), "A fence needs at least three corners."),
-    (maps.shape("Polygon", "[[]]"), "A fence needs at least three corners."),
+    (farm_maps.shape("Polygon", "[[]]"), "A fence needs at least three corners."),
     (polygon_of([box(-118.06, 56.04, -118, 56)]), "That paddock is too large."),
     (polygon_of([[a, b, at(-38, 36.5)]]), "That paddock is too large."),
     (polygon_of([[a, c, b, d]]), "That boundary crosses itself"),

@@ -1,12 +1,12 @@
 import json
 import random
-import ../geometry/geodesy { at, ground_distance }
-import ../geometry/outlines { ring }
-import ../planning/fixtures { ragged_paddock, turned }
 import ../planning/guide
 import ../planning/passes { Pass }
+import ../testing/farm_maps { box, dam, home, laid_out, polygon_of, wider }
+import ../testing/geodesy { at, ground_distance }
+import ../testing/outlines { ring, turned }
+import ../testing/paddocks { ragged_paddock }
 import ./importing { first_in }
-import ./maps { box, dam, home, laid_out, polygon_of, wider }
 
 fn boundary(rings: [List<Position>]) -> Imported { first_in(polygon_of(rings)) }
 
@@ -23,9 +23,9 @@ test "it's offered for a fence that overlaps or is near, and no other" {
   (corners, is_near) = each(
     (home(), true),
     (wider(), true),
-    (maps.near(), true),
-    (maps.far(), false),
-    (maps.prairie(), false),
+    (farm_maps.near(), true),
+    (farm_maps.far(), false),
+    (farm_maps.prairie(), false),
     // These are well inside Home, right round it, across it, and on the far side of the Earth.
     (box(142.004, -36.5015, 142.006, -36.5025), true),
     (box(141.99, -36.49, 142.02, -36.51), true),
@@ -279,7 +279,7 @@ test "a paddock that was saved before work could be kept still opens" {
 // to the south.
 test "the paddock next door is sown from the same line, even if that doesn't cross it" {
   (corners, first, last) =
-    each((maps.near(), -12, 12), (box(142, -36.504, 142.01, -36.508), 17, 42))
+    each((farm_maps.near(), -12, 12), (box(142, -36.504, 142.01, -36.508), 17, 42))
   kept = with_work_kept(opened([home()]), boundary([corners]))
   expect passes_of(kept).map(it => it.course)
     == List.filled_by(last - first + 1, i => passes.Course.line(first + i))

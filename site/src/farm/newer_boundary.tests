@@ -2,19 +2,18 @@
 import json
 import test_tabs { BrowserTab, css, open_tab }
 import ../geometry/earth { Position }
-import ../geometry/geodesy { at, ground_distance }
-import ../geometry/outlines { ring }
 import ../geometry/point { Point }
 import ../geometry/polygon
-import ../pages {
-  choose, complaints, enter, figures, import_map, open_with, saved, saved_file_input,
-}
 import ../planning/paddock { Tree }
 import ../project { Project }
 import ../samples { Sample }
+import ../testing/farm_maps { collection, dam, feature, home, marker, polygon_of, wider }
+import ../testing/geodesy { at, ground_distance }
+import ../testing/outlines { ring }
+import ../testing/page_readings { complaints, figures, saved }
+import ../testing/page_steps { choose, enter, import_map, open_with, saved_file_input }
 import ./exporting { Written, offset, read_back }
 import ./keeping { on_earth, opened }
-import ./maps { collection, dam, feature, home, marker, polygon_of, wider }
 import ./tractor { download, open_home }
 
 with test_tabs
@@ -130,7 +129,7 @@ test "a tree that's left outside the fence is there when the fence goes back" {
   set_time_limit(180s)
   tab = open_tab("/")
   import_map(tab, with_points(home(), 1))
-  keep_work(tab, polygon_of([maps.half()]))
+  keep_work(tab, polygon_of([farm_maps.half()]))
   expect has_figures(tab, "26 25 passes, 2 laps", "19.88") and has_first_tree_alone(tab)
   keep_work(tab, polygon_of([home()]))
   expect figures(tab)[1] == "Turns 33 30 passes, 4 laps" and has_first_tree_alone(tab)
@@ -187,15 +186,18 @@ test "a recorded boundary is thinned as ever, and the page says what that gave u
 test "it's offered for a boundary that's near, and for nothing else" {
   set_time_limit(180s)
   tab = open_home()
-  import_map(tab, polygon_of([maps.near()]))
+  import_map(tab, polygon_of([farm_maps.near()]))
   expect choices(tab) == all_choices and tab.is_focused("Save to a file first")
   tab.click("Cancel")
-  import_map(tab, collection([feature(polygon_of([maps.far()])), feature(polygon_of([wider()]))]))
+  import_map(tab, collection([
+    feature(polygon_of([farm_maps.far()])),
+    feature(polygon_of([wider()])),
+  ]))
   tab.click("Paddock 2")
   expect choices(tab) == all_choices
   tab.click("Cancel")
 
-  import_map(tab, polygon_of([maps.far()]))
+  import_map(tab, polygon_of([farm_maps.far()]))
   expect choices(tab) == usual_choices and not tab.screen().contains("Keep my work")
   tab.click("Cancel")
   for item in ["Example: Dogleg", "Draw a new paddock"] {

@@ -3,11 +3,12 @@ import math { tau }
 import random
 import ../editing { Refusal }
 import ../geometry/earth
-import ../geometry/outlines { creekside, driven_round, ring, tangle, trespass, wandering }
 import ../geometry/point { Point }
 import ../geometry/polygon
+import ../testing/farm_maps { home, laid_out }
+import ../testing/outlines { creekside, driven_round, ring, tangle, wandering }
+import ../testing/surveys { trespass }
 import ./importing { Imported, first_in }
-import ./maps { home, laid_out }
 
 // Imports the boundary, and surveys the fence and the stated loss against it.
 fn surveyed(boundary: [Point], spacing: F64 = 1.0) -> Imported {

@@ -1,10 +1,11 @@
 // "Export for the tractor", on the page.
 import test_tabs { BrowserTab, css, open_tab }
-import ../geometry/geodesy { ground_distance }
 import ../geometry/point { Point }
-import ../pages { choose, click_at, complaints, enter, import_map, saved_file_input, verdict }
+import ../testing/farm_maps { home, polygon_of }
+import ../testing/geodesy { ground_distance }
+import ../testing/page_readings { complaints, verdict }
+import ../testing/page_steps { choose, click_at, enter, import_map, saved_file_input }
 import ./exporting { read_back }
-import ./maps { home, polygon_of }
 
 with test_tabs
 

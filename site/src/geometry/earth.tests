@@ -1,5 +1,5 @@
 import random
-import ./geodesy { at, ground_distance }
+import ../testing/geodesy { at, ground_distance }
 
 test "north is up, and east is to the right" {
   origin = at(142, -36.5)

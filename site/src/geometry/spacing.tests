@@ -1,5 +1,5 @@
-import ../planning/fixtures { turned }
-import ./outlines { ring, tangle, trespass, wandering }
+import ../testing/outlines { ring, tangle, turned, wandering }
+import ../testing/surveys { trespass }
 import ./thinning
 
 // A field of 600 by 400 m, whose north side goes by way of these points.

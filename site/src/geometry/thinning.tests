@@ -1,5 +1,6 @@
 import math { pi, tau }
-import ./outlines { driven_round, ring, tangle, trespass, wandering }
+import ../testing/outlines { driven_round, ring, tangle, wandering }
+import ../testing/surveys { trespass }
 
 fn lost_share(corners: [Point], left: [Point]) -> F64 {
   1.0 - polygon.area(left) / polygon.area(corners)

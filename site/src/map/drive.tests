@@ -1,6 +1,8 @@
 import test_tabs { css, wait }
 import ../geometry/point { Point }
-import ../pages { drawn, enter, open_with, plain_project }
+import ../testing/page_readings { drawn }
+import ../testing/page_steps { enter, open_with }
+import ../testing/projects { plain_project }
 
 with test_tabs
 

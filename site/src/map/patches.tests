@@ -1,6 +1,6 @@
 import ../geometry/polygon
-import ../planning/fine_survey { some_case }
 import ../planning/layout { Job, Layout }
+import ../testing/paddocks { some_case }
 
 test "the patches come to the areas that were measured, even if each is a speck" (seed: u32) {
   set_time_limit(120s)

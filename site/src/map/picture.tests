@@ -1,7 +1,9 @@
 import test_tabs { css, open_tab }
 import ../geometry/polygon
-import ../pages { arched_project, drawn, open_with, plain_project }
 import ../project { Project }
+import ../testing/page_readings { drawn }
+import ../testing/page_steps { open_with }
+import ../testing/projects { arched_project, plain_project }
 
 with test_tabs
 

@@ -1,6 +1,9 @@
 import test_tabs { BrowserTab, css }
 import ../commands
-import ../pages { are_near, click_at, figures, open_with, plain_project, saved }
+import ../testing/page_readings { figures, saved }
+import ../testing/page_steps { click_at, open_with }
+import ../testing/projects { plain_project }
+import ../testing/surveys { are_near }
 
 with test_tabs
 

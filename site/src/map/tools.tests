@@ -1,5 +1,8 @@
 import test_tabs { BrowserTab, css, open_tab }
-import ../pages { are_near, click_at, drag, drawn, figures, open_with, plain_project, pull, saved }
+import ../testing/page_readings { drawn, figures, saved }
+import ../testing/page_steps { click_at, drag, open_with, pull }
+import ../testing/projects { plain_project }
+import ../testing/surveys { are_near }
 
 with test_tabs
 

@@ -3,11 +3,14 @@ import math { pi }
 import test_tabs { BrowserTab }
 import ../geometry/point { Point }
 import ../geometry/polygon
-import ../pages { drawn, figures, open_with }
-import ../planning/fixtures { is_within_allowance, rectangle, turned }
 import ../planning/machine { Machine }
 import ../planning/paddock { Paddock }
 import ../project { Project }
+import ../testing/outlines { turned }
+import ../testing/paddocks { rectangle }
+import ../testing/page_readings { drawn, figures }
+import ../testing/page_steps { open_with }
+import ../testing/surveys { is_within_allowance }
 
 with test_tabs
 

@@ -1,9 +1,11 @@
 import test_tabs { BrowserTab, css }
 import ../geometry/point { Point }
-import ../pages { arched_project, enter, open_with, plain_project, pull, saved }
 import ../planning/advice { Prices }
-import ../planning/fixtures { rectangle }
 import ../project { Kept, Project }
+import ../testing/paddocks { rectangle }
+import ../testing/page_readings { saved }
+import ../testing/page_steps { enter, open_with, pull }
+import ../testing/projects { arched_project, plain_project }
 
 with test_tabs
 

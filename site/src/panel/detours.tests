@@ -2,11 +2,14 @@
 import test_tabs { BrowserTab, css }
 import ../geometry/point { Point, Pose }
 import ../geometry/track { Track }
-import ../pages { drawn, figures, open_with, plain_project, verdict }
-import ../planning/fixtures { least_clearance, rectangle }
 import ../planning/machine { Machine }
 import ../planning/paddock { Paddock, Tree, TreeRadius }
 import ../project { Kept, Project }
+import ../testing/paddocks { rectangle }
+import ../testing/page_readings { drawn, figures, verdict }
+import ../testing/page_steps { open_with }
+import ../testing/projects { plain_project }
+import ../testing/surveys { least_clearance }
 
 with test_tabs
 

@@ -1,11 +1,13 @@
 import test_tabs { css }
 import ../geometry/point { Point }
-import ../pages { arched_project, drawn, enter, figures, open_with, plain_project, verdict }
 import ../planning/advice { Prices }
-import ../planning/fixtures { rectangle }
 import ../planning/machine { Machine }
 import ../planning/paddock { Tree }
 import ../project { Project }
+import ../testing/paddocks { rectangle }
+import ../testing/page_readings { drawn, figures, verdict }
+import ../testing/page_steps { enter, open_with }
+import ../testing/projects { arched_project, plain_project }
 
 with test_tabs
 

@@ -1,10 +1,12 @@
 import test_tabs { BrowserTab, css }
-import ../pages { arched_project, drawn, open_with, plain_project }
-import ../planning/fixtures { rectangle }
 import ../planning/layout { Job }
 import ../planning/machine { Machine }
 import ../project { Project }
 import ../samples { Sample }
+import ../testing/paddocks { rectangle }
+import ../testing/page_readings { drawn }
+import ../testing/page_steps { open_with }
+import ../testing/projects { arched_project, plain_project }
 
 fn rows(tab: BrowserTab) -> List<Text> { tab.texts(css(".run-sheet tbody tr:has(button)")) }
 

@@ -1,7 +1,9 @@
 import test_tabs { becomes_true, css }
 import ../geometry/point { Point }
-import ../pages { arched_project, drawn, enter, open_with, plain_project, saved }
 import ../project { Project }
+import ../testing/page_readings { drawn, saved }
+import ../testing/page_steps { enter, open_with }
+import ../testing/projects { arched_project, plain_project }
 
 with test_tabs
 

@@ -1,5 +1,7 @@
 import test_tabs { BrowserTab, css, role }
-import ../pages { enter, figures, open_with, plain_project, saved }
+import ../testing/page_readings { figures, saved }
+import ../testing/page_steps { enter, open_with }
+import ../testing/projects { plain_project }
 
 with test_tabs
 

@@ -1,10 +1,11 @@
 // A suggested straight line fits snugly against a fence, so it has passes along the strip's edge.
 import test_tabs { BrowserTab, css, open_tab }
 import ../farm/exporting { read_back }
-import ../farm/maps
 import ../farm/tractor { download }
-import ../pages { choose, enter, figures, import_map, misses, saved, suggest_layouts }
 import ../planning/layout { Job }
+import ../testing/farm_maps
+import ../testing/page_readings { figures, misses, saved }
+import ../testing/page_steps { choose, enter, import_map, suggest_layouts }
 
 with test_tabs
 
@@ -38,7 +39,7 @@ test "Dogleg's pass along the strip's edge is left out if lifted late, and whole
 test "an imported paddock's pass along the strip's edge is never in scraps, and is exported whole" {
   set_time_limit(180s)
   tab = open_tab("/")
-  import_map(tab, maps.polygon_of([maps.half()]))
+  import_map(tab, farm_maps.polygon_of([farm_maps.half()]))
   suggest_layouts(tab)
   tab.click("Straight 1")
   tab.type("Lift the seeder", early)

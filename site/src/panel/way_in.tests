@@ -1,10 +1,11 @@
 // What the page says of a first pass that the machine would have to be backed onto.
 import test_tabs { css }
 import ../geometry/point { Point }
-import ../pages { drawn, enter, figures, open_with, verdict }
 import ../planning/machine { Machine }
 import ../planning/paddock { Paddock }
 import ../project { Project }
+import ../testing/page_readings { drawn, figures, verdict }
+import ../testing/page_steps { enter, open_with }
 
 with test_tabs
 

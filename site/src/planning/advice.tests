@@ -1,7 +1,8 @@
 import math { pi, tau }
 import ../geometry/point { Point, Pose }
 import ../geometry/track { Track }
-import ./fixtures { ragged_paddock, rectangle, scribble, some_guide, some_machine, surveyed_radius }
+import ../testing/paddocks { ragged_paddock, rectangle, scribble, some_guide, some_machine }
+import ../testing/surveys { surveyed_radius }
 import ./guide { Guide }
 import ./layout { Job }
 import ./machine { Machine }

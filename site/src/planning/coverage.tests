@@ -1,6 +1,8 @@
 import math { pi }
 import ../geometry/point { Point, Pose }
-import ./fixtures { ragged_paddock, rectangle, some_guide }
+import ../testing/fine_survey { finely_surveyed }
+import ../testing/paddocks { Case, ragged_paddock, rectangle, some_case, some_guide }
+import ../testing/surveys { is_within_allowance }
 import ./guide { Guide }
 import ./headland
 import ./layout { Job, Layout }
@@ -164,4 +166,24 @@ fn survey_rows(paddock: Paddock, line: Guide) {
       expect sown.overlaps.any(it => it.from <= x < it.to) == (counts[0].sum() > 1)
     }
   }
+}
+
+fn survey_areas(case: Case, pitch: F64) {
+  layout = Layout(Job(case.paddock, case.machine), case.line)
+
+  // A corner's wedges are tested by hand, above.
+  if layout.verdict() == :too_tight { return }
+  (missed, doubled) = finely_surveyed(layout, case.paddock, pitch)
+  expect is_within_allowance(layout.areas.missed, missed)
+  expect is_within_allowance(layout.areas.doubled, doubled)
+}
+
+test "the areas are within 0.05 ha or 5% of a fine survey's" (seed: u32) {
+  set_time_limit(180s)
+  survey_areas(some_case(seed, 1000.0, 3.0), 0.3)
+}
+
+test "so are those of the largest paddocks" (seed: u32) {
+  set_time_limit(180s)
+  survey_areas(some_case(seed, 4000.0, 12.0), 0.6)
 }

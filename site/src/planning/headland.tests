@@ -1,7 +1,6 @@
-import ./fixtures {
-  copse, goes_forward, least_clearance, ragged_paddock, rectangle, some_machine, surveyed_radius,
-  turned,
-}
+import ../testing/outlines { turned }
+import ../testing/paddocks { copse, ragged_paddock, rectangle, some_machine }
+import ../testing/surveys { goes_forward, least_clearance, surveyed_radius }
 import ./paddock { Tree }
 
 const seeder = Machine { width: 10.0, turning_radius: 8.0 }

@@ -1,6 +1,6 @@
 import ../geometry/point { Point }
 import ../geometry/track { Track }
-import ./fixtures { among_dams, rectangle, some_guide, some_machine }
+import ../testing/paddocks { among_dams, rectangle, some_guide, some_machine }
 import ./paddock { Tree }
 
 // The top of this arch has a radius of 177.8 m, at y = 100.

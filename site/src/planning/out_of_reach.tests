@@ -3,7 +3,10 @@ import math { pi, tau }
 import random
 import ../geometry/point { Point }
 import ../geometry/polygon
-import ./fixtures { machine_with_room, ragged_paddock, rectangle, some_guide, some_machine, turned }
+import ../testing/outlines { turned }
+import ../testing/paddocks {
+  machine_with_room, ragged_paddock, rectangle, some_guide, some_machine,
+}
 import ./guide { Guide }
 import ./headland
 import ./layout { Job, Layout }

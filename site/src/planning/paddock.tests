@@ -1,5 +1,5 @@
 import json
-import ./fixtures { rectangle }
+import ../testing/paddocks { rectangle }
 
 test "clearance is to the fence or a tree, whichever is nearer" {
   paddock = rectangle(200, 100, [Tree { at: Point(50, 50), radius: 10.0 }])

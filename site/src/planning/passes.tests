@@ -2,7 +2,8 @@ import math { tau }
 import random
 import ../geometry/point { Point }
 import ../geometry/spline
-import ./fixtures { ragged_paddock, rectangle, scribble, some_guide, some_machine, turned }
+import ../testing/outlines { turned }
+import ../testing/paddocks { ragged_paddock, rectangle, scribble, some_guide, some_machine }
 import ./guide { Guide }
 import ./machine { Lift }
 import ./paddock { Tree }

@@ -1,9 +1,10 @@
 import math { pi, tau }
 import random
-import ./fixtures {
-  goes_forward, least_clearance, machine_with_room, open_woodland, ragged_paddock, rectangle,
-  scattered_trees, some_guide, some_machine, surveyed_radius,
+import ../testing/paddocks {
+  machine_with_room, open_woodland, ragged_paddock, rectangle, scattered_trees, some_guide,
+  some_machine,
 }
+import ../testing/surveys { goes_forward, least_clearance, surveyed_radius }
 import ./guide { Guide }
 import ./headland
 import ./paddock { Tree }

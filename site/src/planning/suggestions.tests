@@ -1,4 +1,4 @@
-import ./fixtures { ragged_paddock, rectangle, some_guide, some_machine }
+import ../testing/paddocks { ragged_paddock, rectangle, some_guide, some_machine }
 import ./machine { Machine }
 
 const seeder = Machine { width: 10.0, turning_radius: 5.0 }

@@ -1,7 +1,8 @@
 import math { pi, tau }
 import random
 import ../geometry/point { Point }
-import ./fixtures { least_clearance, ragged_paddock, rectangle, some_machine, surveyed_radius }
+import ../testing/paddocks { ragged_paddock, rectangle, some_machine }
+import ../testing/surveys { least_clearance, surveyed_radius }
 import ./headland
 import ./paddock { Tree }
 

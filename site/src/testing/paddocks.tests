@@ -1,11 +1,11 @@
-// Paddocks and measurements that several files' tests share.
-import math { tau }
+// Paddocks, machines and lines. Most are generated from a seed.
+import math { pi, tau }
 import random
 import ../geometry/point { Point }
-import ../geometry/track { Track }
-import ./guide { Guide }
-import ./machine { Lift, Machine }
-import ./paddock { Paddock, Tree }
+import ../planning/guide { Guide }
+import ../planning/machine { Lift, Machine }
+import ../planning/paddock { Paddock, Tree }
+import ./outlines { turned }
 
 pub fn rectangle(width: F64, height: F64, trees: List<Tree> = []) -> Paddock {
   Paddock { fence: [Point(0, 0), Point(width, 0), Point(width, height), Point(0, height)], trees }
@@ -117,48 +117,35 @@ pub fn scribble(seed: u32) -> Guide {
   }
 }
 
-// The smallest circle through any three nearby points of a track. This goes by positions alone, so
-// it doesn't rely on the headings and radii that the track states.
-pub fn surveyed_radius(track: Track, stride: F64) -> F64 {
-  var least = F64.infinity(), at = 0.0
-  while at + 2.0 * stride <= track.length() {
-    [a, b, c] = [0.0, stride, 2.0 * stride].map(ahead => track.pose_at(at + ahead).at) else break
-    sides = a.distance_to(b) * b.distance_to(c) * c.distance_to(a)
-    least = min(least, sides / (2.0 * (b - a).cross(c - a).abs()))
-    at += stride / 2.0
+pub data Case { paddock: Paddock, line: Guide, machine: Machine }
+
+// A paddock that's up to `size` across. Most are boxes or diamonds, with a line that runs along a
+// side, nearly along it, or diagonally. Half face a point of the compass.
+pub fn some_case(seed: u32, size: F64, least_width: F64) -> Case {
+  var dice = random.new(seed)
+  drawn = some_machine(seed)
+  width = max(if dice.below(2) == 0 { drawn.width } else { drawn.width.round() }, least_width)
+  machine = Machine { ..drawn, width }
+  facing = if dice.below(2) == 0 { F64(dice.below(8)) * pi / 4.0 } else { tau * dice.float() }
+  if dice.below(4) == 0 {
+    (ragged, scale) = (ragged_paddock(seed), size / 560.0)
+    paddock = Paddock {
+      fence: ragged.fence.map(it => it * scale),
+      trees: ragged.trees.map(it => Tree { at: it.at * scale, radius: it.radius * scale }),
+    }
+
+    return Case { paddock, line: some_guide(seed).map(it => it * scale), machine }
   }
 
-  least
-}
-
-// Whether each step of a track goes the way that the machine faces.
-pub fn goes_forward(track: Track) -> Bool {
-  for i in 1..track.waypoints.size {
-    (from, to) = (track.waypoints[i - 1].pose, track.waypoints[i].pose)
-    step = to.at - from.at
-    if step.dot(from.heading) < 0.99 * step.length() - 0.01 { return false }
+  side = (size / (facing.cos().abs() + facing.sin().abs())).floor() - F64(1 + dice.below(20))
+  slant =
+    [0.0, 0.0, pi / 4.0, 0.003 * dice.float(), 0.3 * dice.float(), pi * dice.float()][dice.below(6)]
+  bow = [0.0, 0.0, 4.0 * dice.float(), 0.1 * side * dice.float()][dice.below(4)]
+  middle = Point(side / 2.0, side / 2.0 + width * dice.float())
+  handles = [Point(-side / 2.0, 0), Point(0, bow), Point(side / 2.0, 0)]
+  Case {
+    paddock: Paddock { fence: rectangle(side, side).fence.map(it => turned(it, facing)) },
+    line: handles.map(it => turned(middle + turned(it, slant), facing)),
+    machine,
   }
-
-  true
-}
-
-// How near a track comes to the fence or a tree, looking every 2 m.
-pub fn least_clearance(track: Track, paddock: Paddock) -> F64 {
-  var least = F64.infinity(), at = 0.0
-  while at <= track.length() {
-    least = min(least, paddock.clearance(track.pose_at(at).at))
-    at += 2.0
-  }
-
-  least
-}
-
-// The point, turned about the origin.
-pub fn turned(point: Point, angle: F64) -> Point {
-  point * angle.cos() + point.right() * angle.sin()
-}
-
-// An area may be out by 0.05 ha or 5%, whichever is more.
-pub fn is_within_allowance(found: F64, truth: F64) -> Bool {
-  found.is_near(truth, max(500.0, 0.05 * truth))
 }

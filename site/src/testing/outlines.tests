@@ -1,8 +1,8 @@
-// Boundaries such as are recorded by driving round, and a plain survey of what's made of them.
+// Shapes on the map, such as the boundaries that are recorded by driving round.
 import math { tau }
 import random
-import ./point { Point }
-import ./polygon
+import ../geometry/point { Point }
+import ../geometry/polygon
 
 pub fn ring(radius: F64, count: Int) -> List<Point> {
   List.filled_by(count, i => Point.at_angle(F64(i) * tau / F64(count)) * radius)
@@ -53,10 +53,7 @@ pub fn tangle(seed: u32, count: Int, size: F64) -> List<Point> {
   polygon.clockwise(corners)
 }
 
-// How far the fence strays outside the boundary, or the boundary into the fence, looking at points
-// that are `spacing` apart.
-pub fn trespass(fence: [Point], boundary: [Point], spacing: F64) -> F64 {
-  outside = driven_round(fence, spacing).map(it => -polygon.depth(boundary, it))
-  inside = driven_round(boundary, spacing).map(it => polygon.depth(fence, it))
-  (outside + inside).max() else panic("both have corners")
+// The point, turned about the origin.
+pub fn turned(point: Point, angle: F64) -> Point {
+  point * angle.cos() + point.right() * angle.sin()
 }

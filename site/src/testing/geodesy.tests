@@ -1,5 +1,5 @@
 // A surveyor's measure of the ground, for tests. It shares nothing with earth.stet.
-import ./earth { Position }
+import ../geometry/earth { Position }
 
 pub fn at(longitude: F64, latitude: F64) -> Position { Position { longitude, latitude } }
 

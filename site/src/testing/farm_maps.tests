@@ -1,7 +1,7 @@
 // The GeoJSON files that the tests import.
 import ../geometry/earth { Position }
-import ../geometry/geodesy { at }
 import ../geometry/point { Point }
+import ./geodesy { at }
 
 pub fn box(west: F64, north: F64, east: F64, south: F64) -> List<Position> {
   [at(west, north), at(east, north), at(east, south), at(west, south)]

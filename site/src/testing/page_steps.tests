@@ -1,0 +1,50 @@
+// Opens the page, and does what a farmer would do on it.
+import json
+import test_tabs { BrowserTab, becomes_true, css, open_blank_tab }
+import ../geometry/point { Point }
+import ../project { Project }
+
+pub fn open_with(project: Project) -> BrowserTab {
+  tab = open_blank_tab()
+  tab.store(:local, "project", json.encode(project))
+  tab.visit("/")
+  tab
+}
+
+pub fn enter(tab: BrowserTab, field: Str, text: Str) {
+  tab.type(field, text)
+  tab.press("enter")
+}
+
+// The page has a file input for saved paddocks, and another for farm maps.
+pub const saved_file_input = "input[accept='.json']"
+
+pub fn choose(tab: BrowserTab, item: Str) {
+  tab.click("Paddock")
+  tab.click(item)
+}
+
+pub fn import_map(tab: BrowserTab, text: Str) {
+  choose(tab, "Import a boundary")
+  tab.add_file("farm.geojson", "application/geo+json", text.bytes)
+  tab.type(css("input[accept*=geojson]"), "farm.geojson")
+}
+
+pub fn suggest_layouts(tab: BrowserTab) {
+  tab.click("Suggest layouts")
+  expect becomes_true(60s, () => tab.is_enabled("Suggest layouts"))
+}
+
+// Presses at one point of the ground and moves to another, without letting go.
+pub fn pull(tab: BrowserTab, from: Point, to: Point) {
+  tab.point_at(css("#map"), from.x, from.y)
+  tab.pointer_down()
+  tab.point_at(css("#map"), to.x, to.y)
+}
+
+pub fn drag(tab: BrowserTab, from: Point, to: Point) {
+  pull(tab, from, to)
+  tab.pointer_up()
+}
+
+pub fn click_at(tab: BrowserTab, at: Point) { drag(tab, at, at) }
