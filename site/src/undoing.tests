@@ -1,12 +1,11 @@
 // Undo after a paddock has been replaced, and what the page promises of it.
 import json
 import test_tabs { BrowserTab, css, open_tab }
-import ./farm/keeping { opened }
-import ./farm/tractor { open_home }
 import ./samples { Sample }
 import ./testing/farm_maps { home, polygon_of, wider }
+import ./testing/imports { imported_project }
 import ./testing/page_readings { saved }
-import ./testing/page_steps { choose, enter, import_map, open_with, saved_file_input }
+import ./testing/page_steps { choose, enter, import_map, open_home, open_with, saved_file_input }
 
 with test_tabs
 
@@ -66,7 +65,7 @@ type Sequel = nothing | changed_here | changed_elsewhere | changed_in_both | und
 // This goes by what Undo really does, and by any message that mentions it.
 test "whatever follows a replacement, Undo is promised just if it brings the paddock back" {
   set_time_limit(120s)
-  (mine, sequel) = (opened([home()]), each(Sequel.all))
+  (mine, sequel) = (imported_project([home()]), each(Sequel.all))
   tab = open_with(mine)
   replace_by(each(Replacing.all), tab)
   if sequel is :changed_elsewhere | :changed_in_both {

@@ -1,37 +1,12 @@
 import random
 import ../planning/layout { Job }
 import ../planning/machine { Machine }
+import ../testing/exports { Written, offset, read_back }
 import ../testing/farm_maps { home, polygon_of, prairie }
 import ../testing/geodesy { at, ground_distance }
+import ../testing/imports { first_in, layout_of }
 import ../testing/outlines
 import ../testing/paddocks { machine_with_room, ragged_paddock, some_guide }
-import ./importing { first_in, layout_of }
-
-// A feature of an export, as another program would read it.
-pub data Written { kind: Text, name: Text?, number: Int?, size: F64?, positions: List<Position> }
-
-pub fn read_back(text: Str) -> List<Written> {
-  doc = json.parse(text)
-  expect doc.at("type").text() == "FeatureCollection"
-  doc.at("features").list(node => {
-    (about, coordinates) = (node.at("properties"), node.at("geometry").at("coordinates"))
-    kind = about.at("kind").text()
-    (shape, pairs): (Str, List<(F64, F64)>) = match kind {
-      "fence" => ("Polygon", coordinates.item(0).decode<List<(F64, F64)>>())
-      "tree" => ("Point", [coordinates.decode<(F64, F64)>()])
-      else => ("LineString", coordinates.decode<List<(F64, F64)>>())
-    }
-
-    expect node.at("type").text() == "Feature" and node.at("geometry").at("type").text() == shape
-    Written {
-      kind,
-      name: about.at("name").opt_text(),
-      number: about.at("number").opt_int(),
-      size: about.at(if kind == "tree" { "radius" } else { "width" }).opt_float(),
-      positions: pairs.map(((longitude, latitude)) => at(longitude, latitude)),
-    }
-  })
-}
 
 fn export_of(text: Str) -> Text {
   found = first_in(text)
@@ -43,15 +18,6 @@ fn steps(line: Written) -> List<F64> {
     line.positions.size - 1,
     i => ground_distance(line.positions[i], line.positions[i + 1]),
   )
-}
-
-// How far a position is from a straight line, by the three sides of their triangle.
-pub fn offset(position: Position, line: Written) -> F64 {
-  (start, end) = (line.positions[0], line.positions[line.positions.size - 1])
-  (base, near, far) =
-    (ground_distance(start, end), ground_distance(start, position), ground_distance(end, position))
-  along = (base * base + near * near - far * far) / (2.0 * base)
-  max(0.0, near * near - along * along).sqrt()
 }
 
 fn named(features: [Written], name: Str) -> Written {

@@ -1,14 +1,7 @@
 import ../planning/layout { Job, Layout }
-import ../planning/machine { Machine }
 import ../testing/farm_maps { box, collection, dam, feature, home, marker, polygon_of, prairie }
 import ../testing/geodesy { at, ground_distance }
-
-pub fn first_in(text: Str) -> Imported {
-  found = geojson.read(text)
-  imported(found.outlines[0], found.markers)
-}
-
-pub fn layout_of(it: Imported) -> Layout { Layout(Job(it.paddock, Machine {}), it.guide) }
+import ../testing/imports { first_in, layout_of }
 
 // The passes, the laps and the turns.
 fn counts(layout: Layout) -> (Int, Int, Int) {

@@ -4,20 +4,9 @@ import ../planning/guide
 import ../planning/passes { Pass }
 import ../testing/farm_maps { box, dam, home, laid_out, polygon_of, wider }
 import ../testing/geodesy { at, ground_distance }
+import ../testing/imports { boundary, first_in, imported_project, on_earth }
 import ../testing/outlines { ring, turned }
 import ../testing/paddocks { ragged_paddock }
-import ./importing { first_in }
-
-fn boundary(rings: [List<Position>]) -> Imported { first_in(polygon_of(rings)) }
-
-pub fn opened(rings: [List<Position>]) -> Project {
-  found = boundary(rings)
-  Project { paddock: found.paddock, guide: found.guide }
-}
-
-pub fn on_earth(project: Project, point: Point) -> Position {
-  earth.position_of(point, project.paddock.place else panic("it was imported"))
-}
 
 test "it's offered for a fence that overlaps or is near, and no other" {
   (corners, is_near) = each(
@@ -56,7 +45,7 @@ test "anywhere on Earth, the fence is on the newer boundary, and no work moves" 
   var dice = random.new(seed)
   longitude = [180.0, 360.0 * dice.float() - 180.0][dice.below(2)]
   origin = at(longitude, [79.8, -79.8, 159.6 * dice.float() - 79.8][dice.below(3)])
-  first = opened([ring(300, 5).map(it => earth.position_of(it, origin))])
+  first = imported_project([ring(300, 5).map(it => earth.position_of(it, origin))])
   var mine = copy first
   mine.paddock.trees = ragged_paddock(seed).trees
   mine.keep("Straight", [Point(-9000, 40), Point(9000, 70)])
@@ -79,7 +68,7 @@ test "anywhere on Earth, the fence is on the newer boundary, and no work moves" 
 }
 
 test "a new hole gets a tree, and one that's still under its tree doesn't get another" {
-  mine = opened([home(), dam()])
+  mine = imported_project([home(), dam()])
   rounded = dam().map(it => at(it.longitude + 0.0000001, it.latitude))
   shed = box(142.0105, -36.501, 142.0107, -36.5011)
   kept = with_work_kept(mine, boundary([wider(), shed, each(dam(), rounded)]))
@@ -92,12 +81,12 @@ test "a new hole gets a tree, and one that's still under its tree doesn't get an
 
 // The dam's own tree, moved east and with more radius or less.
 fn dam_tree(east: F64, more: F64) -> Tree {
-  tree = opened([home(), dam()]).paddock.trees[0]
+  tree = imported_project([home(), dam()]).paddock.trees[0]
   Tree { at: tree.at + Point(east, 0), radius: tree.radius + more }
 }
 
 fn trees_after(trees: List<Tree>, holes: List<List<Position>>) -> List<Tree> {
-  var mine = opened([home()])
+  var mine = imported_project([home()])
   mine.paddock.trees = trees
   with_work_kept(mine, boundary([wider()] + holes)).paddock.trees
 }
@@ -138,7 +127,8 @@ test "the tree that needs least grows just enough, or the first of equals, unles
 
 // A small hole whose farthest corner is this far from the middle of Home's map.
 fn hole_out_to(reach: F64, bearing: F64) -> List<Position> {
-  ring(3, 4).map(it => on_earth(opened([home()]), turned(it + Point(reach - 3.0, 0), bearing)))
+  ring(3, 4)
+    .map(it => on_earth(imported_project([home()]), turned(it + Point(reach - 3.0, 0), bearing)))
 }
 
 test "a tree doesn't grow past the limit for a tree" {
@@ -177,7 +167,7 @@ test "survey after survey of the same holes leaves one tree on each, where it wa
     surveys.push(rings)
   }
 
-  var mine = opened(surveys[0])
+  var mine = imported_project(surveys[0])
   for rings in surveys[1..] {
     kept = with_work_kept(mine, boundary(rings))
     expect kept.paddock.trees.map(it => it.at) == mine.paddock.trees.map(it => it.at)
@@ -203,7 +193,7 @@ fn reason_for(mine: Project, newer: Imported) -> Text {
 }
 
 test "a hole can be the 40th tree, but not the 41st" {
-  var mine = opened([home()])
+  var mine = imported_project([home()])
   mine.paddock.trees = List.filled(39, Tree { at: Point(0, 0), radius: 6.0 })
   expect reason_for(mine, boundary([wider(), dam()])) == "none"
   mine.paddock.trees.push(Tree { at: Point(50, 0), radius: 6.0 })
@@ -213,7 +203,7 @@ test "a hole can be the 40th tree, but not the 41st" {
 }
 
 test "a fence can't be shifted off the edge of the map" {
-  var mine = opened([home()])
+  var mine = imported_project([home()])
   for west in [142.01, 142.05] {
     mine = with_work_kept(mine, boundary([box(west, -36.5, west + 0.04, -36.504)]))
   }
@@ -228,7 +218,7 @@ test "a fence has to be within 4 km across as it lies on the map that's open" {
   (side, reason) = each((3990.0, "none"), (3999.0, "A paddock can be up to 4 km across."))
   square = [Point(-1, -1), Point(1, -1), Point(1, 1), Point(-1, 1)].map(it => it * (side / 2.0))
   newer = boundary([square.map(it => earth.position_of(it, at(20, 79)))])
-  expect reason_for(opened([box(20.09, 79.001, 20.11, 78.999)]), newer) == reason
+  expect reason_for(imported_project([box(20.09, 79.001, 20.11, 78.999)]), newer) == reason
 }
 
 fn passes_of(project: Project) -> List<Pass> {
@@ -253,7 +243,7 @@ test "a bent line's passes stay in their tracks, as the fence grows or shrinks" 
   set_time_limit(120s)
   (small, large) = (home(), box(141.99, -36.49, 142.03, -36.518))
   is_growing = each(true, false)
-  var mine = opened([if is_growing { small } else { large }])
+  var mine = imported_project([if is_growing { small } else { large }])
   bend: List<Point> = each(
     [Point(-300, 0), Point(0, 135), Point(300, 0)],
     [Point(-900, -300), Point(-500, -150), Point(-100, -200), Point(300, 0)],
@@ -280,7 +270,7 @@ test "a paddock that was saved before work could be kept still opens" {
 test "the paddock next door is sown from the same line, even if that doesn't cross it" {
   (corners, first, last) =
     each((farm_maps.near(), -12, 12), (box(142, -36.504, 142.01, -36.508), 17, 42))
-  kept = with_work_kept(opened([home()]), boundary([corners]))
+  kept = with_work_kept(imported_project([home()]), boundary([corners]))
   expect passes_of(kept).map(it => it.course)
     == List.filled_by(last - first + 1, i => passes.Course.line(first + i))
 }

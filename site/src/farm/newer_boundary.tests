@@ -7,14 +7,15 @@ import ../geometry/polygon
 import ../planning/paddock { Tree }
 import ../project { Project }
 import ../samples { Sample }
+import ../testing/exports { Written, offset, read_back }
 import ../testing/farm_maps { collection, dam, feature, home, marker, polygon_of, wider }
 import ../testing/geodesy { at, ground_distance }
+import ../testing/imports { imported_project, on_earth }
 import ../testing/outlines { ring }
 import ../testing/page_readings { complaints, figures, saved }
-import ../testing/page_steps { choose, enter, import_map, open_with, saved_file_input }
-import ./exporting { Written, offset, read_back }
-import ./keeping { on_earth, opened }
-import ./tractor { download, open_home }
+import ../testing/page_steps {
+  choose, download, enter, import_map, open_home, open_with, saved_file_input,
+}
 
 with test_tabs
 
@@ -92,7 +93,7 @@ test "Replace and Save to a file first still start afresh, and Cancel changes no
   mine = saved(tab)
   import_map(tab, polygon_of([wider()]))
   tab.click(answer)
-  expect saved(tab) == opened([wider()]) and tab.downloads().size == files
+  expect saved(tab) == imported_project([wider()]) and tab.downloads().size == files
   expect offset(at(142.006, -36.5015), exported(tab)[1]) < 0.05
   tab.click("Undo")
   import_map(tab, polygon_of([wider()]))
@@ -206,7 +207,7 @@ test "it's offered for a boundary that's near, and for nothing else" {
     tab.click("Cancel")
   }
 
-  tab.add_file("paddock.json", "application/json", json.encode(opened([wider()])).bytes)
+  tab.add_file("paddock.json", "application/json", json.encode(imported_project([wider()])).bytes)
   tab.type(css(saved_file_input), "paddock.json")
   expect choices(tab) == usual_choices
 }
@@ -221,7 +222,7 @@ test "it isn't offered over a paddock that has no place" {
 
 test "too many trees are refused with the reason, and the question stays open" {
   set_time_limit(120s)
-  var mine = opened([home()])
+  var mine = imported_project([home()])
   mine.paddock.trees = List.filled_by(40, i => Tree { at: Point(F64(i) * 20.0, 900), radius: 6.0 })
   tab = open_with(mine)
   import_map(tab, polygon_of([wider(), dam()]))
@@ -233,12 +234,12 @@ test "too many trees are refused with the reason, and the question stays open" {
 
 test "the question follows what another tab saves while it's open" {
   set_time_limit(120s)
-  tab = open_with(opened([home()]))
+  tab = open_with(imported_project([home()]))
   import_map(tab, polygon_of([wider()]))
   tab.store(:local, "project", json.encode(Sample.dogleg.project()))
   expect choices(tab) == usual_choices
 
-  var theirs = opened([home()])
+  var theirs = imported_project([home()])
   theirs.keep("Straight", [Point(0, -100), Point(0, 100)])
   theirs.keep_line()
   theirs.machine.width = 12.0
@@ -251,7 +252,7 @@ test "the question follows what another tab saves while it's open" {
 
 test "the four choices are in one row on a laptop, and fit a phone" {
   set_time_limit(120s)
-  tab = open_with(opened([home()]))
+  tab = open_with(imported_project([home()]))
   import_map(tab, polygon_of([wider()]))
   expect tab.bounding_box("Keep my work").y == tab.bounding_box("Cancel").y
   tab.resize(390, 800)

@@ -6,9 +6,10 @@ import ../geometry/earth
 import ../geometry/point { Point }
 import ../geometry/polygon
 import ../testing/farm_maps { home, laid_out }
+import ../testing/imports { first_in }
 import ../testing/outlines { creekside, driven_round, ring, tangle, wandering }
 import ../testing/surveys { trespass }
-import ./importing { Imported, first_in }
+import ./importing { Imported }
 
 // Imports the boundary, and surveys the fence and the stated loss against it.
 fn surveyed(boundary: [Point], spacing: F64 = 1.0) -> Imported {

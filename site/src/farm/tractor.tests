@@ -1,26 +1,15 @@
 // "Export for the tractor", on the page.
 import test_tabs { BrowserTab, css, open_tab }
 import ../geometry/point { Point }
+import ../testing/exports { read_back }
 import ../testing/farm_maps { home, polygon_of }
 import ../testing/geodesy { ground_distance }
 import ../testing/page_readings { complaints, verdict }
-import ../testing/page_steps { choose, click_at, enter, import_map, saved_file_input }
-import ./exporting { read_back }
+import ../testing/page_steps {
+  choose, click_at, download, enter, import_map, open_home, saved_file_input,
+}
 
 with test_tabs
-
-pub fn open_home() -> BrowserTab {
-  tab = open_tab("/")
-  import_map(tab, polygon_of([home()]))
-  tab
-}
-
-// The file that this item of the menu saves, if it saves one.
-pub fn download(tab: BrowserTab, item: Str = "Export for the tractor") -> Text? {
-  before = tab.downloads().size
-  choose(tab, item)
-  tab.downloads().get(before)?.text()
-}
 
 test "the export has the rows of Driving order, and is the same after a reload or from a file" {
   set_time_limit(180s)

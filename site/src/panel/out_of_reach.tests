@@ -1,14 +1,13 @@
 // What the page does about ground that the machine can't get into.
 import test_tabs { BrowserTab, css, open_tab }
-import ../farm/exporting { read_back }
-import ../farm/tractor { download }
 import ../geometry/point { Point }
 import ../planning/paddock { Paddock }
 import ../project { Project }
+import ../testing/exports { read_back }
 import ../testing/farm_maps { collection, feature, home, marker, polygon_of }
 import ../testing/geodesy { at }
 import ../testing/page_readings { drawn, figures, misses, verdict }
-import ../testing/page_steps { enter, import_map, open_with, suggest_layouts }
+import ../testing/page_steps { download, enter, import_map, open_with, suggest_layouts }
 
 with test_tabs
 

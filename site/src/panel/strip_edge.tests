@@ -1,11 +1,10 @@
 // A suggested straight line fits snugly against a fence, so it has passes along the strip's edge.
 import test_tabs { BrowserTab, css, open_tab }
-import ../farm/exporting { read_back }
-import ../farm/tractor { download }
 import ../planning/layout { Job }
+import ../testing/exports { read_back }
 import ../testing/farm_maps
 import ../testing/page_readings { figures, misses, saved }
-import ../testing/page_steps { choose, enter, import_map, suggest_layouts }
+import ../testing/page_steps { choose, download, enter, import_map, suggest_layouts }
 
 with test_tabs
 

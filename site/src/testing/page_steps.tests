@@ -1,8 +1,9 @@
 // Opens the page, and does what a farmer would do on it.
 import json
-import test_tabs { BrowserTab, becomes_true, css, open_blank_tab }
+import test_tabs { BrowserTab, becomes_true, css, open_blank_tab, open_tab }
 import ../geometry/point { Point }
 import ../project { Project }
+import ./farm_maps { home, polygon_of }
 
 pub fn open_with(project: Project) -> BrowserTab {
   tab = open_blank_tab()
@@ -48,3 +49,17 @@ pub fn drag(tab: BrowserTab, from: Point, to: Point) {
 }
 
 pub fn click_at(tab: BrowserTab, at: Point) { drag(tab, at, at) }
+
+// Opens the page, and imports the paddock that farm_maps.tests calls Home.
+pub fn open_home() -> BrowserTab {
+  tab = open_tab("/")
+  import_map(tab, polygon_of([home()]))
+  tab
+}
+
+// The file that this item of the menu saves, if it saves one.
+pub fn download(tab: BrowserTab, item: Str = "Export for the tractor") -> Text? {
+  before = tab.downloads().size
+  choose(tab, item)
+  tab.downloads().get(before)?.text()
+}
