@@ -1,5 +1,5 @@
 import test_tabs { css }
-import ./testing/page_readings { saved }
+import ./testing/page_readings { saved, view_box }
 import ./testing/page_steps { open_with, saved_file_input }
 import ./testing/projects { plain_project }
 
@@ -7,14 +7,14 @@ with test_tabs
 
 test "Undo brings back the paddock that an example replaced, and shows it" {
   tab = open_with(plain_project())
-  view_box = tab.attribute(css("#map"), "viewBox")
+  before = view_box(tab)
   tab.click("Paddock")
   tab.click("Example: Dogleg")
   tab.click("Replace")
   expect saved(tab) == Project { ..Sample.dogleg.project(), machine: plain_project().machine }
-  expect tab.attribute(css("#map"), "viewBox") != view_box
+  expect view_box(tab) != before
   tab.click("Undo")
-  expect saved(tab) == plain_project() and tab.attribute(css("#map"), "viewBox") == view_box
+  expect saved(tab) == plain_project() and view_box(tab) == before
 }
 
 test "a saved file opens again, and a damaged one changes nothing" {

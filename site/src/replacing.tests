@@ -7,14 +7,12 @@ import ./planning/machine { Machine }
 import ./project { Project }
 import ./samples { Sample }
 import ./testing/farm_maps
-import ./testing/page_readings { saved }
+import ./testing/page_readings { choices, saved, usual_choices }
 import ./testing/page_steps { choose, click_at, enter, import_map, open_with, saved_file_input }
 
 with test_tabs
 
-const choices: List<Text> = ["Save to a file first", "Replace", "Cancel"]
-
-fn is_asking(tab: BrowserTab) -> Bool { tab.texts(css("dialog footer button")) == choices }
+fn is_asking(tab: BrowserTab) -> Bool { choices(tab) == usual_choices }
 
 fn open_file(tab: BrowserTab, text: Str) {
   tab.add_file("paddock.json", "application/json", text.bytes)

@@ -7,7 +7,7 @@ import ../samples { Sample }
 import ../testing/farm_maps { box, collection, feature, home, laid_out, polygon_of }
 import ../testing/geodesy { at }
 import ../testing/outlines { ring }
-import ../testing/page_readings { complaints, figures, saved, verdict }
+import ../testing/page_readings { complaints, figure, saved, verdict }
 import ../testing/page_steps { enter, import_map, open_with }
 import ../testing/projects { plain_project }
 
@@ -21,8 +21,8 @@ test "a file with one paddock replaces an example at once, and keeps the prices"
   tab = open_with(Project { ..Sample.creek.project(), prices })
   import_map(tab, farm_maps.home_with_trees())
   expect verdict(tab) == "The machine can drive this" and tab.count(css(".tree")) == 3
-  expect figures(tab)[1] == "Turns 49 42 passes, 8 laps"
-    and figures(tab)[3].ends_with("of 39.54 ha")
+  expect figure(tab, "Turns") == "49 42 passes, 8 laps"
+    and figure(tab, "Covered").ends_with("of 39.54 ha")
   expect saved(tab).prices == prices and not tab.screen().contains("thinned")
 }
 
@@ -47,7 +47,7 @@ test "one of several paddocks is chosen, asked about, and taken back by one Undo
   tab.click("Home")
   tab.click("Replace")
   opened = saved(tab)
-  expect figures(tab)[3].ends_with("of 39.77 ha")
+  expect figure(tab, "Covered").ends_with("of 39.77 ha")
   expect opened.machine.width == 12.0 and opened.kept.is_empty()
   tab.click("Undo")
   expect saved(tab) == mine
@@ -75,7 +75,7 @@ test "the page says how much ground the thinning gave up, once it's been agreed 
     "The boundary was thinned to 80 corners. That gave up 0.06 ha of ground ({lost} m²)."
   )
 
-  expect figures(tab)[3].ends_with("of 50.21 ha")
+  expect figure(tab, "Covered").ends_with("of 50.21 ha")
 }
 
 test "a refusal gives its reason, asks nothing and changes nothing" {

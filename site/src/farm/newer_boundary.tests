@@ -12,17 +12,16 @@ import ../testing/farm_maps { collection, dam, feature, home, marker, polygon_of
 import ../testing/geodesy { at, ground_distance }
 import ../testing/imports { imported_project, on_earth }
 import ../testing/outlines { ring }
-import ../testing/page_readings { complaints, figures, saved }
+import ../testing/page_readings {
+  choices, complaints, figure, figures, saved, usual_choices, view_box,
+}
 import ../testing/page_steps {
   choose, download, enter, import_map, open_home, open_with, saved_file_input,
 }
 
 with test_tabs
 
-const usual_choices: List<Text> = ["Save to a file first", "Replace", "Cancel"]
 const all_choices: List<Text> = ["Keep my work", "Save to a file first", "Replace", "Cancel"]
-
-fn choices(tab: BrowserTab) -> List<Text> { tab.texts(css("dialog footer button")) }
 
 fn keep_work(tab: BrowserTab, text: Str) {
   import_map(tab, text)
@@ -35,14 +34,12 @@ fn exported(tab: BrowserTab) -> List<Written> {
 }
 
 fn has_figures(tab: BrowserTab, turns: Str, hectares: Str) -> Bool {
-  figures(tab)[1] == "Turns {turns}" and figures(tab)[3].ends_with("of {hectares} ha")
+  figure(tab, "Turns") == "{turns}" and figure(tab, "Covered").ends_with("of {hectares} ha")
 }
 
 fn shows_whole_fence(tab: BrowserTab) -> Bool {
-  numbers = (tab.attribute(css("#map"), "viewBox") else "").words().list()
-  [x, y, width, height] = numbers.filter_map(it => it.to_float()) else panic("it has four")
-  view = polygon.Bounds { low: Point(x, y), high: Point(x + width, y + height) }
-  saved(tab).paddock.fence.all(corner => view.holds(corner))
+  shown = view_box(tab)
+  saved(tab).paddock.fence.all(corner => shown.holds(corner))
 }
 
 fn with_points(corners: List<Position>, count: Int) -> Text {
@@ -120,7 +117,7 @@ test "a removed tree stays removed, every layout is worked out again, and one Un
 
   mine = saved(tab)
   keep_work(tab, with_points(wider(), 2))
-  expect has_first_tree_alone(tab) and figures(tab)[3].ends_with("of 59.62 ha")
+  expect has_first_tree_alone(tab) and figure(tab, "Covered").ends_with("of 59.62 ha")
   expect compared(tab) == [("Layout 1", "41"), ("Your line", "46")]
   tab.click("Undo")
   expect saved(tab) == mine and compared(tab) == [("Layout 1", "33"), ("Your line", "38")]
@@ -133,7 +130,7 @@ test "a tree that's left outside the fence is there when the fence goes back" {
   keep_work(tab, polygon_of([farm_maps.half()]))
   expect has_figures(tab, "26 25 passes, 2 laps", "19.88") and has_first_tree_alone(tab)
   keep_work(tab, polygon_of([home()]))
-  expect figures(tab)[1] == "Turns 33 30 passes, 4 laps" and has_first_tree_alone(tab)
+  expect figure(tab, "Turns") == "33 30 passes, 4 laps" and has_first_tree_alone(tab)
   expect shows_whole_fence(tab)
 }
 
@@ -177,7 +174,7 @@ test "a recorded boundary is thinned as ever, and the page says what that gave u
   tab = open_home()
   keep_work(tab, polygon_of([circle]))
   expect tab.screen().contains("thinned to 80 corners. That gave up 0.06 ha of ground")
-  expect figures(tab)[3].ends_with("of 50.21 ha") and shows_whole_fence(tab)
+  expect figure(tab, "Covered").ends_with("of 50.21 ha") and shows_whole_fence(tab)
   project = saved(tab)
   ends = [project.guide[0], project.guide[2]].map(it => on_earth(project, it))
   expect ground_distance(on_earth(project, project.guide[1]), at(142.005, -36.502)) < 0.05
@@ -247,7 +244,7 @@ test "the question follows what another tab saves while it's open" {
   tab.store(:local, "project", json.encode(theirs))
   tab.click("Keep my work")
   expect Project { ..saved(tab), paddock: theirs.paddock } == theirs
-  expect figures(tab)[3].ends_with("of 59.65 ha")
+  expect figure(tab, "Covered").ends_with("of 59.65 ha")
 }
 
 test "the four choices are in one row on a laptop, and fit a phone" {

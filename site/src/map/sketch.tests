@@ -1,6 +1,6 @@
 import test_tabs { BrowserTab, css }
 import ../commands
-import ../testing/page_readings { figures, saved }
+import ../testing/page_readings { figure, saved }
 import ../testing/page_steps { click_at, open_with }
 import ../testing/projects { plain_project }
 import ../testing/surveys { are_near }
@@ -24,7 +24,7 @@ test "a fence is drawn corner by corner, and closed at its first or its last" {
   expect tab.texts(css("#map text")) == ["200 m", "250 m"]
   click_at(tab, triangle[each(0, 2)])
   expect are_near(saved(tab).paddock.fence, triangle)
-  expect figures(tab)[3].ends_with("of 1.50 ha") and tab.is_visible("Handle 2")
+  expect figure(tab, "Covered").ends_with("of 1.50 ha") and tab.is_visible("Handle 2")
 }
 
 test "a fence that crosses itself is refused, and can be mended" {

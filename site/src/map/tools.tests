@@ -1,5 +1,5 @@
 import test_tabs { BrowserTab, css, open_tab }
-import ../testing/page_readings { drawn, figures, saved }
+import ../testing/page_readings { drawn, figure, figures, saved, view_box }
 import ../testing/page_steps { click_at, drag, open_with, pull }
 import ../testing/projects { plain_project }
 import ../testing/surveys { are_near }
@@ -65,19 +65,19 @@ test "a corner stops short of crossing the fence, and says why" {
   expect tab.is_visible("A fence can't cross or touch itself.")
   tab.pointer_up()
   expect are_near(saved(tab).paddock.fence[..1], [Point(100, 0)])
-  expect figures(tab)[3].ends_with("of 2.50 ha")
+  expect figure(tab, "Covered").ends_with("of 2.50 ha")
 }
 
 test "a tree is planted, moved, sized and removed" {
   tab = open_with(plain_project())
   tab.click("Trees")
   click_at(tab, Point(100, 50))
-  expect figures(tab)[1].contains("12 passes, 4 laps")
+  expect figure(tab, "Turns").contains("12 passes, 4 laps")
   drag(tab, Point(100, 50), Point(200, 50))
   tab.press_in("Size of tree 1", "shift+right")
   [tree] = saved(tab).paddock.trees else panic("there's one tree")
   expect are_near([tree.at], [Point(200, 50)]) and tree.radius.is_near(16.0, 1e-6)
-  expect figures(tab)[3].ends_with("of 2.92 ha")
+  expect figure(tab, "Covered").ends_with("of 2.92 ha")
   tab.click("Remove")
   expect saved(tab) == plain_project()
 }
@@ -119,10 +119,10 @@ test "a tree that has been undone can't be removed as well" {
 
 test "after a pan and a zoom, a handle still lands under the pointer" {
   tab = open_with(plain_project())
-  before = tab.attribute(css("#map"), "viewBox")
+  before = view_box(tab)
   drag(tab, Point(200, 80), Point(130, 90))
   tab.click("Zoom in")
-  expect tab.attribute(css("#map"), "viewBox") != before
+  expect view_box(tab) != before
   drag(tab, Point(250, 45), Point(230, 70))
   expect are_near(saved(tab).guide, [Point(50, 45), Point(230, 70)])
 }
@@ -153,9 +153,9 @@ test "with nothing selected, the arrows pan the map, even during a drive" {
   if each(false, true) { tab.type("Distance driven", "500") }
   expect tab.attribute(css("#map"), "tabindex") == "0"
   for (arrow, way) in [("right", Point(1, 0)), ("up", Point(0, -1))] {
-    before = view_corner(tab)
+    before = view_box(tab).low
     tab.press_in(css("#map"), arrow)
-    shift = view_corner(tab) - before
+    shift = view_box(tab).low - before
     expect shift.length() > 10.0 and shift.unit().distance_to(way) < 1e-6
   }
 
@@ -164,13 +164,7 @@ test "with nothing selected, the arrows pan the map, even during a drive" {
 
 test "an arrow that moves a handle leaves the map where it is" {
   tab = open_with(plain_project())
-  before = view_corner(tab)
+  before = view_box(tab).low
   tab.press_in("Handle 1", "left")
-  expect saved(tab).guide[0] == Point(49, 45) and view_corner(tab) == before
-}
-
-fn view_corner(tab: BrowserTab) -> Point {
-  numbers = (tab.attribute(css("#map"), "viewBox") else "").words().list().map(it => it.to_float())
-  [some(x), some(y), _, _] = numbers else panic("a view box has four numbers")
-  Point(x, y)
+  expect saved(tab).guide[0] == Point(49, 45) and view_box(tab).low == before
 }

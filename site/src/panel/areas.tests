@@ -8,7 +8,7 @@ import ../planning/paddock { Paddock }
 import ../project { Project }
 import ../testing/outlines { turned }
 import ../testing/paddocks { rectangle }
-import ../testing/page_readings { drawn, figures }
+import ../testing/page_readings { amount, drawn, figure }
 import ../testing/page_steps { open_with }
 import ../testing/surveys { is_within_allowance }
 
@@ -20,12 +20,6 @@ fn open_turned(project: Project, angle: F64) -> BrowserTab {
     paddock: Paddock { fence: project.paddock.fence.map(it => turned(it, angle)) },
     guide: project.guide.map(it => turned(it, angle)),
   })
-}
-
-// In square meters, from a figure such as "Missed 0.21 ha 0.1% of the ground".
-fn stated_area(figure: Str) -> F64 {
-  hectares = figure.cut_text(" ha").0.cut_last(' ').1 else panic("not an area")
-  10_000.0 * (hectares.to_float() else panic("not a number"))
 }
 
 fn shaded_area(tab: BrowserTab, class: Str) -> F64 { drawn(tab, class).sum(polygon.area) }
@@ -42,8 +36,8 @@ test "a sliver that's missed and one that's sown twice are measured and shaded, 
     angle,
   )
 
-  expect figures(tab)[2] == "Seed sown twice 14 kg on 0.18 ha"
-  expect figures(tab)[4].starts_with("Missed 0.21 ha")
+  expect figure(tab, "Seed sown twice") == "14 kg on 0.18 ha"
+  expect figure(tab, "Missed").starts_with("0.21 ha")
   for (class, level, area) in [("missed", 24.45, 2136.0), ("doubled", 1572.45, 1757.0)] {
     expect shaded_area(tab, class).is_near(area, 30.0)
     shapes = drawn(tab, class)
@@ -70,9 +64,9 @@ test "the wedges at the passes' ends are measured and shaded, facing any way" {
     each(0.0, pi / 4.0),
   )
 
-  expect figures(tab)[1].ends_with("261 passes, 2 laps")
-  expect is_within_allowance(stated_area(figures(tab)[2]), 14_700.0)
-  expect is_within_allowance(stated_area(figures(tab)[4]), 15_100.0)
+  expect figure(tab, "Turns").ends_with("261 passes, 2 laps")
+  expect is_within_allowance(10_000.0 * amount(tab, "Seed sown twice", unit: "ha"), 14_700.0)
+  expect is_within_allowance(10_000.0 * amount(tab, "Missed"), 15_100.0)
   expect is_within_allowance(shaded_area(tab, "doubled"), 14_700.0)
   expect is_within_allowance(shaded_area(tab, "missed"), 15_100.0)
 }

@@ -3,7 +3,7 @@ import ../geometry/point { Point }
 import ../planning/advice { Prices }
 import ../project { Kept, Project }
 import ../testing/paddocks { rectangle }
-import ../testing/page_readings { saved }
+import ../testing/page_readings { layout_names, saved }
 import ../testing/page_steps { enter, open_with, pull }
 import ../testing/projects { arched_project, plain_project }
 
@@ -13,7 +13,6 @@ with test_tabs
 const across = Kept { name: "Across", guide: [Point(28, 0), Point(28, 100)] }
 
 fn rows(tab: BrowserTab) -> List<Text> { tab.texts(css(".comparison tbody tr:has(.name)")) }
-fn names(tab: BrowserTab) -> List<Text> { tab.texts(css(".comparison .name")) }
 
 test "each layout has its own figures, and the cheaper is recommended" {
   tab = open_with(Project { ..plain_project(), kept: [across] })
@@ -41,9 +40,9 @@ test "the recommendation moves as soon as the machine can't follow a bend" {
 
   tab.click("Keep this line")
   enter(tab, "Turning radius (m)", "5")
-  expect names(tab) == ["Across", "Layout 1 Recommended"]
+  expect layout_names(tab) == ["Across", "Layout 1 Recommended"]
   enter(tab, "Turning radius (m)", "18")
-  expect names(tab) == ["Across No room to turn", "Layout 1 Too tight"]
+  expect layout_names(tab) == ["Across No room to turn", "Layout 1 Too tight"]
   expect tab.is_visible("None of these can be driven, so none is recommended.")
 }
 
@@ -51,7 +50,7 @@ test "looking at a kept layout doesn't lose the line that was on the map" {
   tab = open_with(Project { ..plain_project(), kept: [across] })
   tab.click("Across")
   expect saved(tab).guide == across.guide and tab.is_disabled("Keep this line")
-  expect names(tab) == ["Across", "Layout 1 Recommended"]
+  expect layout_names(tab) == ["Across", "Layout 1 Recommended"]
   tab.click("Layout 1")
   expect saved(tab).guide == plain_project().guide
 }
@@ -80,18 +79,18 @@ test "a sorted table still removes the row that was clicked" {
   tab = open_with(Project { ..plain_project(), kept: [across] })
   tab.click("Keep this line")
   tab.click(css("th button", showing: "Cost"))
-  expect names(tab) == ["Layout 1 Recommended", "Across"]
+  expect layout_names(tab) == ["Layout 1 Recommended", "Across"]
   tab.click("Remove Across")
-  expect names(tab) == ["Layout 1 Recommended"]
+  expect layout_names(tab) == ["Layout 1 Recommended"]
 }
 
 test "nothing is recommended from old figures while the fence is being moved" {
   tab = open_with(Project { ..plain_project(), kept: [across] })
   tab.click("Fence")
   pull(tab, Point(0, 0), Point(10, 0))
-  expect names(tab) == ["Across", "Your line"]
+  expect layout_names(tab) == ["Across", "Your line"]
   tab.pointer_up()
-  expect names(tab) == ["Across", "Your line Recommended"]
+  expect layout_names(tab) == ["Across", "Your line Recommended"]
 }
 
 test "a full list says so" {

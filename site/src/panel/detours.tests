@@ -6,7 +6,7 @@ import ../planning/machine { Machine }
 import ../planning/paddock { Paddock, Tree, TreeRadius }
 import ../project { Kept, Project }
 import ../testing/paddocks { rectangle }
-import ../testing/page_readings { drawn, figures, verdict }
+import ../testing/page_readings { amount, drawn, figure, layout_names, verdict }
 import ../testing/page_steps { open_with }
 import ../testing/projects { plain_project }
 import ../testing/surveys { least_clearance }
@@ -31,21 +31,14 @@ fn greatest_excess(tab: BrowserTab) -> F64 {
   excesses.max() else panic("a turn is drawn")
 }
 
-// The number in one of the figures, such as the 3.1 of "Distance 3.1 km".
-fn amount(tab: BrowserTab, name: Str) -> F64 {
-  rest =
-    figures(tab).filter_map(it => it.strip_prefix("{name} ")).first() else panic("no such figure")
-  rest.cut(' ').0.replace("$", "").to_float() else panic("not a number")
-}
-
 test "one tree in open ground doesn't stop the cheaper layout from being recommended" {
   across = Kept { name: "Across", guide: [Point(307.5, 100), Point(307.5, 300)] }
   tab = open_with(Project { ..with_trees([tree(140, 150)]), kept: [across] })
   expect verdict(tab) == "The machine can drive this"
-  expect figures(tab)[1] == "Turns 30 27 passes, 4 laps"
-  expect figures(tab)[3] == "Covered 24.22 ha of 24.29 ha"
+  expect figure(tab, "Turns") == "30 27 passes, 4 laps"
+  expect figure(tab, "Covered") == "24.22 ha of 24.29 ha"
   expect drawn(tab, "blocked").is_empty() and drawn(tab, "turns").size == 30
-  expect tab.texts(css(".comparison .name")) == ["Across", "Your line Recommended"]
+  expect layout_names(tab) == ["Across", "Your line Recommended"]
   tab.click("Driving order")
   expect tab.count(css(".run-sheet .badge")) == 0
 }
@@ -54,7 +47,7 @@ test "a detour is counted as it's drawn, and is played" {
   tab = open_with(with_trees([tree(140, 150)]))
   turns = drawn(tab, "turns")
   lifted = turns.sum(length_of)
-  expect figures(tab)[0].ends_with(" {(lifted / 1000.0).to_fixed(1)} km not sowing")
+  expect figure(tab, "Distance").ends_with(" {(lifted / 1000.0).to_fixed(1)} km not sowing")
 
   // The 29th turn goes from the tree's lap to the fence's, and keeps a wing off the tree.
   detour = turns[28]
@@ -68,23 +61,24 @@ test "a detour is counted as it's drawn, and is played" {
 test "the machine finds its way round one, two or three trees" {
   clump = tree(380, 210, radius: 10.0)
   (trees, turns) = each<(List<Tree>, Text)>(
-    ([tree(100, 110)], "Turns 31 28 passes, 4 laps"),
-    ([tree(250, 300), tree(230, 180)], "Turns 36 31 passes, 6 laps"),
-    ([tree(160, 210), tree(290, 250), clump], "Turns 45 38 passes, 8 laps"),
+    ([tree(100, 110)], "31 28 passes, 4 laps"),
+    ([tree(250, 300), tree(230, 180)], "36 31 passes, 6 laps"),
+    ([tree(160, 210), tree(290, 250), clump], "45 38 passes, 8 laps"),
   )
 
   tab = open_with(with_trees(trees))
-  expect verdict(tab) == "The machine can drive this" and figures(tab)[1] == turns
+  expect verdict(tab) == "The machine can drive this" and figure(tab, "Turns") == turns
 }
 
 test "the way from one tree's laps to the next is short, as it's drawn, counted and played" {
   tab = open_with(with_trees([tree(290, 210, radius: 10.0), tree(220, 290)]))
   expect verdict(tab) == "The machine can drive this"
-  expect figures(tab)[1] == "Turns 39 34 passes, 6 laps" and amount(tab, "Covered") == 24.13
+  expect figure(tab, "Turns") == "39 34 passes, 6 laps" and amount(tab, "Covered") == 24.13
   expect greatest_excess(tab) <= 200.0 and amount(tab, "Distance") <= 18.6
 
   turns = drawn(tab, "turns")
-  expect figures(tab)[0].ends_with(" {(turns.sum(length_of) / 1000.0).to_fixed(1)} km not sowing")
+  expect figure(tab, "Distance")
+    .ends_with(" {(turns.sum(length_of) / 1000.0).to_fixed(1)} km not sowing")
 
   // The 36th turn joins the two trees. A way of 153 m has been plotted by hand.
   expect 133.0 < length_of(turns[35]) < 160.0
@@ -108,13 +102,13 @@ test "no turn goes the long way round three trees, eight trees or none" {
 
   three = with_trees([tree(160, 210), tree(290, 250), tree(380, 210, radius: 10.0)])
   (project, turns, kilometers) = each<(Project, Text, F64)>(
-    (three, "Turns 45 38 passes, 8 laps", 19.0),
-    (eight, "Turns 110 93 passes, 18 laps", 54.5),
-    (with_trees([]), "Turns 24 23 passes, 2 laps", 17.1),
+    (three, "45 38 passes, 8 laps", 19.0),
+    (eight, "110 93 passes, 18 laps", 54.5),
+    (with_trees([]), "24 23 passes, 2 laps", 17.1),
   )
 
   tab = open_with(project)
-  expect verdict(tab) == "The machine can drive this" and figures(tab)[1] == turns
+  expect verdict(tab) == "The machine can drive this" and figure(tab, "Turns") == turns
   expect greatest_excess(tab) <= 200.0 and amount(tab, "Distance") <= kilometers
   if project.paddock.trees.is_empty() { expect amount(tab, "Cost") <= 360.0 }
 }
@@ -126,7 +120,7 @@ test "a long way round doesn't get the dearer line recommended" {
     kept: [Kept { name: "Lower", guide: [Point(100, 207), Point(500, 207)] }],
   })
 
-  expect tab.texts(css(".comparison .name")) == ["Lower", "Your line Recommended"]
+  expect layout_names(tab) == ["Lower", "Your line Recommended"]
   (kilometers, cost) = (amount(tab, "Distance"), amount(tab, "Cost"))
   expect greatest_excess(tab) <= 200.0 and kilometers <= 19.8 and cost <= 520.0
   row = tab.texts(css(".comparison tbody tr"))[1]
@@ -139,7 +133,7 @@ test "a turn from one arm of a U to the other goes round inside the fence" {
   paddock = Paddock { fence, trees: [tree(100, 400), tree(500, 400)] }
   tab = open_with(Project { paddock, guide: [Point(100, 97.5), Point(500, 97.5)] })
   expect verdict(tab) == "The machine can drive this"
-  expect figures(tab)[1] == "Turns 65 60 passes, 6 laps" and amount(tab, "Distance") <= 19.9
+  expect figure(tab, "Turns") == "65 60 passes, 6 laps" and amount(tab, "Distance") <= 19.9
   expect drawn(tab, "turns").any(it => it[0].x > 400.0 and it[it.size - 1].x < 200.0)
   for turn in drawn(tab, "turns") {
     track = Track.through(turn.map(at => Pose { at, heading: Point(1, 0) }))
@@ -157,7 +151,7 @@ test "a lane that's narrower than the machine is no way through" {
     guide: [Point(50, 97.5), Point(150, 97.5)],
   })
 
-  expect tab.texts(css(".comparison .name")) == ["Your line No room to turn"]
+  expect layout_names(tab) == ["Your line No room to turn"]
   expect tab.is_visible(none_recommended) and not drawn(tab, "blocked").is_empty()
 }
 

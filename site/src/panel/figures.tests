@@ -5,7 +5,7 @@ import ../planning/machine { Machine }
 import ../planning/paddock { Tree }
 import ../project { Project }
 import ../testing/paddocks { rectangle }
-import ../testing/page_readings { drawn, figures, verdict }
+import ../testing/page_readings { drawn, figure, figures, layout_names, verdict }
 import ../testing/page_steps { enter, open_with }
 import ../testing/projects { arched_project, plain_project }
 
@@ -35,7 +35,7 @@ test "ground that's sown three times counts once in hectares, and twice in seed"
     prices: Prices { seed_rate: 100.0 },
   })
 
-  expect figures(tab)[2] == "Seed sown twice 50 kg on 0.33 ha"
+  expect figure(tab, "Seed sown twice") == "50 kg on 0.33 ha"
   expect tab.texts(css(".comparison tbody tr:has(.name) td"))[3] == "50"
 }
 
@@ -55,7 +55,7 @@ test "a bend that would drag the inner wing backward is marked everywhere, until
   expect tab.is_visible(
     "The tightest bend is 17.7 m. The machine needs a radius of 20 m to keep its inner wing moving."
   )
-  expect tab.texts(css(".comparison .name")) == ["Your line Too tight"]
+  expect layout_names(tab) == ["Your line Too tight"]
   tab.click("Driving order")
   expect tab.texts(css(".run-sheet td:has(.badge)")) == ["Right 4 Too tight"]
   tab.click("Ease the curve")
@@ -78,7 +78,8 @@ test "turns that don't fit are marked, until the strip is widened as the page su
 test "lifting late adds the pass that sows a narrow gap" {
   tab = open_with(Project { ..plain_project(), guide: [Point(50, 48), Point(250, 48)] })
   tab.type("Lift the seeder", "Late: fewer gaps")
-  expect figures(tab)[1..3] == ["Turns 8 7 passes, 2 laps", "Seed sown twice 21 kg on 0.26 ha"]
+  expect figure(tab, "Turns") == "8 7 passes, 2 laps"
+  expect figure(tab, "Seed sown twice") == "21 kg on 0.26 ha"
 }
 
 test "a width is kept after a reload, and one that makes no sense is turned down" {
@@ -88,5 +89,5 @@ test "a width is kept after a reload, and one that makes no sense is turned down
   tab.click(css("h1"))
   expect tab.value("Width (m)") == "12"
   tab.reload()
-  expect tab.value("Width (m)") == "12" and figures(tab)[1] == "Turns 5 4 passes, 2 laps"
+  expect tab.value("Width (m)") == "12" and figure(tab, "Turns") == "5 4 passes, 2 laps"
 }

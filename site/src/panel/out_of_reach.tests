@@ -6,7 +6,7 @@ import ../project { Project }
 import ../testing/exports { read_back }
 import ../testing/farm_maps { collection, feature, home, marker, polygon_of }
 import ../testing/geodesy { at }
-import ../testing/page_readings { drawn, figures, misses, verdict }
+import ../testing/page_readings { drawn, figure, layout_names, misses, verdict }
 import ../testing/page_steps { download, enter, import_map, open_with, suggest_layouts }
 
 with test_tabs
@@ -26,8 +26,8 @@ fn open_dam_in_corner() -> BrowserTab {
 test "the corner behind a dam counts as missed, and the rest is recommended and exported" {
   set_time_limit(180s)
   tab = open_dam_in_corner()
-  expect figures(tab)[1] == "Turns 27 26 passes, 2 laps" and misses(tab, 1.31) and is_warned(tab)
-  expect tab.texts(css(".comparison .name")) == ["Your line Recommended"]
+  expect figure(tab, "Turns") == "27 26 passes, 2 laps" and misses(tab, 1.31) and is_warned(tab)
+  expect layout_names(tab) == ["Your line Recommended"]
   rows = read_back(download(tab) else panic("it can be driven")).filter(it => it.number is not none)
   expect rows.size == 28
   suggest_layouts(tab)
@@ -57,12 +57,12 @@ fn with_yard(north: F64, south: F64) -> Project {
 
 test "a yard beyond a lane that's narrower than the machine isn't sown" {
   tab = open_with(with_yard(196, 204))
-  expect figures(tab)[1] == "Turns 24 23 passes, 2 laps" and misses(tab, 1.10) and is_warned(tab)
-  expect tab.texts(css(".comparison .name")) == ["Your line Recommended"]
+  expect figure(tab, "Turns") == "24 23 passes, 2 laps" and misses(tab, 1.10) and is_warned(tab)
+  expect layout_names(tab) == ["Your line Recommended"]
   expect drawn(tab, "passes").all(pass => pass.all(it => it.x < 600.0))
 }
 
 test "a yard beyond a wider lane is sown, and nothing is said" {
   tab = open_with(with_yard(190, 210))
-  expect figures(tab)[1] == "Turns 29 26 passes, 4 laps" and not is_warned(tab)
+  expect figure(tab, "Turns") == "29 26 passes, 4 laps" and not is_warned(tab)
 }

@@ -1,7 +1,7 @@
 import test_tabs { becomes_true, css }
 import ../geometry/point { Point }
 import ../project { Project }
-import ../testing/page_readings { drawn, saved }
+import ../testing/page_readings { drawn, layout_names, saved }
 import ../testing/page_steps { enter, open_with }
 import ../testing/projects { arched_project, plain_project }
 
@@ -20,8 +20,7 @@ test "suggestions join the comparison, once, and leave the line alone" {
   for _ in 0..2 {
     tab.click("Suggest layouts")
     expect becomes_true(60s, () => tab.is_enabled("Suggest layouts"))
-    expect tab.texts(css(".comparison .name"))
-      == ["Straight 1 Recommended", "Refined 1", "Your line"]
+    expect layout_names(tab) == ["Straight 1 Recommended", "Refined 1", "Your line"]
   }
 
   expect saved(tab).guide == crooked.guide

@@ -3,7 +3,7 @@ import test_tabs { BrowserTab, css, open_tab }
 import ../planning/layout { Job }
 import ../testing/exports { read_back }
 import ../testing/farm_maps
-import ../testing/page_readings { figures, misses, saved }
+import ../testing/page_readings { amount, layout_names, misses, saved }
 import ../testing/page_steps { choose, download, enter, import_map, suggest_layouts }
 
 with test_tabs
@@ -20,8 +20,6 @@ fn pieces(tab: BrowserTab, name: Str) -> List<F64> {
     .map(it => it.track.length().round())
 }
 
-fn has_turns(tab: BrowserTab, count: Int) -> Bool { figures(tab)[1].starts_with("Turns {count} ") }
-
 test "Dogleg's pass along the strip's edge is left out if lifted late, and whole if lifted early" {
   set_time_limit(180s)
   tab = open_tab("/")
@@ -29,10 +27,12 @@ test "Dogleg's pass along the strip's edge is left out if lifted late, and whole
   suggest_layouts(tab)
   tab.click("Straight 1")
   tab.type("Lift the seeder", late)
-  expect pieces(tab, "Left 1").is_empty() and has_turns(tab, 62)
-  expect tab.texts(css(".comparison .name")).has("Straight 1 Recommended")
+  expect pieces(tab, "Left 1").is_empty() and amount(tab, "Turns") == 62.0
+  expect layout_names(tab).has("Straight 1 Recommended")
   tab.type("Lift the seeder", early)
-  expect pieces(tab, "Master line") == [518.0] and has_turns(tab, 63) and misses(tab, 1.33)
+  expect pieces(tab, "Master line") == [518.0]
+    and amount(tab, "Turns") == 63.0
+    and misses(tab, 1.33)
 }
 
 test "an imported paddock's pass along the strip's edge is never in scraps, and is exported whole" {
@@ -42,13 +42,15 @@ test "an imported paddock's pass along the strip's edge is never in scraps, and 
   suggest_layouts(tab)
   tab.click("Straight 1")
   tab.type("Lift the seeder", early)
-  expect pieces(tab, "Master line") == [384.0] and has_turns(tab, 26) and misses(tab, 0.55)
+  expect pieces(tab, "Master line") == [384.0]
+    and amount(tab, "Turns") == 26.0
+    and misses(tab, 0.55)
   names = read_back(download(tab) else panic("it can be driven")).filter_map(it => it.name)
   expect names.filter(it => it.starts_with("Master line")) == ["Master line"]
 
   tab.type("Lift the seeder", late)
-  expect pieces(tab, "Left 1").is_empty() and has_turns(tab, 27)
+  expect pieces(tab, "Left 1").is_empty() and amount(tab, "Turns") == 27.0
   tab.type("Lift the seeder", "Halfway")
   enter(tab, "Width (m)", "12.5")
-  expect pieces(tab, "Left 1") == [394.0] and has_turns(tab, 33) and misses(tab, 0.21)
+  expect pieces(tab, "Left 1") == [394.0] and amount(tab, "Turns") == 33.0 and misses(tab, 0.21)
 }

@@ -4,7 +4,7 @@ import ../geometry/point { Point }
 import ../planning/machine { Machine }
 import ../planning/paddock { Paddock }
 import ../project { Project }
-import ../testing/page_readings { drawn, figures, verdict }
+import ../testing/page_readings { drawn, figure, layout_names, verdict }
 import ../testing/page_steps { enter, open_with }
 
 with test_tabs
@@ -21,8 +21,8 @@ test "a layout that begins in a corner with no way in is turned down, and its st
   tab = open_with(cornered)
   expect verdict(tab) == "There's no way onto the first pass"
   expect tab.has_text(css(".verdict p"), "Try a wider turning strip.")
-  expect figures(tab)[1] == "Turns 37 36 passes, 2 laps"
-  expect tab.texts(css(".comparison .name")) == ["Your line No room to turn"]
+  expect figure(tab, "Turns") == "37 36 passes, 2 laps"
+  expect layout_names(tab) == ["Your line No room to turn"]
   expect tab.is_visible("None of these can be driven, so none is recommended.")
   expect drawn(tab, "blocked").map(it => it.last()) == [some(Point(30, 30))]
   expect drawn(tab, "turns").size == 37
@@ -40,8 +40,8 @@ test "a wider strip or a nimbler machine has a way in, which isn't drawn or coun
   tab = open_with(cornered)
   enter(tab, field, entry)
   expect verdict(tab) == "The machine can drive this"
-  expect figures(tab)[1] == "Turns {turns} {counts}"
-  expect tab.texts(css(".comparison .name")) == ["Your line Recommended"]
+  expect figure(tab, "Turns") == "{turns} {counts}"
+  expect layout_names(tab) == ["Your line Recommended"]
   expect drawn(tab, "blocked").is_empty() and drawn(tab, "turns").size == turns
   tab.click("Driving order")
   expect tab.count(css(".run-sheet .badge")) == 0

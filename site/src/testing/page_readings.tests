@@ -2,6 +2,7 @@
 import json
 import test_tabs { BrowserTab, css }
 import ../geometry/point { Point }
+import ../geometry/polygon { Bounds }
 import ../project { Project }
 
 pub fn saved(tab: BrowserTab) -> Project {
@@ -10,14 +11,43 @@ pub fn saved(tab: BrowserTab) -> Project {
 
 pub fn verdict(tab: BrowserTab) -> Text { tab.texts(css(".verdict h2"))[0] }
 
+// The toasts that say why something was refused.
 pub fn complaints(tab: BrowserTab) -> Text { tab.texts(css(".toast[data-kind=error]")).join(" ") }
 
+// The buttons at the foot of the dialog that's open.
+pub fn choices(tab: BrowserTab) -> List<Text> { tab.texts(css("dialog footer button")) }
+
+// The choices before a paddock is replaced, unless "Keep my work" is offered too.
+pub const usual_choices: List<Text> = ["Save to a file first", "Replace", "Cancel"]
+
+// The layouts in Compare, each with its badge if it has one.
+pub fn layout_names(tab: BrowserTab) -> List<Text> { tab.texts(css(".comparison .name")) }
+
+// All the figures, each with its name, as in "Turns 7 6 passes, 2 laps".
 pub fn figures(tab: BrowserTab) -> List<Text> { tab.texts(css(".figures > div")) }
+
+// What follows a figure's name, as in "7 6 passes, 2 laps".
+pub fn figure(tab: BrowserTab, name: Str) -> Text {
+  figures(tab).filter_map(it => it.strip_prefix("{name} ")).first() else panic("no such figure")
+}
+
+// A figure's first number, or the first that's in this unit.
+pub fn amount(tab: BrowserTab, name: Str, unit: Str? = none) -> F64 {
+  words = figure(tab, name).words().list()
+  place = if unit is some(it) { (words.find(it) else panic("no such unit")) - 1 } else { 0 }
+  words[place].replace("$", "").to_float() else panic("not a number")
+}
 
 // Areas are right to 0.05 ha.
 pub fn misses(tab: BrowserTab, hectares: F64) -> Bool {
-  shown = figures(tab)[4].words().list()[1].to_float() else panic("not a number")
-  shown.is_near(hectares, 0.05)
+  amount(tab, "Missed").is_near(hectares, 0.05)
+}
+
+// The ground that the map shows.
+pub fn view_box(tab: BrowserTab) -> Bounds {
+  numbers = (tab.attribute(css("#map"), "viewBox") else "").words().list().map(it => it.to_float())
+  [some(x), some(y), some(width), some(height)] = numbers else panic("not a view box")
+  Bounds { low: Point(x, y), high: Point(x + width, y + height) }
 }
 
 // The points of each piece of the path that has this class.
