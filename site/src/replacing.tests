@@ -8,16 +8,13 @@ import ./project { Project }
 import ./samples { Sample }
 import ./testing/farm_maps
 import ./testing/page_readings { choices, saved, usual_choices }
-import ./testing/page_steps { choose, click_at, enter, import_map, open_with, saved_file_input }
+import ./testing/page_steps {
+  choose, click_at, enter, import_map, open_file, open_with, saved_file_input, store,
+}
 
 with test_tabs
 
 fn is_asking(tab: BrowserTab) -> Bool { choices(tab) == usual_choices }
-
-fn open_file(tab: BrowserTab, text: Str) {
-  tab.add_file("paddock.json", "application/json", text.bytes)
-  tab.type(css(saved_file_input), "paddock.json")
-}
 
 test "an example doesn't replace a paddock that has a new tree, until it's been saved" {
   tab = open_tab("/")
@@ -141,11 +138,7 @@ test "work that's done while a fence is drawn, here or in another tab, is asked 
   tab = open_with(Sample.creek.project())
   choose(tab, "Draw a new paddock")
   draw_triangle(tab)
-  if each(true, false) {
-    tab.click("Keep this line")
-  } else {
-    tab.store(:local, "project", json.encode(worked_on(:kept)))
-  }
+  if each(true, false) { tab.click("Keep this line") } else { store(tab, worked_on(:kept)) }
 
   tab.click("Close the fence")
   expect is_asking(tab)

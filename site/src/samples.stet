@@ -1,5 +1,5 @@
 // Paddocks to start from.
-import ./geometry/point { Point }
+import ./geometry/point { Point, points }
 import ./planning/paddock { Paddock, Tree, TreeRadius }
 import ./project { Kept, Project }
 
@@ -50,5 +50,4 @@ fn timber() -> Project {
   }
 }
 
-fn points(pairs: [(Int, Int)]) -> List<Point> { pairs.map(((x, y)) => Point(F64(x), F64(y))) }
 fn tree(x: F64, y: F64, radius: TreeRadius) -> Tree { Tree { at: Point(x, y), radius } }

@@ -5,7 +5,7 @@ import ./samples { Sample }
 import ./testing/farm_maps { home, polygon_of, wider }
 import ./testing/imports { imported_project }
 import ./testing/page_readings { saved }
-import ./testing/page_steps { choose, enter, import_map, open_home, open_with, saved_file_input }
+import ./testing/page_steps { choose, enter, import_map, open_file, open_home, open_with, store }
 
 with test_tabs
 
@@ -50,10 +50,7 @@ type Replacing = example | file | boundary | work_kept
 fn replace_by(way: Replacing, tab: BrowserTab) {
   match way {
     :example => choose(tab, "Example: Dogleg")
-    :file => {
-      tab.add_file("paddock.json", "application/json", json.encode(Sample.timber.project()).bytes)
-      tab.type(css(saved_file_input), "paddock.json")
-    }
+    :file => { open_file(tab, json.encode(Sample.timber.project())) }
     :boundary | :work_kept => import_map(tab, polygon_of([wider()]))
   }
 
@@ -68,9 +65,7 @@ test "whatever follows a replacement, Undo is promised just if it brings the pad
   (mine, sequel) = (imported_project([home()]), each(Sequel.all))
   tab = open_with(mine)
   replace_by(each(Replacing.all), tab)
-  if sequel is :changed_elsewhere | :changed_in_both {
-    tab.store(:local, "project", json.encode(Sample.creek.project()))
-  }
+  if sequel is :changed_elsewhere | :changed_in_both { store(tab, Sample.creek.project()) }
 
   if sequel is :changed_here | :changed_in_both { tab.click("Keep this line") }
   if sequel == :undone { tab.click("Undo") }

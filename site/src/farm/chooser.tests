@@ -4,8 +4,9 @@ import ../geometry/polygon
 import ../planning/advice { Prices }
 import ../project { Project }
 import ../samples { Sample }
-import ../testing/farm_maps { box, collection, feature, home, laid_out, polygon_of }
-import ../testing/geodesy { at }
+import ../testing/farm_maps {
+  box, collection, feature, home, home_with, laid_out, polygon_of, row_of_trees,
+}
 import ../testing/outlines { ring }
 import ../testing/page_readings { complaints, figure, saved, verdict }
 import ../testing/page_steps { enter, import_map, open_with }
@@ -83,14 +84,13 @@ test "a refusal gives its reason, asks nothing and changes nothing" {
   swapped = "[[[-36.5,142],[-36.5,142.01],[-36.504,142.01],[-36.504,142],[-36.5,142]]]"
   square =
     "[[[589000,5960000],[589500,5960000],[589500,5960500],[589000,5960500],[589000,5960000]]]"
-  wood = List.filled_by(41, i => farm_maps.marker(at(142.0005 + 0.0002 * F64(i), -36.502)))
   (text, reason) = each(
     (json.encode(plain_project()), "isn't GeoJSON"),
     (collection([farm_maps.track()]), "has no polygon"),
     (farm_maps.shape("Polygon", swapped), "aren't degrees"),
     (farm_maps.shape("Polygon", square), "aren't degrees"),
     (polygon_of([[a, c, b, d]]), "crosses itself"),
-    (collection([feature(polygon_of([home()]))] + wood), "can have up to 40"),
+    (home_with(row_of_trees(41)), "can have up to 40"),
     (polygon_of([home(), box(142.002, -36.501, 142.008, -36.5013)]), "radius 269 m"),
   )
 

@@ -1,5 +1,7 @@
-import ../planning/layout { Job, Layout }
-import ../testing/farm_maps { box, collection, dam, feature, home, marker, polygon_of, prairie }
+import ../planning/layout { Layout }
+import ../testing/farm_maps {
+  box, collection, dam, home, home_with, marker, polygon_of, prairie, row_of_trees,
+}
 import ../testing/geodesy { at, ground_distance }
 import ../testing/imports { first_in, layout_of }
 
@@ -13,8 +15,6 @@ fn has_sides(fence: Fence, lengths: [F64]) -> Bool {
   sides.size == lengths.size
     and List.filled_by(sides.size, i => sides[i].length() - lengths[i]).all(it => it.abs() < 0.01)
 }
-
-fn home_with(features: [Text]) -> Text { collection([feature(polygon_of([home()]))] + features) }
 
 test "Home comes in as it is, with north up and a line from west to east" {
   found = first_in(polygon_of([home()]))
@@ -77,10 +77,6 @@ test "a paddock's area leaves out its holes" {
   holed = area(Outline { name: "Home", rings: [home(), dam()] }) else 0.0
   expect units.hectares(whole) == "39.77" and (whole - holed).is_near(35.84 * 33.29, 1.0)
   expect area(Outline { name: "Home", rings: each(none, [[]]) }) is none
-}
-
-fn row_of_trees(count: Int) -> List<Text> {
-  List.filled_by(count, i => marker(at(142.0005 + 0.0002 * F64(i), -36.502)))
 }
 
 fn reason_for(text: Str) -> Text {

@@ -2,7 +2,7 @@ import json
 import random
 import ../planning/guide
 import ../planning/passes { Pass }
-import ../testing/farm_maps { box, dam, home, laid_out, polygon_of, wider }
+import ../testing/farm_maps { box, dam, home, laid_out, wider }
 import ../testing/geodesy { at, ground_distance }
 import ../testing/imports { boundary, first_in, imported_project, on_earth }
 import ../testing/outlines { ring, turned }

@@ -12,11 +12,9 @@ import ../testing/farm_maps { collection, dam, feature, home, marker, polygon_of
 import ../testing/geodesy { at, ground_distance }
 import ../testing/imports { imported_project, on_earth }
 import ../testing/outlines { ring }
-import ../testing/page_readings {
-  choices, complaints, figure, figures, saved, usual_choices, view_box,
-}
+import ../testing/page_readings { choices, complaints, figure, saved, usual_choices, view_box }
 import ../testing/page_steps {
-  choose, download, enter, import_map, open_home, open_with, saved_file_input,
+  choose, download, import_map, open_file, open_home, open_with, store,
 }
 
 with test_tabs
@@ -78,8 +76,7 @@ test "a wider fence has the same passes and eight more, even after a reload or f
   file = download(tab, item: "Save to a file") else panic("it can always be saved")
   choose(tab, "Example: Dogleg")
   tab.click("Replace")
-  tab.add_file("paddock.json", "application/json", file.bytes)
-  tab.type(css(saved_file_input), "paddock.json")
+  open_file(tab, file)
   expect exported(tab) == after
 }
 
@@ -204,8 +201,7 @@ test "it's offered for a boundary that's near, and for nothing else" {
     tab.click("Cancel")
   }
 
-  tab.add_file("paddock.json", "application/json", json.encode(imported_project([wider()])).bytes)
-  tab.type(css(saved_file_input), "paddock.json")
+  open_file(tab, json.encode(imported_project([wider()])))
   expect choices(tab) == usual_choices
 }
 
@@ -233,7 +229,7 @@ test "the question follows what another tab saves while it's open" {
   set_time_limit(120s)
   tab = open_with(imported_project([home()]))
   import_map(tab, polygon_of([wider()]))
-  tab.store(:local, "project", json.encode(Sample.dogleg.project()))
+  store(tab, Sample.dogleg.project())
   expect choices(tab) == usual_choices
 
   var theirs = imported_project([home()])
@@ -241,7 +237,7 @@ test "the question follows what another tab saves while it's open" {
   theirs.keep_line()
   theirs.machine.width = 12.0
   theirs.prices.per_turn = 9.0
-  tab.store(:local, "project", json.encode(theirs))
+  store(tab, theirs)
   tab.click("Keep my work")
   expect Project { ..saved(tab), paddock: theirs.paddock } == theirs
   expect figure(tab, "Covered").ends_with("of 59.65 ha")

@@ -1,13 +1,11 @@
 // "Export for the tractor", on the page.
-import test_tabs { BrowserTab, css, open_tab }
+import test_tabs { css, open_tab }
 import ../geometry/point { Point }
 import ../testing/exports { read_back }
-import ../testing/farm_maps { home, polygon_of }
+import ../testing/farm_maps { home }
 import ../testing/geodesy { ground_distance }
 import ../testing/page_readings { complaints, verdict }
-import ../testing/page_steps {
-  choose, click_at, download, enter, import_map, open_home, saved_file_input,
-}
+import ../testing/page_steps { choose, click_at, download, enter, open_file, open_home }
 
 with test_tabs
 
@@ -39,8 +37,7 @@ test "the export has the rows of Driving order, and is the same after a reload o
   choose(tab, "Example: Dogleg")
   tab.click("Replace")
   expect download(tab) is none
-  tab.add_file("paddock.json", "application/json", file.bytes)
-  tab.type(css(saved_file_input), "paddock.json")
+  open_file(tab, file)
   expect download(tab) == first
 }
 

@@ -9,6 +9,9 @@ pub Point is Json
 pub fn Point.new(x: F64, y: F64) -> Point { Point { x, y } }
 pub fn Point.at_angle(angle: F64) -> Point { Point(angle.cos(), angle.sin()) }
 
+// A short way to write out a fence or a line.
+pub fn points(pairs: [(F64, F64)]) -> List<Point> { pairs.map(((x, y)) => Point(x, y)) }
+
 pub fn Point.dot(self, other: Point) -> F64 { @x * other.x + @y * other.y }
 
 // This is positive if `other` points to the right of this direction.

@@ -1,3 +1,5 @@
+import ./point { points }
+
 // A square of 20 m, less its south-east quarter.
 const ell = [Point(0, 0), Point(20, 0), Point(20, 10), Point(10, 10), Point(10, 20), Point(0, 20)]
 
@@ -20,10 +22,10 @@ test "a polygon that crosses or touches itself isn't simple" {
 }
 
 test "two sides that are in one straight line don't cross, whichever way they face" {
-  notched: List<(F64, F64)> = [(0, 0), (93, 0), (93, 60), (107, 60), (107, 0), (200, 0), (100, 200)]
+  notched = points([(0, 0), (93, 0), (93, 60), (107, 60), (107, 0), (200, 0), (100, 200)])
   for i in 0..20_000 {
     along = Point.at_angle(F64(i))
-    expect is_simple(notched.map(((x, y)) => along * (x - 100.0) + along.right() * (y + 60.0)), 1.0)
+    expect is_simple(notched.map(it => along * (it.x - 100.0) + along.right() * (it.y + 60.0)), 1.0)
   }
 }
 

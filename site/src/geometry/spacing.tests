@@ -1,12 +1,11 @@
 import ../testing/outlines { ring, tangle, turned, wandering }
 import ../testing/surveys { trespass }
+import ./point { points }
 import ./thinning
 
 // A field of 600 by 400 m, whose north side goes by way of these points.
 fn field_with(north: [(F64, F64)]) -> List<Point> {
-  [Point(0, 0)]
-    + north.map(((x, y)) => Point(x, y))
-    + [Point(600, 0), Point(600, 400), Point(0, 400)]
+  [Point(0, 0)] + points(north) + [Point(600, 0), Point(600, 400), Point(0, 400)]
 }
 
 fn lost_in_spacing(corners: [Point]) -> F64 {

@@ -1,15 +1,14 @@
-import math { pi, tau }
+import math { pi }
 import ../testing/outlines { driven_round, ring, tangle, wandering }
 import ../testing/surveys { trespass }
+import ./point { points }
 
 fn lost_share(corners: [Point], left: [Point]) -> F64 {
   1.0 - polygon.area(left) / polygon.area(corners)
 }
 
 test "straight sides come out whole, even at a corner that juts in" {
-  ell = [(0, 0), (200, 10), (190, 100), (100, 90), (110, 200), (-10, 190)].map(
-    ((x, y)) => Point(F64(x), F64(y))
-  )
+  ell = points([(0, 0), (200, 10), (190, 100), (100, 90), (110, 200), (-10, 190)])
   left = thinned(driven_round(ell, 1.0), 80)
   expect left.size == 6 and ell.all(corner => left.any(it => it.distance_to(corner) < 1e-6))
 }

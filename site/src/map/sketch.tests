@@ -1,7 +1,7 @@
 import test_tabs { BrowserTab, css }
 import ../commands
 import ../testing/page_readings { figure, saved }
-import ../testing/page_steps { click_at, open_with }
+import ../testing/page_steps { choose, click_at, open_with }
 import ../testing/projects { plain_project }
 import ../testing/surveys { are_near }
 
@@ -40,8 +40,7 @@ test "a fence that's given up leaves the old paddock, and isn't there the next t
   tab = sketched(triangle)
   tab.press("escape")
   expect saved(tab) == plain_project() and tab.is_visible("Handle 1")
-  tab.click("Paddock")
-  tab.click("Draw a new paddock")
+  choose(tab, "Draw a new paddock")
   tab.click("Replace")
   expect tab.is_disabled("Back a corner") and tab.is_disabled("Close the fence")
 }

@@ -1,4 +1,4 @@
-import test_tabs { BrowserTab, css, open_tab }
+import test_tabs { css, open_tab }
 import ../testing/page_readings { drawn, figure, figures, saved, view_box }
 import ../testing/page_steps { click_at, drag, open_with, pull }
 import ../testing/projects { plain_project }

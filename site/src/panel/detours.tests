@@ -1,6 +1,6 @@
 // What the page says of turns that have to go round something, and of those that can't be made.
 import test_tabs { BrowserTab, css }
-import ../geometry/point { Point, Pose }
+import ../geometry/point { Point, Pose, points }
 import ../geometry/track { Track }
 import ../planning/machine { Machine }
 import ../planning/paddock { Paddock, Tree, TreeRadius }
@@ -91,9 +91,8 @@ test "no turn goes the long way round three trees, eight trees or none" {
   eight = Project {
     paddock: Paddock {
       fence: [Point(0, 0), Point(1000, 15), Point(1020, 700), Point(-10, 680)],
-      trees: [(252, 487), (439, 295), (670, 257), (636, 347)].map(
-        ((x, y)) => tree(F64(x), F64(y), radius: 4.0)
-      )
+      trees: points([(252, 487), (439, 295), (670, 257), (636, 347)])
+          .map(at => Tree { at, radius: 4.0 })
         + [tree(512, 321, radius: 6.0), tree(323, 339, radius: 6.0)]
         + [tree(702, 175, radius: 10.0), tree(828, 255, radius: 10.0)],
     },
@@ -128,8 +127,8 @@ test "a long way round doesn't get the dearer line recommended" {
 }
 
 test "a turn from one arm of a U to the other goes round inside the fence" {
-  corners = [(0, 0), (600, 0), (600, 500), (400, 500), (400, 180), (200, 180), (200, 500), (0, 500)]
-  fence = corners.map(((x, y)) => Point(F64(x), F64(y)))
+  fence =
+    points([(0, 0), (600, 0), (600, 500), (400, 500), (400, 180), (200, 180), (200, 500), (0, 500)])
   paddock = Paddock { fence, trees: [tree(100, 400), tree(500, 400)] }
   tab = open_with(Project { paddock, guide: [Point(100, 97.5), Point(500, 97.5)] })
   expect verdict(tab) == "The machine can drive this"
@@ -142,12 +141,12 @@ test "a turn from one arm of a U to the other goes round inside the fence" {
 }
 
 test "a lane that's narrower than the machine is no way through" {
-  corners = [
+  fence = points([
     (0, 0), (200, 0), (200, 96), (260, 96), (260, 0), (460, 0), (460, 200), (260, 200), (260, 104),
     (200, 104), (200, 200), (0, 200),
-  ]
+  ])
   tab = open_with(Project {
-    paddock: Paddock { fence: corners.map(((x, y)) => Point(F64(x), F64(y))) },
+    paddock: Paddock { fence },
     guide: [Point(50, 97.5), Point(150, 97.5)],
   })
 

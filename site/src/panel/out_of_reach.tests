@@ -1,10 +1,10 @@
 // What the page does about ground that the machine can't get into.
 import test_tabs { BrowserTab, css, open_tab }
-import ../geometry/point { Point }
+import ../geometry/point { Point, points }
 import ../planning/paddock { Paddock }
 import ../project { Project }
 import ../testing/exports { read_back }
-import ../testing/farm_maps { collection, feature, home, marker, polygon_of }
+import ../testing/farm_maps { home_with, marker }
 import ../testing/geodesy { at }
 import ../testing/page_readings { drawn, figure, layout_names, misses, verdict }
 import ../testing/page_steps { download, enter, import_map, open_with, suggest_layouts }
@@ -19,7 +19,7 @@ fn is_warned(tab: BrowserTab) -> Bool {
 fn open_dam_in_corner() -> BrowserTab {
   tab = open_tab("/")
   dam = marker(at(142.0011, -36.5009), radius: "90")
-  import_map(tab, collection([feature(polygon_of([home()])), dam]))
+  import_map(tab, home_with([dam]))
   tab
 }
 
@@ -45,14 +45,11 @@ test "a paddock with a dam in its corner can be driven with a wider strip too" {
 
 // A yard of 1 ha, beyond a lane that runs between these two levels.
 fn with_yard(north: F64, south: F64) -> Project {
-  corners: List<(F64, F64)> = [
+  fence = points([
     (0, 0), (600, 0), (600, north), (660, north), (660, 150), (760, 150), (760, 250), (660, 250),
     (660, south), (600, south), (600, 405), (0, 405),
-  ]
-  Project {
-    paddock: Paddock { fence: corners.map(((x, y)) => Point(x, y)) },
-    guide: [Point(100, 202.5), Point(500, 202.5)],
-  }
+  ])
+  Project { paddock: Paddock { fence }, guide: [Point(100, 202.5), Point(500, 202.5)] }
 }
 
 test "a yard beyond a lane that's narrower than the machine isn't sown" {

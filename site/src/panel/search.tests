@@ -1,8 +1,8 @@
-import test_tabs { becomes_true, css }
+import test_tabs { becomes_true }
 import ../geometry/point { Point }
 import ../project { Project }
 import ../testing/page_readings { drawn, layout_names, saved }
-import ../testing/page_steps { enter, open_with }
+import ../testing/page_steps { enter, open_with, suggest_layouts }
 import ../testing/projects { arched_project, plain_project }
 
 with test_tabs
@@ -18,8 +18,7 @@ test "suggestions join the comparison, once, and leave the line alone" {
   crooked = Project { ..plain_project(), guide: [Point(50, 30), Point(250, 60)] }
   tab = open_with(crooked)
   for _ in 0..2 {
-    tab.click("Suggest layouts")
-    expect becomes_true(60s, () => tab.is_enabled("Suggest layouts"))
+    suggest_layouts(tab)
     expect layout_names(tab) == ["Straight 1 Recommended", "Refined 1", "Your line"]
   }
 

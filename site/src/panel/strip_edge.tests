@@ -1,5 +1,5 @@
 // A suggested straight line fits snugly against a fence, so it has passes along the strip's edge.
-import test_tabs { BrowserTab, css, open_tab }
+import test_tabs { BrowserTab, open_tab }
 import ../planning/layout { Job }
 import ../testing/exports { read_back }
 import ../testing/farm_maps

@@ -1,5 +1,5 @@
 import math { pi }
-import ../geometry/point { Point, Pose }
+import ../geometry/point { Point, Pose, points }
 import ../testing/fine_survey { finely_surveyed }
 import ../testing/paddocks { Case, ragged_paddock, rectangle, some_case, some_guide }
 import ../testing/surveys { is_within_allowance }
@@ -81,8 +81,7 @@ test "the areas agree with a survey of points" {
 }
 
 test "a bay in the fence isn't arable, and a swath across it sows only the two arms" {
-  outline = [(0, 0), (30, 0), (30, 60), (70, 60), (70, 0), (100, 0), (100, 80), (0, 80)]
-  corners = outline.map(((x, y)) => Point(F64(x), F64(y)))
+  corners = points([(0, 0), (30, 0), (30, 60), (70, 60), (70, 0), (100, 0), (100, 80), (0, 80)])
   paddock = Paddock { fence: each(corners, corners.reversed()) }
   track = line(Point(-20, 30), Point(120, 30))
   expect are_alike(measure([track, track], 10.0, paddock).areas(), Areas {

@@ -1,3 +1,4 @@
+import ../geometry/point { points }
 import ../testing/outlines { turned }
 import ../testing/paddocks { copse, ragged_paddock, rectangle, some_machine }
 import ../testing/surveys { goes_forward, least_clearance, surveyed_radius }
@@ -74,20 +75,20 @@ test "a pocket of a ragged paddock has no lap that goes a hand's breadth and bac
 }
 
 test "a pocket behind a tree has no lap that goes a quarter circle and backs up" {
-  outline = [(0, 120), (70, 120), (70, 90), (105, 90), (105, 40), (115, 40), (115, -20), (0, -20)]
-  fence = outline.map(((x, y)) => Point(F64(x), F64(y)))
+  fence =
+    points([(0, 120), (70, 120), (70, 90), (105, 90), (105, 40), (115, 40), (115, -20), (0, -20)])
   paddock = Paddock { fence, trees: [Tree { at: Point(30, 65), radius: 20.0 }] }
   survey_laps(paddock, Machine { width: 20.0, turning_radius: 2.0 })
 }
 
 test "a lap that turns back in a narrow notch isn't too tight for a small machine" {
   // At the notch's tip, the turning circle has under 0.25 m to roll from one side to the other.
-  outline: List<(F64, F64)> = [
+  fence = points([
     (0, 75), (2.5, 75), (2.5, 32.5), (22.5, 32.5), (22.5, 55), (37.5, 55), (37.5, 22.5),
     (42.5, 22.5), (42.5, 25), (62.5, 25), (62.5, 42.5), (82.5, 42.5), (82.5, -20), (0, -20),
-  ]
+  ])
   trees = [Point(45, -12.5), Point(60, -10)].map(at => Tree { at, radius: 10.0 })
-  paddock = Paddock { fence: outline.map(((x, y)) => Point(x, y)), trees }
+  paddock = Paddock { fence, trees }
   survey_laps(paddock, Machine { width: 5.0, turning_radius: 2.0, laps: 3 })
 }
 

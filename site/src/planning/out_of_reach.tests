@@ -4,9 +4,7 @@ import random
 import ../geometry/point { Point }
 import ../geometry/polygon
 import ../testing/outlines { turned }
-import ../testing/paddocks {
-  machine_with_room, ragged_paddock, rectangle, some_guide, some_machine,
-}
+import ../testing/paddocks { machine_with_room, ragged_paddock, some_guide }
 import ./guide { Guide }
 import ./headland
 import ./layout { Job, Layout }

@@ -1,6 +1,6 @@
 import math { tau }
 import random
-import ../geometry/point { Point }
+import ../geometry/point { Point, points }
 import ../geometry/spline
 import ../testing/outlines { turned }
 import ../testing/paddocks { ragged_paddock, rectangle, scribble, some_guide, some_machine }
@@ -186,8 +186,8 @@ fn place_of(pose: Pose) -> (u64, u64) { (pose.at.x.bits(), pose.at.y.bits()) }
 
 test "a pass inside a keyhole doesn't run out through its neck" {
   // The neck is about 60 m wide, so it pinches the sixth pass into two legs and a loop.
-  outline = [(60, 600), (270, 380), (150, 220), (300, 80), (450, 220), (330, 380), (540, 600)]
-  handles: Guide = outline.map(((x, y)) => Point(F64(x), F64(y)))
+  handles: Guide =
+    points([(60, 600), (270, 380), (150, 220), (300, 80), (450, 220), (330, 380), (540, 600)])
   line = Track.through(guide.master(handles, rectangle(600, 600)).stations.map(it => it.pose))
   sixth = passes_for(handles, rectangle(600, 600)).filter(it => it.course == :line(6))
   expect sixth.size == 3

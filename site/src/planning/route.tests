@@ -1,5 +1,6 @@
 import math { pi, tau }
 import random
+import ../geometry/point { points }
 import ../testing/paddocks {
   machine_with_room, open_woodland, ragged_paddock, rectangle, scattered_trees, some_guide,
   some_machine,
@@ -54,11 +55,11 @@ test "the fence's lap is joined nearby, even with a tree in the way" {
 }
 
 test "a lap beyond a lane is joined by the lane, though another part of it is nearer" {
-  outline = [
+  fence = points([
     (0, 0), (180, 0), (180, 55), (240, 60), (240, 0), (340, 0), (340, 245), (240, 245), (240, 80),
     (180, 75), (180, 245), (0, 245),
-  ]
-  paddock = Paddock { fence: outline.map(((x, y)) => Point(F64(x), F64(y))) }
+  ])
+  paddock = Paddock { fence }
   route = route_for([Point(50, 97.5), Point(150, 97.5)], paddock, Machine {})
   through_lane = route.steps[route.steps.size - 2]
   expect not through_lane.is_blocked()

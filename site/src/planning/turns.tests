@@ -1,6 +1,6 @@
 import math { pi, tau }
 import random
-import ../geometry/point { Point }
+import ../geometry/point { Point, points }
 import ../testing/paddocks { ragged_paddock, rectangle, some_machine }
 import ../testing/surveys { least_clearance, surveyed_radius }
 import ./headland
@@ -38,8 +38,9 @@ test "a pass that ends too close to a tree to steer round it has no way on" {
 }
 
 test "the way between two arms of a paddock goes round, along a lap or by a detour" {
-  outline = [(0, 0), (100, 0), (100, 300), (200, 300), (200, 0), (300, 0), (300, 400), (0, 400)]
-  paddock = Paddock { fence: outline.map(((x, y)) => Point(F64(x), F64(y))) }
+  fence =
+    points([(0, 0), (100, 0), (100, 300), (200, 300), (200, 0), (300, 0), (300, 400), (0, 400)])
+  paddock = Paddock { fence }
   (from, to) = (northward(60, 20), northward(240, 20).reversed())
   var navigator = Navigator(paddock, seeder, headland.laps(paddock, seeder).map(it => it.track))
   (along_lap, detour) = (navigator.quick_way(from, to), navigator.searched_way(from, to))
@@ -92,24 +93,24 @@ test "a search never loses a clear way, or makes it longer" (ground: u32, rig: u
 }
 
 test "a lane can be driven if it's wider than the machine, even one that's too narrow for a lap" {
-  (lane, is_blocked) = each((11, false), (9, true))
-  outline = [
+  (lane, is_blocked) = each((11.0, false), (9.0, true))
+  fence = points([
     (0, 0), (200, 0), (200, 50), (260, 50), (260, 0), (460, 0), (460, 300), (260, 300),
-    (260, 50 + lane), (200, 50 + lane), (200, 300), (0, 300),
-  ]
-  paddock = Paddock { fence: outline.map(((x, y)) => Point(F64(x), F64(y))) }
+    (260, 50.0 + lane), (200, 50.0 + lane), (200, 300), (0, 300),
+  ])
+  paddock = Paddock { fence }
   turn = turn_in(paddock, northward(150, 250), northward(310, 250).reversed())
   expect turn.is_blocked == is_blocked
   expect is_blocked or least_clearance(turn.track, paddock) >= 4.7
 }
 
 test "a detour can begin or end with a swing that only just gets onto a lap" {
-  outline: List<(F64, F64)> = [
+  fence = points([
     (1492, 367), (1044, 97), (759, 194), (351, -94), (326, 413), (308, 656), (215.8, 1039.3),
     (654, 846.8), (911, 972), (1069, 900), (1429, 617),
-  ]
+  ])
   tree = Tree { at: Point(706.5, 676), radius: 17.0 }
-  paddock = Paddock { fence: outline.map(((x, y)) => Point(x, y)), trees: [tree] }
+  paddock = Paddock { fence, trees: [tree] }
   machine = Machine { width: 35.0, turning_radius: 48.0, laps: 3 }
   var navigator = Navigator(paddock, machine, headland.laps(paddock, machine).map(it => it.track))
   in_corner = Pose { at: Point(369.9, 855.7), heading: Point(-0.675, 0.738).unit() }

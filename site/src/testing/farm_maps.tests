@@ -66,3 +66,11 @@ pub fn three_paddocks() -> Text {
     feature(polygon_of([box(-118.06, 56.04, -118, 56)]), `{"name":"Back"}`),
   ])
 }
+
+pub fn home_with(features: [Text]) -> Text {
+  collection([feature(polygon_of([home()]))] + features)
+}
+
+pub fn row_of_trees(count: Int) -> List<Text> {
+  List.filled_by(count, i => marker(at(142.0005 + 0.0002 * F64(i), -36.502)))
+}
