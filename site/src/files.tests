@@ -1,20 +1,9 @@
 import test_tabs
-import ./testing/page_readings { saved, view_box }
+import ./testing/page_readings { saved }
 import ./testing/page_steps { choose, open_file, open_with }
 import ./testing/projects { plain_project }
 
 with test_tabs
-
-test "Undo brings back the paddock that an example replaced, and shows it" {
-  tab = open_with(plain_project())
-  before = view_box(tab)
-  choose(tab, "Example: Dogleg")
-  tab.click("Replace")
-  expect saved(tab) == Project { ..Sample.dogleg.project(), machine: plain_project().machine }
-  expect view_box(tab) != before
-  tab.click("Undo")
-  expect saved(tab) == plain_project() and view_box(tab) == before
-}
 
 test "a saved file opens again, and a damaged one changes nothing" {
   tab = open_with(plain_project())

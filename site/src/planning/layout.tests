@@ -22,7 +22,7 @@ test "a bend of under the turning radius is too tight, however narrow the machin
 }
 
 // How far a track's line comes inside half a width of a tree, or its wings inside the tree.
-fn trespass(track: Track, tree: Tree, machine: Machine) -> F64 {
+fn depth_into(track: Track, tree: Tree, machine: Machine) -> F64 {
   var deepest = tree.radius + machine.width / 2.0 - track.nearest(tree.at).away
   for i in 1..track.waypoints.size {
     for wing in [-machine.width / 2.0, machine.width / 2.0] {
@@ -42,6 +42,6 @@ test "nothing is sown more than 3 cm inside a tree of any size" (ground: u32, ri
   for pass in job.passes_along(some_guide(line)) + job.laps {
     // A pass that folds is never driven.
     if pass.course is :line(_) and not can_follow(pass, machine) { continue }
-    for tree in paddock.trees { expect trespass(pass.track, tree, machine) <= 0.03 }
+    for tree in paddock.trees { expect depth_into(pass.track, tree, machine) <= 0.03 }
   }
 }

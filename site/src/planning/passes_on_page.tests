@@ -1,10 +1,10 @@
 // A suggested straight line fits snugly against a fence, so it has passes along the strip's edge.
 import test_tabs { BrowserTab, open_tab }
-import ../planning/layout { Job }
 import ../testing/exports { read_back }
 import ../testing/farm_maps
 import ../testing/page_readings { amount, layout_names, misses, saved }
 import ../testing/page_steps { choose, download, enter, import_map, suggest_layouts }
+import ./layout { Job }
 
 with test_tabs
 

@@ -1,15 +1,16 @@
-// What the page says of turns that have to go round something, and of those that can't be made.
+// What the page says of turns that have to go round something, of those that can't be made, and of
+// a first pass that the machine would have to be backed onto.
 import test_tabs { BrowserTab, css }
 import ../geometry/point { Point, Pose, points }
 import ../geometry/track { Track }
-import ../planning/machine { Machine }
-import ../planning/paddock { Paddock, Tree, TreeRadius }
 import ../project { Kept, Project }
 import ../testing/paddocks { rectangle }
 import ../testing/page_readings { amount, drawn, figure, layout_names, verdict }
-import ../testing/page_steps { open_with }
+import ../testing/page_steps { enter, open_with }
 import ../testing/projects { plain_project }
 import ../testing/surveys { least_clearance }
+import ./machine { Machine }
+import ./paddock { Paddock, Tree, TreeRadius }
 
 with test_tabs
 
@@ -158,4 +159,42 @@ test "no detour helps where the strip is too narrow to turn in" {
   machine = Machine { width: 10.0, turning_radius: 9.0, laps: 1 }
   tab = open_with(Project { ..plain_project(), machine })
   expect verdict(tab) == "8 turns have no room" and tab.is_visible(none_recommended)
+}
+
+// One pass ends at (30, 30), pointing into the corner. Either turning circle there has its middle
+// 18.7 m from the fence, and needs 23.5 m.
+const cornered = Project {
+  paddock: Paddock { fence: [Point(0, 0), Point(600, 0), Point(0, 400)] },
+  guide: [Point(100, 100), Point(300, 300)],
+  machine: Machine { turning_radius: 16.0 },
+}
+
+test "a layout that begins in a corner with no way in is turned down, and its start is marked" {
+  tab = open_with(cornered)
+  expect verdict(tab) == "There's no way onto the first pass"
+  expect tab.has_text(css(".verdict p"), "Try a wider turning strip.")
+  expect figure(tab, "Turns") == "37 36 passes, 2 laps"
+  expect layout_names(tab) == ["Your line No room to turn"]
+  expect tab.is_visible(none_recommended)
+  expect drawn(tab, "blocked").map(it => it.last()) == [some(Point(30, 30))]
+  expect drawn(tab, "turns").size == 37
+  tab.click("Driving order")
+  expect tab.texts(css(".run-sheet td:has(.badge)")) == ["Master line No way in"]
+  expect tab.texts(css(".run-sheet button.link"))[0] == "Master line"
+}
+
+test "a wider strip or a nimbler machine has a way in, which isn't drawn or counted" {
+  (field, entry, turns, counts) = each(
+    ("Strip (laps)", "3", 33, "31 passes, 3 laps"),
+    ("Turning radius (m)", "10", 37, "36 passes, 2 laps"),
+  )
+
+  tab = open_with(cornered)
+  enter(tab, field, entry)
+  expect verdict(tab) == "The machine can drive this"
+  expect figure(tab, "Turns") == "{turns} {counts}"
+  expect layout_names(tab) == ["Your line Recommended"]
+  expect drawn(tab, "blocked").is_empty() and drawn(tab, "turns").size == turns
+  tab.click("Driving order")
+  expect tab.count(css(".run-sheet .badge")) == 0
 }

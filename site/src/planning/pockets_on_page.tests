@@ -1,13 +1,13 @@
 // What the page does about ground that the machine can't get into.
 import test_tabs { BrowserTab, css, open_tab }
 import ../geometry/point { Point, points }
-import ../planning/paddock { Paddock }
 import ../project { Project }
 import ../testing/exports { read_back }
 import ../testing/farm_maps { home_with, marker }
 import ../testing/geodesy { at }
 import ../testing/page_readings { drawn, figure, layout_names, misses, verdict }
 import ../testing/page_steps { download, enter, import_map, open_with, suggest_layouts }
+import ./paddock { Paddock }
 
 with test_tabs
 

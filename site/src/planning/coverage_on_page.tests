@@ -3,14 +3,14 @@ import math { pi }
 import test_tabs { BrowserTab }
 import ../geometry/point { Point }
 import ../geometry/polygon
-import ../planning/machine { Machine }
-import ../planning/paddock { Paddock }
 import ../project { Project }
 import ../testing/outlines { turned }
 import ../testing/paddocks { rectangle }
 import ../testing/page_readings { amount, drawn, figure }
 import ../testing/page_steps { open_with }
 import ../testing/surveys { is_within_allowance }
+import ./machine { Machine }
+import ./paddock { Paddock }
 
 with test_tabs
 

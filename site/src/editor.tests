@@ -4,13 +4,25 @@ import test_tabs { BrowserTab, css, open_tab }
 import ./samples { Sample }
 import ./testing/farm_maps { home, polygon_of, wider }
 import ./testing/imports { imported_project }
-import ./testing/page_readings { saved }
+import ./testing/page_readings { saved, view_box }
 import ./testing/page_steps { choose, enter, import_map, open_file, open_home, open_with, store }
+import ./testing/projects { plain_project }
 
 with test_tabs
 
 fn promises_undo(tab: BrowserTab) -> Bool {
   tab.screen().contains("Undo brings back the paddock that you had")
+}
+
+test "Undo brings back the paddock that an example replaced, and shows it" {
+  tab = open_with(plain_project())
+  before = view_box(tab)
+  choose(tab, "Example: Dogleg")
+  tab.click("Replace")
+  expect saved(tab) == Project { ..Sample.dogleg.project(), machine: plain_project().machine }
+  expect view_box(tab) != before
+  tab.click("Undo")
+  expect saved(tab) == plain_project() and view_box(tab) == before
 }
 
 test "Undo brings back a replaced paddock after 1,200 presses of an arrow key" {

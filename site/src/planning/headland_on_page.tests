@@ -1,12 +1,12 @@
 // Which laps the page sends the machine round, where the turning circle pushes them together.
 import test_tabs
 import ../geometry/point { Point }
-import ../planning/machine { Machine }
-import ../planning/paddock { Tree }
 import ../project { Project }
 import ../testing/paddocks { rectangle }
 import ../testing/page_readings { drawn, figure, verdict }
 import ../testing/page_steps { open_with }
+import ./machine { Machine }
+import ./paddock { Tree }
 
 test "of two laps that are 35 cm apart only the outer is driven, but two that are 5 m apart both are"
     with test_tabs {
