@@ -1,11 +1,15 @@
 // "Export for the tractor", on the page.
+import json
 import test_tabs { css, open_tab }
 import ../geometry/point { Point }
+import ../planning/paddock { Paddock }
+import ../project { Project }
 import ../testing/exports { read_back }
 import ../testing/farm_maps { home }
-import ../testing/geodesy { ground_distance }
-import ../testing/page_readings { complaints, verdict }
-import ../testing/page_steps { choose, click_at, download, enter, open_file, open_home }
+import ../testing/geodesy { at, ground_distance }
+import ../testing/page_readings { complaints, layout_names, verdict }
+import ../testing/page_steps { choose, click_at, download, enter, open_file, open_home, open_with }
+import ../testing/projects { arched_project, cornered_project, plain_project }
 
 with test_tabs
 
@@ -65,6 +69,49 @@ test "a layout with no room to turn isn't exported" {
   tab = open_home()
   enter(tab, "Turning radius (m)", "30")
   expect download(tab) is none and complaints(tab).contains("no room to turn")
+}
+
+test "a layout that's turned down for another fault isn't exported, and the page says which" {
+  set_time_limit(120s)
+  var all_strip = plain_project()
+  all_strip.machine.laps = 6
+  (project, badge, reason) = each(
+    (arched_project(), "Too tight", "A pass bends too tightly."),
+    (cornered_project(), "No room to turn", "There's no way onto the first pass."),
+    (all_strip, "No passes", "There's no room for a pass."),
+  )
+
+  paddock = Paddock { ..project.paddock, place: at(142, -36.5) }
+  tab = open_with(Project { ..project, paddock })
+  expect download(tab) is none
+  expect tab.is_visible("The machine can't drive this layout. {reason}")
+  expect layout_names(tab) == ["Your line {badge}"]
+}
+
+// How a saved paddock writes the box between these two corners.
+fn saved_box(west: Int, north: Int, east: Int, south: Int) -> Text {
+  corners = [(west, north), (east, north), (east, south), (west, south)]
+  "[{corners.map(((x, y)) => json.fill(`{"x": ?, "y": ?}`, x, y)).join(",")}]"
+}
+
+test "a saved paddock's master has the points that its first fence gave it, if it has one" {
+  set_time_limit(180s)
+  (first_fence, count) =
+    each<(Text, Int)>((`,"first_fence":` + saved_box(-450, -220, 450, 220), 129), ("", 33))
+
+  tab = open_tab("/")
+  open_file(
+    tab,
+    `{"paddock":{"fence":`
+      + saved_box(-1300, -1300, 2200, 1700)
+      + first_fence
+      + `,"trees":[],"place":{"longitude":142,"latitude":-36.5}},`
+      + `"guide":[{"x":-300,"y":0},{"x":0,"y":20},{"x":300,"y":0}]}`,
+  )
+
+  master = read_back(download(tab) else panic("it can be driven"))[1]
+  expect master.kind == "master"
+  expect master.positions.count(it => it.on_map(at(142, -36.5)).x.abs() < 300.01) == count
 }
 
 test "a fence that's drawn after an import isn't exported, until it's undone" {

@@ -28,6 +28,15 @@ test "a drive can be paused, and ends on the finished layout" {
   expect tab.count(css(".seeder")) == 0 and tab.is_visible("Drive it")
 }
 
+test "skipping to the end of a drive brings the handles back" {
+  tab = open_with(plain_project())
+  expect tab.is_disabled("Skip to the end")
+  tab.type("Distance driven", "500")
+  expect tab.is_visible("1.5 of 3.1 km") and not tab.is_visible("Handle 1")
+  tab.click("Skip to the end")
+  expect tab.is_visible("3.1 of 3.1 km") and tab.is_visible("Handle 1")
+}
+
 test "changing the layout ends a drive, even one that's past the new layout's last pass" {
   tab = open_with(plain_project())
   tab.type("Distance driven", "990")

@@ -1,4 +1,5 @@
 import test_tabs { css, open_tab }
+import ../planning/paddock { Tree }
 import ../testing/page_readings { drawn, figure, figures, saved, view_box }
 import ../testing/page_steps { click_at, drag, open_with, pull }
 import ../testing/projects { plain_project }
@@ -145,6 +146,40 @@ test "a tree can be planted and moved by the keys alone" {
   tab.press_in("Add a tree", "enter")
   tab.press("shift+up")
   expect saved(tab).paddock.trees.map(it => it.at) == [Point(150, 40)]
+}
+
+test "a 41st tree is refused, until Backspace has removed one" {
+  set_time_limit(120s)
+  var wooded = plain_project()
+  wooded.paddock.trees = List.filled_by(40, i => Tree { at: Point(7.0 * F64(i), 0), radius: 2.0 })
+  tab = open_with(wooded)
+  tab.click("Trees")
+  tab.click("Add a tree")
+  expect tab.is_visible("A paddock can have up to 40 trees.") and saved(tab) == wooded
+  tab.press_in("Tree 40", "backspace")
+  expect saved(tab).paddock.trees == wooded.paddock.trees[..39]
+  tab.click("Add a tree")
+  expect saved(tab).paddock.trees.size == 40
+}
+
+test "a corner can be added and moved by the keys alone" {
+  tab = open_with(plain_project())
+  tab.click("Fence")
+  tab.press_in("Add a corner after corner 1", "enter")
+  expect saved(tab).paddock.fence[1] == Point(150, 0)
+  tab.press_in("Corner 2", "shift+up")
+  expect saved(tab).paddock.fence[1] == Point(150, -10)
+  expect figure(tab, "Covered").ends_with("of 3.15 ha")
+  expect figure(tab, "Turns") == "8 7 passes, 2 laps"
+}
+
+test "after a zoom, 0 shows just what the map did at first" {
+  tab = open_with(plain_project())
+  before = view_box(tab)
+  tab.click("Zoom in")
+  expect view_box(tab) != before
+  tab.press("0")
+  expect view_box(tab) == before
 }
 
 test "with nothing selected, the arrows pan the map, even during a drive" {

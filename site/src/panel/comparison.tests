@@ -12,6 +12,13 @@ with test_tabs
 // In the plain paddock, this makes 26 passes of 60 m, which are 3 m out.
 const across = Kept { name: "Across", guide: [Point(28, 0), Point(28, 100)] }
 
+fn slants(count: Int) -> List<Kept> {
+  List.filled_by(count, i => Kept {
+    name: "Slant {i}",
+    guide: [Point(30.0 + F64(i), 0), Point(28, 100)],
+  })
+}
+
 fn rows(tab: BrowserTab) -> List<Text> { tab.texts(css(".comparison tbody tr:has(.name)")) }
 
 test "each layout has its own figures, and the cheaper is recommended" {
@@ -56,12 +63,7 @@ test "looking at a kept layout doesn't lose the line that was on the map" {
 }
 
 test "with a full list, the line on the map stays until there's room to keep it" {
-  others = List.filled_by(11, i => Kept {
-    name: "Slant {i}",
-    guide: [Point(30.0 + F64(i), 0), Point(28, 100)],
-  })
-
-  full = Project { ..plain_project(), kept: [across] + others }
+  full = Project { ..plain_project(), kept: [across] + slants(11) }
   tab = open_with(full)
   tab.click("Across")
   expect saved(tab) == full
@@ -97,4 +99,11 @@ test "a full list says so" {
   tab = open_with(Project { ..plain_project(), kept: List.filled(12, across) })
   expect tab.is_disabled("Keep this line")
   expect tab.is_visible("The list is full. Remove a layout to keep another.")
+}
+
+test "suggestions need room for two layouts, and keeping a line needs room for one" {
+  (count, has_room) = each((10, true), (11, false))
+  tab = open_with(Project { ..plain_project(), kept: slants(count) })
+  expect tab.is_enabled("Suggest layouts") == has_room and tab.is_enabled("Keep this line")
+  expect tab.is_visible("Remove a layout to make room for suggestions.") == not has_room
 }

@@ -10,10 +10,10 @@ fn complaint(tab: BrowserTab) -> Text { tab.texts(role(:alert)).join(" ") }
 test "a number that's refused gets its field's range, and changes nothing" {
   set_time_limit(120s)
   (field, typed, range) = each(
-    ("Width (m)", "41", "3 to 40 m"),
-    ("Turning radius (m)", "70", "2 to 60 m"),
-    ("Strip (laps)", "7", "1 to 6"),
-    ("Seed rate (kg/ha)", "-1", "0 to 100,000"),
+    ("Width (m)", "41", "Enter a width from 3 to 40 m."),
+    ("Turning radius (m)", "70", "Enter a radius from 2 to 60 m."),
+    ("Strip (laps)", "7", "Enter a whole number from 1 to 6."),
+    ("Seed rate (kg/ha)", "-1", "Enter a number from 0 to 100,000."),
   )
 
   tab = open_with(plain_project())

@@ -133,6 +133,13 @@ test "a pass that's all but parallel to a straight fence is never in pieces" (se
   }
 }
 
+test "a pass that starts on the strip's edge goes on until it has strayed 1.25 mm" {
+  (last, length) = each((29.9988, 400.0), (29.998, 250.0))
+  found = passes_for([Point(30, 30), Point(430, last)], rectangle(460, 405), Machine {})
+  [own] = found.filter(it => it.course == :line(0)) else panic("the master line is one pass")
+  expect own.track.length().is_near(length, 0.01)
+}
+
 test "no pass is made twice, or takes a wing through the fence or a tree" (
   ground: u32,
   rig: u32,

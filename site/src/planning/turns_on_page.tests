@@ -7,7 +7,7 @@ import ../project { Kept, Project }
 import ../testing/paddocks { rectangle }
 import ../testing/page_readings { amount, drawn, figure, layout_names, verdict }
 import ../testing/page_steps { enter, open_with }
-import ../testing/projects { plain_project }
+import ../testing/projects { cornered_project, plain_project }
 import ../testing/surveys { least_clearance }
 import ./machine { Machine }
 import ./paddock { Paddock, Tree, TreeRadius }
@@ -161,16 +161,8 @@ test "no detour helps where the strip is too narrow to turn in" {
   expect verdict(tab) == "8 turns have no room" and tab.is_visible(none_recommended)
 }
 
-// One pass ends at (30, 30), pointing into the corner. Either turning circle there has its middle
-// 18.7 m from the fence, and needs 23.5 m.
-const cornered = Project {
-  paddock: Paddock { fence: [Point(0, 0), Point(600, 0), Point(0, 400)] },
-  guide: [Point(100, 100), Point(300, 300)],
-  machine: Machine { turning_radius: 16.0 },
-}
-
 test "a layout that begins in a corner with no way in is turned down, and its start is marked" {
-  tab = open_with(cornered)
+  tab = open_with(cornered_project())
   expect verdict(tab) == "There's no way onto the first pass"
   expect tab.has_text(css(".verdict p"), "Try a wider turning strip.")
   expect figure(tab, "Turns") == "37 36 passes, 2 laps"
@@ -189,7 +181,7 @@ test "a wider strip or a nimbler machine has a way in, which isn't drawn or coun
     ("Turning radius (m)", "10", 37, "36 passes, 2 laps"),
   )
 
-  tab = open_with(cornered)
+  tab = open_with(cornered_project())
   enter(tab, field, entry)
   expect verdict(tab) == "The machine can drive this"
   expect figure(tab, "Turns") == "{turns} {counts}"

@@ -1,6 +1,7 @@
 // The projects that many tests start from.
 import ../geometry/point { Point }
 import ../planning/machine { Machine }
+import ../planning/paddock { Paddock }
 import ../project { Project }
 import ./paddocks { rectangle }
 
@@ -20,5 +21,15 @@ pub fn arched_project() -> Project {
     paddock: rectangle(1000, 305),
     guide: [Point(100, 400), Point(500, 100), Point(900, 400)],
     machine: Machine { width: 10.0, turning_radius: 20.0 },
+  }
+}
+
+// One pass ends at (30, 30), pointing into the corner. Either turning circle there has its middle
+// 18.7 m from the fence, and needs 23.5 m.
+pub fn cornered_project() -> Project {
+  Project {
+    paddock: Paddock { fence: [Point(0, 0), Point(600, 0), Point(0, 400)] },
+    guide: [Point(100, 100), Point(300, 300)],
+    machine: Machine { turning_radius: 16.0 },
   }
 }
