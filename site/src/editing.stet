@@ -4,16 +4,13 @@ import ./geometry/point { Point }
 import ./geometry/polygon
 import ./planning/guide { Guide, max_handles }
 import ./planning/paddock {
-  FenceFault, Paddock, Tree, fence_fault, is_on_map, max_tree_radius, max_trees, min_tree_radius,
+  FenceFault, Paddock, Tree, fence_fault, is_on_map, max_trees, new_tree_radius, tree_at,
 }
 import ./project { Project }
-
-pub const new_tree_radius = 6.0
+import ./refusal { Refusal }
 
 // Something on the map that can be picked up. A tree's rim sets its size.
 pub type Part = line | handle(Int) | corner(Int) | tree(Int) | rim(Int)
-
-pub data Refusal { reason: Text }
 
 pub fn exists(project: Project, part: Part) -> Bool {
   match part {
@@ -87,7 +84,7 @@ pub fn removed(project: Project, part: Part) -> Project {
 
 // A new paddock for the same machine. It starts with a straight line along its longest side.
 pub fn refenced(project: Project, corners: [Point]) -> Project {
-  if fence_fault(corners) is some(fault) { fail Refusal { reason: fault.message } }
+  if fence_fault(corners) is some(fault) { fail fault.refusal() }
   longest = polygon.longest_edges(corners)[0]
   (middle, reach) = (polygon.bounds(corners).middle(), (longest.to - longest.from) * 0.35)
   guide = Guide.of([middle - reach, middle, middle + reach])
@@ -102,7 +99,7 @@ fn with_handles(project: Project, change: fn(edit List<Point>)) -> Project {
     fail Refusal { reason: "A line has from 2 to {max_handles} handles." }
   }
 
-  if not handles.all(is_on_map) { fail Refusal { reason: FenceFault.off_map.message } }
+  if not handles.all(is_on_map) { fail FenceFault.off_map.refusal() }
   guide = Guide.of(handles) else fail Refusal { reason: "Handles can't touch, or double back." }
   Project { ..copy project, guide }
 }
@@ -110,7 +107,7 @@ fn with_handles(project: Project, change: fn(edit List<Point>)) -> Project {
 fn with_corners(project: Project, change: fn(edit List<Point>)) -> Project {
   var fence: List<Point> = copy project.paddock.fence
   change(edit fence)
-  if fence_fault(fence) is some(fault) { fail Refusal { reason: fault.message } }
+  if fence_fault(fence) is some(fault) { fail fault.refusal() }
   Project { ..copy project, paddock: Paddock { ..copy project.paddock, fence } }
 }
 
@@ -122,9 +119,4 @@ fn with_trees(project: Project, change: fn(edit List<Tree>)) -> Project {
   }
 
   Project { ..copy project, paddock: Paddock { ..copy project.paddock, trees } }
-}
-
-pub fn tree_at(at: Point, radius: F64) -> Tree {
-  if not is_on_map(at) { fail Refusal { reason: FenceFault.off_map.message } }
-  Tree { at, radius: radius.clamp(min_tree_radius, max_tree_radius) }
 }

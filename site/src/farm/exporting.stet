@@ -1,6 +1,5 @@
 // Writes a layout as GeoJSON, for a tractor's guidance screen.
 import json { Json }
-import ../editing { Refusal }
 import ../geometry/earth { Position }
 import ../geometry/point { Point }
 import ../geometry/polygon
@@ -8,6 +7,7 @@ import ../planning/guide
 import ../planning/layout { Layout, Verdict }
 import ../planning/paddock { Paddock }
 import ../planning/route { Route }
+import ../refusal { Refusal }
 
 // A line's points are at most 25 m apart, even after rounding.
 const longest_step = 24.99

@@ -1,8 +1,8 @@
 // Finds the paddocks and the points in a GeoJSON file.
 import json { Node }
 import unicode
-import ../editing { Refusal }
 import ../geometry/earth { Position, are_degrees }
+import ../refusal { Refusal }
 
 // The last position is joined to the first, and no two in a row are the same.
 pub type Ring = List<Position>

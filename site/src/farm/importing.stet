@@ -1,5 +1,4 @@
 // Turns one of a farm map's outlines into a paddock, or fails with a sentence that says why not.
-import ../editing { Refusal, new_tree_radius, tree_at }
 import ../geometry/circle { Circle }
 import ../geometry/earth { Position }
 import ../geometry/point { Point }
@@ -9,8 +8,9 @@ import ../geometry/thinning
 import ../planning/guide { Guide, min_handle_gap }
 import ../planning/paddock {
   Fence, FenceFault, Paddock, Tree, fence_fault, is_too_large, max_corners, max_tree_radius,
-  max_trees, min_fence_gap, min_tree_radius,
+  max_trees, min_fence_gap, min_tree_radius, new_tree_radius, tree_at,
 }
+import ../refusal { Refusal }
 import ../units
 import ./geojson { Marker, Outline, Ring }
 
@@ -39,7 +39,7 @@ pub fn imported(outline: Outline, markers: [Marker]) -> Imported {
     fail Refusal { reason: "That paddock is over 80° from the equator." }
   }
 
-  if (rings.first()?.size else 0) < 3 { fail refusal(:too_few) }
+  if (rings.first()?.size else 0) < 3 { fail FenceFault.too_few.refusal() }
   place = earth.middle(rings[0])
   boundary = on_map(rings[0], place)
   if boundary.size > max_points {
@@ -171,8 +171,6 @@ fn line_across(fence: Fence) -> Guide {
   reach = along * max(0.35 * box.size().x, 1.01 * min_handle_gap)
   Guide.of([middle - reach, middle, middle + reach]) else panic("the fence is round the origin")
 }
-
-fn refusal(fault: FenceFault) -> Refusal { Refusal { reason: fault.message } }
 
 fn not_degrees(subject: Str) -> Refusal {
   Refusal { reason: "{subject} aren't degrees of longitude and latitude, in that order." }

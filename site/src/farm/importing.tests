@@ -1,6 +1,5 @@
 import math { tau }
 import random
-import ../editing { Refusal }
 import ../geometry/earth
 import ../geometry/point { Point }
 import ../geometry/polygon

@@ -1,11 +1,11 @@
 // "Keep my work": a newer boundary is laid on the map that's open, so nothing on that map moves.
-import ../editing { Refusal }
 import ../geometry/earth { Position }
 import ../geometry/point { Point }
 import ../geometry/polygon
 import ../planning/guide { Guide, between_handles }
 import ../planning/paddock { Paddock, Tree, TreeRadius, fence_fault, max_tree_radius, max_trees }
 import ../project { Project }
+import ../refusal { Refusal }
 import ./geojson { Ring }
 import ./importing { Imported, is_under_a_tree, on_map, planted }
 
@@ -74,7 +74,7 @@ pub fn with_work_kept(project: Project, newer: Imported) -> Project {
   paddock = project.paddock
   place = paddock.place else panic("it's only offered for a paddock that has a place")
   fence = fence_on_map(newer, place)
-  if fence_fault(fence) is some(fault) { fail Refusal { reason: fault.message } }
+  if fence_fault(fence) is some(fault) { fail fault.refusal() }
   trees = with_holes_covered(paddock.trees, newer.holes, place)
   if trees.size > max_trees {
     fail Refusal {

@@ -1,9 +1,10 @@
 // What the pointer and the keys do on the map.
 import extra/gestures
 import widgets/toasts
-import ../editing { Part, Refusal }
+import ../editing { Part }
 import ../editor
 import ../geometry/point { Point }
+import ../refusal { Refusal }
 import ./camera
 import ./drive
 import ./sketch

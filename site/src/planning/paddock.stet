@@ -3,6 +3,7 @@ import json { Json }
 import ../geometry/earth { Position }
 import ../geometry/point { Point }
 import ../geometry/polygon
+import ../refusal { Refusal }
 
 // These limits keep the largest layout to a few seconds of work.
 pub const max_corners = 80
@@ -17,6 +18,7 @@ const map_reach = 10_000.0
 
 pub const min_tree_radius = 2.0
 pub const max_tree_radius = 200.0
+pub const new_tree_radius = 6.0
 
 pub fn is_on_map(point: Point) -> Bool { point.x.abs() <= map_reach and point.y.abs() <= map_reach }
 
@@ -27,6 +29,8 @@ pub table FenceFault | message: Str {
   off_map            | "That's off the edge of the map."
   crossed            | "A fence can't cross or touch itself."
 }
+
+pub fn FenceFault.refusal(self) -> Refusal { Refusal { reason: @message } }
 
 pub fn fence_fault(corners: [Point]) -> FenceFault? {
   if corners.size < 3 { return :too_few }
@@ -48,6 +52,12 @@ pub type TreeRadius = F64 where min_tree_radius <= it <= max_tree_radius
 // One tree or a clump of them. No part of the machine may enter its circle.
 pub data Tree { at: Point, radius: TreeRadius } where is_on_map(at)
 pub Tree is Json
+
+// A radius that's too small or too large is brought within the limits.
+pub fn tree_at(at: Point, radius: F64) -> Tree {
+  if not is_on_map(at) { fail FenceFault.off_map.refusal() }
+  Tree { at, radius: radius.clamp(min_tree_radius, max_tree_radius) }
+}
 
 // `place` is where the map's origin is on Earth. Only an imported paddock has one.
 // `first_fence` is the one that it had before its work was first kept for a newer boundary.
