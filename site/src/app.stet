@@ -4,11 +4,12 @@ import widgets/tooltips
 import ./commands
 import ./editor
 import ./farm/chooser { BoundaryChooser }
-import ./files { FileControls, ReplaceQuestion }
 import ./help { HelpButton }
 import ./map/map { PaddockMap }
+import ./menu { PaddockMenu }
 import ./panel/panel { Panel }
 import ./panel/settings { Refusals }
+import ./replacing { ReplaceQuestion }
 
 view Page() {
   <div class="app" on.keydown={commands.press(event)}>
@@ -30,7 +31,7 @@ view TopBar() {
     <h1>"Curved Passes"</h1>
     <p class="muted wide-only">"Bend one line, and see the whole paddock sown."</p>
     <div class="actions">
-      <FileControls/>
+      <PaddockMenu/>
       <button
         class="ghost icon"
         aria-label="Undo"

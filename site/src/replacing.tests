@@ -1,4 +1,3 @@
-// The question that's asked before a paddock is replaced.
 import json
 import test_tabs { BrowserTab, css, open_tab }
 import ./geometry/point { Point }

@@ -4,7 +4,7 @@ import uploads
 import extra/data_table
 import widgets/dialog
 import widgets/toasts
-import ../files
+import ../replacing
 import ../units
 import ./geojson { FarmMap }
 import ./importing
@@ -29,7 +29,7 @@ fn choose(found: FarmMap, index: Int) {
   }
 
   @offered = none
-  files.propose(:boundary(paddock))
+  replacing.propose(:boundary(paddock))
 }
 
 fn refuse(reason: Str) { toasts.show(reason, kind: :error) }

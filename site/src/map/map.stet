@@ -4,7 +4,7 @@ import page
 import extra/gestures
 import extra/zoomable/buttons
 import ../editor
-import ../files
+import ../replacing
 import ../units
 import ./camera
 import ./drive { Drive, DriveBar }
@@ -70,7 +70,7 @@ view Toolbar() {
       <ToolButton tool={:trees}><Icon name={icons.tree_deciduous}/></ToolButton>
     </div>
     if tools.tool == :fence {
-      <button on.click={files.propose(:drawing)}>"Draw a new fence"</button>
+      <button on.click={replacing.propose(:drawing)}>"Draw a new fence"</button>
     }
     if tools.tool == :trees {
       <button on.click={tools.plant_in_view()}>"Add a tree"</button>

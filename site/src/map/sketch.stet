@@ -2,9 +2,9 @@
 import widgets/toasts
 import ../editing
 import ../editor
-import ../files
 import ../geometry/point { Point }
 import ../project { Project }
+import ../replacing
 import ../units
 import ./camera
 import ./paths
@@ -46,7 +46,7 @@ fn finish() {
   if @given_up is some(old_project) and old_project.has_same_work(editor.project) {
     put_up_fence()
   } else {
-    files.propose(:drawn_fence)
+    replacing.propose(:drawn_fence)
   }
 }
 
