@@ -17,6 +17,9 @@ pub type Replacement = example(Sample) | file(Project) | boundary(Imported) | dr
 
 var proposed: Replacement? = none
 
+// The project as it was when the farmer agreed to draw another in its place.
+var given_up: Project? = none
+
 pub view ReplaceQuestion() {
   replacement = @proposed else return
   nearby: Imported? = match replacement {
@@ -69,15 +72,32 @@ pub fn propose(replacement: Replacement) {
   }
 }
 
+// The old paddock can still be worked on during the drawing, in the panel or in another tab. Only
+// then is the farmer asked a second time.
+pub fn propose_drawn_fence() {
+  if sketch.refenced() is none { return }
+  if @given_up is some(old_project) and old_project.has_same_work(editor.project) {
+    sketch.put_up_fence()
+  } else {
+    propose(:drawn_fence)
+  }
+}
+
 fn carry_out(replacement: Replacement) {
   @proposed = none
   match replacement {
     :example(sample) => open_sample(sample)
     :file(project) => switch_to(project)
     :boundary(imported) => open_boundary(imported)
-    :drawing => tools.begin_sketch()
+    :drawing => begin_drawing()
     :drawn_fence => sketch.put_up_fence()
   }
+}
+
+fn begin_drawing() {
+  tools.use_tool(:line)
+  sketch.begin()
+  @given_up = editor.project
 }
 
 // An example is another paddock for the same farmer, whose machine and prices stay as they are.

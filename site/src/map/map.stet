@@ -23,7 +23,7 @@ pub view PaddockMap() {
   <div class="map">
     if sketch.is_drawing {
       <div class="toolbar">
-        <SketchButtons/>
+        <SketchButtons on.finish={replacing.propose_drawn_fence()}/>
         <p class="hint">"Click each corner in turn. Zoom out for more ground."</p>
       </div>
     } else {
@@ -38,7 +38,7 @@ pub view PaddockMap() {
       aria-label="Map of the paddock"
       on.pointerdown={tools.press(event)}
       on.pointermove={tools.move(event)}
-      on.pointerup={tools.lift(event)}
+      on.pointerup={lift(event)}
       on.pointercancel={tools.interrupt(event)}
       on.wheel.prevent={camera.follow(gestures.wheel(event, always_zooms: true))}
       on.keydown={tools.nudge(event)}
@@ -60,6 +60,12 @@ pub view PaddockMap() {
     />
   </div>
   <div inert={sketch.is_drawing}><DriveBar/></div>
+}
+
+fn lift(event: PointerEvent) {
+  at = tools.lift(event) else return
+  if not sketch.is_drawing { return tools.tap_ground(at) }
+  if sketch.tap(at) { replacing.propose_drawn_fence() }
 }
 
 view Toolbar() {

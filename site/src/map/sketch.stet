@@ -4,7 +4,6 @@ import ../editing
 import ../editor
 import ../geometry/point { Point }
 import ../project { Project }
-import ../replacing
 import ../units
 import ./camera
 import ./paths
@@ -16,13 +15,7 @@ pub var is_drawing = false
 var corners: List<Point> = []
 var pointer: Point? = none
 
-// The project as it was when the farmer agreed to replace it.
-var given_up: Project? = none
-
-pub fn begin() {
-  (@is_drawing, @corners, @pointer, @given_up) = (true, [], none, editor.project)
-}
-
+pub fn begin() { (@is_drawing, @corners, @pointer) = (true, [], none) }
 pub fn cancel() { @is_drawing = false }
 pub fn take_back() { _ = @corners.pop() }
 
@@ -30,24 +23,12 @@ pub fn aim(at: Point) {
   if @is_drawing { @pointer = at }
 }
 
-// Clicking the first corner closes the fence, and so does clicking the latest again.
-pub fn tap(at: Point) {
+// Returns whether the tap asks to close the fence, as one on the first corner or the latest does.
+pub fn tap(at: Point) -> Bool {
   ends = [@corners.first(), @corners.last()].filter_map(it => it)
-  if not ends.any(end => end.distance_to(at) < snap_pixels * camera.pixel) {
-    @corners.push(at)
-  } else if @corners.size >= 3 {
-    finish()
-  }
-}
-
-// The old paddock can still be worked on during the drawing, in the panel or in another tab.
-fn finish() {
-  if refenced() is none { return }
-  if @given_up is some(old_project) and old_project.has_same_work(editor.project) {
-    put_up_fence()
-  } else {
-    replacing.propose(:drawn_fence)
-  }
+  if ends.any(end => end.distance_to(at) < snap_pixels * camera.pixel) { return @corners.size >= 3 }
+  @corners.push(at)
+  false
 }
 
 pub fn put_up_fence() {
@@ -57,15 +38,15 @@ pub fn put_up_fence() {
 }
 
 // If the corners won't do, this says why.
-fn refenced() -> Project? {
+pub fn refenced() -> Project? {
   editing.refenced(editor.project, @corners) catch refusal {
     toasts.show(refusal.reason, kind: :warning)
     return none
   }
 }
 
-pub view SketchButtons() {
-  <button class="primary" disabled={@corners.size < 3} on.click={finish()}>
+pub view SketchButtons(on.finish) {
+  <button class="primary" disabled={@corners.size < 3} on.click={on.finish()}>
     "Close the fence"
   </button>
   <button disabled={@corners.is_empty()} on.click={take_back()}>"Back a corner"</button>

@@ -43,11 +43,6 @@ pub fn use_tool(next: Tool) {
   @tool = next
 }
 
-pub fn begin_sketch() {
-  use_tool(:line)
-  sketch.begin()
-}
-
 pub fn select(part: Part) { @chosen = part }
 pub fn touch(part: Part, new_at: Point? = none) { @touched = (part, new_at) }
 
@@ -87,14 +82,16 @@ pub fn move(event: PointerEvent) {
   editor.preview(changed)
 }
 
-pub fn lift(event: PointerEvent) {
+// Ends a drag or a pan. If the press was just a tap on the ground, this returns where.
+pub fn lift(event: PointerEvent) -> Point? {
   is_tap = @pointers.lift(event)
-  if @grip is not none {
-    if editor.draft is some(changed) { editor.commit(changed) }
-    drop_grip()
-  } else if is_tap {
-    tap_ground(camera.ground_at(event.x, event.y))
+  if @grip is none {
+    return if is_tap { camera.ground_at(event.x, event.y) } else { none }
   }
+
+  if editor.draft is some(changed) { editor.commit(changed) }
+  drop_grip()
+  none
 }
 
 pub fn interrupt(event: PointerEvent) {
@@ -117,9 +114,8 @@ fn drop_grip() {
   @objection = none
 }
 
-fn tap_ground(at: Point) {
+pub fn tap_ground(at: Point) {
   @chosen = none
-  if sketch.is_drawing { return sketch.tap(at) }
   if @tool == :trees and drive.progress is none { add(:tree(editor.paddock.trees.size), at) }
 }
 
