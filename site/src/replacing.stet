@@ -118,15 +118,14 @@ fn open_boundary(imported: Imported) {
 
 // A refusal leaves the question open, so that another choice can be made.
 fn keep_work(imported: Imported) {
-  project = keeping.with_work_kept(editor.project, imported) catch refusal {
+  outcome = keeping.with_work_kept(editor.project, imported) catch refusal {
     return toasts.show("Your work can't be kept with that fence. {refusal.reason}", kind: :error)
   }
 
-  tree_news = keeping.tree_news(editor.paddock.trees, project.paddock.trees)
   @proposed = none
-  switch_to(project)
+  switch_to(outcome.project)
   news.tell_loss(imported)
-  news.tell_trees(tree_news)
+  news.tell_trees(outcome.tree_changes)
 }
 
 fn switch_to(project: Project) {

@@ -27,7 +27,9 @@ pub fn imported(outline: Outline, markers: [Marker]) -> Imported {
     outline.rings is some(given)
       and result.paddock.place is some(origin)
       and is_cut_from(result.paddock.fence, clockwise_from_first(on_map(given[0], origin)))
-      and every hole in given[1..] { is_under_a_tree(on_map(hole, origin), result.paddock.trees) }
+      and every hole in given[1..] {
+        is_covered_exactly(on_map(hole, origin), result.paddock.trees)
+      }
   }
 
   claim if succeeds {
@@ -67,7 +69,8 @@ spec fn is_cut_from(fence: [Point], boundary: [Point]) -> Bool {
       and max(0.0, polygon.area(boundary) - polygon.area(fence)) < 0.02 * polygon.area(boundary))
 }
 
-pub spec fn is_under_a_tree(hole: [Point], trees: [Tree]) -> Bool {
+// One tree's circle holds every corner of the hole, with no leeway.
+pub spec fn is_covered_exactly(hole: [Point], trees: [Tree]) -> Bool {
   hole.is_empty() or any tree in trees {
     every corner in hole { not (corner.distance_to(tree.at) > tree.radius) }
   }
@@ -128,7 +131,7 @@ fn reaching(markers: [Marker], boundary: [Point], place: Position) -> List<Circl
 pub fn planted(holes: [Ring], points: [Circle], place: Position) -> List<Tree> {
   claim if succeeds { result.size <= holes.size + points.size }
   claim if succeeds {
-    every hole in holes { is_under_a_tree(on_map(hole, place), result) }
+    every hole in holes { is_covered_exactly(on_map(hole, place), result) }
   }
 
   var trees = List<Tree>()

@@ -8,6 +8,15 @@ import ../testing/imports { boundary, first_in, imported_project, on_earth }
 import ../testing/outlines { ring, turned }
 import ../testing/paddocks { ragged_paddock }
 
+// Every use of this also checks that the trees are counted as they really changed.
+fn kept_with(mine: Project, newer: Imported) -> Project {
+  outcome = with_work_kept(mine, newer)
+  (before, after) = (mine.paddock.trees, outcome.project.paddock.trees)
+  grown = List.filled_by(before.size, i => i).count(i => after[i] != before[i])
+  expect outcome.tree_changes == TreeChanges { grown, planted: after.size - before.size }
+  outcome.project
+}
+
 test "it's offered for a fence that overlaps or is near, and no other" {
   (corners, is_near) = each(
     (home(), true),
@@ -55,7 +64,7 @@ test "anywhere on Earth, the fence is on the newer boundary, and no work moves" 
   for _ in 0..3 {
     shift = Point(dice.float() - 0.5, dice.float() - 0.5) * 15_000.0
     corners = ring(1900, 3 + dice.below(9)).map(it => earth.position_of(it + shift, origin))
-    kept = with_work_kept(kept, boundary([corners]))
+    kept = kept_with(kept, boundary([corners]))
     expect kept.paddock.fence.size == corners.size
     for i, corner in kept.paddock.fence {
       expect ground_distance(on_earth(kept, corner), corners[i]) < 0.001
@@ -71,12 +80,12 @@ test "a new hole gets a tree, and one that's still under its tree doesn't get an
   mine = imported_project([home(), dam()])
   rounded = dam().map(it => at(it.longitude + 0.0000001, it.latitude))
   shed = box(142.0105, -36.501, 142.0107, -36.5011)
-  kept = with_work_kept(mine, boundary([wider(), shed, each(dam(), rounded)]))
+  kept = kept_with(mine, boundary([wider(), shed, each(dam(), rounded)]))
   [first, second] = kept.paddock.trees else panic("there should be two trees")
   expect first == mine.paddock.trees[0] and second.radius.is_near(10.54, 0.01)
   expect ground_distance(on_earth(kept, second.at), at(142.0106, -36.50105)) < 0.001
-  expect with_work_kept(kept, boundary([wider(), shed, dam()])) == kept
-  expect with_work_kept(kept, boundary([home()])).paddock.trees == kept.paddock.trees
+  expect kept_with(kept, boundary([wider(), shed, dam()])) == kept
+  expect kept_with(kept, boundary([home()])).paddock.trees == kept.paddock.trees
 }
 
 // The dam's own tree, moved east and with more radius or less.
@@ -88,7 +97,7 @@ fn dam_tree(east: F64, more: F64) -> Tree {
 fn trees_after(trees: List<Tree>, holes: List<List<Position>>) -> List<Tree> {
   var mine = imported_project([home()])
   mine.paddock.trees = trees
-  with_work_kept(mine, boundary([wider()] + holes)).paddock.trees
+  kept_with(mine, boundary([wider()] + holes)).paddock.trees
 }
 
 // How much each of these trees grows for the holes, to the centimeter, and how many are planted.
@@ -142,13 +151,6 @@ test "several holes in any order don't add up to more than 2 m of growth" {
   expect changes(trees, each(holes, holes.reversed())) == ([1.5], 1)
 }
 
-test "the news counts the trees that were grown and planted, if any were" {
-  (small, large) = (dam_tree(0, 0), dam_tree(0, 1))
-  expect tree_news([small, large], [small, large]) is none
-  expect tree_news([small, small, small], [large, small, large, small])
-    == "2 trees were grown and 1 tree was planted to cover the boundary's holes."
-}
-
 test "survey after survey of the same holes leaves one tree on each, where it was" (seed: u32) {
   var dice = random.new(seed)
   holes = List.filled_by(1 + dice.below(40), i => {
@@ -169,7 +171,7 @@ test "survey after survey of the same holes leaves one tree on each, where it wa
 
   var mine = imported_project(surveys[0])
   for rings in surveys[1..] {
-    kept = with_work_kept(mine, boundary(rings))
+    kept = kept_with(mine, boundary(rings))
     expect kept.paddock.trees.map(it => it.at) == mine.paddock.trees.map(it => it.at)
     for i, tree in kept.paddock.trees {
       // It's as it was if that covers the hole to 2 cm, and otherwise just large enough.
@@ -188,7 +190,7 @@ test "survey after survey of the same holes leaves one tree on each, where it wa
 
 fn reason_for(mine: Project, newer: Imported) -> Text {
   expect is_offered(mine.paddock, newer)
-  _ = with_work_kept(mine, newer) catch refused { return refused.reason }
+  _ = kept_with(mine, newer) catch refused { return refused.reason }
   "none"
 }
 
@@ -205,7 +207,7 @@ test "a hole can be the 40th tree, but not the 41st" {
 test "a fence can't be shifted off the edge of the map" {
   var mine = imported_project([home()])
   for west in [142.01, 142.05] {
-    mine = with_work_kept(mine, boundary([box(west, -36.5, west + 0.04, -36.504)]))
+    mine = kept_with(mine, boundary([box(west, -36.5, west + 0.04, -36.504)]))
   }
 
   expect reason_for(mine, boundary([box(142.09, -36.5, 142.116, -36.504)])) == "none"
@@ -252,8 +254,8 @@ test "a bent line's passes stay in their tracks, as the fence grows or shrinks" 
   mine.guide = bend
   mine.machine.width = 40.0
   mine.machine.laps = 1
-  between = with_work_kept(mine, boundary([wider()]))
-  kept = with_work_kept(between, boundary([if is_growing { large } else { small }]))
+  between = kept_with(mine, boundary([wider()]))
+  kept = kept_with(between, boundary([if is_growing { large } else { small }]))
   reloaded = json.decode<Project>(json.encode(kept))
   expect if is_growing { lies_along(mine, reloaded) } else { lies_along(reloaded, mine) }
 }
@@ -270,7 +272,7 @@ test "a paddock that was saved before work could be kept still opens" {
 test "the paddock next door is sown from the same line, even if that doesn't cross it" {
   (corners, first, last) =
     each((farm_maps.near(), -12, 12), (box(142, -36.504, 142.01, -36.508), 17, 42))
-  kept = with_work_kept(imported_project([home()]), boundary([corners]))
+  kept = kept_with(imported_project([home()]), boundary([corners]))
   expect passes_of(kept).map(it => it.course)
     == List.filled_by(last - first + 1, i => passes.Course.line(first + i))
 }

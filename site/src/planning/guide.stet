@@ -44,7 +44,7 @@ pub fn between_handles(handles: Guide, paddock: Paddock) -> List<Station> {
 // A track is straight between stations, so other stations would move it by some tenths of a meter
 // on a bend. They stay as they were when a newer boundary is brought in.
 fn bend_spacing(handles: Guide, paddock: Paddock) -> F64 {
-  spacing_for(paddock.first_fence else paddock.fence, handles)
+  spacing_for(paddock.sampling_fence(), handles)
 }
 
 fn spacing_for(fence: Fence, handles: Guide) -> F64 {

@@ -60,7 +60,10 @@ pub fn tree_at(at: Point, radius: F64) -> Tree {
 }
 
 // `place` is where the map's origin is on Earth. Only an imported paddock has one.
-// `first_fence` is the one that it had before its work was first kept for a newer boundary.
+//
+// `first_fence` is the fence that it had before "Keep my work" first gave it a newer one. A line is
+// sampled at a spacing that follows from the size of the fence, so the newer one would move its
+// passes. The spacing depends on each line's handles too, which is why it's the fence that's saved.
 pub data Paddock {
   fence: Fence,
   trees: List<Tree> = [],
@@ -69,6 +72,9 @@ pub data Paddock {
 } where trees.size <= max_trees
 
 pub Paddock is Json
+
+// The fence that sets how finely a line's bends are sampled.
+pub fn Paddock.sampling_fence(self) -> Fence { @first_fence else @fence }
 
 // The distance to the fence or the nearest tree. It's negative outside the fence or under a tree.
 pub fn Paddock.clearance(self, point: Point) -> F64 {
