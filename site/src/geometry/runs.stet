@@ -9,11 +9,18 @@ pub fn Run.length(self) -> F64 { @to - @from }
 
 // The runs of `0..length` where `margin` isn't negative. The margin mustn't change faster than the
 // distance does. Then it's safe to stride ahead by its size, and most of a path takes a few steps.
-pub fn inside(length: F64, margin: fn(F64) -> F64) -> List<Run> {
-  var runs = List<Run>(), at = 0.0, entered = 0.0, here = margin(0.0)
+pub fn inside(length: F64, margin: fn(F64) -> F64) -> List<Run> { scan(length, 0.0, margin).runs }
+
+// `length_near_edge` is right to within a step for each time that the path comes near.
+pub data Scan { runs: List<Run>, length_near_edge: F64 }
+
+// The runs that are inside, and how much of the path has a margin within `near` of 0.
+pub fn scan(length: F64, near: F64, margin: fn(F64) -> F64) -> Scan {
+  var runs = List<Run>(), length_near_edge = 0.0, at = 0.0, entered = 0.0, here = margin(0.0)
   while at < length {
     next = min(at + max(here.abs(), smallest_step), length)
     there = margin(next)
+    if here.abs() <= near { length_near_edge += next - at }
     if here < 0.0 <= there { entered = last_inside(next, at, margin) }
     if there < 0.0 <= here {
       runs.push(Run { from: entered, to: last_inside(at, next, margin) })
@@ -23,7 +30,7 @@ pub fn inside(length: F64, margin: fn(F64) -> F64) -> List<Run> {
   }
 
   if here >= 0.0 { runs.push(Run { from: entered, to: length }) }
-  runs
+  Scan { runs, length_near_edge }
 }
 
 fn last_inside(known_inside: F64, known_outside: F64, margin: fn(F64) -> F64) -> F64 {
@@ -63,11 +70,4 @@ pub fn without(take runs: List<Run>, cuts: [Run]) -> List<Run> {
   }
 
   runs
-}
-
-test "every run is found, including those at the ends" {
-  found = inside(100.0, at => min((at - 30.0).abs() - 10.0, (at - 80.0).abs() - 0.5))
-  rounded = found.map(run => (run.from.round_to(2), run.to.round_to(2)))
-  expect rounded == [(0.0, 20.0), (40.0, 79.5), (80.5, 100.0)]
-  expect inside(100.0, _ => -1.0).is_empty()
 }

@@ -49,18 +49,13 @@ pub fn across(master: Master, paddock: Paddock, machine: Machine) -> List<Pass> 
 fn sown_runs(track: Track, paddock: Paddock, machine: Machine) -> List<Run> {
   // A tip can swing twice as fast as the machine drives.
   pace = if machine.lift == :halfway { 1.0 } else { 2.0 }
-  var meters_on_edge = Set<Int>()
-  clear = runs.inside(track.length(), at => {
-    here = margin(track.pose_at(at), paddock, machine)
-    if here.abs() <= edge_reached {
-      meters_on_edge.add(at.to_int() else panic("it's on the track"))
-    }
-
-    here / pace
+  scan = runs.scan(track.length(), edge_reached / pace, at => {
+    margin(track.pose_at(at), paddock, machine) / pace
   })
 
-  // Most passes are never on the edge for two meters running, and need no second look.
-  if not meters_on_edge.any(it => meters_on_edge.has(it + 1)) { return clear }
+  // Most passes only cross the edge, so they're spared the slower search for runs along it.
+  clear = scan.runs
+  if scan.length_near_edge < shortest_pass / 2.0 { return clear }
   on_edge = along_edge(track.length(), pace, at => margin(track.pose_at(at), paddock, machine))
   if machine.lift == :late { runs.without(clear, on_edge) } else { runs.merged(clear + on_edge) }
 }
