@@ -9,25 +9,27 @@ import ./pockets { Pockets }
 import ./route { Route, is_fairly_marked }
 
 // A paddock and a machine, with the laps and the pockets that all their layouts share.
+// `all_passes` and `all_laps` include any that lie in a pocket. Only those in reach are driven.
 pub type Job {
   pub readonly paddock: Paddock,
   pub readonly machine: Machine,
-  laps: List<Pass>,
+  all_laps: List<Pass>,
   pockets: Pockets,
 }
-  claim identical(@laps, headland.laps(@paddock, @machine))
+  claim identical(@all_laps, headland.laps(@paddock, @machine))
   claim identical(@pockets, Pockets(@paddock, @machine.width))
 
 pub fn Job.new(paddock: Paddock, machine: Machine) -> Job {
   Job {
     paddock,
     machine,
-    laps: headland.laps(paddock, machine),
+    all_laps: headland.laps(paddock, machine),
     pockets: Pockets(paddock, machine.width),
   }
 }
 
-pub fn Job.passes_along(self, handles: Guide) -> List<Pass> { @in_reach(@all_passes(handles)) }
+pub fn Job.passes_in_reach(self, handles: Guide) -> List<Pass> { @in_reach(@all_passes(handles)) }
+fn Job.laps_in_reach(self) -> List<Pass> { @in_reach(@all_laps) }
 
 fn Job.all_passes(self, handles: Guide) -> List<Pass> {
   passes.across(guide.master(handles, @paddock), @paddock, @machine)
@@ -54,13 +56,14 @@ pub type Layout {
 
 pub fn Layout.new(job: Job, handles: Guide) -> Layout {
   claim identical(result.guide, handles) and identical(result.machine, job.machine)
-  claim identical(result.route.passes, job.passes_along(handles) + job.in_reach(job.laps))
+  claim identical(result.route.passes, job.passes_in_reach(handles) + job.laps_in_reach())
 
   // The machine is never sent into a pocket, and nothing is left out without saying so.
   claim every pass in result.route.passes { not job.is_in_pocket(pass) }
   claim result.skips_pocket
-    == any pass in job.all_passes(handles) + job.laps { job.is_in_pocket(pass) }
-  claim result.skips_pocket or identical(result.route.passes, job.all_passes(handles) + job.laps)
+    == any pass in job.all_passes(handles) + job.all_laps { job.is_in_pocket(pass) }
+  claim result.skips_pocket
+    or identical(result.route.passes, job.all_passes(handles) + job.all_laps)
 
   // What's measured is what's driven.
   claim identical(
@@ -69,8 +72,8 @@ pub fn Layout.new(job: Job, handles: Guide) -> Layout {
   )
 
   across = job.all_passes(handles)
-  route = Route(job.in_reach(across), job.in_reach(job.laps), job.paddock, job.machine)
-  skips_pocket = route.passes.size < across.size + job.laps.size
+  route = Route(job.in_reach(across), job.laps_in_reach(), job.paddock, job.machine)
+  skips_pocket = route.passes.size < across.size + job.all_laps.size
   sown = coverage.measure(route.steps.map(step => step.track), job.machine.width, job.paddock)
   Layout {
     guide: handles,

@@ -39,7 +39,7 @@ test "nothing is sown more than 3 cm inside a tree of any size" (ground: u32, ri
   set_time_limit(120s)
   (paddock, machine) = (among_dams(ground), some_machine(rig))
   job = Job(paddock, machine)
-  for pass in job.passes_along(some_guide(line)) + job.laps {
+  for pass in job.passes_in_reach(some_guide(line)) + job.all_laps {
     // A pass that folds is never driven.
     if pass.course is :line(_) and not can_follow(pass, machine) { continue }
     for tree in paddock.trees { expect depth_into(pass.track, tree, machine) <= 0.03 }

@@ -15,7 +15,7 @@ const late = "Late: fewer gaps"
 fn pieces(tab: BrowserTab, name: Str) -> List<F64> {
   project = saved(tab)
   Job(project.paddock, project.machine)
-    .passes_along(project.guide)
+    .passes_in_reach(project.guide)
     .filter(it => it.course.title() == name)
     .map(it => it.track.length().round())
 }

@@ -13,7 +13,7 @@ const fences_tried = 5
 // Relaxes a line toward straight, a step at a time, until the machine can follow every pass.
 pub fn eased(handles: Guide, job: Job) -> Guide? {
   claim if result is some(line) {
-    every pass in job.passes_along(line) { can_follow(pass, job.machine) }
+    every pass in job.passes_in_reach(line) { can_follow(pass, job.machine) }
   }
 
   taut = straightened(handles)
@@ -21,7 +21,7 @@ pub fn eased(handles: Guide, job: Job) -> Guide? {
     share = F64(step) / F64(easing_steps)
     relaxed = List.filled_by(handles.size, i => handles[i].toward(taut[i], share))
     line = Guide.of(relaxed) else continue
-    if job.passes_along(line).all(pass => can_follow(pass, job.machine)) { return line }
+    if job.passes_in_reach(line).all(pass => can_follow(pass, job.machine)) { return line }
   }
 
   none

@@ -10,7 +10,8 @@ test "any line can be eased, and one that's easy already is left alone" (
 ) {
   job = Job(ragged_paddock(ground), some_machine(rig))
   gentle = eased(some_guide(line), job) else panic("a straight line always does")
-  expect job.passes_along(gentle).all(pass => pass.track.tightest() >= job.machine.turning_radius)
+  expect job.passes_in_reach(gentle)
+    .all(pass => pass.track.tightest() >= job.machine.turning_radius)
   expect eased(gentle, job) == gentle
 }
 
