@@ -61,6 +61,21 @@ pub fn clockwise(corners: [Point]) -> List<Point> {
   if is_clockwise(corners) { corners } else { corners.reversed() }
 }
 
+// Where two edges meet, each with the inside on its right.
+pub data Joint { before: Edge, after: Edge }
+
+// There's one at the end of each edge, going clockwise.
+pub fn joints(corners: [Point]) -> List<Joint> {
+  sides = edges(clockwise(corners))
+  List.filled_by(sides.size, i => Joint { before: sides[i], after: sides[(i + 1) % sides.size] })
+}
+
+pub fn Joint.at(self) -> Point { @before.to }
+
+// The sine of the angle by which it juts into the polygon. It's negative if it points out. In a
+// straight side, rounding can put it a hair either side of 0.
+pub fn Joint.jut(self) -> F64 { -@before.heading().cross(@after.heading()) }
+
 // The edges from the longest down, each with the inside on its right.
 pub fn longest_edges(corners: [Point]) -> List<Edge> {
   var sides = edges(clockwise(corners))

@@ -14,6 +14,11 @@ test "depth is the distance to the edge, and is negative outside" {
   expect depth(ell, Point(-2, 10)) == -2.0
 }
 
+test "only the ell's inner corner juts in, whichever way round it's given" {
+  jutting = joints(each(ell, ell.reversed())).filter(it => it.jut() > 0.0)
+  expect jutting.map(it => it.at()) == [Point(10, 10)]
+}
+
 test "a polygon that crosses or touches itself isn't simple" {
   expect is_simple(ell, 1.0)
   expect not is_simple([Point(0, 0), Point(9, 9), Point(9, 0), Point(0, 9)], 1.0)

@@ -17,12 +17,12 @@ pub fn round_obstacles(paddock: Paddock, machine: Machine) -> List<Pose> {
   // can line up with a lane. The spare hundredth keeps rounding from making that too tight.
   inset = berth(0.0, machine)
   swing = max(inset, machine.turning_radius * 1.01)
-  edges = polygon.edges(polygon.clockwise(paddock.fence))
-  for i, edge in edges {
-    next = edges[(i + 1) % edges.size]
-    if edge.heading().cross(next.heading()) >= 0.0 { continue }
-    for heading in [edge.heading(), next.heading()] {
-      found.extend(ring(Pose { at: edge.to, heading }.shifted(inset - swing), swing))
+  for joint in polygon.joints(paddock.fence) {
+    // A spare gate is only one more place to try. So unlike the laps, this needs no allowance for
+    // a corner that only juts in by rounding.
+    if joint.jut() <= 0.0 { continue }
+    for heading in [joint.before.heading(), joint.after.heading()] {
+      found.extend(ring(Pose { at: joint.at(), heading }.shifted(inset - swing), swing))
     }
   }
 

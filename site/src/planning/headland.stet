@@ -28,9 +28,12 @@ const close_share = 0.250001
 // the 2 cm that a hole may stick out of a kept tree, that's within the 5 cm that's allowed.
 const deepest_cut = 0.025
 
-// What the ball's center keeps away from: a length of fence, or a point. `step` is the widest angle
-// between two waypoints round it.
-type Obstacle = wall(edge: Edge, berth: F64) | post(at: Point, berth: F64, step: F64)
+// A lap swerves at a corner that juts in, so rounding mustn't make one out of a straight fence.
+const least_jut = 1e-9
+
+// A zone that the ball's center keeps out of: all that's within `berth` of a length of fence, or of
+// a point. `step` is the widest angle between two waypoints round it.
+type Zone = wall(edge: Edge, berth: F64) | post(at: Point, berth: F64, step: F64)
 
 // Every lap is a closed track. Those nearest the fence and the trees have the number 1.
 pub fn laps(paddock: Paddock, machine: Machine) -> List<Pass> {
@@ -38,7 +41,7 @@ pub fn laps(paddock: Paddock, machine: Machine) -> List<Pass> {
   ball = machine.bend_limit() * 1.01
   var found = List<Pass>()
   for number in 1..=machine.laps {
-    around = obstacles(paddock, machine, number, ball)
+    around = zones(paddock, machine, number, ball)
     var pieces = free_pieces(around, paddock.fence)
     while not pieces.is_empty() {
       centers = take_circuit(edit pieces)
@@ -69,49 +72,47 @@ fn stay_within(gap: F64, one: Track, other: Track) -> Bool {
     and other.waypoints.all(waypoint => one.nearest(waypoint.pose.at).away <= gap)
 }
 
-fn obstacles(paddock: Paddock, machine: Machine, lap: Int, ball: F64) -> List<Obstacle> {
+fn zones(paddock: Paddock, machine: Machine, lap: Int, ball: F64) -> List<Zone> {
   inset = (F64(lap) - 0.5) * machine.width
-  edges = polygon.edges(polygon.clockwise(paddock.fence))
-  var found = List<Obstacle>()
-  for i, edge in edges {
-    found.push(:wall(edge, inset + ball))
-    next = edges[(i + 1) % edges.size]
-    if edge.heading().cross(next.heading()) > -1e-9 { continue }
+  var found = List<Zone>()
+  for joint in polygon.joints(paddock.fence) {
+    found.push(:wall(joint.before, inset + ball))
+    if joint.jut() < least_jut { continue }
 
     // The machine may have to swing wide of a corner that juts into the paddock. The circle stands
     // a little proud of the walls, so that it crosses them cleanly.
     swing = max(inset, ball)
-    inward = (edge.heading() + next.heading()).unit().right()
-    found.push(:post(edge.to - inward * (swing - inset), swing + ball + 0.05, usual_step))
+    inward = (joint.before.heading() + joint.after.heading()).unit().right()
+    found.push(:post(joint.at() - inward * (swing - inset), swing + ball + 0.05, usual_step))
   }
 
   for tree in paddock.trees {
     // Every lap takes the same steps as the first, so that their swaths lie edge to edge.
     first_lap = max(tree.radius + machine.half_width(), ball)
     step = min(usual_step, 2.0 * (1.0 - deepest_cut / first_lap).acos())
-    post = Obstacle.post(tree.at, max(tree.radius + inset, ball) + ball, step)
+    post = Zone.post(tree.at, max(tree.radius + inset, ball) + ball, step)
     if not found.has(post) { found.push(post) }
   }
 
   found
 }
 
-fn Obstacle.margin(self, point: Point) -> F64 {
+fn Zone.margin(self, point: Point) -> F64 {
   match self {
     :wall(edge, berth) => point.distance_to_segment(edge.from, edge.to) - berth
     :post(at, berth, _) => point.distance_to(at) - berth
   }
 }
 
-fn Obstacle.outline_length(self) -> F64 {
+fn Zone.outline_length(self) -> F64 {
   match self {
     :wall(edge, _) => edge.length()
     :post(_, berth, _) => tau * berth
   }
 }
 
-// The outline is followed with the obstacle on the left.
-fn Obstacle.outline_at(self, distance: F64) -> Pose {
+// The outline is followed with the zone on the left.
+fn Zone.outline_at(self, distance: F64) -> Pose {
   match self {
     :wall(edge, berth) => {
       Pose { at: edge.from + edge.heading() * distance, heading: edge.heading() }.shifted(berth)
@@ -120,31 +121,31 @@ fn Obstacle.outline_at(self, distance: F64) -> Pose {
   }
 }
 
-// The parts of each outline that no other obstacle covers.
-fn free_pieces(around: [Obstacle], fence: [Point]) -> List<List<Pose>> {
+// The parts of each outline that no other zone covers.
+fn free_pieces(around: [Zone], fence: [Point]) -> List<List<Pose>> {
   var pieces = List<List<Pose>>()
-  for i, obstacle in around {
-    length = obstacle.outline_length()
-    for run in runs.inside(length, at => margin_without(around, i, obstacle.outline_at(at).at)) {
-      if polygon.depth(fence, obstacle.outline_at(run.from).at) < 0.0 { continue }
-      steps = if obstacle is :post(_, berth, angle) {
+  for i, zone in around {
+    length = zone.outline_length()
+    for run in runs.inside(length, at => margin_without(around, i, zone.outline_at(at).at)) {
+      if polygon.depth(fence, zone.outline_at(run.from).at) < 0.0 { continue }
+      steps = if zone is :post(_, berth, angle) {
         steps_for(run.length() / berth, step: angle)
       } else {
         1
       }
 
       step = run.length() / F64(steps)
-      pieces.push(List.filled_by(steps + 1, n => obstacle.outline_at(run.from + F64(n) * step)))
+      pieces.push(List.filled_by(steps + 1, n => zone.outline_at(run.from + F64(n) * step)))
     }
   }
 
   pieces
 }
 
-fn margin_without(around: [Obstacle], left_out: Int, point: Point) -> F64 {
+fn margin_without(around: [Zone], left_out: Int, point: Point) -> F64 {
   var least = F64.infinity()
-  for i, obstacle in around {
-    if i != left_out { least = min(least, obstacle.margin(point)) }
+  for i, zone in around {
+    if i != left_out { least = min(least, zone.margin(point)) }
   }
 
   least + slack

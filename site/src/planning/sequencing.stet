@@ -118,10 +118,17 @@ fn is_better_reversed(
   before: Int? = if first > 0 { exit(order, first - 1) } else { none }
   after: Int? = if last + 1 < ends.poses.size / 2 { entry(order, last + 1) } else { none }
   now = ends.cost(before, start, edit navigator) + ends.cost(after, finish, edit navigator)
-  worth_trying = min(now, now.floor_mod(blocked_penalty) + longest_detour)
+
+  // Any clear turn is cheaper than a blocked one, so going by cost alone would plan turns between
+  // every pair of ends. Only those that aren't much longer than the present turns are tried.
+  worth_trying = min(now, without_penalties(now) + longest_detour)
   if ends.gap(before, finish) + ends.gap(after, start) >= worth_trying { return false }
   ends.cost(before, finish, edit navigator) + ends.cost(after, start, edit navigator) < now - 0.01
 }
+
+// The meters that are driven. A cost is those plus a whole number of penalties, and two turns
+// seldom come to as much as one penalty. If they do, a rearrangement may just go untried.
+fn without_penalties(cost: F64) -> F64 { cost.floor_mod(blocked_penalty) }
 
 // Before the first pass and after the last, there's no end and nothing to pay.
 fn Ends.gap(self, from: Int?, to: Int) -> F64 {

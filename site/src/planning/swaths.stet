@@ -9,8 +9,12 @@ const corner_swing = 0.1
 // Corners are rounded to this many steps a meter, so that two swaths that touch have the same ones.
 const steps_per_meter = 65_536.0
 
-// Edges that haven't met their opposites are filed by where their middles are. One whose place is
-// taken is set aside.
+// The map is cut into cells of half a meter, numbered column by column. This many make a column of
+// 16 km, so no two cells of one paddock have the same number.
+const cells_per_column = 32_768.0
+
+// Edges that haven't met their opposites are filed by the cells that their middles are in. One
+// whose cell is taken is set aside.
 type Borders { filed: Map<Int, Edge> = Map(), set_aside: List<Edge> = [] }
 
 // The edges of every swath, each with its swath on its right. Where two swaths lie side by side,
@@ -45,14 +49,19 @@ fn Borders.add_swath(edit self, track: Track, width: F64) {
 }
 
 fn Borders.add(edit self, edge: Edge) {
-  (x, y) = (edge.from.x + edge.to.x, edge.from.y + edge.to.y)
-  place = (x.floor() * 32_768.0 + y.floor()).to_int() else panic("every point is on the map")
-  other = @filed.get(place) else {
-    @filed[place] = edge
+  cell = cell_of(edge)
+  other = @filed.get(cell) else {
+    @filed[cell] = edge
     return
   }
 
-  if other == edge.reversed() { _ = @filed.swap_remove(place) } else { @set_aside.push(edge) }
+  if other == edge.reversed() { _ = @filed.swap_remove(cell) } else { @set_aside.push(edge) }
+}
+
+// The sum of the ends is the middle in half meters, and is exactly the same for an edge's opposite.
+fn cell_of(edge: Edge) -> Int {
+  (column, row) = ((edge.from.x + edge.to.x).floor(), (edge.from.y + edge.to.y).floor())
+  (column * cells_per_column + row).to_int() else panic("every point is on the map")
 }
 
 // From the left wing's tip to the right's.
