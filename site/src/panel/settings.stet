@@ -1,20 +1,18 @@
 // The numbers that the farmer types. Each takes effect when its field is left, or at Enter.
 import notices { Notices }
 import ../editor
-import ../planning/advice { Rate }
-import ../planning/machine { Lift }
-
-const any_rate = "Enter a number from 0 to 100,000."
+import ../planning/advice { Rate, rate_range }
+import ../planning/machine { Lift, laps_range, turning_radius_range, width_range }
 
 table Field      | label: Str           | range: Str {
-  width          | "Width (m)"          | "Enter a width from 3 to 40 m."
-  turning_radius | "Turning radius (m)" | "Enter a radius from 2 to 60 m."
-  laps           | "Strip (laps)"       | "Enter a whole number from 1 to 6."
-  seed_rate      | "Seed rate (kg/ha)"  | any_rate
-  seed_price     | "Seed ($/kg)"        | any_rate
-  driving_price  | "Driving ($/km)"     | any_rate
-  turn_price     | "Each turn ($)"      | any_rate
-  crop_price     | "Missed crop ($/ha)" | any_rate
+  width          | "Width (m)"          | width_range
+  turning_radius | "Turning radius (m)" | turning_radius_range
+  laps           | "Strip (laps)"       | laps_range
+  seed_rate      | "Seed rate (kg/ha)"  | rate_range
+  seed_price     | "Seed ($/kg)"        | rate_range
+  driving_price  | "Driving ($/km)"     | rate_range
+  turn_price     | "Each turn ($)"      | rate_range
+  crop_price     | "Missed crop ($/ha)" | rate_range
 }
 
 table lift_label(lift: Lift) -> Str {

@@ -4,7 +4,8 @@ import ./layout { Layout }
 
 pub const square_meters_per_hectare = 10_000.0
 
-pub type Rate = F64 where 0.0 <= it <= 100_000.0, "Enter a number from 0 to 100,000."
+pub type Rate = F64 where 0.0 <= it <= 100_000.0
+pub const rate_range = "Enter a number from 0 to 100,000."
 
 // `seed_rate` is in kilograms a hectare, and the rest are in dollars.
 pub data Prices {

@@ -1,9 +1,16 @@
 // The seeder, and the way that it's worked.
 import json { Json }
 
-pub type Width = F64 where 3.0 <= it <= 40.0, "Enter a width from 3 to 40 m."
-pub type TurningRadius = F64 where 2.0 <= it <= 60.0, "Enter a radius from 2 to 60 m."
-pub type Laps = Int where 1 <= it <= 6, "Enter from 1 to 6 laps."
+// Each `_range` is what the page says when it refuses an entry. It can't be the `where`'s own
+// message, which the page's fields don't show.
+pub type Width = F64 where 3.0 <= it <= 40.0
+pub const width_range = "Enter a width from 3 to 40 m."
+
+pub type TurningRadius = F64 where 2.0 <= it <= 60.0
+pub const turning_radius_range = "Enter a radius from 2 to 60 m."
+
+pub type Laps = Int where 1 <= it <= 6
+pub const laps_range = "Enter a whole number from 1 to 6."
 
 // A pass that meets the turning strip at a slant can't end neatly. The seeder is lifted when its
 // first tip, its middle or its last tip gets there.
