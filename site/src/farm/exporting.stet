@@ -4,10 +4,11 @@ import ../geometry/earth { Position }
 import ../geometry/point { Point }
 import ../geometry/polygon
 import ../planning/guide
-import ../planning/layout { Layout, Verdict }
+import ../planning/layout { Layout }
 import ../planning/paddock { Paddock }
 import ../planning/route { Route }
 import ../refusal { Refusal }
+import ../verdicts
 
 // A line's points are at most 25 m apart, even after rounding.
 const longest_step = 24.99
@@ -59,20 +60,12 @@ pub fn exported(paddock: Paddock, layout: Layout) -> Export {
   place = paddock.place
     else fail Refusal { reason: "This paddock has no place on Earth. Import its boundary first." }
 
-  if layout.verdict() != :drivable {
-    fail Refusal { reason: "The machine can't drive this layout. {fault(layout.verdict())}" }
+  if verdicts.fault(layout.verdict()) is some(fault) {
+    fail Refusal { reason: "The machine can't drive this layout. {fault.summary}." }
   }
 
   master = run_on(guide.master(layout.guide, paddock))
   Export { place, paddock, master, width: layout.machine.width, rows: rows(layout.route) }
-}
-
-table fault(verdict: Verdict) -> Str {
-  :drivable  => ""
-  :too_tight => "A pass bends too tightly."
-  :no_room   => "There's no room to turn."
-  :no_way_in => "There's no way onto the first pass."
-  :no_passes => "There's no room for a pass."
 }
 
 fn rows(route: Route) -> List<Row> {

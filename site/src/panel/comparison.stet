@@ -6,9 +6,10 @@ import widgets/toasts
 import ../editor
 import ../planning/advice
 import ../planning/guide { Guide }
-import ../planning/layout { Job, Layout, Verdict }
+import ../planning/layout { Job, Layout }
 import ../project { max_kept }
 import ../units
+import ../verdicts
 import ./search { SuggestButton }
 
 // Kept layouts are only worked out again once a drag has ended.
@@ -51,14 +52,6 @@ const columns = [
   data_table.column("cost", "Cost", numeric: true),
   data_table.actions_column("", width: 48),
 ]
-
-table fault_label(verdict: Verdict) -> Str? {
-  :drivable  => none
-  :too_tight => "Too tight"
-  :no_room   => "No room to turn"
-  :no_way_in => "No room to turn"
-  :no_passes => "No passes"
-}
 
 pub view Comparison() {
   live table = data_table.table(@entries, entry => "{entry.index}", columns)
@@ -123,7 +116,9 @@ view Name(entry: Entry) {
       {entry.name}
     </button>
     if @recommended == entry.index { <span class="badge success">"Recommended"</span> }
-    if fault_label(layout.verdict()) is some(fault) { <span class="badge danger">{fault}</span> }
+    if verdicts.fault(layout.verdict()) is some(fault) {
+      <span class="badge danger">{fault.badge}</span>
+    }
   </div>
 }
 

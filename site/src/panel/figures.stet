@@ -4,6 +4,7 @@ import ../editor
 import ../planning/advice
 import ../planning/layout { Layout }
 import ../units { hectares, kilometers, percent }
+import ../verdicts
 import ./search { EaseButton }
 
 pub view VerdictCard() {
@@ -12,8 +13,8 @@ pub view VerdictCard() {
   <div class="verdict" class.drivable={@is_drivable}>
     <Icon name={if @is_drivable { icons.circle_check } else { icons.triangle_alert }}/>
     <div role="status">
-      <h2>{headline(editor.layout)}</h2>
-      <p>{explanation(editor.layout)}</p>
+      <h2>{verdicts.headline(editor.layout)}</h2>
+      <p>{verdicts.explanation(editor.layout)}</p>
       if editor.layout.skips_pocket {
         <p>
           <strong>"Some ground can't be reached."</strong>
@@ -23,34 +24,6 @@ pub view VerdictCard() {
     </div>
     if editor.layout.verdict() == :too_tight { <EaseButton/> }
   </div>
-}
-
-fn headline(layout: Layout) -> Text {
-  match layout.verdict() {
-    :drivable => "The machine can drive this"
-    :too_tight => "{layout.tight_pass_count().with_noun("pass bends", "passes bend")} too tightly"
-    :no_room => "{layout.blocked_turn_count().with_noun("turn has", "turns have")} no room"
-    :no_way_in => "There's no way onto the first pass"
-    :no_passes => "There's no room for a pass"
-  }
-}
-
-fn explanation(layout: Layout) -> Text {
-  match layout.verdict() {
-    :no_room => "A wing would hit the fence or a tree. Try a wider turning strip."
-    :no_way_in => "The machine would have to be backed in. Try a wider turning strip."
-    :no_passes => "The turning strip takes up the paddock. Try fewer laps or a narrower machine."
-    :drivable | :too_tight => about_bends(layout)
-  }
-}
-
-fn about_bends(layout: Layout) -> Text {
-  radius = layout.tightest_bend() else return ""
-  if radius > units.widest_bend { return "Its passes are straight." }
-  tightest = units.bend(radius)
-  limit = layout.machine.bend_limit()
-  why = if limit > layout.machine.turning_radius { " to keep its inner wing moving" } else { "" }
-  "The tightest bend is {tightest}. The machine needs a radius of {units.entered(limit)}{why}."
 }
 
 pub view Figures() {
