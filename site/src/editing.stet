@@ -1,11 +1,11 @@
 // The changes that can be made on the map. Each gives a new project, or fails with a sentence that
 // says why it can't be done.
 import ./geometry/point { Point }
-import ./geometry/polygon
 import ./planning/guide { Guide, max_handles }
 import ./planning/paddock {
   FenceFault, Paddock, Tree, fence_fault, is_on_map, max_trees, new_tree_radius, tree_at,
 }
+import ./planning/starting_line
 import ./project { Project }
 import ./refusal { Refusal }
 
@@ -85,9 +85,7 @@ pub fn removed(project: Project, part: Part) -> Project {
 // A new paddock for the same machine. It starts with a straight line along its longest side.
 pub fn refenced(project: Project, corners: [Point]) -> Project {
   if fence_fault(corners) is some(fault) { fail fault.refusal() }
-  longest = polygon.longest_edges(corners)[0]
-  (middle, reach) = (polygon.bounds(corners).middle(), (longest.to - longest.from) * 0.35)
-  guide = Guide.of([middle - reach, middle, middle + reach])
+  guide = starting_line.for_drawn(corners)
     else fail Refusal { reason: "There's no room for a guidance line there." }
   Project { ..project, paddock: Paddock { fence: corners }, guide, kept: [] }
 }

@@ -5,11 +5,12 @@ import ../geometry/point { Point }
 import ../geometry/polygon
 import ../geometry/spacing
 import ../geometry/thinning
-import ../planning/guide { Guide, min_handle_gap }
+import ../planning/guide { Guide }
 import ../planning/paddock {
   Fence, FenceFault, Paddock, Tree, fence_fault, is_too_large, max_corners, max_tree_radius,
   max_trees, min_fence_gap, min_tree_radius, new_tree_radius, tree_at,
 }
+import ../planning/starting_line
 import ../refusal { Refusal }
 import ../units
 import ./geojson { Marker, Outline, Ring }
@@ -59,7 +60,7 @@ pub fn imported(outline: Outline, markers: [Marker]) -> Imported {
   trees = planted(rings[1..], reaching(markers, boundary, place), place)
   (fence, loss) = fenced(clockwise_from_first(boundary))
   paddock = Paddock { fence, trees, place }
-  Imported { paddock, guide: line_across(fence), loss, holes: rings[1..] }
+  Imported { paddock, guide: starting_line.for_imported(fence), loss, holes: rings[1..] }
 }
 
 // Either it's the boundary itself, or it's inside that and has over 98% of its ground.
@@ -162,17 +163,6 @@ fn tree_over(ground: Circle) -> Tree {
   }
 
   tree_at(ground.center, ground.radius)
-}
-
-// The handles are spread by the size of the paddock, since even its longest side may be short.
-fn line_across(fence: Fence) -> Guide {
-  along = polygon.longest_edges(fence)[0].heading()
-  box = polygon.bounds(fence.map(corner => Point(along.dot(corner), along.cross(corner))))
-  middle = along * box.middle().x + along.right() * box.middle().y
-
-  // The spare hundredth keeps rounding from putting a tiny paddock's handles too close.
-  reach = along * max(0.35 * box.size().x, 1.01 * min_handle_gap)
-  Guide.of([middle - reach, middle, middle + reach]) else panic("the fence is round the origin")
 }
 
 fn not_degrees(subject: Str) -> Refusal {

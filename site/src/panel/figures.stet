@@ -2,7 +2,6 @@
 import icons { Icon }
 import ../editor
 import ../planning/advice
-import ../planning/layout { Layout }
 import ../units { hectares, kilometers, percent }
 import ../verdicts
 import ./search { EaseButton }
