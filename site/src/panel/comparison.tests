@@ -1,9 +1,9 @@
-import test_tabs { BrowserTab, css }
+import test_tabs { css }
 import ../geometry/point { Point }
 import ../planning/advice { Prices }
 import ../project { Kept, Project }
 import ../testing/paddocks { rectangle }
-import ../testing/page_readings { layout_names, saved }
+import ../testing/page_readings { layout_names, layout_rows, saved }
 import ../testing/page_steps { enter, open_with, pull }
 import ../testing/projects { arched_project, plain_project }
 
@@ -19,13 +19,11 @@ fn slants(count: Int) -> List<Kept> {
   })
 }
 
-fn rows(tab: BrowserTab) -> List<Text> { tab.texts(css(".comparison tbody tr:has(.name)")) }
-
 test "each layout has its own figures, and the cheaper is recommended" {
   tab = open_with(Project { ..plain_project(), kept: [across] })
 
   // Across costs $61.25 to drive, $40.50 in turns, $1.08 in seed and $10.60 in crop.
-  expect rows(tab) == ["Across 3.4 27 1 0.04 $113", "Your line Recommended 3.1 7 0 0.02 $71"]
+  expect layout_rows(tab) == ["Across 3.4 27 1 0.04 $113", "Your line Recommended 3.1 7 0 0.02 $71"]
   tab.click("Prices")
   enter(tab, "Each turn ($)", "11.5")
   enter(tab, "Seed rate (kg/ha)", "1000")
@@ -33,7 +31,8 @@ test "each layout has its own figures, and the cheaper is recommended" {
   enter(tab, "Driving ($/km)", "1")
   enter(tab, "Missed crop ($/ha)", "0")
   tab.click("Compare")
-  expect rows(tab) == ["Across 3.4 27 18 0.04 $350", "Your line Recommended 3.1 7 0 0.02 $84"]
+  expect layout_rows(tab)
+    == ["Across 3.4 27 18 0.04 $350", "Your line Recommended 3.1 7 0 0.02 $84"]
 }
 
 test "the recommendation moves as soon as the machine can't follow a bend" {

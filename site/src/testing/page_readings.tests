@@ -23,6 +23,11 @@ pub const usual_choices: List<Text> = ["Save to a file first", "Replace", "Cance
 // The layouts in Compare, each with its badge if it has one.
 pub fn layout_names(tab: BrowserTab) -> List<Text> { tab.texts(css(".comparison .name")) }
 
+// Their whole rows, as in "Your line Recommended 3.1 7 0 0.02 $71".
+pub fn layout_rows(tab: BrowserTab) -> List<Text> {
+  tab.texts(css(".comparison tbody tr:has(.name)"))
+}
+
 // All the figures, each with its name, as in "Turns 7 6 passes, 2 laps".
 pub fn figures(tab: BrowserTab) -> List<Text> { tab.texts(css(".figures > div")) }
 
